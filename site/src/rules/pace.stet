@@ -1,0 +1,54 @@
+// Tonight's pace, which is how long the patches really took beside how long they were planned to.
+import ./server { Minutes }
+
+// A result that comes sooner than this after its start is someone catching up on her taps. Taking
+// it for a real patch would make every other server look as if it took no time.
+const shortest_patch_seconds = 30
+
+pub data Pace { patches: Int = 0, took_seconds: Int = 0, planned_minutes: Int = 0 }
+  where if patches == 0 {
+    took_seconds == 0 and planned_minutes == 0
+  } else {
+    patches > 0 and took_seconds > 0 and planned_minutes > 0
+  }
+
+// How many minutes a patch should take tonight. Until one has been timed, that's its plan.
+pub fn Pace.expected(self, planned: Minutes) -> Int {
+  claim result >= 1
+  claim if @patches == 0 { result == planned }
+
+  // It's the plan scaled by the pace, and rounded up to the next whole minute.
+  claim if @patches > 0 {
+    (result - 1) * 60 * @planned_minutes < planned * @took_seconds <= result * 60 * @planned_minutes
+  }
+
+  if @patches == 0 { return planned }
+  (planned * @took_seconds).ceil_div(60 * @planned_minutes)
+}
+
+pub fn Pace.after_pass(self, planned: Minutes, seconds: Int) -> Pace {
+  if seconds < shortest_patch_seconds { return self }
+  Pace {
+    patches: @patches + 1,
+    took_seconds: @took_seconds + seconds,
+    planned_minutes: @planned_minutes + planned,
+  }
+}
+
+// A patch that was given up may have stopped halfway, so it only counts if it had already overrun.
+pub fn Pace.after_failure(self, planned: Minutes, seconds: Int) -> Pace {
+  // A failure never makes another server look quicker than it did.
+  claim every other: Minutes {
+    if result.expected(other) returns now {
+      if @expected(other) returns was { now >= was }
+    }
+  }
+
+  if seconds > 60 * @expected(planned) { @after_pass(planned, seconds) } else { self }
+}
+
+// The time that was taken, as a percentage of the plan, to the nearest one.
+pub fn Pace.percent(self) -> Int {
+  if @patches == 0 { return 100 }
+  (100 * @took_seconds + 30 * @planned_minutes) / (60 * @planned_minutes)
+}

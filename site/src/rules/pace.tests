@@ -1,0 +1,30 @@
+test "the plan stands until a patch has been timed" {
+  expect Pace {}.expected(12) == 12
+  expect Pace {}.percent() == 100
+}
+
+test "a long patch weighs more than a short one" {
+  pace = Pace {}.after_pass(10, 20 * 60).after_pass(30, 30 * 60)
+  expect pace.percent() == 125
+  expect pace.expected(8) == 10
+}
+
+test "an estimate is rounded up, and is never nothing" {
+  expect Pace {}.after_pass(10, 601).expected(10) == 11
+  expect Pace {}.after_pass(1440, 30).expected(1) == 1
+}
+
+test "a start and a pass that are tapped together don't set the pace" {
+  expect Pace {}.after_pass(10, 29) == Pace {}
+  expect Pace {}.after_pass(10, 30).patches == 1
+}
+
+test "a clock that was put back doesn't set the pace" {
+  expect Pace {}.after_pass(10, -3000) == Pace {}
+}
+
+test "a failure counts only once it has overrun tonight's pace" {
+  slow = Pace {}.after_pass(10, 20 * 60)
+  expect slow.after_failure(10, 20 * 60) == slow
+  expect slow.after_failure(10, 40 * 60).percent() == 300
+}
