@@ -1,0 +1,125 @@
+// The batch, and every tap that has been made on it. A Tally has no clock of its own. It's told the
+// time, so nothing that's done to it can rewind one.
+import json { Json }
+import ./clock { Instant }
+import ./pace { Pace }
+import ./server { Outcome, Plan, Server, Stage }
+
+pub data Tap is Json {
+  server: Int,
+  was: Stage,
+  became: Stage,
+  at: Instant,
+  took_seconds: Int? = none,  // How long the patch had run, if this tap ended one.
+}
+
+pub type Tally { pub readonly servers: List<Server>, pub readonly taps: List<Tap>, next_id: Int }
+
+pub Tally is Json
+
+pub fn Tally.new(plans: [Plan]) -> Tally {
+  Tally {
+    servers: List.filled_by(plans.size, id => Server { id, plan: plans[id] }),
+    taps: [],
+    next_id: plans.size,
+  }
+}
+
+fn Tally.place_of(self, id: Int) -> Size? { @servers.find_where(server => server.id == id) }
+
+pub fn Tally.get(self, id: Int) -> Server? { @servers[try @place_of(id)] }
+
+// The minutes that it would take to roll back every server that has been touched.
+pub fn Tally.reserve(self) -> Int { @servers.sum(server => server.reserved()) }
+
+pub fn Tally.count(self, stage: Stage) -> Int { @servers.count(server => server.stage == stage) }
+
+pub fn Tally.pace(self) -> Pace {
+  var pace = Pace {}
+  for tap in @taps {
+    seconds = tap.took_seconds else continue
+    planned = @get(tap.server)?.plan.patch else continue
+    if tap.became == :passed { pace = pace.after_pass(planned, seconds) }
+    if tap.became == :failed { pace = pace.after_failure(planned, seconds) }
+  }
+
+  pace
+}
+
+// Returns false if the server doesn't fit, or is already in the reserve.
+pub fn Tally.start(edit self, id: Int, now: Instant, closes_at: Instant) -> Bool {
+  claim result
+    == (old @get(id) is some(server)
+      and server.stage is :waiting | :rolled_back
+      and 60 * (old @pace().expected(server.plan.patch) + server.plan.rollback + old @reserve())
+        <= closes_at - now)
+  claim if result { is_marked(old self, self, id, :started) } else { identical(self, old self) }
+  claim if result { undone(self) == old self }
+
+  // If the patch takes as long as expected, there's then still time to roll everything back.
+  claim if result and @get(id) is some(server) {
+    now + 60 * (old @pace()).expected(server.plan.patch) + 60 * @reserve() <= closes_at
+  }
+
+  place = @place_of(id) else return false
+  plan = @servers[place].plan
+  if @servers[place].stage.is_held { return false }
+  if 60 * (@pace().expected(plan.patch) + plan.rollback + @reserve()) > closes_at - now {
+    return false
+  }
+
+  @mark(place, :started, now, none)
+  true
+}
+
+// A result is a fact, so it's taken at any hour and from any stage, even if Start was never tapped.
+pub fn Tally.record(edit self, id: Int, outcome: Outcome, now: Instant) {
+  claim if old @get(id) is not none { is_marked(old self, self, id, outcome.stage) }
+  claim self == old self or undone(self) == old self
+
+  // Only a rollback gives time back, and then only that server's share.
+  claim if outcome != :rolled_back { @reserve() >= old @reserve() }
+  claim if old @get(id) is some(server) {
+    @reserve()
+      == old @reserve()
+        - server.reserved()
+        + (if outcome == :rolled_back { 0 } else { server.plan.rollback })
+  }
+
+  place = @place_of(id) else return
+  if @servers[place].stage == outcome.stage { return }
+  @mark(place, outcome.stage, now, @started_at(id).map(start => now - start))
+}
+
+// When this server's patch began, if it's still under way.
+pub fn Tally.started_at(self, id: Int) -> Instant? {
+  tap = try @taps.last_where(tap => tap.server == id)
+  if tap.became == :started { tap.at } else { none }
+}
+
+fn Tally.mark(edit self, place: Size, stage: Stage, now: Instant, took_seconds: Int?) {
+  edit server = @servers[place]
+  @taps.push(Tap { server: server.id, was: server.stage, became: stage, at: now, took_seconds })
+  server.stage = stage
+}
+
+// Takes back the latest tap, if there is one.
+pub fn Tally.undo(edit self) {
+  tap = @taps.pop() else return
+  place = @place_of(tap.server) else return
+  @servers[place].stage = tap.was
+}
+
+// This server is now at this stage, and nothing else about the batch has changed.
+spec fn is_marked(was: Tally, now: Tally, id: Int, stage: Stage) -> Bool {
+  place = was.place_of(id) else return false
+  now.servers.size == was.servers.size and every i, server in was.servers {
+    now.servers[i] == if i == place { Server { ..server, stage } } else { server }
+  }
+}
+
+spec fn undone(tally: Tally) -> Tally {
+  var earlier = tally
+  earlier.undo()
+  earlier
+}
