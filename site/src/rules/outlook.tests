@@ -1,0 +1,48 @@
+import ./server { Plan }
+
+const closing = 3600
+
+fn four_servers() -> Tally {
+  Tally([
+    Plan { name: "ash", patch: 10, rollback: 4 },
+    Plan { name: "birch", patch: 20, rollback: 7 },
+    Plan { name: "cedar", patch: 15, rollback: 5 },
+    Plan { name: "damson", patch: 5, rollback: 2 },
+  ])
+}
+
+fn fitting_at(minute: u8, tally: Tally) -> Text {
+  Outlook(tally, 60 * Int(minute), closing).fitting.map(server => server.plan.name).join(" ")
+}
+
+test "the forecast passes over a server that's too long, and goes on to a shorter one" {
+  expect fitting_at(0, four_servers()) == "ash birch damson"
+  expect fitting_at(20, four_servers()) == "ash cedar"
+  expect fitting_at(53, four_servers()) == "damson"
+  expect Outlook(four_servers(), 53 * 60 + 1, closing).verdict == :full
+}
+
+test "the forecast waits for the patch that's under way" {
+  var tally = four_servers()
+  expect tally.start(1, 0, closing)
+  expect fitting_at(0, tally) == "ash damson"
+  expect fitting_at(20, tally) == "ash damson"
+  expect fitting_at(33, tally) == "ash"
+}
+
+test "the last moment to turn back is still in time, and the next second isn't" {
+  var tally = four_servers()
+  tally.record(1, :failed, 0)
+  expect Outlook(tally, 53 * 60, closing).verdict == :full
+  expect Outlook(tally, 53 * 60 + 1, closing).verdict == :too_late
+  expect Outlook(tally, closing, closing).verdict == :closed
+}
+
+test "two patches that are under way are counted one after the other" {
+  var tally = four_servers()
+  expect tally.start(1, 20 * 60, closing) and tally.start(2, 20 * 60, closing)
+  expect busy_seconds(tally, 20 * 60) == 35 * 60
+  expect Outlook(tally, 20 * 60, closing).verdict == :overrunning
+}
+
+expect Outlook(Tally([]), 0, closing).verdict == :none_waiting
