@@ -1,0 +1,16 @@
+// A test's clock starts just after 09:00.
+import test_tabs { BrowserTab, css, open_tab }
+
+pub fn open_until(closing: Str) -> BrowserTab {
+  tab = open_tab("/")
+  tab.type("The window closes at", closing)
+  tab.click("Begin tonight’s tally")
+  tab
+}
+
+pub fn text_of(tab: BrowserTab, selector: Str) -> Text { tab.texts(css(selector)).join(" | ") }
+
+pub fn verdict(tab: BrowserTab) -> Text { text_of(tab, ".verdict > *") }
+
+// The time left, the moment to turn back and the reserve.
+pub fn figures(tab: BrowserTab) -> Text { text_of(tab, ".figures dd") }

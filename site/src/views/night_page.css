@@ -1,0 +1,18 @@
+.running-head {
+  display: flex;
+  align-items: baseline;
+  justify-content: space-between;
+  border-bottom: 1px solid var(--ink);
+}
+
+.clock { font-size: 1.3rem }
+.clock small { font-size: 0.7em; color: var(--faded) }
+
+.verdict { text-align: center }
+.verdict h2 { font-size: clamp(1.5rem, 8.4vw, 2.3rem); line-height: 1.2 }
+.alarming h2, .alarming p { color: var(--ribbon) }
+
+.figures { display: grid; grid-template-columns: 1fr auto 1fr; margin: 0; text-align: center }
+.figures dd { margin: 0; font-size: 1.15rem; line-height: 2.6rem; white-space: nowrap }
+.turn-back dt { color: var(--ribbon) }
+.turn-back dd { font-size: 2.6rem; color: var(--ribbon) }

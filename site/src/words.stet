@@ -1,0 +1,47 @@
+// The page's sentences.
+import ./rules/outlook { Outlook, Verdict }
+import ./rules/tally { Tally }
+
+pub fn length(minutes: Int) -> Text {
+  if minutes < 60 { return "{minutes} min" }
+  if minutes % 60 == 0 { "{minutes / 60} h" } else { "{minutes / 60} h {minutes % 60} min" }
+}
+
+expect [59, 60, 61].map(length) == ["59 min", "1 h", "1 h 1 min"]
+
+pub table headline(verdict: Verdict, is_busy: Bool) -> Str {
+  :fits         | false => "One more fits."
+  :fits         | true  => "One more after this."
+  :full         | false => "No more will fit."
+  :full         | true  => "Make this the last."
+  :none_waiting | false => "That’s the batch."
+  :none_waiting | true  => "This is the last one."
+  :overrunning  | _     => "This may run too long."
+  :too_late     | _     => "Past turning back."
+  :closed       | _     => "The window has closed."
+}
+
+pub fn explanation(outlook: Outlook, tally: Tally, now: Int) -> Text {
+  waiting = tally.count(:waiting)
+  fitting = outlook.fitting.size
+  match outlook.verdict {
+    :fits if waiting == 1 => "There’s time for the one that’s waiting."
+    :fits if fitting == waiting => "At this pace, there’s time for all {waiting} waiting."
+    :fits => "At this pace, there’s time for {fitting} of the {waiting} waiting."
+    :full => "That leaves {waiting.with_noun("server", "servers")} for another night."
+    :overrunning => "It should end after the last moment to turn back."
+    :too_late =>
+      "A full rollback from now would end {length((now - outlook.turn_back_at).ceil_div(60))} late."
+    :none_waiting | :closed => standing(tally)
+  }
+}
+
+pub fn standing(tally: Tally) -> Text {
+  var sentence = "{tally.count(:passed)} of {tally.servers.size} passed."
+  if tally.count(:failed) > 0 {
+    sentence.add(" {tally.count(:failed)} failed, not rolled back.")
+  }
+
+  if tally.count(:started) > 0 { sentence.add(" {tally.count(:started)} under way.") }
+  sentence
+}
