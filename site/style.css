@@ -9,6 +9,7 @@
   --faded: #675b48;
   --rule: #cdbf9f;
   --night: #232c47;
+  --green: #31563c;
   --ribbon: #9e2a26;
   --ribbon-dark: #771b19;
 
@@ -35,7 +36,7 @@ button { min-height: 2.75rem; font-weight: 400; touch-action: manipulation }
 button.large { width: 100%; min-height: 3.25rem; font-size: 1.2rem }
 
 /* On a phone the book is one long page. On a desk it lies open, with two. */
-.book { max-width: 34rem; margin-inline: auto }
+.book { max-width: 34rem; margin-inline: auto; padding: 0 0 4rem }
 
 .leaf {
   position: relative;
@@ -56,6 +57,7 @@ button.large { width: 100%; min-height: 3.25rem; font-size: 1.2rem }
     max-width: none;
     height: min(100dvh - 2.5rem, 54rem);
     margin: auto;
+    padding: 0;
     border-radius: 4px;
     background: linear-gradient(90deg, transparent 46%, #6b522426 49.8%, #4a35104d 50%, #6b52241f 50.2%, transparent 54%), var(--paper);
     box-shadow: 0 2px 0 1px var(--rule), 0 3px 0 3px var(--paper-shade), 0 3px 0 10px #4d1715, 0 20px 60px #000a;
@@ -67,6 +69,9 @@ button.large { width: 100%; min-height: 3.25rem; font-size: 1.2rem }
 
 .caption { font-size: 0.72rem; letter-spacing: 0.12em; text-transform: uppercase; color: var(--faded) }
 .aside { font-size: 0.95rem; font-style: italic; color: var(--faded) }
+.one-line { min-width: 0; overflow: hidden; text-overflow: ellipsis; white-space: nowrap }
 
 label.in-line { display: flex; align-items: center; justify-content: space-between; gap: 0.75rem; font-weight: 400 }
 label.in-line input { width: auto }
+
+.toasts { --toasts-inset: auto 1rem 4rem auto }

@@ -3,10 +3,14 @@
 import json { Json }
 import storage
 import time { TimeOfDay }
+import widgets/toasts
 import ./local_time
+import ./rules/clock { Instant }
 import ./rules/night { Night }
+import ./rules/outlook { Outlook }
 import ./rules/sample
-import ./rules/tally { Tally }
+import ./rules/server { Outcome }
+import ./rules/tally { Tally, Tap }
 
 data Book is Json { tally: Tally, closing: TimeOfDay, night: Night? = none }
 
@@ -20,9 +24,18 @@ live saved = storage.slot("book", first_book, area: :unsent)
 pub live tally = @saved.value.tally
 pub live closing = @saved.value.closing
 pub live tonight = @saved.value.night
+pub live pace = @tally.pace()
+pub live is_busy = @tally.count(:started) > 0
 
 // This is for drawing. A tap reads the clock afresh, since timers stop while a phone sleeps.
-pub var device_time = Clock.now()
+var device_time = Clock.now()
+
+pub live now: Instant = @tonight?.time_at(@device_time) else @device_time.seconds()
+
+// Until a window is opened, there's no time to patch in.
+pub live closes_at: Instant = @tonight?.closes_at else @now
+pub live minutes_left = max(0, @closes_at - @now) / 60
+pub live outlook = Outlook(@tally, @now, @closes_at)
 
 task follow_the_clock {
   loop {
@@ -31,9 +44,13 @@ task follow_the_clock {
   }
 }
 
-pub fn open_window(closing: TimeOfDay) {
+fn read_clock() -> Moment {
   @device_time = Clock.now()
-  opened_at = @device_time.seconds()
+  @device_time
+}
+
+pub fn open_window(closing: TimeOfDay) {
+  opened_at = read_clock().seconds()
   begin(Night { opened_at, closes_at: local_time.next(closing, opened_at) }, closing)
 }
 
@@ -42,4 +59,29 @@ fn begin(night: Night, closing: TimeOfDay) {
     it.night = night
     it.closing = closing
   })
+}
+
+pub fn start(id: Int) {
+  tapped = read_clock()
+  has_started = @saved.change(it => {
+    night = it.night else return false
+    it.tally.start(id, night.time_at(tapped), night.closes_at)
+  })
+
+  if not has_started {
+    toasts.show("That server can’t be started now.", kind: :warning)
+  }
+}
+
+pub fn record(id: Int, outcome: Outcome) {
+  tapped = read_clock()
+  @saved.change(it => {
+    night = it.night else return
+    it.tally.record(id, outcome, night.time_at(tapped))
+  })
+}
+
+// If another tab has tapped since this one was drawn, that tap isn't the one that she meant.
+pub fn undo(shown: Tap) {
+  @saved.change(it => if it.tally.taps.last() == shown { it.tally.undo() })
 }

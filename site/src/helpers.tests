@@ -1,5 +1,5 @@
 // A test's clock starts just after 09:00.
-import test_tabs { BrowserTab, css, open_tab }
+import test_tabs { BrowserTab, css, open_tab, wait }
 
 pub fn open_until(closing: Str) -> BrowserTab {
   tab = open_tab("/")
@@ -14,3 +14,9 @@ pub fn verdict(tab: BrowserTab) -> Text { text_of(tab, ".verdict > *") }
 
 // The time left, the moment to turn back and the reserve.
 pub fn figures(tab: BrowserTab) -> Text { text_of(tab, ".figures dd") }
+
+pub fn patch(tab: BrowserTab, name: Str, took: Duration, result: Str = "Passed") {
+  tab.click("Start {name}")
+  wait(took)
+  tab.click("{result}: {name}")
+}

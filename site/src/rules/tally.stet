@@ -2,6 +2,7 @@
 // time, so nothing that's done to it can rewind one.
 import json { Json }
 import ./clock { Instant }
+import ./need { Need }
 import ./pace { Pace }
 import ./server { Outcome, Plan, Server, Stage }
 
@@ -34,6 +35,10 @@ pub fn Tally.reserve(self) -> Int { @servers.sum(server => server.reserved()) }
 
 pub fn Tally.count(self, stage: Stage) -> Int { @servers.count(server => server.stage == stage) }
 
+pub fn Tally.at(self, stage: Stage) -> List<Server> {
+  @servers.filter(server => server.stage == stage)
+}
+
 pub fn Tally.pace(self) -> Pace {
   var pace = Pace {}
   for tap in @taps {
@@ -44,6 +49,10 @@ pub fn Tally.pace(self) -> Pace {
   }
 
   pace
+}
+
+pub fn Tally.need(self, plan: Plan) -> Need {
+  Need { patch: @pace().expected(plan.patch), rollback: plan.rollback, reserve: @reserve() }
 }
 
 // Returns false if the server doesn't fit, or is already in the reserve.
@@ -62,12 +71,8 @@ pub fn Tally.start(edit self, id: Int, now: Instant, closes_at: Instant) -> Bool
   }
 
   place = @place_of(id) else return false
-  plan = @servers[place].plan
-  if @servers[place].stage.is_held { return false }
-  if 60 * (@pace().expected(plan.patch) + plan.rollback + @reserve()) > closes_at - now {
-    return false
-  }
-
+  server = @servers[place]
+  if server.stage.is_held or not @need(server.plan).fits(now, closes_at) { return false }
   @mark(place, :started, now, none)
   true
 }

@@ -35,12 +35,11 @@ view OpeningForm() {
 }
 
 view Prospect(closing: TimeOfDay) {
-  live now = book.device_time.seconds()
-  live closes_at = local_time.next(closing, @now)
-  live fitting = Outlook(book.tally, @now, @closes_at).fitting.size
+  live closes_at = local_time.next(closing, book.now)
+  live fitting = Outlook(book.tally, book.now, @closes_at).fitting.size
   live servers = book.tally.servers.size.with_noun("server", "servers")
 
-  "{words.length((@closes_at - @now) / 60)} from now: time for {@fitting} of {@servers}."
+  "{words.length((@closes_at - book.now) / 60)} from now: time for {@fitting} of {@servers}."
 }
 
 view Frontispiece() {

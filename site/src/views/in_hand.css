@@ -1,0 +1,27 @@
+.in-hand { display: grid; grid-template-columns: minmax(0, 1fr); gap: 0.6rem; outline: none }
+
+.slip {
+  display: grid;
+  grid-template: auto 3.25rem 3.25rem / minmax(0, 1fr);
+  align-items: center;
+  gap: 0.3rem;
+  padding: 0.6rem 0.85rem 0.85rem;
+  border: 1px solid var(--rule);
+  background: var(--card);
+  box-shadow: 0 1px 3px #4a35101f;
+}
+
+header { display: grid; grid-template-columns: 1fr auto; align-items: baseline }
+h3 { grid-column: 1 / -1; font-size: 1.6rem; line-height: 1.15; overflow-wrap: anywhere }
+
+.results { display: grid; grid-template-columns: 3fr 2fr; gap: 0.6rem; align-self: stretch }
+.results :global(button) { width: 100%; font-size: 1.2rem }
+
+.elapsed { align-self: end; text-align: center }
+.track { height: 5px; margin-bottom: 0.3rem; background: var(--paper-shade) }
+.track div { height: 100%; background: var(--night) }
+.over .track div { background: var(--ribbon) }
+.over p { color: var(--ribbon) }
+
+.failure { display: grid; grid-template-columns: 1fr auto; align-items: center; gap: 0.75rem }
+.failure p { font-size: 0.95rem; line-height: 1.25; color: var(--ribbon); overflow-wrap: anywhere }

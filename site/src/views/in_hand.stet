@@ -1,0 +1,83 @@
+// The card for the server that she's patching, or should patch next.
+import ../book
+import ../local_time { hour_and_minute }
+import ../rules/server { Server }
+import ./taps { ResultButton, StartButton, Sum }
+
+pub view InHand() {
+  <div class="in-hand" tabindex="-1">
+    for server in book.tally.at(:started) { <UnderWay server={server}/> }
+    if not book.is_busy {
+      if book.outlook.fitting.first() is some(server) {
+        <Next server={server}/>
+      } else if book.outlook.verdict == :full {
+        <NearestMiss/>
+      }
+    }
+    for server in book.tally.at(:failed) {
+      <div class="failure">
+        <p>
+          "{server.plan.name} failed, and still holds {server.plan.rollback} min of the reserve."
+        </p>
+        <ResultButton server={server} outcome={:rolled_back}/>
+      </div>
+    }
+  </div>
+}
+
+view Next(server: Server) {
+  live need = book.tally.need(server.plan)
+  live is_in_turn = book.tally.at(:waiting).first() == server
+
+  <Slip
+    server={server}
+    caption={if @is_in_turn { "Next" } else { "Next that fits" }}
+    note="start by {hour_and_minute(@need.latest_start(book.closes_at))}"
+  >
+    <Sum need={@need}/>
+    <StartButton server={server}/>
+  </Slip>
+}
+
+view NearestMiss() {
+  live shortest = book.tally.at(:waiting)
+    .min_by(server => server.plan.rollback + book.pace.expected(server.plan.patch))
+
+  if @shortest is some(server) {
+    <Slip server={server} caption="The shortest left" note="doesn’t fit">
+      <Sum need={book.tally.need(server.plan)}/>
+      <StartButton server={server}/>
+    </Slip>
+  }
+}
+
+// The results take the place of the sum, and not of Start, so a stray second tap lands on nothing.
+view UnderWay(server: Server) {
+  live started_at = book.tally.started_at(server.id) else book.now
+  live seconds = max(0, book.now - @started_at)
+  live expected = book.pace.expected(server.plan.patch)
+
+  <Slip server={server} caption="Patching" note="since {hour_and_minute(@started_at)}">
+    <div class="results">
+      <ResultButton server={server} outcome={:passed}/>
+      <ResultButton server={server} outcome={:failed}/>
+    </div>
+    <div class="elapsed" class.over={@seconds > 60 * @expected}>
+      <div class="track">
+        <div style.width="{min(100.0, F64(@seconds) / F64(@expected) / 0.6)}%"></div>
+      </div>
+      <p class="aside">"{@seconds / 60} min gone, of about {@expected}"</p>
+    </div>
+  </Slip>
+}
+
+view Slip(server: Server, caption: Str, note: Str, children: view()) {
+  <article class="slip">
+    <header>
+      <span class="caption">{caption}</span>
+      <span class="aside">{note}</span>
+      <h3>{server.plan.name}</h3>
+    </header>
+    children()
+  </article>
+}

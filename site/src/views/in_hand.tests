@@ -1,0 +1,97 @@
+import test_tabs { open_tab, wait }
+import ../helpers { figures, open_until, patch, text_of, verdict }
+
+with test_tabs
+
+test "a start adds to the reserve, and a slow pass lengthens the next estimate" {
+  tab = open_until("10:00")
+  expect text_of(tab, ".sum") == "6 patching + 3 rollback + 0 reserve = 9 needed ≤ 60 min left"
+  tab.click("Start web-01")
+  expect figures(tab) == "1 h | 09:57 | 3 min"
+  expect verdict(tab)
+    == "One more after this. | At this pace, there’s time for 5 of the 11 waiting."
+  wait(9m)
+  expect text_of(tab, ".elapsed.over") == "9 min gone, of about 6"
+  tab.click("Passed: web-01")
+  expect text_of(tab, ".slip header > *") == "Next | start by 09:45 | web-02"
+  expect text_of(tab, ".sum") == "9 patching + 3 rollback + 3 reserve = 15 needed ≤ 51 min left"
+}
+
+test "a server is offered until its last second, and then a shorter one, and then none" {
+  tab = open_until("09:10")
+  wait(1m)
+  expect tab.is_enabled("Start web-01")
+  wait(1s)
+  expect text_of(tab, ".slip header > *") == "Next that fits | start by 09:03 | cache-01"
+  wait(3m)
+  expect text_of(tab, ".slip h3") == "bastion"
+  expect text_of(tab, ".sum") == "4 patching + 2 rollback + 0 reserve = 6 needed > 5 min left"
+  expect tab.is_disabled("Can’t start: 1 min short")
+}
+
+test "a failed server holds its share until it's rolled back" {
+  tab = open_until("10:00")
+  patch(tab, "web-01", 1m, result: "Failed")
+  patch(tab, "web-02", 6m)
+  expect text_of(tab, ".failure p") == "web-01 failed, and still holds 3 min of the reserve."
+  expect figures(tab) == "53 min | 09:54 | 6 min"
+  tab.click("Rolled back: web-01")
+  expect figures(tab) == "53 min | 09:57 | 3 min"
+}
+
+test "a patch that overruns is warned of, and its result is taken after closing" {
+  tab = open_until("09:10")
+  tab.click("Start web-01")
+  expect text_of(tab, ".verdict h2") == "Make this the last."
+  wait(8m + 1s)
+  expect verdict(tab) == "Past turning back. | A full rollback from now would end 2 min late."
+  wait(2m)
+  tab.click("Failed: web-01")
+  expect verdict(tab) == "The window has closed. | 0 of 12 passed. 1 failed, not rolled back."
+}
+
+test "undo restores the tally, even after a reload, and the clock goes on" {
+  tab = open_until("10:00")
+  patch(tab, "web-01", 2m)
+  wait(1m)
+  tab.reload()
+  expect text_of(tab, ".undo-bar p") == "web-01 passed at 09:02"
+  tab.click("Undo")
+  expect text_of(tab, ".elapsed") == "3 min gone, of about 6"
+  tab.click("Undo")
+  expect figures(tab) == "57 min | 10:00 | 0 min"
+  expect text_of(tab, ".clock") == "09:03:00"
+  expect tab.is_disabled("Undo")
+}
+
+test "a double tap counts once" {
+  tab = open_until("10:00")
+  patch(tab, "web-01", 1m)
+  tab.double_click("Undo")
+  expect text_of(tab, ".undo-bar p") == "web-01 started at 09:00"
+}
+
+test "two tabs keep one tally" {
+  first = open_until("10:00")
+  second = open_tab("/")
+  first.click("Start web-01")
+  second.click("Passed: web-01")
+  first.click("Start web-02")
+  expect figures(second) == "1 h | 09:54 | 6 min"
+}
+
+test "a tab that has missed another's tap neither repeats nor undoes it" {
+  tab = open_until("10:00")
+  patch(tab, "web-01", 1m)
+  tab.click("Start web-02")
+  elsewhere = tab.stored(:unsent, "book") else panic("the book is saved")
+  for stale_button in ["Start web-02", "Undo"] {
+    tab.click("Undo")
+    tab.store(:unsent, "book", elsewhere, is_heard: false)
+    tab.click(stale_button)
+    expect tab.stored(:unsent, "book") == elsewhere
+    expect text_of(tab, ".undo-bar p") == "web-02 started at 09:01"
+  }
+
+  expect tab.is_visible("That server can’t be started now.")
+}
