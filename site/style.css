@@ -18,6 +18,7 @@
   --popover: #fbf5e6;
   --muted: #ece1c6;
   --accent: #ece1c6;
+  --secondary: #ece1c6;
   --foreground: #2a241c;
   --muted-foreground: #675b48;
   --border: #cdbf9f;

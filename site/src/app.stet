@@ -5,7 +5,7 @@ import ./views/title_page { TitlePage }
 
 view Page() {
   <main class="book light">
-    if book.tonight is none { <TitlePage/> } else { <NightPage/> }
+    if book.tonight is some(night) { <NightPage night={night}/> } else { <TitlePage/> }
     <toasts.ToastList/>
   </main>
 }

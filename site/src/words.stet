@@ -1,5 +1,6 @@
 // The page's sentences.
 import ./rules/outlook { Outlook, Verdict }
+import ./rules/pace { Pace }
 import ./rules/tally { Tally }
 
 pub fn length(minutes: Int) -> Text {
@@ -44,4 +45,18 @@ pub fn standing(tally: Tally) -> Text {
 
   if tally.count(:started) > 0 { sentence.add(" {tally.count(:started)} under way.") }
   sentence
+}
+
+pub fn pace_note(pace: Pace) -> Text {
+  if pace.patches == 0 { return "Going by the plan until a patch has been timed." }
+  over = pace.percent() - 100
+  comparison = if over == 0 {
+    "as planned"
+  } else if over > 0 {
+    "{over}% over plan"
+  } else {
+    "{-over}% under plan"
+  }
+
+  "Tonight’s pace: {comparison}, from {pace.patches.with_noun("patch", "patches")}."
 }

@@ -15,6 +15,7 @@ pub type Verdict =
 pub data Outlook {
   verdict: Verdict,
   turn_back_at: Int,
+  busy_seconds: Int,
   fitting: List<Server>,  // The waiting servers that should still get their turn, in order.
 }
 
@@ -24,7 +25,7 @@ pub fn Outlook.new(tally: Tally, now: Instant, closes_at: Instant) -> Outlook {
   claim (result.verdict == :too_late) == (result.turn_back_at < now < closes_at)
   claim (result.verdict == :fits) == any server in tally.servers {
     server.stage == :waiting
-      and now + busy_seconds(tally, now) + cost(server, tally.pace()) <= result.turn_back_at
+      and now + seconds_to_finish(tally, now) + cost(server, tally.pace()) <= result.turn_back_at
   }
 
   // The page never promises a server that it would then refuse to start.
@@ -36,7 +37,8 @@ pub fn Outlook.new(tally: Tally, now: Instant, closes_at: Instant) -> Outlook {
   }
 
   turn_back_at = closes_at - 60 * tally.reserve()
-  spare_seconds = turn_back_at - now - busy_seconds(tally, now)
+  busy_seconds = seconds_to_finish(tally, now)
+  spare_seconds = turn_back_at - now - busy_seconds
   fitting = fit_in(spare_seconds, tally.servers, tally.pace())
   verdict: Verdict = if now >= closes_at {
     :closed
@@ -52,12 +54,12 @@ pub fn Outlook.new(tally: Tally, now: Instant, closes_at: Instant) -> Outlook {
     :none_waiting
   }
 
-  Outlook { verdict, turn_back_at, fitting }
+  Outlook { verdict, turn_back_at, busy_seconds, fitting }
 }
 
 // How much longer the patches that are under way should take. One that has overrun could end at any
 // moment, so it adds nothing.
-pub fn busy_seconds(tally: Tally, now: Instant) -> Int {
+fn seconds_to_finish(tally: Tally, now: Instant) -> Int {
   claim result >= 0
 
   pace = tally.pace()

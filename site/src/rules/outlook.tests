@@ -41,7 +41,7 @@ test "the last moment to turn back is still in time, and the next second isn't" 
 test "two patches that are under way are counted one after the other" {
   var tally = four_servers()
   expect tally.start(1, 20 * 60, closing) and tally.start(2, 20 * 60, closing)
-  expect busy_seconds(tally, 20 * 60) == 35 * 60
+  expect Outlook(tally, 20 * 60, closing).busy_seconds == 35 * 60
   expect Outlook(tally, 20 * 60, closing).verdict == :overrunning
 }
 

@@ -4,7 +4,7 @@
   display: grid;
   grid-template: auto 3.25rem 3.25rem / minmax(0, 1fr);
   align-items: center;
-  gap: 0.3rem;
+  gap: 0.45rem;
   padding: 0.6rem 0.85rem 0.85rem;
   border: 1px solid var(--rule);
   background: var(--card);

@@ -1,15 +1,20 @@
 import ../book
 import ../local_time { hour_and_minute }
+import ../rules/night { Night }
 import ../words
 import ./in_hand { InHand }
+import ./ribbon { Timeline }
+import ./strokes { Strokes }
 import ./taps { UndoBar }
 
-pub view NightPage() {
+pub view NightPage(night: Night) {
   <section class="leaf">
     <RunningHead/>
     <Verdict/>
     <Figures/>
+    <Timeline night={night}/>
     <InHand/>
+    <Strokes/>
     <UndoBar/>
   </section>
 }

@@ -1,5 +1,5 @@
-.result { white-space: nowrap; border-color: currentColor }
-.result.passed { color: var(--card); background: var(--green); border-color: var(--green) }
+.result { white-space: nowrap }
+.result.passed { color: var(--card); background: var(--green) }
 .result.failed { color: var(--ribbon) }
 .large:disabled { opacity: 1; color: var(--ribbon); background: none; border: 1px dashed; box-shadow: none }
 
