@@ -5,7 +5,7 @@ import storage
 import time { TimeOfDay }
 import widgets/toasts
 import ./local_time
-import ./rules/clock { Instant }
+import ./rules/clock { Instant, PracticeClock, Speed }
 import ./rules/night { Night }
 import ./rules/outlook { Outlook }
 import ./rules/sample
@@ -24,6 +24,7 @@ live saved = storage.slot("book", first_book, area: :unsent)
 pub live tally = @saved.value.tally
 pub live closing = @saved.value.closing
 pub live tonight = @saved.value.night
+pub live is_practice = @tonight?.practice is not none
 pub live pace = @tally.pace()
 pub live is_busy = @tally.count(:started) > 0
 
@@ -38,8 +39,11 @@ pub live minutes_left = max(0, @closes_at - @now) / 60
 pub live outlook = Outlook(@tally, @now, @closes_at)
 
 task follow_the_clock {
+  restart on @is_practice
+
+  tick = if @is_practice { 100ms } else { 1s }
   loop {
-    await sleep(Clock.now().round_down(1s) + 1s - Clock.now())
+    await sleep(Clock.now().round_down(tick) + tick - Clock.now())
     @device_time = Clock.now()
   }
 }
@@ -54,10 +58,43 @@ pub fn open_window(closing: TimeOfDay) {
   begin(Night { opened_at, closes_at: local_time.next(closing, opened_at) }, closing)
 }
 
+pub fn open_practice(opening: TimeOfDay, closing: TimeOfDay) {
+  read_at = read_clock()
+  opened_at = local_time.next(opening, read_at.seconds())
+  practice = PracticeClock { reading: opened_at, read_at, speed: :fast }
+  begin(Night { opened_at, closes_at: local_time.next(closing, opened_at), practice }, closing)
+}
+
 fn begin(night: Night, closing: TimeOfDay) {
   @saved.change(it => {
+    // Another tab may have begun already, and its taps belong to its own clock.
+    if it.night is not none { return }
     it.night = night
     it.closing = closing
+  })
+}
+
+// While she was being asked, another tab may have closed that night and opened a new one.
+pub fn close(asked_about: Night) {
+  @saved.change(it => {
+    if it.night?.opened_at != asked_about.opened_at { return }
+    it.night = none
+    it.tally.clear()
+  })
+}
+
+pub fn set_speed(speed: Speed) {
+  tapped = read_clock()
+  @saved.change(it => {
+    if edit it.night is some(night) and edit night.practice is some(clock) {
+      clock.set_speed(speed, tapped)
+    }
+  })
+}
+
+pub fn skip_ahead(minutes: u8) {
+  @saved.change(it => {
+    if edit it.night is some(night) and edit night.practice is some(clock) { clock.skip(minutes) }
   })
 }
 

@@ -115,6 +115,15 @@ pub fn Tally.undo(edit self) {
   @servers[place].stage = tap.was
 }
 
+// Readies the same batch for another night.
+pub fn Tally.clear(edit self) {
+  claim @reserve() == 0 and @taps.is_empty()
+  claim @servers.map(server => server.plan) == old @servers.map(server => server.plan)
+
+  @taps.clear()
+  @servers = @servers.map(server => Server { ..server, stage: :waiting })
+}
+
 // This server is now at this stage, and nothing else about the batch has changed.
 spec fn is_marked(was: Tally, now: Tally, id: Int, stage: Stage) -> Bool {
   place = was.place_of(id) else return false

@@ -2,7 +2,9 @@ import ../book
 import ../local_time { hour_and_minute }
 import ../rules/night { Night }
 import ../words
+import ./closing { CloseButton }
 import ./in_hand { InHand }
+import ./practice { PracticeControls }
 import ./ribbon { Timeline }
 import ./strokes { Strokes }
 import ./taps { UndoBar }
@@ -10,11 +12,13 @@ import ./taps { UndoBar }
 pub view NightPage(night: Night) {
   <section class="leaf">
     <RunningHead/>
+    if night.practice is some(clock) { <PracticeControls clock={clock}/> }
     <Verdict/>
     <Figures/>
     <Timeline night={night}/>
     <InHand/>
     <Strokes/>
+    <CloseButton/>
     <UndoBar/>
   </section>
 }
@@ -24,7 +28,7 @@ view RunningHead() {
     <h1 class="caption">"One More Before Morning"</h1>
     <p class="clock" role="timer">
       {hour_and_minute(book.now)}
-      <small>":{(book.now % 60).zero_pad(2)}"</small>
+      if not book.is_practice { <small>":{(book.now % 60).zero_pad(2)}"</small> }
     </p>
   </header>
 }

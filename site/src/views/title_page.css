@@ -28,3 +28,5 @@ form {
   padding-top: 1rem;
   border-top: 3px double var(--rule);
 }
+
+form + form { border-top: 1px solid var(--rule) }

@@ -18,6 +18,7 @@ pub view TitlePage() {
 
 view OpeningForm() {
   var closing: TimeOfDay? = book.closing
+  var pretended = TimeOfDay.of(2, 0, 0)
 
   <form on.submit={book.open_window(@closing else return)}>
     <label class="in-line">
@@ -31,6 +32,14 @@ view OpeningForm() {
       }
     </p>
     <button class="primary large" disabled={@closing is none}>"Begin tonight’s tally"</button>
+  </form>
+  <form on.submit={book.open_practice(@pretended else return, @closing else return)}>
+    <label class="in-line">
+      "Or pretend that it’s" <input type="time" required value={edit @pretended}/>
+    </label>
+    <button class="large" disabled={@closing is none or @pretended is none}>
+      "Practice on a fast clock"
+    </button>
   </form>
 }
 

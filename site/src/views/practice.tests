@@ -1,0 +1,60 @@
+import test_tabs { open_tab, wait }
+import ../helpers { figures, patch, text_of }
+
+with test_tabs
+
+test "practice begins at two in the morning, and a second is a minute" {
+  tab = open_tab("/")
+  tab.click("Practice on a fast clock")
+  expect figures(tab) == "2 h | 04:00 | 0 min"
+  patch(tab, "web-01", 12s)
+  expect text_of(tab, ".clock") == "02:12"
+  expect text_of(tab, ".sum") == "12 patching + 3 rollback + 3 reserve = 18 needed ≤ 108 min left"
+}
+
+test "the practice clock pauses, skips and slows, and undo doesn't rewind it" {
+  tab = open_tab("/")
+  tab.type("Or pretend that it’s", "23:50")
+  tab.click("Practice on a fast clock")
+  tab.click("Start web-01")
+  wait(3s)
+  tab.click("Pause")
+  wait(1m)
+  tab.reload()
+  expect text_of(tab, ".clock") == "23:53"
+  tab.click("+5 min")
+  tab.click("15×")
+  wait(12s)
+  tab.click("Undo")
+  expect text_of(tab, ".clock") == "00:01"
+  expect figures(tab) == "3 h 59 min | 04:00 | 0 min"
+}
+
+test "nothing from a practice is carried into the real night" {
+  tab = open_tab("/")
+  tab.click("Practice on a fast clock")
+  patch(tab, "web-01", 2s)
+  tab.click("End practice")
+  tab.click("Keep it open")
+  expect text_of(tab, ".tally dt") == "1 passed"
+  tab.click("End practice")
+  tab.click("Clear the tally")
+  tab.type("The window closes at", "10:00")
+  tab.click("Begin tonight’s tally")
+  expect text_of(tab, ".clock") == "09:00:02"
+  expect text_of(tab, ".sum") == "6 patching + 3 rollback + 0 reserve = 9 needed ≤ 59 min left"
+  expect tab.is_disabled("Undo")
+}
+
+test "an old question about a practice can't close the real night" {
+  forgotten = open_tab("/")
+  forgotten.click("Practice on a fast clock")
+  forgotten.click("End practice")
+  tab = open_tab("/")
+  for button in ["End practice", "Clear the tally", "Begin tonight’s tally", "Start web-01"] {
+    tab.click(button)
+  }
+
+  forgotten.click("Clear the tally")
+  expect tab.is_visible("Passed: web-01")
+}
