@@ -76,3 +76,12 @@ label.in-line { display: flex; align-items: center; justify-content: space-betwe
 label.in-line input { width: auto }
 
 .toasts { --toasts-inset: auto 1rem 4rem auto }
+dialog[data-side="bottom"] { max-width: 34rem; margin-inline: auto }
+
+/* Lists are set like a book's contents, with dots leading from a name to what's said of it. */
+.contents { margin: 0; padding: 0; list-style: none }
+.entry { display: flex; align-items: center; gap: 0.4rem; width: 100%; min-height: 2.75rem; text-align: start }
+.entry > * { flex: none }
+.entry > svg { color: var(--faded) }
+.entry .name { display: flex; flex: 1; align-items: baseline; gap: 0.4rem; font-size: 1.1rem; overflow-wrap: anywhere }
+.entry .name::after { content: ""; flex: 1; border-bottom: 2px dotted var(--rule) }

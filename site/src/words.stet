@@ -30,7 +30,7 @@ pub fn explanation(outlook: Outlook, tally: Tally, now: Int) -> Text {
     :fits if fitting == waiting => "At this pace, there’s time for all {waiting} waiting."
     :fits => "At this pace, there’s time for {fitting} of the {waiting} waiting."
     :full => "That leaves {waiting.with_noun("server", "servers")} for another night."
-    :overrunning => "It should end after the last moment to turn back."
+    :overrunning => "It’s likely to end too late to turn back."
     :too_late =>
       "A full rollback from now would end {length((now - outlook.turn_back_at).ceil_div(60))} late."
     :none_waiting | :closed => standing(tally)

@@ -6,6 +6,7 @@ import ./closing { CloseButton }
 import ./in_hand { InHand }
 import ./practice { PracticeControls }
 import ./ribbon { Timeline }
+import ./servers { Servers }
 import ./strokes { Strokes }
 import ./taps { UndoBar }
 
@@ -18,8 +19,11 @@ pub view NightPage(night: Night) {
     <Timeline night={night}/>
     <InHand/>
     <Strokes/>
-    <CloseButton/>
     <UndoBar/>
+  </section>
+  <section class="leaf">
+    <Servers/>
+    <CloseButton/>
   </section>
 }
 
