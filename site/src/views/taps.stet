@@ -5,21 +5,14 @@ import ../local_time { hour_and_minute }
 import ../rules/need { Need }
 import ../rules/server { Outcome, Server }
 
-// A tap often brings the next server's button under the finger, so a double tap counts only once.
-view TapButton(on.tap, children: view(), ...button) {
-  <button type="button" on.click={if event.click_count <= 1 { on.tap() }} ...>
-    children()
-  </button>
-}
-
 pub view StartButton(server: Server, on.done) {
   live need = book.tally.need(server.plan)
   live fits = @need.fits(book.now, book.closes_at)
 
-  <TapButton
+  <button
     class="primary large"
     disabled={not @fits}
-    on.tap={
+    on.click={
       book.start(server.id)
       on.done()
     }
@@ -31,14 +24,14 @@ pub view StartButton(server: Server, on.done) {
         "Can’t start: {@need.total() - book.minutes_left} min short"
       }
     </span>
-  </TapButton>
+  </button>
 }
 
 pub view ResultButton(server: Server, outcome: Outcome, on.done) {
-  <TapButton
+  <button
     class="result {outcome.name}"
     aria-label="{outcome.label}: {server.plan.name}"
-    on.tap={
+    on.click={
       book.record(server.id, outcome)
       on.done()
     }
@@ -49,7 +42,7 @@ pub view ResultButton(server: Server, outcome: Outcome, on.done) {
       :rolled_back => <Icon name={icons.rotate_ccw}/>
     }
     {outcome.label}
-  </TapButton>
+  </button>
 }
 
 // The starting rule, written out so that she can check it.
@@ -71,6 +64,7 @@ view Term(minutes: Int, name: Str) {
   <span>"{minutes} " <small>{name}</small></span>
 }
 
+// A double tap undoes one tap, since a start that's undone by mistake loses its time for good.
 pub view UndoBar() {
   live latest = book.tally.taps.last()
 
@@ -82,9 +76,13 @@ pub view UndoBar() {
         "Nothing tapped yet"
       }
     </p>
-    <TapButton class="ghost" disabled={@latest is none} on.tap={book.undo(@latest else return)}>
+    <button
+      class="ghost"
+      disabled={@latest is none}
+      on.click={if event.click_count <= 1 { book.undo(@latest else return) }}
+    >
       <Icon name={icons.undo_2}/>
       "Undo"
-    </TapButton>
+    </button>
   </footer>
 }
