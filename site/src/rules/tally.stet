@@ -15,6 +15,12 @@ pub data Tap is Json {
 }
 
 pub type Tally { pub readonly servers: List<Server>, pub readonly taps: List<Tap>, next_id: Int }
+  // A tap can only ever mean one server.
+  claim every server in @servers { server.id < @next_id }
+  // allow(slow-guard): A batch is what one person patches by hand in a night.
+  claim every later in 0..@servers.size {
+    every earlier in 0..later { @servers[earlier].id != @servers[later].id }
+  }
 
 pub Tally is Json
 
@@ -113,6 +119,46 @@ pub fn Tally.undo(edit self) {
   tap = @taps.pop() else return
   place = @place_of(tap.server) else return
   @servers[place].stage = tap.was
+}
+
+// Two servers with one name would be tapped in mistake for each other.
+pub fn Tally.is_name_taken(self, name: Str, except_by: Int? = none) -> Bool {
+  @servers.any(server => server.id != except_by and server.plan.name.equals_no_case_ascii(name))
+}
+
+pub fn Tally.add(edit self, plan: Plan) {
+  claim @reserve() == old @reserve()
+
+  if @is_name_taken(plan.name) { return }
+  @servers.push(Server { id: @next_id, plan })
+  @next_id += 1
+}
+
+pub fn Tally.revise(edit self, id: Int, plan: Plan) {
+  claim @servers.map(server => server.stage) == old @servers.map(server => server.stage)
+
+  if @is_name_taken(plan.name, except_by: id) { return }
+  place = @place_of(id) else return
+  @servers[place].plan = plan
+}
+
+// Once a server has been tapped it stays, or the reserve could be shrunk by deleting it.
+pub fn Tally.remove(edit self, id: Int) {
+  claim @reserve() == old @reserve()
+
+  place = @place_of(id) else return
+  if @servers[place].stage == :waiting { _ = @servers.remove(place) }
+}
+
+// Puts a server just ahead of another, or at the end.
+pub fn Tally.move(edit self, id: Int, ahead_of: Int?) {
+  claim is_permutation(@servers, old @servers)
+  claim @reserve() == old @reserve()
+
+  place = @place_of(id) else return
+  moved = @servers.remove(place)
+  new_place = @servers.find_where(server => server.id == ahead_of) else @servers.size
+  @servers.insert(new_place, moved)
 }
 
 // Readies the same batch for another night.

@@ -54,6 +54,37 @@ test "a result that's undone leaves the patch running from its first start" {
   expect tally.pace() == Pace { patches: 1, took_seconds: 720, planned_minutes: 10 }
 }
 
+fn names(tally: Tally) -> Text { tally.servers.map(server => server.plan.name).join(" ") }
+
+test "a server that has been tapped can't be removed" {
+  var tally = three_servers()
+  tally.record(0, :failed, 0)
+  tally.record(1, :rolled_back, 0)
+  for id in 0..3 { tally.remove(id) }
+  expect names(tally) == "ash birch"
+}
+
+test "no two servers share a name" {
+  var tally = three_servers()
+  tally.add(Plan { name: "ASH", patch: 1, rollback: 1 })
+  tally.revise(1, Plan { name: "cedar", patch: 1, rollback: 1 })
+  expect tally == three_servers()
+}
+
+test "undo finds its server after the batch has been edited, and leaves the edits" {
+  var tally = three_servers()
+  tally.record(1, :passed, 0)
+  tally.revise(1, Plan { name: "beech", patch: 20, rollback: 9 })
+  tally.add(Plan { name: "damson", patch: 1, rollback: 1 })
+  tally.move(1, none)
+  tally.move(3, 2)
+  tally.remove(0)
+  expect tally.reserve() == 9
+  tally.undo()
+  expect tally.reserve() == 0
+  expect names(tally) == "damson cedar beech"
+}
+
 type Which = Int where 0 <= it <= 2
 type Pause = Int where 0 <= it <= 1500
 type Step = start(Which) | record(Which, Outcome) | undo | wait(Pause)
