@@ -21,6 +21,8 @@
   --secondary: #ece1c6;
   --foreground: #2a241c;
   --muted-foreground: #675b48;
+  --primary-text: #232c47;
+  --sidebar: #ece1c6;
   --border: #cdbf9f;
 
   --font-sans: "Iowan Old Style", "Palatino Linotype", Palatino, "Book Antiqua", Charter,
@@ -82,6 +84,8 @@ dialog[data-side="bottom"] { max-width: 34rem; margin-inline: auto }
 .contents { margin: 0; padding: 0; list-style: none }
 .entry { display: flex; align-items: center; gap: 0.4rem; width: 100%; min-height: 2.75rem; text-align: start }
 .entry > * { flex: none }
-.entry > svg { color: var(--faded) }
+.entry > svg { width: 1rem; color: var(--faded) }
 .entry .name { display: flex; flex: 1; align-items: baseline; gap: 0.4rem; font-size: 1.1rem; overflow-wrap: anywhere }
 .entry .name::after { content: ""; flex: 1; border-bottom: 2px dotted var(--rule) }
+
+.buttons { display: flex; flex-wrap: wrap; justify-content: center; gap: 0.4rem }

@@ -9,7 +9,7 @@ import ./rules/clock { Instant, PracticeClock, Speed }
 import ./rules/night { Night }
 import ./rules/outlook { Outlook }
 import ./rules/sample
-import ./rules/server { Outcome }
+import ./rules/server { Outcome, Plan }
 import ./rules/tally { Tally, Tap }
 
 data Book is Json { tally: Tally, closing: TimeOfDay, night: Night? = none }
@@ -121,4 +121,17 @@ pub fn record(id: Int, outcome: Outcome) {
 // If another tab has tapped since this one was drawn, that tap isn't the one that she meant.
 pub fn undo(shown: Tap) {
   @saved.change(it => if it.tally.taps.last() == shown { it.tally.undo() })
+}
+
+pub fn add(plans: List<Plan>) {
+  @saved.change(it => for plan in plans { it.tally.add(plan) })
+}
+
+pub fn revise(id: Int, plan: Plan) { @saved.change(it => it.tally.revise(id, plan)) }
+pub fn remove(id: Int) { @saved.change(it => it.tally.remove(id)) }
+pub fn move(id: Int, ahead_of: Int?) { @saved.change(it => it.tally.move(id, ahead_of)) }
+
+// During a night this does nothing, since it would throw the reserve away.
+pub fn replace_batch(plans: List<Plan>) {
+  @saved.change(it => if it.night is none { it.tally = Tally(plans) })
 }

@@ -57,7 +57,7 @@ view ServerSheet(server: Server, on.close) {
         <Sum need={book.tally.need(server.plan)}/>
         if book.is_busy {
           <p class="aside caution">
-            "Another patch is still under way, and this sum leaves no time to finish it."
+            "Another patch is still under way, and this sum doesn’t count the rest of it."
           </p>
         }
         <StartButton server={server} on.done={on.close()}/>

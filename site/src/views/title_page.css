@@ -18,6 +18,7 @@
 
 h1 { font-size: 2.7rem; line-height: 1 }
 h1 em { display: block; font-size: 0.8em; margin-top: 0.1em }
+h2 { font-size: 1.7rem; text-align: center }
 .blurb { max-width: 21rem; margin-inline: auto; text-wrap: balance }
 
 form {

@@ -3,6 +3,7 @@ import ../book
 import ../local_time
 import ../rules/outlook { Outlook }
 import ../words
+import ./batch { Batch }
 
 pub view TitlePage() {
   <section class="leaf title-page">
@@ -14,30 +15,37 @@ pub view TitlePage() {
     </p>
     <OpeningForm/>
   </section>
+  <section class="leaf">
+    <h2>"Tonight’s batch"</h2>
+    <Batch/>
+  </section>
 }
 
 view OpeningForm() {
   var closing: TimeOfDay? = book.closing
   var pretended = TimeOfDay.of(2, 0, 0)
+  live is_ready = @closing is not none and not book.tally.servers.is_empty()
 
   <form on.submit={book.open_window(@closing else return)}>
     <label class="in-line">
       "The window closes at" <input type="time" required value={edit @closing}/>
     </label>
     <p class="aside prospect">
-      if @closing is some(chosen) {
+      if book.tally.servers.is_empty() {
+        "Add a server to begin."
+      } else if @closing is some(chosen) {
         <Prospect closing={chosen}/>
       } else {
         "Give a closing time to begin."
       }
     </p>
-    <button class="primary large" disabled={@closing is none}>"Begin tonight’s tally"</button>
+    <button class="primary large" disabled={not @is_ready}>"Begin tonight’s tally"</button>
   </form>
   <form on.submit={book.open_practice(@pretended else return, @closing else return)}>
     <label class="in-line">
       "Or pretend that it’s" <input type="time" required value={edit @pretended}/>
     </label>
-    <button class="large" disabled={@closing is none or @pretended is none}>
+    <button class="large" disabled={not @is_ready or @pretended is none}>
       "Practice on a fast clock"
     </button>
   </form>

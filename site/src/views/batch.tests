@@ -1,0 +1,81 @@
+import test_tabs { BrowserTab, css, open_tab }
+import ../helpers { text_of, verdict }
+
+with test_tabs
+
+fn own_batch() -> BrowserTab {
+  tab = open_tab("/")
+  tab.click("Clear")
+  tab.click("Discard this batch")
+  tab.click("Add servers")
+  tab.type("Names, one to a line", "ash\nbirch, cedar\n")
+  tab.type("Minutes to patch", "25")
+  tab.click("Add all 3")
+  tab
+}
+
+test "a batch is pasted in, edited and put in order, and the night follows it" {
+  tab = own_batch()
+  tab.click("Edit birch")
+  tab.type("Name", " beech ")
+  tab.type("Minutes to roll back", "8")
+  tab.click("Save")
+  tab.click("Edit cedar")
+  tab.click("Remove")
+  tab.press_in(css(".batch li:first-child button:not(.entry)"), "space")
+  tab.press("down")
+  tab.press("space")
+  tab.reload()
+
+  expect text_of(tab, ".batch .name") == "beech | ash"
+  expect text_of(tab, ".batch .minutes") == "25 · 8 | 25 · 5"
+  expect text_of(tab, ".totals") == "In all, 50 min to patch and 13 min to roll back."
+  tab.click("Begin tonight’s tally")
+  expect tab.is_enabled("Start beech")
+}
+
+test "a form with a mistake says what it is, and can't be sent" {
+  tab = own_batch()
+  tab.click("Add servers")
+  expect tab.is_disabled("Add")
+  for (typed, problem) in [
+    ("oak, Ash", "Ash is already in the batch."),
+    ("oak, OAK", "OAK is listed twice."),
+  ] {
+    tab.type("Names, one to a line", typed)
+    expect text_of(tab, ".problem") == problem and tab.is_disabled("Add all 2")
+  }
+
+  tab.click("Cancel")
+  tab.click("Edit ash")
+  for minutes in ["", "0", "-4", "2.5", "1441"] {
+    tab.type("Minutes to roll back", minutes)
+    expect text_of(tab, ".problem") == "Give whole minutes, from 1 to 1440."
+    expect tab.is_disabled("Save")
+  }
+
+  tab.type("Name", " ")
+  expect text_of(tab, ".problem") == "It needs a name."
+  tab.type("Name", "a".repeat(254))
+  expect text_of(tab, ".problem") == "That’s too long for a name."
+  tab.press("escape")
+  expect text_of(tab, ".batch .name") == "ash | birch | cedar"
+}
+
+test "the sample replaces her batch only if she agrees" {
+  tab = own_batch()
+  tab.click("Use sample")
+  tab.click("Cancel")
+  expect tab.count(css(".batch .name")) == 3
+  tab.click("Use sample")
+  tab.click("Discard this batch")
+  expect tab.count(css(".batch .name")) == 12
+}
+
+test "a night can't begin with no servers" {
+  tab = open_tab("/")
+  tab.click("Clear")
+  tab.click("Discard this batch")
+  expect text_of(tab, ".prospect") == "Add a server to begin."
+  expect tab.is_disabled("Begin tonight’s tally") and tab.is_disabled("Practice on a fast clock")
+}
