@@ -23,6 +23,10 @@
   --muted-foreground: #675b48;
   --primary-text: #232c47;
   --sidebar: #ece1c6;
+  --selected: #ece1c6;
+  --input: #7d7058;
+  --destructive: #9e2a26;
+  --destructive-foreground: #fbf5e6;
   --border: #cdbf9f;
 
   --font-sans: "Iowan Old Style", "Palatino Linotype", Palatino, "Book Antiqua", Charter,

@@ -23,6 +23,7 @@ pub table headline(verdict: Verdict, is_busy: Bool) -> Str {
 }
 
 pub fn explanation(outlook: Outlook, tally: Tally, now: Int) -> Text {
+  if outlook.is_last_call { return last_call((outlook.turn_back_at - now) / 60) }
   waiting = tally.count(:waiting)
   fitting = outlook.fitting.size
   match outlook.verdict {
@@ -35,6 +36,11 @@ pub fn explanation(outlook: Outlook, tally: Tally, now: Int) -> Text {
       "A full rollback from now would end {length((now - outlook.turn_back_at).ceil_div(60))} late."
     :none_waiting | :closed => standing(tally)
   }
+}
+
+fn last_call(minutes: Int) -> Text {
+  if minutes == 0 { return "If you’re turning back, turn back now." }
+  "{minutes} min left to decide whether to turn back."
 }
 
 pub fn standing(tally: Tally) -> Text {

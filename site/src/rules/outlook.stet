@@ -4,6 +4,8 @@ import ./pace { Pace }
 import ./server { Server }
 import ./tally { Tally }
 
+const last_call_seconds = 5 * 60
+
 pub type Verdict =
   | fits  // At least one more server fits, after whatever is under way.
   | full  // Some are waiting, and none of them fits.
@@ -15,6 +17,7 @@ pub type Verdict =
 pub data Outlook {
   verdict: Verdict,
   turn_back_at: Int,
+  is_last_call: Bool,  // There's something to roll back, and that moment is nearly here.
   busy_seconds: Int,
   fitting: List<Server>,  // The waiting servers that should still get their turn, in order.
 }
@@ -54,7 +57,8 @@ pub fn Outlook.new(tally: Tally, now: Instant, closes_at: Instant) -> Outlook {
     :none_waiting
   }
 
-  Outlook { verdict, turn_back_at, busy_seconds, fitting }
+  is_last_call = tally.reserve() > 0 and 0 <= turn_back_at - now <= last_call_seconds
+  Outlook { verdict, turn_back_at, is_last_call, busy_seconds, fitting }
 }
 
 // How much longer the patches that are under way should take. One that has overrun could end at any

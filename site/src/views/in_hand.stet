@@ -2,6 +2,7 @@
 import ../book
 import ../local_time { hour_and_minute }
 import ../rules/server { Server }
+import ./chapters
 import ./taps { ResultButton, StartButton, Sum }
 
 pub view InHand() {
@@ -20,6 +21,11 @@ pub view InHand() {
           "{server.plan.name} failed, and still holds {server.plan.rollback} min of the reserve."
         </p>
         <ResultButton server={server} outcome={:rolled_back}/>
+      </div>
+    }
+    if book.outlook.verdict != :fits and book.tally.reserve() > 0 {
+      <div class="buttons">
+        <button on.click={chapters.turn_to(:way_back)}>"See the way back"</button>
       </div>
     }
   </div>

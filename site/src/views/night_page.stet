@@ -2,11 +2,10 @@ import ../book
 import ../local_time { hour_and_minute }
 import ../rules/night { Night }
 import ../words
-import ./closing { CloseButton }
+import ./chapters { Chapters }
 import ./in_hand { InHand }
 import ./practice { PracticeControls }
 import ./ribbon { Timeline }
-import ./servers { Servers }
 import ./strokes { Strokes }
 import ./taps { UndoBar }
 
@@ -21,10 +20,7 @@ pub view NightPage(night: Night) {
     <Strokes/>
     <UndoBar/>
   </section>
-  <section class="leaf">
-    <Servers/>
-    <CloseButton/>
-  </section>
+  <Chapters/>
 }
 
 view RunningHead() {
@@ -38,7 +34,10 @@ view RunningHead() {
 }
 
 view Verdict() {
-  <div class="verdict" class.alarming={book.outlook.verdict is :overrunning | :too_late}>
+  <div
+    class="verdict"
+    class.alarming={book.outlook.is_last_call or book.outlook.verdict is :overrunning | :too_late}
+  >
     <h2 aria-live="polite">{words.headline(book.outlook.verdict, book.is_busy)}</h2>
     <p class="aside">{words.explanation(book.outlook, book.tally, book.now)}</p>
   </div>

@@ -1,0 +1,44 @@
+// The timetable for rolling everything back at the last possible moment.
+import ./clock { Instant }
+import ./server { Server }
+import ./tally { Tally }
+
+pub data Rollback { server: Server, begin_by: Int }
+
+pub fn timetable(tally: Tally, closes_at: Instant) -> List<Rollback> {
+  claim is_permutation(
+    result.map(step => step.server),
+    tally.servers.filter(server => server.stage.is_held),
+  )
+
+  // The first begins at the moment to turn back, and each ends as the next begins or the window
+  // closes.
+  claim if result.first() is some(first) { first.begin_by == closes_at - 60 * tally.reserve() }
+  claim every i, step in result {
+    step.begin_by + 60 * step.server.reserved() == (result.get(i + 1)?.begin_by else closes_at)
+  }
+
+  var steps = List<Rollback>(), begin_by = closes_at - 60 * tally.reserve()
+  held = newest_first(tally)
+  for done, server in held {
+    invariant steps.map(step => step.server) == held[..done]
+    invariant begin_by == closes_at - 60 * held[done..].sum(later => later.reserved())
+    invariant every i, step in steps {
+      step.begin_by + 60 * step.server.reserved() == (steps.get(i + 1)?.begin_by else begin_by)
+    }
+
+    steps.push(Rollback { server, begin_by })
+    begin_by += 60 * server.reserved()
+  }
+
+  steps
+}
+
+// Changes come off in the opposite order to that in which they went on.
+fn newest_first(tally: Tally) -> List<Server> {
+  claim result.sum(server => server.reserved()) == tally.reserve()
+
+  tally.servers.filter(server => server.stage.is_held).sorted_by(server => {
+    -(tally.taps.find_last_where(tap => tap.server == server.id and not tap.was.is_held) else 0)
+  })
+}

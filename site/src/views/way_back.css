@@ -1,0 +1,15 @@
+ol { outline: none }
+
+li {
+  display: grid;
+  grid-template-columns: 1fr auto;
+  align-items: center;
+  gap: 0.5rem;
+  margin-bottom: 2px;
+  padding: 0.35rem 0 0.35rem 0.75rem;
+  border-left: 6px solid var(--ribbon);
+}
+
+li p { font-size: 1.1rem; line-height: 1.25; overflow-wrap: anywhere }
+small { display: block }
+.late small { color: var(--ribbon) }

@@ -1,0 +1,27 @@
+import ../book
+import ../local_time { hour_and_minute }
+import ../rules/way_back { timetable }
+import ./taps { ResultButton }
+
+pub view WayBack() {
+  live steps = timetable(book.tally, book.closes_at)
+
+  if @steps.is_empty() {
+    <p class="aside">"There’s nothing to roll back."</p>
+  } else {
+    <p class="aside">"If you have to turn back: newest first, one at a time."</p>
+  }
+  <ol class="contents way-back" tabindex="-1">
+    for step in @steps key step.server.id {
+      <li class.late={book.now > step.begin_by}>
+        <p>
+          "{step.server.plan.name} "
+          <small class="aside">
+            "begin by {hour_and_minute(step.begin_by)}, takes {step.server.plan.rollback} min"
+          </small>
+        </p>
+        <ResultButton server={step.server} outcome={:rolled_back}/>
+      </li>
+    }
+  </ol>
+}
