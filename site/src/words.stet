@@ -1,7 +1,7 @@
 // The page's sentences.
 import ./rules/outlook { Outlook, Verdict }
 import ./rules/pace { Pace }
-import ./rules/tally { Tally }
+import ./rules/tally { Tally, Tap }
 
 pub fn length(minutes: Int) -> Text {
   if minutes < 60 { return "{minutes} min" }
@@ -65,4 +65,12 @@ pub fn pace_note(pace: Pace) -> Text {
   }
 
   "Tonight’s pace: {comparison}, from {pace.patches.with_noun("patch", "patches")}."
+}
+
+pub fn mark(tap: Tap) -> Text {
+  match tap.took_seconds {
+    some(seconds) if seconds >= 60 => "{tap.became.label} after {length((seconds + 30) / 60)}"
+    some(seconds) if seconds >= 0 => "{tap.became.label} after {seconds} s"
+    else => tap.became.label
+  }
 }

@@ -1,12 +1,14 @@
 // The night's second page, which has the detail.
 import widgets/tabs
 import ./closing { CloseButton }
+import ./log { CopyButton, NightLog }
 import ./servers { Servers }
 import ./way_back { WayBack }
 
 pub table Chapter | title: Str {
   servers         | "Servers"
   way_back        | "Way back"
+  log             | "Log"
 }
 
 var chapter = Chapter.servers
@@ -33,8 +35,9 @@ pub view Chapters() {
       match @chapter {
         :servers => <Servers/>
         :way_back => <WayBack/>
+        :log => <NightLog/>
       }
     </tabs.Panel>
-    <footer class="buttons"><CloseButton/></footer>
+    <footer class="buttons"><CopyButton/><CloseButton/></footer>
   </section>
 }
