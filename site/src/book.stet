@@ -74,6 +74,12 @@ fn begin(night: Night, closing: TimeOfDay) {
   })
 }
 
+pub fn move_closing(closes_at: Instant) {
+  @saved.change(it => {
+    if edit it.night is some(night) and night.opened_at < closes_at { night.closes_at = closes_at }
+  })
+}
+
 // While she was being asked, another tab may have closed that night and opened a new one.
 pub fn close(asked_about: Night) {
   @saved.change(it => {

@@ -1,7 +1,9 @@
 // The night's second page, which has the detail.
 import widgets/tabs
+import ../rules/night { Night }
 import ./closing { CloseButton }
 import ./log { CopyButton, NightLog }
+import ./plan { NightPlan }
 import ./servers { Servers }
 import ./way_back { WayBack }
 
@@ -9,6 +11,7 @@ pub table Chapter | title: Str {
   servers         | "Servers"
   way_back        | "Way back"
   log             | "Log"
+  plan            | "Plan"
 }
 
 var chapter = Chapter.servers
@@ -18,7 +21,7 @@ pub fn turn_to(wanted: Chapter) {
   Window.scroll_to("second-page")
 }
 
-pub view Chapters() {
+pub view Chapters(night: Night) {
   task begin_at_the_first { @chapter = :servers }
 
   <section class="leaf" id="second-page">
@@ -36,6 +39,7 @@ pub view Chapters() {
         :servers => <Servers/>
         :way_back => <WayBack/>
         :log => <NightLog/>
+        :plan => <NightPlan night={night}/>
       }
     </tabs.Panel>
     <footer class="buttons"><CopyButton/><CloseButton/></footer>

@@ -20,7 +20,7 @@ pub view NightPage(night: Night) {
     <Strokes/>
     <UndoBar/>
   </section>
-  <Chapters/>
+  <Chapters night={night}/>
 }
 
 view RunningHead() {
