@@ -3,9 +3,12 @@ import ../book
 import ../local_time { hour_and_minute }
 import ../rules/server { Server }
 import ./chapters
+import ./closing { Ending }
 import ./taps { ResultButton, StartButton, Sum }
 
 pub view InHand() {
+  live is_settled = not book.is_busy and book.tally.count(:failed) == 0
+
   <div class="in-hand" tabindex="-1">
     for server in book.tally.at(:started) { <UnderWay server={server}/> }
     if not book.is_busy {
@@ -23,7 +26,9 @@ pub view InHand() {
         <ResultButton server={server} outcome={:rolled_back}/>
       </div>
     }
-    if book.outlook.verdict != :fits and book.tally.reserve() > 0 {
+    if @is_settled and book.outlook.verdict is :none_waiting | :closed {
+      <Ending/>
+    } else if book.outlook.verdict != :fits and book.tally.reserve() > 0 {
       <div class="buttons">
         <button on.click={chapters.turn_to(:way_back)}>"See the way back"</button>
       </div>

@@ -1,0 +1,27 @@
+import test_tabs { css, open_tab, wait }
+import ../helpers { open_until, patch, verdict }
+import ../rules/sample
+
+with test_tabs
+
+test "the sun comes up only once no server is left under way or failed" {
+  tab = open_until("12:00")
+  for plan in sample.plans[..11] { patch(tab, plan.name, 1s) }
+  expect verdict(tab) == "One more fits. | There’s time for the one that’s waiting."
+  tab.click("Start bastion")
+  expect verdict(tab) == "This is the last one. | 11 of 12 passed. 1 under way."
+  expect not tab.is_visible("And so to bed.")
+  tab.click("Failed: bastion")
+  expect not tab.is_visible("And so to bed.")
+  tab.click("Rolled back: bastion")
+  expect verdict(tab) == "That’s the batch. | 11 of 12 passed."
+  expect tab.is_visible("And so to bed.")
+}
+
+test "a window that has closed offers to close the book" {
+  tab = open_until("09:01")
+  wait(1m)
+  tab.click(css(".ending button", text: "Close the book"))
+  tab.click("Clear the tally")
+  expect tab.value("The window closes at") == "09:01"
+}
