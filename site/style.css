@@ -40,6 +40,7 @@ body { font-variant-numeric: lining-nums tabular-nums }
 h1, h2, h3, p { margin: 0 }
 h1, h2, h3 { font-weight: 400; letter-spacing: -0.01em }
 button { min-height: 2.75rem; font-weight: 400; touch-action: manipulation }
+button.danger { background: var(--ribbon) }
 button.large { width: 100%; min-height: 3.25rem; font-size: 1.2rem }
 
 /* On a phone the book is one long page. On a desk it lies open, with two. */
@@ -82,6 +83,7 @@ label.in-line { display: flex; align-items: center; justify-content: space-betwe
 label.in-line input { width: auto }
 
 .toasts { --toasts-inset: auto 1rem 4rem auto }
+dialog.confirm p { margin-top: 0.4rem }
 dialog[data-side="bottom"] { max-width: 34rem; margin-inline: auto }
 
 /* Lists are set like a book's contents, with dots leading from a name to what's said of it. */

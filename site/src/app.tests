@@ -1,5 +1,5 @@
 import tasks
-import test_tabs { open_blank_tab, open_tab, wait }
+import test_tabs { css, open_blank_tab, open_tab, wait }
 import time
 import ./helpers { figures, open_until, text_of, verdict }
 
@@ -43,4 +43,25 @@ test "a window that opens in the repeated hour closes in that hour, and not tomo
   tab.visit("/")
   tab.type("The window closes at", "01:50")
   expect text_of(tab, ".prospect") == "40 min from now: time for 4 of 12 servers."
+}
+
+test "every page fits a small phone, even with a long host name" {
+  name = "postgresreplica02.frankfurt.production.internal.example.com"
+  tab = open_tab("/")
+  tab.resize(320, 568)
+  tab.click("Edit web-01")
+  expect not tab.overflows_horizontally(css("dialog"))
+  tab.type("Name", name)
+  tab.click("Save")
+  expect not tab.overflows_horizontally(css("html"))
+  tab.click("Practice on a fast clock")
+  expect tab.bounding_box(css(".clock")).y >= 0.0
+  expect not tab.overflows_horizontally(css(".slip"))
+  tab.click("{name}, should fit")
+  expect not tab.overflows_horizontally(css("dialog"))
+  tab.click("Failed: {name}")
+  for chapter in ["Servers", "Way back", "Log", "Plan"] {
+    tab.click(chapter)
+    expect not tab.overflows_horizontally(css("html"))
+  }
 }

@@ -25,7 +25,7 @@ fn lines_of(tally: Tally) -> List<Line> {
 pub view NightLog() {
   live lines = lines_of(book.tally).reversed()
   live columns = [
-    data_table.column("time", "Time", sortable: false),
+    data_table.column("time", "Time", sortable: false, width: 64),
     data_table.column("server", "Server"),
     data_table.column("mark", "Tap"),
   ]
