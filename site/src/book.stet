@@ -21,6 +21,7 @@ const first_book = Book {
 
 live saved = storage.slot("book", first_book, area: :unsent)
 
+pub live is_unreadable = @saved.is_unreadable
 pub live tally = @saved.value.tally
 pub live closing = @saved.value.closing
 pub live tonight = @saved.value.night

@@ -13,6 +13,9 @@ pub view TitlePage() {
     <p class="blurb">
       "A tally for an overnight patching window. It counts your servers, and keeps enough time in hand to roll them all back."
     </p>
+    if book.is_unreadable {
+      <p class="alert warning" role="alert">"What was saved here couldn’t be read, so this is the sample batch."</p>
+    }
     <OpeningForm/>
   </section>
   <section class="leaf">

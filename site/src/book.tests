@@ -1,0 +1,47 @@
+import test_tabs { css, open_tab, wait }
+import ./helpers { figures, open_until, text_of }
+
+with test_tabs
+
+test "a damaged save is owned up to" {
+  tab = open_tab("/")
+  tab.store(:unsent, "book", "\{\"tally\":")
+  tab.reload()
+  expect tab.is_visible("What was saved here couldn’t be read, so this is the sample batch.")
+}
+
+test "taps are still taken when the phone has no room to save them" {
+  tab = open_until("10:00")
+  tab.set_storage_full(true)
+  tab.click("Start web-01")
+  tab.click("Passed: web-01")
+  tab.click("Start web-02")
+  expect figures(tab) == "1 h | 09:54 | 6 min"
+  expect tab.has_text(css("#notices"), "save")
+}
+
+test "a night of two hundred servers adds up" {
+  opened_at = Clock.now().seconds() - 5 * 3600
+  night = Night { opened_at, closes_at: opened_at + 10 * 3600 }
+  var large = Tally(List.filled_by(200, i => Plan { name: "node-{i}", patch: 4, rollback: 1 }))
+  for id in 0..149 {
+    expect large.start(id, opened_at + 120 * id, night.closes_at)
+    large.record(id, :passed, opened_at + 120 * (id + 1))
+  }
+
+  tab = open_tab("/")
+  tab.store(:unsent, "book", json.encode(Book { ..first_book, tally: large, night }))
+  tab.reload()
+  wait(1m)
+  expect figures(tab) == "4 h 59 min | 11:31 | 2 h 29 min"
+  expect text_of(tab, ".verdict p") == "At this pace, there’s time for 50 of the 51 waiting."
+  expect tab.count(css(".tally path")) == 149
+}
+
+test "tapping at random breaks nothing" {
+  set_time_limit(120s)
+  tab = open_tab("/")
+  tab.click("Practice on a fast clock")
+  tab.click("15×")
+  tab.run_random_steps(80)
+}
