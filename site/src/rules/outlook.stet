@@ -31,7 +31,7 @@ pub fn Outlook.new(tally: Tally, now: Instant, closes_at: Instant) -> Outlook {
       and now + seconds_to_finish(tally, now) + cost(server, tally.pace()) <= result.turn_back_at
   }
 
-  // The page never promises a server that it would then refuse to start.
+  // The page never says that a server fits while it would refuse to start it.
   claim every server in result.fitting {
     server.stage == :waiting
       and now

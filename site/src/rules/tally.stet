@@ -37,7 +37,15 @@ fn Tally.place_of(self, id: Int) -> Size? { @servers.find_where(server => server
 pub fn Tally.get(self, id: Int) -> Server? { @servers[try @place_of(id)] }
 
 // The minutes that it would take to roll back every server that has been touched.
-pub fn Tally.reserve(self) -> Int { @servers.sum(server => server.reserved()) }
+pub fn Tally.reserve(self) -> Int {
+  claim result == @servers.sum(server => if server.stage is :started | :passed | :failed {
+    server.plan.rollback
+  } else {
+    0
+  })
+
+  @servers.sum(server => server.reserved())
+}
 
 pub fn Tally.count(self, stage: Stage) -> Int { @servers.count(server => server.stage == stage) }
 
