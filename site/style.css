@@ -13,27 +13,40 @@
   --ribbon: #9e2a26;
   --ribbon-dark: #771b19;
 
-  --background: #f6eeda;
-  --card: #fbf5e6;
-  --popover: #fbf5e6;
-  --muted: #ece1c6;
-  --accent: #ece1c6;
-  --secondary: #ece1c6;
-  --foreground: #2a241c;
-  --muted-foreground: #675b48;
-  --primary-text: #232c47;
-  --sidebar: #ece1c6;
-  --selected: #ece1c6;
-  --input: #7d7058;
-  --destructive: #9e2a26;
-  --destructive-foreground: #fbf5e6;
-  --border: #cdbf9f;
-
   --font-sans: "Iowan Old Style", "Palatino Linotype", Palatino, "Book Antiqua", Charter,
     "Noto Serif", "Liberation Serif", serif;
   --font-heading: var(--font-sans);
   --font-size: 1.0625rem;
   --radius: 4px;
+}
+
+/* These color Stet's own parts. The book is always light, even on a phone that's in dark mode. */
+:root:has(.light) {
+  --background: var(--paper);
+  --card: #fbf5e6;
+  --popover: #fbf5e6;
+  --muted: var(--paper-shade);
+  --accent: var(--paper-shade);
+  --secondary: var(--paper-shade);
+  --foreground: var(--ink);
+  --muted-foreground: var(--faded);
+  --primary-text: var(--night);
+  --selected: var(--paper-shade);
+  --input: #7d7058;
+  --destructive: var(--ribbon);
+  --destructive-foreground: #fbf5e6;
+  --destructive-soft: #f5ddcd;
+  --success: var(--green);
+  --success-mark: var(--green);
+  --success-soft: #e3e7cc;
+  --warning: #70500c;
+  --warning-mark: #70500c;
+  --warning-soft: #f3e2b3;
+  --border: var(--rule);
+}
+
+@media (max-width: 22rem) {
+  :root { font-size: 90% }
 }
 
 body { font-variant-numeric: lining-nums tabular-nums }
@@ -82,7 +95,7 @@ button.large { width: 100%; min-height: 3.25rem; font-size: 1.2rem }
 label.in-line { display: flex; align-items: center; justify-content: space-between; gap: 0.75rem; font-weight: 400 }
 label.in-line input { width: auto }
 
-.toasts { --toasts-inset: auto 1rem 4rem auto }
+.toasts { --toasts-inset: 0.5rem 1rem auto auto }
 dialog.confirm p { margin-top: 0.4rem }
 dialog[data-side="bottom"] { max-width: 34rem; margin-inline: auto }
 

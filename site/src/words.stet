@@ -28,6 +28,7 @@ pub fn explanation(outlook: Outlook, tally: Tally, now: Int) -> Text {
   fitting = outlook.fitting.size
   match outlook.verdict {
     :fits if waiting == 1 => "There’s time for the one that’s waiting."
+    :fits if fitting == 2 and waiting == 2 => "At this pace, there’s time for the last two."
     :fits if fitting == waiting => "At this pace, there’s time for all {waiting} waiting."
     :fits => "At this pace, there’s time for {fitting} of the {waiting} waiting."
     :full => "That leaves {waiting.with_noun("server", "servers")} for another night."

@@ -10,7 +10,7 @@ fn own_batch() -> BrowserTab {
   tab.click("Add servers")
   tab.type("Names, one to a line", "ash\nbirch, cedar\n")
   tab.type("Minutes to patch", "25")
-  tab.click("Add all 3")
+  tab.click("Add 3 servers")
   tab
 }
 
@@ -43,7 +43,7 @@ test "a form with a mistake says what it is, and can't be sent" {
     ("oak, OAK", "OAK is listed twice."),
   ] {
     tab.type("Names, one to a line", typed)
-    expect text_of(tab, ".problem") == problem and tab.is_disabled("Add all 2")
+    expect text_of(tab, ".problem") == problem and tab.is_disabled("Add 2 servers")
   }
 
   tab.click("Cancel")

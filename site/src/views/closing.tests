@@ -1,4 +1,4 @@
-import test_tabs { css, open_tab, wait }
+import test_tabs { css, wait }
 import ../helpers { open_until, patch, verdict }
 import ../rules/sample
 
@@ -6,7 +6,10 @@ with test_tabs
 
 test "the sun comes up only once no server is left under way or failed" {
   tab = open_until("12:00")
-  for plan in sample.plans[..11] { patch(tab, plan.name, 1s) }
+  expect verdict(tab) == "One more fits. | At this pace, there’s time for all 12 waiting."
+  for plan in sample.plans[..10] { patch(tab, plan.name, 1s) }
+  expect verdict(tab) == "One more fits. | At this pace, there’s time for the last two."
+  patch(tab, "mail-01", 1s)
   expect verdict(tab) == "One more fits. | There’s time for the one that’s waiting."
   tab.click("Start bastion")
   expect verdict(tab) == "This is the last one. | 11 of 12 passed. 1 under way."

@@ -55,7 +55,7 @@ pub view AddDialog(on.close) {
       <footer>
         <button type="button" class="ghost" on.click={on.close()}>"Cancel"</button>
         <button class="primary" disabled={@plans.is_empty() or @problem is not none}>
-          if @names.size > 1 { "Add all {@names.size}" } else { "Add" }
+          if @names.size > 1 { "Add {@names.size} servers" } else { "Add" }
         </button>
       </footer>
     </form>

@@ -14,7 +14,9 @@ pub view TitlePage() {
       "A tally for an overnight patching window. It counts your servers, and keeps enough time in hand to roll them all back."
     </p>
     if book.is_unreadable {
-      <p class="alert warning" role="alert">"What was saved here couldn’t be read, so this is the sample batch."</p>
+      <p class="alert warning" role="alert">
+        "What was saved here couldn’t be read, so this is the sample batch."
+      </p>
     }
     <OpeningForm/>
   </section>
