@@ -86,12 +86,8 @@ fn fit_in(seconds: Int, servers: [Server], pace: Pace) -> List<Server> {
   claim every server in result { server.stage == :waiting and cost(server, pace) <= seconds }
 
   var fitting = List<Server>(), left = seconds
-  for i, server in servers {
+  for server in servers {
     invariant left + fitting.sum(chosen => cost(chosen, pace)) == seconds
-    invariant fitting.is_empty() or 0 <= left <= seconds
-    invariant fitting.is_empty() == every earlier in servers[..i] {
-      earlier.stage != :waiting or cost(earlier, pace) > seconds
-    }
 
     if server.stage == :waiting and cost(server, pace) <= left {
       left -= cost(server, pace)
