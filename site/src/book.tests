@@ -10,6 +10,16 @@ test "a damaged save is owned up to" {
   expect tab.is_visible("What was saved here couldn’t be read, so this is the sample batch.")
 }
 
+test "a stale title page can't put a practice clock on a real night" {
+  tab = open_until("10:00")
+  real_night = tab.stored(:unsent, "book") else panic("the book is saved")
+  tab.click("Close the book")
+  tab.click("Clear the tally")
+  tab.store(:unsent, "book", real_night, is_heard: false)
+  tab.click("Practice on a fast clock")
+  expect figures(tab) == "1 h | 10:00 | 0 min"
+}
+
 test "taps are still taken when the phone has no room to save them" {
   tab = open_until("10:00")
   tab.set_storage_full(true)

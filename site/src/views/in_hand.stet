@@ -75,7 +75,7 @@ view UnderWay(server: Server) {
     </div>
     <div class="elapsed" class.over={@seconds > 60 * @expected}>
       <div class="track">
-        <div style.width="{min(100.0, F64(@seconds) / F64(@expected) / 0.6)}%"></div>
+        <div style.width="{min(100, 100 * @seconds / (60 * @expected))}%"></div>
       </div>
       <p class="aside">"{@seconds / 60} min gone, of about {@expected}"</p>
     </div>

@@ -1,4 +1,4 @@
-import test_tabs { open_tab, wait }
+import test_tabs { css, open_tab, wait }
 import ../helpers { figures, open_until, patch, text_of, verdict }
 
 with test_tabs
@@ -94,4 +94,23 @@ test "a tab that has missed another's tap neither repeats nor undoes it" {
   }
 
   expect tab.is_visible("That server can’t be started now.")
+}
+
+test "a patch's progress is measured against tonight's pace" {
+  tab = open_until("10:00")
+  patch(tab, "web-01", 4m)
+  tab.click("Start web-02")
+  wait(1m)
+  expect text_of(tab, ".slip header > *") == "Patching | since 09:04 | web-02"
+  expect text_of(tab, ".elapsed") == "1 min gone, of about 4"
+  expect tab.attribute(css(".track div"), "style")?.contains("25%") == true
+}
+
+test "the shortest server left is the shortest with its rollback" {
+  tab = open_until("09:05")
+  tab.click("Plan")
+  tab.click("Edit bastion")
+  tab.type("Minutes to roll back", "9")
+  tab.click("Save")
+  expect text_of(tab, ".slip h3") == "cache-01"
 }

@@ -10,6 +10,8 @@ test "the way back runs newest first, and ends as the window closes" {
   patch(tab, "web-01", 1s)
   tab.click("bastion, another night")
   tab.click("Start bastion")
+  tab.click("db-primary, passed")
+  tab.click("Failed: db-primary")
   tab.click("Way back")
   expect tab.texts(css(".way-back p")) == [
     "bastion begin by 09:45, takes 2 min",
@@ -17,7 +19,10 @@ test "the way back runs newest first, and ends as the window closes" {
     "db-primary begin by 09:50, takes 10 min",
   ]
 
-  for name in ["bastion", "web-01", "db-primary"] { tab.click("Rolled back: {name}") }
+  for name in ["bastion", "web-01", "db-primary"] {
+    tab.click(css(".way-back [aria-label='Rolled back: {name}']"))
+  }
+
   expect tab.is_visible("There’s nothing to roll back.")
   expect figures(tab) == "59 min | 10:00 | 0 min"
 }
@@ -30,7 +35,8 @@ test "the last five minutes before turning back are counted down" {
   expect text_of(tab, ".alarming p") == "5 min left to decide whether to turn back."
   wait(5m)
   expect text_of(tab, ".alarming p") == "If you’re turning back, turn back now."
-  wait(1s)
   tab.click("See the way back")
+  expect tab.count(css(".way-back .late")) == 0
+  wait(1s)
   expect text_of(tab, ".way-back .late p") == "web-01 begin by 09:12, takes 3 min"
 }
