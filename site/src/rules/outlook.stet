@@ -28,7 +28,10 @@ pub fn Outlook.new(tally: Tally, now: Instant, closes_at: Instant) -> Outlook {
   claim (result.verdict == :too_late) == (result.turn_back_at < now < closes_at)
   claim (result.verdict == :fits) == any server in tally.servers {
     server.stage == :waiting
-      and now + seconds_to_finish(tally, now) + cost(server, tally.pace()) <= result.turn_back_at
+      and now
+          + seconds_to_finish(tally, now)
+          + 60 * (tally.pace().expected(server.plan.patch) + server.plan.rollback)
+        <= result.turn_back_at
   }
 
   // The page never says that a server fits while it would refuse to start it.
