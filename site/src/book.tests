@@ -1,13 +1,36 @@
 import test_tabs { css, open_tab, wait }
-import ./helpers { figures, open_until, text_of }
+import ./helpers { figures, open_until, patch, text_of }
 
 with test_tabs
+
+const unreadable_notice = "What was saved here couldn’t be read, so this is the sample batch."
 
 test "a damaged save is owned up to" {
   tab = open_tab("/")
   tab.store(:unsent, "book", "\{\"tally\":")
   tab.reload()
-  expect tab.is_visible("What was saved here couldn’t be read, so this is the sample batch.")
+  expect tab.is_visible(unreadable_notice)
+}
+
+// Each of these is well-formed, and is one edit away from a save that the page really made.
+test "a save whose taps and stages disagree is owned up to, and kept aside" {
+  (sound, damaged) = each(
+    (`"stage":"passed"`, `"stage":"waiting"`),
+    (`"rollback":2},"stage":"waiting"`, `"rollback":2},"stage":"failed"`),
+    (`"taps":[`, `"taps":[{"server":99,"was":"waiting","became":"passed","at":0},`),
+    (`"taps":[`, `"taps":[{"server":5,"was":"waiting","became":"waiting","at":0},`),
+    (`"was":"waiting"`, `"was":"rolled_back"`),
+    (`"took_seconds":120`, `"took_seconds":31`),
+  )
+  tab = open_until("10:00")
+  patch(tab, "web-01", 2m)
+  saved_text = tab.stored(:unsent, "book") else panic("the book is saved")
+  expect saved_text.contains(sound)
+  tab.store(:unsent, "book", saved_text.replace(sound, damaged))
+  tab.reload()
+  expect tab.is_visible(unreadable_notice)
+  tab.click("Begin tonight’s tally")
+  expect tab.stored(:unsent, "book.unread") == saved_text.replace(sound, damaged)
 }
 
 test "a stale title page can't put a practice clock on a real night" {

@@ -21,8 +21,33 @@ pub type Tally { pub readonly servers: List<Server>, pub readonly taps: List<Tap
   claim every later in 0..@servers.size {
     every earlier in 0..later { @servers[earlier].id != @servers[later].id }
   }
+  // The reserve goes by the stages, while Undo, the pace and the log go by the taps, so the two
+  // have to tell one story. A save in which they don't can't be read.
+  // allow(slow-guard): As above.
+  claim every server in @servers { server.stage == stage_after(@taps, server.id) }
+  // allow(slow-guard): As above.
+  claim every tap in @taps {
+    any server in @servers { server.id == tap.server }
+  }
+  // allow(slow-guard): As above.
+  claim every i, tap in @taps { can_follow(@taps[..i], tap) }
 
 pub Tally is Json
+
+// Where these taps leave a server.
+fn stage_after(taps: [Tap], id: Int) -> Stage {
+  taps.last_where(tap => tap.server == id)?.became else :waiting
+}
+
+// A tap takes its server on from where the earlier ones left it, and is timed if it ends a patch.
+fn can_follow(earlier: [Tap], tap: Tap) -> Bool {
+  since = earlier.last_where(other => other.server == tap.server)?.at else tap.at
+  tap.was == stage_after(earlier, tap.server)
+    and tap.became != tap.was
+    and tap.became != :waiting
+    and not (tap.became == :started and tap.was.is_held)
+    and tap.took_seconds == if tap.was == :started { some(tap.at - since) } else { none }
+}
 
 pub fn Tally.new(plans: [Plan]) -> Tally {
   Tally {
@@ -117,6 +142,14 @@ pub fn Tally.started_at(self, id: Int) -> Instant? {
 }
 
 fn Tally.mark(edit self, place: Size, stage: Stage, now: Instant, took_seconds: Int?) {
+  proved require @servers.get(place) is some(marked) and can_follow(@taps, Tap {
+    server: marked.id,
+    was: marked.stage,
+    became: stage,
+    at: now,
+    took_seconds,
+  })
+
   edit server = @servers[place]
   @taps.push(Tap { server: server.id, was: server.stage, became: stage, at: now, took_seconds })
   server.stage = stage
@@ -124,9 +157,10 @@ fn Tally.mark(edit self, place: Size, stage: Stage, now: Instant, took_seconds: 
 
 // Takes back the latest tap, if there is one.
 pub fn Tally.undo(edit self) {
-  tap = @taps.pop() else return
-  place = @place_of(tap.server) else return
+  tap = @taps.last() else return
+  place = @place_of(tap.server) else panic("every tap's server is in the batch")
   @servers[place].stage = tap.was
+  _ = @taps.pop()
 }
 
 // Two servers with one name would be tapped in mistake for each other.
