@@ -31,6 +31,14 @@ pub type Tally { pub readonly servers: List<Server>, pub readonly taps: List<Tap
   }
   // allow(slow-guard): As above.
   claim every i, tap in @taps { can_follow(@taps[..i], tap) }
+  // Only a result, an undo or a new night can take a server out of the reserve.
+  claim every method except [record, mark, undo, clear] {
+    every was in old @servers {
+      not was.stage.is_held or any now in @servers { now.id == was.id and now.stage == was.stage }
+    }
+  }
+  // Only an undo or a new night can lose a tap.
+  claim every method except [undo, clear] { @taps.starts_with(old @taps) }
 
 pub Tally is Json
 
@@ -50,6 +58,8 @@ fn can_follow(earlier: [Tap], tap: Tap) -> Bool {
 }
 
 pub fn Tally.new(plans: [Plan]) -> Tally {
+  claim result.taps.is_empty() and result.servers.map(server => server.plan) == plans
+
   Tally {
     servers: List.filled_by(plans.size, id => Server { id, plan: plans[id] }),
     taps: [],
@@ -59,7 +69,12 @@ pub fn Tally.new(plans: [Plan]) -> Tally {
 
 fn Tally.place_of(self, id: Int) -> Size? { @servers.find_where(server => server.id == id) }
 
-pub fn Tally.get(self, id: Int) -> Server? { @servers[try @place_of(id)] }
+pub fn Tally.get(self, id: Int) -> Server? {
+  claim every server in @servers { (result == server) == (server.id == id) }
+  claim if result is some(found) { @servers.has(found) }
+
+  @servers[try @place_of(id)]
+}
 
 // The minutes that it would take to roll back every server that has been touched.
 pub fn Tally.reserve(self) -> Int {
@@ -165,10 +180,21 @@ pub fn Tally.undo(edit self) {
 
 // Two servers with one name would be tapped in mistake for each other.
 pub fn Tally.is_name_taken(self, name: Str, except_by: Int? = none) -> Bool {
+  claim result == any server in @servers {
+    server.id != except_by and server.plan.name.lower_ascii() == name.lower_ascii()
+  }
+
   @servers.any(server => server.id != except_by and server.plan.name.equals_no_case_ascii(name))
 }
 
 pub fn Tally.add(edit self, plan: Plan) {
+  claim if old @is_name_taken(plan.name) {
+    identical(self, old self)
+  } else {
+    @servers == old @servers + [Server { id: old @next_id, plan, stage: :waiting }]
+  }
+
+  claim @taps == old @taps
   claim @reserve() == old @reserve()
 
   if @is_name_taken(plan.name) { return }
@@ -178,6 +204,13 @@ pub fn Tally.add(edit self, plan: Plan) {
 
 pub fn Tally.revise(edit self, id: Int, plan: Plan) {
   claim @servers.map(server => server.stage) == old @servers.map(server => server.stage)
+  spec is_refused = old @is_name_taken(plan.name, except_by: id)
+  claim every i, server in old @servers {
+    @servers[i]
+      == if server.id == id and not is_refused { Server { ..server, plan } } else { server }
+  }
+
+  claim @taps == old @taps
 
   if @is_name_taken(plan.name, except_by: id) { return }
   place = @place_of(id) else return
@@ -186,6 +219,9 @@ pub fn Tally.revise(edit self, id: Int, plan: Plan) {
 
 // Once a server has been tapped it stays, or the reserve could be shrunk by deleting it.
 pub fn Tally.remove(edit self, id: Int) {
+  claim @servers == (old @servers).filter(server => server.id != id or server.stage != :waiting)
+  claim (@get(id) is not none) == any tap in @taps { tap.server == id }
+  claim @taps == old @taps
   claim @reserve() == old @reserve()
 
   place = @place_of(id) else return
@@ -195,12 +231,25 @@ pub fn Tally.remove(edit self, id: Int) {
 // Puts a server just ahead of another, or at the end.
 pub fn Tally.move(edit self, id: Int, ahead_of: Int?) {
   claim is_permutation(@servers, old @servers)
+  claim @servers.filter(server => server.id != id)
+    == (old @servers).filter(server => server.id != id)
+  claim every i, server in @servers {
+    if server.id == id and ahead_of != id {
+      @servers.get(i + 1) == (old @servers).first_where(other => other.id == ahead_of)
+    }
+  }
+
+  claim @taps == old @taps
   claim @reserve() == old @reserve()
 
   place = @place_of(id) else return
   moved = @servers.remove(place)
+  spec others = @servers.filter(server => server.id != id)
+  prove others == (old @servers).filter(server => server.id != id)
   new_place = @servers.find_where(server => server.id == ahead_of) else @servers.size
+  proof filter_join(@servers[..new_place], @servers[new_place..], server => server.id != id)
   @servers.insert(new_place, moved)
+  prove others == @servers.filter(server => server.id != id)
 }
 
 // Readies the same batch for another night.
