@@ -172,6 +172,13 @@ fn Tally.mark(edit self, place: Size, stage: Stage, now: Instant, took_seconds: 
 
 // Takes back the latest tap, if there is one.
 pub fn Tally.undo(edit self) {
+  claim never panics
+  claim if old @taps.last() is some(last) {
+    @taps + [last] == old @taps and is_marked(old self, self, last.server, last.was)
+  } else {
+    identical(self, old self)
+  }
+
   tap = @taps.last() else return
   place = @place_of(tap.server) else panic("every tap's server is in the batch")
   @servers[place].stage = tap.was
@@ -273,4 +280,27 @@ spec fn undone(tally: Tally) -> Tally {
   var earlier = tally
   earlier.undo()
   earlier
+}
+
+// The page never calls this. It's here for its claims, which are about undoing any number of taps,
+// whatever edits came between or after them.
+pub fn undo_back_to(earlier: Tally, later: Tally) -> Tally {
+  // Tally claims that this is so after any taps and edits.
+  proved require later.taps.starts_with(earlier.taps)
+
+  claim result.taps == earlier.taps
+
+  // The edits stay, and each server is back where it stood, or waiting if it's new.
+  claim result.servers.size == later.servers.size and every i, server in later.servers {
+    result.servers[i] == Server { ..server, stage: earlier.get(server.id)?.stage else :waiting }
+  }
+
+  // No server that had been touched by then is missing.
+  claim every server in earlier.servers {
+    server.stage == :waiting or result.get(server.id)?.stage == server.stage
+  }
+
+  var tally = later
+  for _ in earlier.taps.size..later.taps.size { tally.undo() }
+  tally
 }
