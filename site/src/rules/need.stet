@@ -7,4 +7,8 @@ pub fn Need.total(self) -> Int { @patch + @rollback + @reserve }
 
 pub fn Need.latest_start(self, closes_at: Instant) -> Int { closes_at - 60 * @total() }
 
-pub fn Need.fits(self, now: Instant, closes_at: Instant) -> Bool { now <= @latest_start(closes_at) }
+pub fn Need.fits(self, now: Instant, closes_at: Instant) -> Bool {
+  claim result == (60 * (@patch + @rollback + @reserve) <= closes_at - now)
+
+  now <= @latest_start(closes_at)
+}

@@ -27,6 +27,14 @@ pub fn Pace.expected(self, planned: Minutes) -> Int {
 }
 
 pub fn Pace.after_pass(self, planned: Minutes, seconds: Int) -> Pace {
+  claim if seconds < 30 {
+    result == self
+  } else {
+    result.patches == @patches + 1
+      and result.took_seconds == @took_seconds + seconds
+      and result.planned_minutes == @planned_minutes + planned
+  }
+
   if seconds < shortest_patch_seconds { return self }
   Pace {
     patches: @patches + 1,
@@ -37,6 +45,14 @@ pub fn Pace.after_pass(self, planned: Minutes, seconds: Int) -> Pace {
 
 // A patch that was given up may have stopped halfway, so it only counts if it had already overrun.
 pub fn Pace.after_failure(self, planned: Minutes, seconds: Int) -> Pace {
+  claim if seconds <= 60 * @expected(planned) {
+    result == self
+  } else {
+    result.patches == @patches + 1
+      and result.took_seconds == @took_seconds + seconds
+      and result.planned_minutes == @planned_minutes + planned
+  }
+
   // A failure never makes another server look quicker than it did.
   claim every other: Minutes {
     if result.expected(other) returns now {

@@ -94,8 +94,22 @@ pub fn Tally.at(self, stage: Stage) -> List<Server> {
 }
 
 pub fn Tally.pace(self) -> Pace {
+  claim result.patches == timings(self, @taps).patches
+  claim result.took_seconds == timings(self, @taps).took_seconds
+  claim result.planned_minutes == timings(self, @taps).planned_minutes
+
+  // She's never promised a quicker night than she planned, unless a patch really passed early.
+  claim result.took_seconds >= 60 * result.planned_minutes
+    or any tap in @taps { passed_early(self, tap) }
+
   var pace = Pace {}
-  for tap in @taps {
+  for done, tap in @taps {
+    invariant timings(self, @taps[..done]) == Timings {
+      patches: pace.patches,
+      took_seconds: pace.took_seconds,
+      planned_minutes: pace.planned_minutes,
+    }
+
     seconds = tap.took_seconds else continue
     planned = @get(tap.server)?.plan.patch else continue
     if tap.became == :passed { pace = pace.after_pass(planned, seconds) }
@@ -106,6 +120,9 @@ pub fn Tally.pace(self) -> Pace {
 }
 
 pub fn Tally.need(self, plan: Plan) -> Need {
+  claim result.patch == @pace().expected(plan.patch)
+  claim result.rollback == plan.rollback and result.reserve == @reserve()
+
   Need { patch: @pace().expected(plan.patch), rollback: plan.rollback, reserve: @reserve() }
 }
 
@@ -117,7 +134,7 @@ pub fn Tally.start(edit self, id: Int, now: Instant, closes_at: Instant) -> Bool
       and 60 * (old @pace().expected(server.plan.patch) + server.plan.rollback + old @reserve())
         <= closes_at - now)
   claim if result { is_marked(old self, self, id, :started) } else { identical(self, old self) }
-  claim if result { undone(self) == old self }
+  claim if result { undone(self) == old self and @taps.last()?.at == now }
 
   // If the patch takes as long as expected, there's then still time to roll everything back.
   claim if result and @get(id) is some(server) {
@@ -134,7 +151,7 @@ pub fn Tally.start(edit self, id: Int, now: Instant, closes_at: Instant) -> Bool
 // A result is a fact, so it's taken at any hour and from any stage, even if Start was never tapped.
 pub fn Tally.record(edit self, id: Int, outcome: Outcome, now: Instant) {
   claim if old @get(id) is not none { is_marked(old self, self, id, outcome.stage) }
-  claim self == old self or undone(self) == old self
+  claim self == old self or (undone(self) == old self and @taps.last()?.at == now)
 
   // Only a rollback gives time back, and then only that server's share.
   claim if outcome != :rolled_back { @reserve() >= old @reserve() }
@@ -152,6 +169,10 @@ pub fn Tally.record(edit self, id: Int, outcome: Outcome, now: Instant) {
 
 // When this server's patch began, if it's still under way.
 pub fn Tally.started_at(self, id: Int) -> Instant? {
+  claim (result is not none) == (@get(id)?.stage == :started)
+  claim result is none
+    or result == @taps.last_where(tap => tap.server == id and tap.became == :started)?.at
+
   tap = try @taps.last_where(tap => tap.server == id)
   if tap.became == :started { tap.at } else { none }
 }
@@ -274,6 +295,40 @@ spec fn is_marked(was: Tally, now: Tally, id: Int, stage: Stage) -> Bool {
   now.servers.size == was.servers.size and every i, server in was.servers {
     now.servers[i] == if i == place { Server { ..server, stage } } else { server }
   }
+}
+
+spec data Timings { patches: Int = 0, took_seconds: Int = 0, planned_minutes: Int = 0 }
+
+// The patches that count toward the pace, added up. Each runs from a start to its server's next
+// tap.
+spec fn timings(tally: Tally, taps: [Tap]) -> Timings {
+  end = taps.last() else return Timings {}
+  earlier = taps[..taps.size - 1]
+  so_far = timings(tally, earlier)
+  start = earlier.last_where(tap => tap.server == end.server) else return so_far
+  planned = tally.get(end.server)?.plan.patch else return so_far
+  took = end.at - start.at
+  expected = if so_far.planned_minutes <= 0 {
+    planned
+  } else {
+    (planned * so_far.took_seconds).ceil_div(60 * so_far.planned_minutes)
+  }
+
+  counts =
+    (end.became == :passed and took >= 30) or (end.became == :failed and took > 60 * expected)
+  if start.became != :started or not counts { return so_far }
+  Timings {
+    patches: so_far.patches + 1,
+    took_seconds: so_far.took_seconds + took,
+    planned_minutes: so_far.planned_minutes + planned,
+  }
+}
+
+spec fn passed_early(tally: Tally, tap: Tap) -> Bool {
+  tap.became == :passed
+    and tap.took_seconds is some(took)
+    and tally.get(tap.server) is some(server)
+    and took < 60 * server.plan.patch
 }
 
 spec fn undone(tally: Tally) -> Tally {
