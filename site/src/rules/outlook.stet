@@ -1,6 +1,6 @@
 // What the rest of the night looks like, if the servers are patched one at a time.
 import ./clock { Instant }
-import ./pace { Pace }
+import ./pace { Pace, estimate }
 import ./server { Server }
 import ./tally { Tally }
 
@@ -23,29 +23,63 @@ pub data Outlook {
 }
 
 pub fn Outlook.new(tally: Tally, now: Instant, closes_at: Instant) -> Outlook {
+  spec tonight = tally.pace()
   claim result.turn_back_at + 60 * tally.reserve() == closes_at
+  claim result.is_last_call == (tally.reserve() > 0 and now <= result.turn_back_at <= now + 300)
+
+  // One server at a time: the next can't begin until those under way have had their time.
+  claim result.busy_seconds == all_still_due(tally, tonight, now)
+  claim result.fitting
+    == picked(result.turn_back_at - now - result.busy_seconds, tally.servers, tonight)
+
+  // Exactly when each verdict is given.
   claim (result.verdict == :closed) == (now >= closes_at)
   claim (result.verdict == :too_late) == (result.turn_back_at < now < closes_at)
+  claim (result.verdict == :overrunning) == (now <= result.turn_back_at < now + result.busy_seconds)
   claim (result.verdict == :fits) == any server in tally.servers {
     server.stage == :waiting
       and now
-          + seconds_to_finish(tally, now)
-          + 60 * (tally.pace().expected(server.plan.patch) + server.plan.rollback)
+          + result.busy_seconds
+          + 60 * (estimate(tonight, server.plan.patch) + server.plan.rollback)
         <= result.turn_back_at
   }
+
+  claim (result.verdict == :full)
+    == (now < closes_at
+      and now + result.busy_seconds <= result.turn_back_at
+      and result.verdict != :fits
+      and any server in tally.servers { server.stage == :waiting })
+  claim (result.verdict == :none_waiting)
+    == (now < closes_at
+      and now + result.busy_seconds <= result.turn_back_at
+      and every server in tally.servers { server.stage != :waiting })
 
   // The page never says that a server fits while it would refuse to start it.
   claim every server in result.fitting {
     server.stage == :waiting
-      and now
-          + 60 * (tally.pace().expected(server.plan.patch) + server.plan.rollback + tally.reserve())
+      and now + 60 * (tonight.expected(server.plan.patch) + server.plan.rollback + tally.reserve())
         <= closes_at
   }
 
+  // If she patches all that it says should fit, one after another, she can still roll back those
+  // and the rest before closing.
+  claim result.fitting.is_empty()
+    or now + result.busy_seconds + all_both_ways(result.fitting, tonight) + 60 * tally.reserve()
+      <= closes_at
+
+  // It's never calm about a patch that's due to end too late to turn back.
+  claim every server in tally.servers {
+    if tally.started_at(server.id) is some(start)
+        and result.verdict is :fits | :full | :none_waiting {
+      start + 60 * (estimate(tonight, server.plan.patch) + tally.reserve()) <= closes_at
+    }
+  }
+
+  pace = tally.pace()
   turn_back_at = closes_at - 60 * tally.reserve()
-  busy_seconds = seconds_to_finish(tally, now)
+  busy_seconds = seconds_to_finish(tally, pace, now)
   spare_seconds = turn_back_at - now - busy_seconds
-  fitting = fit_in(spare_seconds, tally.servers, tally.pace())
+  fitting = fit_in(spare_seconds, tally.servers, pace)
   verdict: Verdict = if now >= closes_at {
     :closed
   } else if now > turn_back_at {
@@ -66,14 +100,21 @@ pub fn Outlook.new(tally: Tally, now: Instant, closes_at: Instant) -> Outlook {
 
 // How much longer the patches that are under way should take. One that has overrun could end at any
 // moment, so it adds nothing.
-fn seconds_to_finish(tally: Tally, now: Instant) -> Int {
+fn seconds_to_finish(tally: Tally, pace: Pace, now: Instant) -> Int {
   claim result >= 0
+  claim result == all_still_due(tally, pace, now)
+  claim every server in tally.servers { still_due(tally, server, pace, now) <= result }
 
-  pace = tally.pace()
-  tally.servers.filter(server => server.stage == :started).sum(server => {
-    elapsed = now - (tally.started_at(server.id) else now)
-    max(0, 60 * pace.expected(server.plan.patch) - elapsed)
-  })
+  var seconds = 0
+  for done, server in tally.servers {
+    invariant seconds == tally.servers[..done].sum(earlier => still_due(tally, earlier, pace, now))
+
+    if server.stage != :started { continue }
+    start = tally.started_at(server.id) else panic("a server that has started has a tap for it")
+    seconds += max(0, 60 * pace.expected(server.plan.patch) - (now - start))
+  }
+
+  seconds
 }
 
 // A server uses up time at both ends of the night: its patch now, and its rollback before closing.
@@ -83,14 +124,20 @@ fn cost(server: Server, pace: Pace) -> Int {
 
 // Goes down the batch, and passes over any server that's too long for the time that remains.
 fn fit_in(seconds: Int, servers: [Server], pace: Pace) -> List<Server> {
-  claim result.is_empty() or result.sum(server => cost(server, pace)) <= seconds
-  claim result.is_empty()
-    == every server in servers { server.stage != :waiting or cost(server, pace) > seconds }
-  claim every server in result { server.stage == :waiting and cost(server, pace) <= seconds }
+  claim result == picked(seconds, servers, pace)
+  claim result.is_empty() or all_both_ways(result, pace) <= seconds
+  claim result.is_empty() == every server in servers {
+    server.stage != :waiting or both_ways(server, pace) > seconds
+  }
+
+  claim every server in result {
+    server.stage == :waiting and both_ways(server, pace) <= seconds
+  }
 
   var fitting = List<Server>(), left = seconds
-  for server in servers {
-    invariant left + fitting.sum(chosen => cost(chosen, pace)) == seconds
+  for done, server in servers {
+    invariant left + all_both_ways(fitting, pace) == seconds
+    invariant fitting == picked(seconds, servers[..done], pace)
 
     if server.stage == :waiting and cost(server, pace) <= left {
       left -= cost(server, pace)
@@ -99,4 +146,31 @@ fn fit_in(seconds: Int, servers: [Server], pace: Pace) -> List<Server> {
   }
 
   fitting
+}
+
+// The seconds until a server's patch is due to end, if it's under way.
+spec fn still_due(tally: Tally, server: Server, pace: Pace, now: Instant) -> Int {
+  start = tally.started_at(server.id) else return 0
+  max(now, start + 60 * estimate(pace, server.plan.patch)) - now
+}
+
+spec fn all_still_due(tally: Tally, pace: Pace, now: Instant) -> Int {
+  tally.servers.sum(server => still_due(tally, server, pace, now))
+}
+
+// The seconds that it should take to patch a server and to roll it back.
+spec fn both_ways(server: Server, pace: Pace) -> Int {
+  60 * estimate(pace, server.plan.patch) + 60 * server.plan.rollback
+}
+
+spec fn all_both_ways(servers: [Server], pace: Pace) -> Int {
+  servers.sum(server => both_ways(server, pace))
+}
+
+// A waiting server is picked if there's time for it as well as those picked ahead of it.
+spec fn picked(seconds: Int, servers: [Server], pace: Pace) -> [Server] {
+  last = servers.last() else return []
+  ahead = picked(seconds, servers[..servers.size - 1], pace)
+  has_time = all_both_ways(ahead, pace) + both_ways(last, pace) <= seconds
+  if last.stage == :waiting and has_time { ahead + [last] } else { ahead }
 }

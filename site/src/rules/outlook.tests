@@ -45,4 +45,11 @@ test "two patches that are under way are counted one after the other" {
   expect Outlook(tally, 20 * 60, closing).verdict == :overrunning
 }
 
+test "a patch may run too long from the second that it's due to end after turning back" {
+  var tally = four_servers()
+  expect tally.start(1, 0, closing)
+  expect Outlook(tally, 60, 27 * 60).verdict == :full
+  expect Outlook(tally, 60, 27 * 60 - 1).verdict == :overrunning
+}
+
 expect Outlook(Tally([]), 0, closing).verdict == :none_waiting

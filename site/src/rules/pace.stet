@@ -14,7 +14,7 @@ pub data Pace { patches: Int = 0, took_seconds: Int = 0, planned_minutes: Int = 
 
 // How many minutes a patch should take tonight. Until one has been timed, that's its plan.
 pub fn Pace.expected(self, planned: Minutes) -> Int {
-  claim result >= 1
+  claim result >= 1 and result == estimate(self, planned)
   claim if @patches == 0 { result == planned }
 
   // It's the plan scaled by the pace, and rounded up to the next whole minute.
@@ -24,6 +24,14 @@ pub fn Pace.expected(self, planned: Minutes) -> Int {
 
   if @patches == 0 { return planned }
   (planned * @took_seconds).ceil_div(60 * @planned_minutes)
+}
+
+// The same, for claims that add up estimates, since this one can't overflow.
+pub spec fn estimate(pace: Pace, planned: Minutes) -> Int {
+  claim result >= 1
+
+  if pace.patches == 0 { return planned }
+  (planned * pace.took_seconds).ceil_div(60 * pace.planned_minutes)
 }
 
 pub fn Pace.after_pass(self, planned: Minutes, seconds: Int) -> Pace {
