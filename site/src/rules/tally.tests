@@ -84,71 +84,3 @@ test "undo finds its server after the batch has been edited, and leaves the edit
   expect tally.reserve() == 0
   expect names(tally) == "damson cedar beech"
 }
-
-type Which = Int where 0 <= it <= 2
-type Pause = Int where 0 <= it <= 1500
-type Step = start(Which) | record(Which, Outcome) | undo | wait(Pause)
-
-// The model keeps running totals, and undoes a tap by going back to a copy of itself.
-data Model {
-  stages: List<Stage> = [:waiting, :waiting, :waiting],
-  since: List<Int> = [0, 0, 0],
-  took: Int = 0,
-  planned: Int = 0,
-}
-
-const patch_minutes = [10, 20, 5]
-const rollback_minutes = [4, 7, 2]
-
-fn Model.is_touched(self, i: Int) -> Bool { @stages[i] is :started | :passed | :failed }
-
-fn Model.reserve(self) -> Int {
-  [0, 1, 2].filter(i => @is_touched(i)).sum(i => rollback_minutes[i])
-}
-
-fn Model.estimate(self, i: Int) -> Int {
-  if @planned == 0 { return patch_minutes[i] }
-  var minutes = 1
-  while minutes * @planned < patch_minutes[i] * @took { minutes += 1 }
-  minutes
-}
-
-fn Model.record(edit self, i: Int, outcome: Outcome, now: Int) {
-  took = now - @since[i]
-  counts = (outcome == :passed and took >= 30) or (outcome == :failed and took > 60 * @estimate(i))
-  if @stages[i] == :started and counts {
-    @took += took
-    @planned += 60 * patch_minutes[i]
-  }
-
-  @stages[i] = outcome.stage
-}
-
-test "any night agrees with a plain model" (steps: List<Step>) {
-  var tally = three_servers(), model = Model {}, earlier = List<Model>(), now = 0
-  for step in steps {
-    before = copy model
-    match step {
-      :start(i) => {
-        needed = model.estimate(i) + rollback_minutes[i] + model.reserve()
-        fits = not model.is_touched(i) and now + 60 * needed <= closing
-        expect tally.start(i, now, closing) == fits
-        if fits { (model.stages[i], model.since[i]) = (:started, now) }
-      }
-      :record(i, outcome) => {
-        tally.record(i, outcome, now)
-        model.record(i, outcome, now)
-      }
-      :undo => {
-        tally.undo()
-        model = earlier.pop() else Model {}
-      }
-      :wait(seconds) => now += seconds
-    }
-
-    if step != :undo and model != before { earlier.push(before) }
-    expect tally.servers.map(server => server.stage) == model.stages
-    expect tally.reserve() == model.reserve()
-    expect tally.pace().expected(20) == model.estimate(1)
-  }
-}

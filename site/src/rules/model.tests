@@ -1,0 +1,190 @@
+// A plain model of a night, written from README.md's rules, and sharing no code with them. It has
+// no log of taps, and undoes one by going back to a copy of its progress.
+import ./outlook { Verdict }
+import ./server { Outcome, Plan, Stage }
+
+// With so few names, steps often meet on one server, and edits often ask for a name that's taken.
+pub type Host = ash | birch | cedar | damson | elm
+pub type Length = Int where 1 <= it <= 20
+pub type Pause = Int where 0 <= it <= 1500
+pub type WindowMinutes = Int where 1 <= it <= 120
+pub data Entry { host: Host, patch: Length, rollback: Length }
+
+pub fn Entry.plan(self) -> Plan {
+  Plan { name: @host.name, patch: @patch, rollback: @rollback }
+}
+
+pub type Step =
+  | start(Host)
+  | record(Host, Outcome)
+  | undo
+  | wait(Pause)
+  | add(Entry)
+  | revise(Host, Entry)
+  | remove(Host)
+  | move(Host, Host?)
+  | move_closing(WindowMinutes)
+
+// A start, a wait and a result seldom line up by chance, so whole patches are generated too.
+pub type Turn = step(Step) | patch(Host, Pause, Outcome)
+
+pub fn steps_of(turns: [Turn]) -> List<Step> {
+  var steps = List<Step>()
+  for turn in turns {
+    match turn {
+      :step(step) => steps.push(step)
+      :patch(host, took, outcome) =>
+        steps.extend([:start(host), :wait(took), :record(host, outcome)])
+    }
+  }
+
+  steps
+}
+
+pub data Row { id: Int, entry: Entry }
+data Ended { id: Int, outcome: Outcome, took: Int }
+
+data Progress {
+  stages: Map<Int, Stage> = Map(),
+  since: Map<Int, Int> = Map(),
+  ended: List<Ended> = [],
+  held: List<Int> = [],  // The servers in the reserve, newest first.
+}
+
+// Its times are in seconds from the window's opening.
+pub type Model {
+  pub readonly rows: List<Row> = [],
+  pub readonly now: Int = 0,
+  pub readonly closes_at: Int = 3600,
+  added: Int = 0,
+  progress: Progress = Progress {},
+  earlier: List<Progress> = [],
+}
+
+pub fn Model.new(batch: [Entry]) -> Model {
+  var model = Model {}
+  for entry in batch { model.take_step(:add(entry)) }
+  model
+}
+
+pub fn Model.row(self, host: Host) -> Row? { @rows.first_where(row => row.entry.host == host) }
+
+fn Model.entry(self, id: Int) -> Entry {
+  @rows.first_where(row => row.id == id)?.entry else panic("a server that was tapped stays")
+}
+
+pub fn Model.stage(self, row: Row) -> Stage { @progress.stages.get(row.id) else :waiting }
+pub fn Model.way_back(self) -> List<Entry> { @progress.held.map(id => @entry(id)) }
+pub fn Model.reserve(self) -> Int { @way_back().sum(entry => entry.rollback) }
+pub fn Model.can_undo(self) -> Bool { not @earlier.is_empty() }
+
+fn scaled(patch: Int, took: Int, planned: Int) -> Int {
+  if planned == 0 { return patch }
+  var minutes = 1
+  while minutes * planned < patch * took { minutes += 1 }
+  minutes
+}
+
+pub fn Model.estimate(self, patch: Int) -> Int {
+  var took = 0, planned = 0
+  for ended in @progress.ended {
+    plan = @entry(ended.id).patch
+    if (ended.outcome == :passed and ended.took >= 30)
+        or (ended.outcome == :failed and ended.took > 60 * scaled(plan, took, planned)) {
+      took += ended.took
+      planned += 60 * plan
+    }
+  }
+
+  scaled(patch, took, planned)
+}
+
+fn Model.seconds_for(self, row: Row) -> Int {
+  60 * (@estimate(row.entry.patch) + row.entry.rollback)
+}
+
+fn Model.time_in_hand(self) -> Int { @closes_at - @now - 60 * @reserve() }
+
+pub fn Model.can_start(self, row: Row) -> Bool {
+  not @progress.held.has(row.id) and @seconds_for(row) <= @time_in_hand()
+}
+
+pub fn Model.busy_seconds(self) -> Int {
+  var seconds = 0
+  for id, since in @progress.since {
+    seconds += max(0, since + 60 * @estimate(@entry(id).patch) - @now)
+  }
+
+  seconds
+}
+
+pub fn Model.fitting(self) -> List<Row> {
+  var fitting = List<Row>(), used = @busy_seconds()
+  for row in @rows {
+    if @stage(row) != :waiting or used + @seconds_for(row) > @time_in_hand() { continue }
+    used += @seconds_for(row)
+    fitting.push(row)
+  }
+
+  fitting
+}
+
+pub fn Model.verdict(self) -> Verdict {
+  if not @fitting().is_empty() { return :fits }
+  if @now >= @closes_at { return :closed }
+  if @time_in_hand() < 0 { return :too_late }
+  if @time_in_hand() < @busy_seconds() { return :overrunning }
+  if @rows.any(row => @stage(row) == :waiting) { :full } else { :none_waiting }
+}
+
+pub fn Model.take_step(edit self, step: Step) {
+  match step {
+    :start(host) => @start(@row(host) else return)
+    :record(host, outcome) => @record(@row(host) else return, outcome)
+    :undo => @progress = @earlier.pop() else Progress {}
+    :wait(seconds) => @now += seconds
+    :add(entry) => if @row(entry.host) is none {
+      @rows.push(Row { id: @added, entry })
+      @added += 1
+    }
+    :revise(host, entry) => if entry.host == host or @row(entry.host) is none {
+      for edit row in @rows {
+        if row.entry.host == host { row.entry = entry }
+      }
+    }
+    :remove(host) => if @row(host) is some(row) and @stage(row) == :waiting {
+      @rows.retain(other => other != row)
+    }
+    :move(host, ahead_of) => if @row(host) is some(row) {
+      @rows.retain(other => other != row)
+      @rows.insert(@rows.find_where(other => other.entry.host == ahead_of) else @rows.size, row)
+    }
+    :move_closing(minutes) => @closes_at = 60 * minutes
+  }
+}
+
+fn Model.start(edit self, row: Row) {
+  if not @can_start(row) { return }
+  @earlier.push(@progress)
+  @progress.stages[row.id] = :started
+  @progress.since[row.id] = @now
+  @progress.held.insert(0, row.id)
+}
+
+fn Model.record(edit self, row: Row, outcome: Outcome) {
+  stage: Stage = match outcome {
+    :passed => :passed
+    :failed => :failed
+    :rolled_back => :rolled_back
+  }
+
+  if @stage(row) == stage { return }
+  @earlier.push(@progress)
+  @progress.stages[row.id] = stage
+  if @progress.since.swap_remove(row.id) is some(since) {
+    @progress.ended.push(Ended { id: row.id, outcome, took: @now - since })
+  }
+
+  if not @progress.held.has(row.id) { @progress.held.insert(0, row.id) }
+  if outcome == :rolled_back { @progress.held.retain(id => id != row.id) }
+}

@@ -1,0 +1,48 @@
+import ./model { Entry, Host, Model, Step, Turn, steps_of }
+import ./outlook { Outlook }
+import ./tally { Tally }
+import ./way_back { timetable }
+
+// A stale tab can name a server that has gone, so that's tried too.
+fn id_of(plain: Model, host: Host) -> Int { plain.row(host)?.id else -1 }
+
+fn take_step(edit tally: Tally, plain: Model, step: Step) {
+  match step {
+    :start(host) => {
+      is_allowed = plain.row(host) is some(row) and plain.can_start(row)
+      expect tally.start(id_of(plain, host), plain.now, plain.closes_at) == is_allowed
+    }
+    :record(host, outcome) => tally.record(id_of(plain, host), outcome, plain.now)
+    :undo => tally.undo()
+    :add(entry) => tally.add(entry.plan())
+    :revise(host, entry) => tally.revise(id_of(plain, host), entry.plan())
+    :remove(host) => tally.remove(id_of(plain, host))
+    :move(host, ahead_of) =>
+      tally.move(id_of(plain, host), ahead_of.map(next => id_of(plain, next)))
+    :wait(_) | :move_closing(_) => {}
+  }
+}
+
+test "any night agrees with a plain model, and can be read back from its save" (
+  batch: List<Entry>,
+  turns: List<Turn>,
+) {
+  var plain = Model(batch)
+  var tally = Tally(plain.rows.map(row => row.entry.plan()))
+  for step in steps_of(turns) {
+    take_step(edit tally, plain, step)
+    plain.take_step(step)
+
+    expect tally.servers.map(server => (server.plan, server.stage))
+      == plain.rows.map(row => (row.entry.plan(), plain.stage(row)))
+    expect tally.reserve() == plain.reserve()
+    expect tally.pace().expected(1440) == plain.estimate(1440)
+    outlook = Outlook(tally, plain.now, plain.closes_at)
+    expect outlook.verdict == plain.verdict()
+    expect outlook.busy_seconds == plain.busy_seconds()
+    expect outlook.fitting.map(server => server.id) == plain.fitting().map(row => row.id)
+    expect timetable(tally, plain.closes_at).map(rollback => rollback.server.plan)
+      == plain.way_back().map(entry => entry.plan())
+    expect json.try_decode<Tally>(json.encode(tally)) == tally
+  }
+}
