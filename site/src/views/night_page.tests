@@ -1,0 +1,130 @@
+import random
+import test_tabs { BrowserTab, css, open_tab, wait }
+import ../helpers { figures, text_of }
+import ../rules/model { Entry, Host, Model, Step, Turn, steps_of }
+import ../rules/server { Outcome }
+
+with test_tabs
+
+const first_batch: List<Entry> = [
+  Entry { host: :ash, patch: 10, rollback: 4 },
+  Entry { host: :birch, patch: 20, rollback: 7 },
+  Entry { host: :cedar, patch: 5, rollback: 2 },
+]
+
+// A form that the page won't take is left, and the model has to have refused it too.
+fn send_form(tab: BrowserTab, name_field: Str, entry: Entry, button: Str) {
+  tab.type(name_field, entry.host.name)
+  tab.type("Minutes to patch", "{entry.patch}")
+  tab.type("Minutes to roll back", "{entry.rollback}")
+  tab.click(if tab.is_enabled(button) { button } else { "Cancel" })
+}
+
+fn add(tab: BrowserTab, entry: Entry) {
+  tab.click("Add servers")
+  send_form(tab, "Names, one to a line", entry, "Add")
+}
+
+fn tap_in_sheet(tab: BrowserTab, host: Host, button: Str) {
+  tab.click("Servers")
+  row = css(".servers [aria-label^='{host.name},']")
+  if not tab.is_visible(row) { return }
+  tab.click(row)
+  target = css(".sheet-body {button}")
+  tab.click(if tab.is_visible(target) and tab.is_enabled(target) { target } else { "Close" })
+}
+
+fn open_form(tab: BrowserTab, host: Host) -> Bool {
+  if not tab.is_visible("Edit {host.name}") { return false }
+  tab.click("Edit {host.name}")
+  true
+}
+
+// The window opens at 09:00.
+fn time_shown(seconds: Int) -> Text {
+  minutes = (9 * 3600 + seconds) / 60
+  "{(minutes / 60).zero_pad(2)}:{(minutes % 60).zero_pad(2)}"
+}
+
+fn take_step(tab: BrowserTab, step: Step) {
+  tab.click("Plan")
+  match step {
+    :start(host) => tap_in_sheet(tab, host, ".primary")
+    :record(host, outcome) => tap_in_sheet(tab, host, ".result.{outcome.name}")
+    :undo => if tab.is_enabled("Undo") { tab.click("Undo") }
+    :wait(seconds) => wait(1s * seconds)
+    :add(entry) => add(tab, entry)
+    :revise(host, entry) => if open_form(tab, host) { send_form(tab, "Name", entry, "Save") }
+    :remove(host) => if open_form(tab, host) {
+      tab.click(if tab.is_visible("Remove") { "Remove" } else { "Cancel" })
+    }
+    :move(..) => panic("reordering needs a real layout")
+    :move_closing(minutes) => {
+      tab.type("Closes at", time_shown(60 * minutes))
+      if tab.is_enabled("Change") { tab.click("Change") }
+    }
+  }
+}
+
+fn expect_shown(tab: BrowserTab, plain: Model) {
+  left = words.length(max(0, plain.closes_at - plain.now) / 60)
+  turn_back_by = time_shown(plain.closes_at - 60 * plain.reserve())
+  is_busy = plain.rows.any(row => plain.stage(row) == :started)
+  expect text_of(tab, ".clock") == "{time_shown(plain.now)}:{(plain.now % 60).zero_pad(2)}"
+  expect figures(tab) == "{left} | {turn_back_by} | {words.length(plain.reserve())}"
+  expect text_of(tab, ".verdict h2") == words.headline(plain.verdict(), is_busy)
+  tab.click("Servers")
+  expect tab.texts(css(".servers .name")) == plain.rows.map(row => Text(row.entry.host.name))
+  expect tab.texts(css(".servers .aside")) == plain.rows.map(row => {
+    if plain.stage(row) != :waiting { return Text(plain.stage(row).label) }
+    Text(if plain.fitting().has(row) { "should fit" } else { "another night" })
+  })
+}
+
+// A night on the page takes seconds, so a few long ones are drawn here, and not hundreds by Stet.
+// The simulated browser has no layout to reorder in, so batch.tests does that in Chromium.
+fn draw_night(seed: u8) -> List<Turn> {
+  var rng = random.new(seed), turns = List<Turn>()
+  for _ in 0..24 {
+    host = Host.all[rng.below(4)]
+    outcome = Outcome.all[rng.below(3)]
+    entry = Entry {
+      host: Host.all[rng.below(5)],
+      patch: 1 + rng.below(9),
+      rollback: 1 + rng.below(9),
+    }
+
+    turns.push(match rng.below(10) {
+      0 => :step(:start(host))
+      1 => :step(:record(host, outcome))
+      2 | 3 => :step(:undo)
+      4 => :step(:add(entry))
+      5 => :step(:revise(host, entry))
+      6 => :step(:remove(host))
+      7 => :step(:move_closing(1 + rng.below(60)))
+      else => :patch(host, rng.below(400), outcome)
+    })
+  }
+
+  turns
+}
+
+test "a random night that's tapped out on the page shows what a plain model says" {
+  set_time_limit(120s)
+  turns = draw_night(each(1, 2, 3, 4))
+  tab = open_tab("/")
+  tab.click("Clear")
+  tab.click("Discard this batch")
+  for entry in first_batch { add(tab, entry) }
+  tab.type("The window closes at", "10:00")
+  tab.click("Begin tonight’s tally")
+  var plain = Model(first_batch)
+  for step in steps_of(turns) {
+    take_step(tab, step)
+    plain.take_step(step)
+    expect_shown(tab, plain)
+  }
+
+  tab.reload()
+  expect_shown(tab, plain)
+}
