@@ -87,6 +87,17 @@ test "a window closes when the clocks first reach its time, however they change"
   expect text_of(tab, ".prospect").cut(':').0 == "{length} from now"
 }
 
+test "after a first visit, a night can be opened, kept and reloaded with no network" {
+  tab = open_tab("/")
+  tab.set_network(:offline)
+  tab.reload()
+  tab.type("The window closes at", "10:00")
+  tab.click("Begin tonight’s tally")
+  patch(tab, "web-01", 1m)
+  tab.reload()
+  expect figures(tab) == "59 min | 09:57 | 3 min"
+}
+
 test "every page fits a small phone, even with a long host name" {
   name = "postgresreplica02.frankfurt.production.internal.example.com"
   tab = open_tab("/")
