@@ -12,7 +12,11 @@ import ./rules/sample
 import ./rules/server { Outcome, Plan }
 import ./rules/tally { Tally, Tap }
 
-data Book is Json { tally: Tally, closing: TimeOfDay, night: Night? = none }
+type Book { tally: Tally, closing: TimeOfDay, night: Night? = none }
+  // Between nights there are no taps, so each begins with no reserve and at the planned pace.
+  claim @night is not none or @tally.taps.is_empty()
+
+Book is Json
 
 const first_book = Book {
   tally: Tally(sample.plans),

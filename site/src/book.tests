@@ -33,6 +33,19 @@ test "a save whose taps and stages disagree is owned up to, and kept aside" {
   expect tab.stored(:unsent, "book.unread") == saved_text.replace(sound, damaged)
 }
 
+test "a save that has taps but no night can't carry them into the next one" {
+  var stray = copy first_book.tally
+  stray.record(0, :passed, 0)
+  tab = open_tab("/")
+  tab.store(
+    :unsent,
+    "book",
+    json.encode(first_book).replace(json.encode(first_book.tally), json.encode(stray)),
+  )
+  tab.reload()
+  expect tab.is_visible(unreadable_notice)
+}
+
 test "a stale title page can't put a practice clock on a real night" {
   tab = open_until("10:00")
   real_night = tab.stored(:unsent, "book") else panic("the book is saved")

@@ -37,7 +37,8 @@ pub fn next(wanted: TimeOfDay, after: Instant) -> Instant {
 // When a clock that keeps to one offset first shows this time.
 fn first_showing(wanted: TimeOfDay, from: Int, offset: Int) -> Int {
   claim from <= result < from + 86_400
-  claim (result + offset).floor_mod(86_400) == 3600 * wanted.hour + 60 * wanted.minute + wanted.second
+  claim (result + offset).floor_mod(86_400)
+    == 3600 * wanted.hour + 60 * wanted.minute + wanted.second
 
   since_midnight = 3600 * Int(wanted.hour) + 60 * Int(wanted.minute) + wanted.second
   from + (since_midnight - from - offset).floor_mod(seconds_a_day)
