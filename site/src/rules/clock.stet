@@ -24,6 +24,12 @@ pub fn PracticeClock.time_at(self, device_time: Moment) -> Instant {
   min(@reading + elapsed_ms * @speed.times / 1000, end_of_year_9999)
 }
 
+pub proof fn never_runs_backward(clock: PracticeClock, earlier: Moment, later: Moment) {
+  require earlier <= later
+
+  claim clock.time_at(earlier) <= clock.time_at(later)
+}
+
 pub fn PracticeClock.set_speed(edit self, speed: Speed, device_time: Moment) {
   claim @speed == speed and @time_at(device_time) == old @time_at(device_time)
 
@@ -31,5 +37,7 @@ pub fn PracticeClock.set_speed(edit self, speed: Speed, device_time: Moment) {
 }
 
 pub fn PracticeClock.skip(edit self, minutes: u8) {
+  claim @reading >= old @reading and @read_at == old @read_at and @speed == old @speed
+
   @reading = min(@reading + 60 * Int(minutes), end_of_year_9999)
 }

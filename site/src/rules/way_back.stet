@@ -18,6 +18,11 @@ pub fn timetable(tally: Tally, closes_at: Instant) -> List<Rollback> {
     step.begin_by + 60 * step.server.reserved() == (result.get(i + 1)?.begin_by else closes_at)
   }
 
+  // The server that joined the reserve last is rolled back first.
+  claim every i in 1..result.size {
+    joined_at(tally, result[i - 1].server) >= joined_at(tally, result[i].server)
+  }
+
   var steps = List<Rollback>(), begin_by = closes_at - 60 * tally.reserve()
   held = newest_first(tally)
   for done, server in held {
@@ -37,8 +42,17 @@ pub fn timetable(tally: Tally, closes_at: Instant) -> List<Rollback> {
 // Changes come off in the opposite order to that in which they went on.
 fn newest_first(tally: Tally) -> List<Server> {
   claim result.sum(server => server.reserved()) == tally.reserve()
+  claim every i in 1..result.size {
+    joined_at(tally, result[i - 1]) >= joined_at(tally, result[i])
+  }
 
   tally.servers.filter(server => server.stage.is_held).sorted_by(server => {
     -(tally.taps.find_last_where(tap => tap.server == server.id and not tap.was.is_held) else 0)
   })
+}
+
+// The place in the log of the tap that last brought a server into the reserve.
+spec fn joined_at(tally: Tally, server: Server) -> Int {
+  tally.taps.find_last_where(tap => tap.server == server.id and tap.was is :waiting | :rolled_back)
+    else 0
 }
