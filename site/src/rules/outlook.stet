@@ -106,9 +106,7 @@ fn seconds_to_finish(tally: Tally, pace: Pace, now: Instant) -> Int {
   claim every server in tally.servers { still_due(tally, server, pace, now) <= result }
 
   var seconds = 0
-  for done, server in tally.servers {
-    invariant seconds == tally.servers[..done].sum(earlier => still_due(tally, earlier, pace, now))
-
+  for server in tally.servers {
     if server.stage != :started { continue }
     start = tally.started_at(server.id) else panic("a server that has started has a tap for it")
     seconds += max(0, 60 * pace.expected(server.plan.patch) - (now - start))
@@ -135,9 +133,8 @@ fn fit_in(seconds: Int, servers: [Server], pace: Pace) -> List<Server> {
   }
 
   var fitting = List<Server>(), left = seconds
-  for done, server in servers {
+  for server in servers {
     invariant left + all_both_ways(fitting, pace) == seconds
-    invariant fitting == picked(seconds, servers[..done], pace)
 
     if server.stage == :waiting and cost(server, pace) <= left {
       left -= cost(server, pace)

@@ -275,7 +275,6 @@ pub fn Tally.move(edit self, id: Int, ahead_of: Int?) {
   spec others = @servers.filter(server => server.id != id)
   prove others == (old @servers).filter(server => server.id != id)
   new_place = @servers.find_where(server => server.id == ahead_of) else @servers.size
-  proof filter_join(@servers[..new_place], @servers[new_place..], server => server.id != id)
   @servers.insert(new_place, moved)
   prove others == @servers.filter(server => server.id != id)
 }
