@@ -56,6 +56,15 @@ test "a stale title page can't put a practice clock on a real night" {
   expect figures(tab) == "1 h | 10:00 | 0 min"
 }
 
+test "an old question about the batch can't throw away a night's reserve" {
+  forgotten = open_tab("/")
+  forgotten.click("Clear")
+  tab = open_until("10:00")
+  tab.click("Start web-01")
+  forgotten.click("Discard this batch")
+  expect figures(tab) == "1 h | 09:57 | 3 min"
+}
+
 test "taps are still taken when the phone has no room to save them" {
   tab = open_until("10:00")
   tab.set_storage_full(true)
