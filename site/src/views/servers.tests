@@ -54,3 +54,13 @@ test "a second start goes by the same rule, with a warning" {
   tab.double_click("Passed: web-01")
   expect text_of(tab, ".tally dt") == "1 passed"
 }
+
+test "a quick pass that's changed to a failure no longer makes the other servers look quick" {
+  tab = open_until("09:20")
+  patch(tab, "web-01", 1m)
+  tab.click("web-01, passed")
+  tab.click("Failed: web-01")
+  tab.click("db-primary, another night")
+  expect text_of(tab, "dialog .sum")
+    == "18 patching + 10 rollback + 3 reserve = 31 needed > 19 min left"
+}
