@@ -99,8 +99,9 @@ pub fn Tally.pace(self) -> Pace {
   claim result.planned_minutes == timings(self, @taps).planned_minutes
 
   // She's never promised a quicker night than she planned, unless a patch really passed early.
-  claim result.took_seconds >= 60 * result.planned_minutes
-    or any tap in @taps { passed_early(self, tap) }
+  claim result.took_seconds >= 60 * result.planned_minutes or any i, tap in @taps {
+    passed_early(self, tap) and not failed_next(@taps[i + 1..], tap)
+  }
 
   var pace = Pace {}
   for done, tap in @taps {
@@ -328,6 +329,11 @@ spec fn passed_early(tally: Tally, tap: Tap) -> Bool {
     and tap.took_seconds is some(took)
     and tally.get(tap.server) is some(server)
     and took < 60 * server.plan.patch
+}
+
+// The next thing that she said of this tap's server is that it had failed.
+spec fn failed_next(later: [Tap], tap: Tap) -> Bool {
+  later.first_where(other => other.server == tap.server)?.became == :failed
 }
 
 spec fn undone(tally: Tally) -> Tally {
