@@ -42,7 +42,7 @@ pub fn steps_of(turns: [Turn]) -> List<Step> {
 }
 
 pub data Row { id: Int, entry: Entry }
-data Ended { id: Int, outcome: Outcome, took: Int }
+data Ended { id: Int, outcome: Outcome, took: Int, is_rolled_back: Bool = false }
 
 data Progress {
   stages: Map<Int, Stage> = Map(),
@@ -181,7 +181,13 @@ fn Model.record(edit self, row: Row, outcome: Outcome) {
   if @stage(row) == stage { return }
   @earlier.push(@progress)
   @progress.stages[row.id] = stage
-  if @progress.since.swap_remove(row.id) is some(since) {
+  for edit ended in @progress.ended {
+    if ended.id != row.id or ended.is_rolled_back { continue }
+    if outcome == :failed { ended.outcome = :failed }
+    if outcome == :rolled_back { ended.is_rolled_back = true }
+  }
+
+  if @progress.since.swap_remove(row.id) is some(since) and outcome != :rolled_back {
     @progress.ended.push(Ended { id: row.id, outcome, took: @now - since })
   }
 

@@ -98,7 +98,8 @@ pub fn Tally.pace(self) -> Pace {
   claim result.took_seconds == timings(self, @taps).took_seconds
   claim result.planned_minutes == timings(self, @taps).planned_minutes
 
-  // She's never promised a quicker night than she planned, unless a patch really passed early.
+  // She's never promised a quicker night than she planned, unless a patch passed early, and
+  // she hasn't changed that to a failure.
   claim result.took_seconds >= 60 * result.planned_minutes or any i, tap in @taps {
     passed_early(self, tap) and not failed_next(@taps[i + 1..], tap)
   }
@@ -113,11 +114,26 @@ pub fn Tally.pace(self) -> Pace {
 
     seconds = tap.took_seconds else continue
     planned = @get(tap.server)?.plan.patch else continue
-    if tap.became == :passed { pace = pace.after_pass(planned, seconds) }
-    if tap.became == :failed { pace = pace.after_failure(planned, seconds) }
+    if tap.became == :rolled_back { continue }
+    pace = if tap.became == :failed or failed_next(@taps[done + 1..], tap) {
+      pace.after_failure(planned, seconds)
+    } else {
+      pace.after_pass(planned, seconds)
+    }
   }
 
   pace
+}
+
+// The next thing that she said of this tap's server is that it had failed.
+fn failed_next(later: [Tap], tap: Tap) -> Bool {
+  claim result == any i, next in later {
+    next.server == tap.server
+      and next.became == :failed
+      and every between in 0..i { later[between].server != tap.server }
+  }
+
+  later.first_where(other => other.server == tap.server)?.became == :failed
 }
 
 pub fn Tally.need(self, plan: Plan) -> Need {
@@ -314,8 +330,13 @@ spec fn timings(tally: Tally, taps: [Tap]) -> Timings {
     (planned * so_far.took_seconds).ceil_div(60 * so_far.planned_minutes)
   }
 
-  counts =
-    (end.became == :passed and took >= 30) or (end.became == :failed and took > 60 * expected)
+  later = tally.taps[min(taps.size, tally.taps.size)..]
+  counts = match end.became {
+    :passed if not failed_next(later, end) => took >= 30
+    :passed | :failed => took > 60 * expected
+    else => false
+  }
+
   if start.became != :started or not counts { return so_far }
   Timings {
     patches: so_far.patches + 1,
@@ -329,11 +350,6 @@ spec fn passed_early(tally: Tally, tap: Tap) -> Bool {
     and tap.took_seconds is some(took)
     and tally.get(tap.server) is some(server)
     and took < 60 * server.plan.patch
-}
-
-// The next thing that she said of this tap's server is that it had failed.
-spec fn failed_next(later: [Tap], tap: Tap) -> Bool {
-  later.first_where(other => other.server == tap.server)?.became == :failed
 }
 
 spec fn undone(tally: Tally) -> Tally {

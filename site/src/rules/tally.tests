@@ -54,6 +54,21 @@ test "a result that's undone leaves the patch running from its first start" {
   expect tally.pace() == Pace { patches: 1, took_seconds: 720, planned_minutes: 10 }
 }
 
+test "only a patch's own failure takes its pass out of the pace, and a late pass doesn't restore it" {
+  var tally = three_servers()
+  expect tally.start(0, 0, closing)
+  tally.record(0, :passed, 5 * 60)
+  tally.record(0, :rolled_back, 9 * 60)
+  expect tally.start(0, 9 * 60, closing)
+  tally.record(0, :passed, 10 * 60)
+
+  // If she mends it by hand, that first minute still wasn't the whole patch.
+  for outcome in [Outcome.failed, Outcome.passed] {
+    tally.record(0, outcome, 30 * 60)
+    expect tally.pace() == Pace { patches: 1, took_seconds: 300, planned_minutes: 10 }
+  }
+}
+
 fn names(tally: Tally) -> Text { tally.servers.map(server => server.plan.name).join(" ") }
 
 test "a server that has been tapped can't be removed" {
