@@ -114,3 +114,14 @@ test "the shortest server left is the shortest with its rollback" {
   tab.click("Save")
   expect text_of(tab, ".slip h3") == "cache-01"
 }
+
+test "a patch that's running long slows the pace before its result is tapped" {
+  tab = open_until("09:29")
+  tab.click("Start web-01")
+  wait(15m)
+  expect verdict(tab) == "Make this the last. | That leaves 11 servers for another night."
+  expect text_of(tab, ".pace") == "Tonight’s pace: 150% over plan, from 1 patch."
+  expect text_of(tab, ".elapsed.over") == "15 min gone, of about 6"
+  tab.click("web-02, another night")
+  expect text_of(tab, ".sum") == "15 patching + 3 rollback + 3 reserve = 21 needed > 14 min left"
+}
