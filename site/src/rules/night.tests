@@ -1,5 +1,6 @@
 import ./model { Entry, Host, Model, Step, Turn, steps_of }
 import ./outlook { Outlook }
+import ./server { Outcome }
 import ./tally { Tally }
 import ./way_back { timetable }
 
@@ -44,5 +45,27 @@ test "any night agrees with a plain model, and can be read back from its save" (
     expect timetable(tally, plain.closes_at).map(rollback => rollback.server.plan)
       == plain.way_back().map(entry => entry.plan())
     expect json.try_decode<Tally>(json.encode(tally)) == tally
+  }
+}
+
+test "what's promised after the patch in hand still fits if that patch ends now, however it ends" (
+  batch: List<Entry>,
+  turns: List<Turn>,
+) {
+  var plain = Model(batch)
+  var tally = Tally(plain.rows.map(row => row.entry.plan()))
+  for step in steps_of(turns) {
+    take_step(edit tally, plain, step)
+    plain.take_step(step)
+
+    [in_hand] = tally.at(:started) else continue
+    promised = Outlook(tally, plain.now, plain.closes_at).fitting
+    if promised.is_empty() { continue }
+    for outcome in Outcome.all {
+      var ended = copy tally
+      ended.record(in_hand.id, outcome, plain.now)
+      minutes = promised.sum(next => ended.pace().expected(next.plan.patch) + next.plan.rollback)
+      expect plain.now + 60 * (minutes + ended.reserve()) <= plain.closes_at
+    }
   }
 }
