@@ -30,7 +30,6 @@ pub live tally = @saved.value.tally
 pub live closing = @saved.value.closing
 pub live tonight = @saved.value.night
 pub live is_practice = @tonight?.practice is not none
-pub live pace = @tally.pace()
 pub live is_busy = @tally.count(:started) > 0
 
 // This is for drawing. A tap reads the clock afresh, since timers stop while a phone sleeps.
@@ -41,6 +40,7 @@ pub live now: Instant = @tonight?.time_at(@device_time) else @device_time.second
 // Until a window is opened, there's no time to patch in.
 pub live closes_at: Instant = @tonight?.closes_at else @now
 pub live minutes_left = max(0, @closes_at - @now) / 60
+pub live pace = @tally.pace_at(@now)
 pub live outlook = Outlook(@tally, @now, @closes_at)
 
 task follow_the_clock {

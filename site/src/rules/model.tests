@@ -85,7 +85,8 @@ fn scaled(patch: Int, took: Int, planned: Int) -> Int {
   minutes
 }
 
-pub fn Model.estimate(self, patch: Int) -> Int {
+// The seconds that the patches that have ended took, and were planned to.
+fn Model.timings(self) -> (Int, Int) {
   var took = 0, planned = 0
   for ended in @progress.ended {
     plan = @entry(ended.id).patch
@@ -93,6 +94,21 @@ pub fn Model.estimate(self, patch: Int) -> Int {
         or (ended.outcome == :failed and ended.took > 60 * scaled(plan, took, planned)) {
       took += ended.took
       planned += 60 * plan
+    }
+  }
+
+  (took, planned)
+}
+
+pub fn Model.estimate(self, patch: Int) -> Int {
+  (ended_took, ended_planned) = @timings()
+  var took = ended_took, planned = ended_planned
+  for id, since in @progress.since {
+    plan = 60 * @entry(id).patch
+    on_pace = if ended_planned == 0 { plan } else { plan * ended_took / ended_planned }
+    if @now - since >= 30 and @now - since > on_pace {
+      took += @now - since
+      planned += plan
     }
   }
 
@@ -110,9 +126,10 @@ pub fn Model.can_start(self, row: Row) -> Bool {
 }
 
 pub fn Model.busy_seconds(self) -> Int {
+  (took, planned) = @timings()
   var seconds = 0
   for id, since in @progress.since {
-    seconds += max(0, since + 60 * @estimate(@entry(id).patch) - @now)
+    seconds += max(0, since + 60 * scaled(@entry(id).patch, took, planned) - @now)
   }
 
   seconds

@@ -37,7 +37,7 @@ test "any night agrees with a plain model, and can be read back from its save" (
     expect tally.servers.map(server => (server.plan, server.stage))
       == plain.rows.map(row => (row.entry.plan(), plain.stage(row)))
     expect tally.reserve() == plain.reserve()
-    expect tally.pace().expected(1440) == plain.estimate(1440)
+    expect tally.pace_at(plain.now).expected(1440) == plain.estimate(1440)
     outlook = Outlook(tally, plain.now, plain.closes_at)
     expect outlook.verdict == plain.verdict()
     expect outlook.busy_seconds == plain.busy_seconds()

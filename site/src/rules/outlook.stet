@@ -23,12 +23,13 @@ pub data Outlook {
 }
 
 pub fn Outlook.new(tally: Tally, now: Instant, closes_at: Instant) -> Outlook {
-  spec tonight = tally.pace()
+  spec ended = tally.pace()
+  spec tonight = tally.pace_at(now)
   claim result.turn_back_at + 60 * tally.reserve() == closes_at
   claim result.is_last_call == (tally.reserve() > 0 and now <= result.turn_back_at <= now + 300)
 
   // One server at a time: the next can't begin until those under way have had their time.
-  claim result.busy_seconds == all_still_due(tally, tonight, now)
+  claim result.busy_seconds == all_still_due(tally, ended, now)
   claim result.fitting
     == picked(result.turn_back_at - now - result.busy_seconds, tally.servers, tonight)
 
@@ -71,15 +72,14 @@ pub fn Outlook.new(tally: Tally, now: Instant, closes_at: Instant) -> Outlook {
   claim every server in tally.servers {
     if tally.started_at(server.id) is some(start)
         and result.verdict is :fits | :full | :none_waiting {
-      start + 60 * (estimate(tonight, server.plan.patch) + tally.reserve()) <= closes_at
+      start + 60 * (estimate(ended, server.plan.patch) + tally.reserve()) <= closes_at
     }
   }
 
-  pace = tally.pace()
   turn_back_at = closes_at - 60 * tally.reserve()
-  busy_seconds = seconds_to_finish(tally, pace, now)
+  busy_seconds = seconds_to_finish(tally, tally.pace(), now)
   spare_seconds = turn_back_at - now - busy_seconds
-  fitting = fit_in(spare_seconds, tally.servers, pace)
+  fitting = fit_in(spare_seconds, tally.servers, tally.pace_at(now))
   verdict: Verdict = if now >= closes_at {
     :closed
   } else if now > turn_back_at {

@@ -27,7 +27,10 @@ test "the forecast waits for the patch that's under way" {
   expect tally.start(1, 0, closing)
   expect fitting_at(0, tally) == "ash damson"
   expect fitting_at(20, tally) == "ash damson"
-  expect fitting_at(33, tally) == "ash"
+  expect fitting_at(32, tally) == "ash"
+
+  // Birch is now 65% over its plan, so ash would need 17 + 4 minutes, and there are 20.
+  expect fitting_at(33, tally) == "damson"
 }
 
 test "the last moment to turn back is still in time, and the next second isn't" {

@@ -71,6 +71,20 @@ pub fn Pace.after_failure(self, planned: Minutes, seconds: Int) -> Pace {
   if seconds > 60 * @expected(planned) { @after_pass(planned, seconds) } else { self }
 }
 
+// Whether a patch that has run this long would slow the pace, even if it passed this second.
+pub fn Pace.is_slowed_by(self, planned: Minutes, seconds: Int) -> Bool {
+  claim result
+    == (seconds >= 30
+      and if @patches == 0 {
+        seconds > 60 * planned
+      } else {
+        (@took_seconds + seconds) * @planned_minutes > @took_seconds * (@planned_minutes + planned)
+      })
+
+  if @patches == 0 { return seconds > 60 * planned }
+  seconds >= shortest_patch_seconds and seconds * @planned_minutes > planned * @took_seconds
+}
+
 // The time that was taken, as a percentage of the plan, to the nearest one.
 pub fn Pace.percent(self) -> Int {
   if @patches == 0 { return 100 }

@@ -93,6 +93,7 @@ pub fn Tally.at(self, stage: Stage) -> List<Server> {
   @servers.filter(server => server.stage == stage)
 }
 
+// The pace of the patches that have ended. One that's under way is measured against this.
 pub fn Tally.pace(self) -> Pace {
   claim result.patches == timings(self, @taps).patches
   claim result.took_seconds == timings(self, @taps).took_seconds
@@ -136,11 +137,41 @@ fn failed_next(later: [Tap], tap: Tap) -> Bool {
   later.first_where(other => other.server == tap.server)?.became == :failed
 }
 
-pub fn Tally.need(self, plan: Plan) -> Need {
-  claim result.patch == @pace().expected(plan.patch)
+// The pace for a server that's yet to start. A patch that's running slow counts before it ends, or
+// its result would take back what the page had promised.
+pub fn Tally.pace_at(self, now: Instant) -> Pace {
+  claim if @pace() returns so_far {
+    slow = @servers.filter(server => so_far.is_slowed_by(server.plan.patch, @run_time(server.id, now)))
+    result.patches == so_far.patches + slow.size
+      and result.took_seconds == so_far.took_seconds + slow.sum(server => @run_time(server.id, now))
+      and result.planned_minutes == so_far.planned_minutes + slow.sum(server => server.plan.patch)
+  }
+
+  ended = @pace()
+  var pace = ended
+  for server in @servers {
+    if server.stage != :started { continue }
+    seconds = @run_time(server.id, now)
+    if ended.is_slowed_by(server.plan.patch, seconds) {
+      pace = pace.after_pass(server.plan.patch, seconds)
+    }
+  }
+
+  pace
+}
+
+// How many seconds this server's patch has been under way, which is 0 if it isn't.
+fn Tally.run_time(self, id: Int, now: Instant) -> Int {
+  claim if @started_at(id) is some(start) { start + result == now } else { result == 0 }
+
+  now - (@started_at(id) else now)
+}
+
+pub fn Tally.need(self, plan: Plan, now: Instant) -> Need {
+  claim result.patch == @pace_at(now).expected(plan.patch)
   claim result.rollback == plan.rollback and result.reserve == @reserve()
 
-  Need { patch: @pace().expected(plan.patch), rollback: plan.rollback, reserve: @reserve() }
+  Need { patch: @pace_at(now).expected(plan.patch), rollback: plan.rollback, reserve: @reserve() }
 }
 
 // Returns false if the server doesn't fit, or is already in the reserve.
@@ -148,19 +179,20 @@ pub fn Tally.start(edit self, id: Int, now: Instant, closes_at: Instant) -> Bool
   claim result
     == (old @get(id) is some(server)
       and server.stage is :waiting | :rolled_back
-      and 60 * (old @pace().expected(server.plan.patch) + server.plan.rollback + old @reserve())
+      and 60
+          * (old @pace_at(now).expected(server.plan.patch) + server.plan.rollback + old @reserve())
         <= closes_at - now)
   claim if result { is_marked(old self, self, id, :started) } else { identical(self, old self) }
   claim if result { undone(self) == old self and @taps.last()?.at == now }
 
   // If the patch takes as long as expected, there's then still time to roll everything back.
   claim if result and @get(id) is some(server) {
-    now + 60 * (old @pace()).expected(server.plan.patch) + 60 * @reserve() <= closes_at
+    now + 60 * (old @pace_at(now)).expected(server.plan.patch) + 60 * @reserve() <= closes_at
   }
 
   place = @place_of(id) else return false
   server = @servers[place]
-  if server.stage.is_held or not @need(server.plan).fits(now, closes_at) { return false }
+  if server.stage.is_held or not @need(server.plan, now).fits(now, closes_at) { return false }
   @mark(place, :started, now, none)
   true
 }

@@ -37,7 +37,7 @@ pub view InHand() {
 }
 
 view Next(server: Server) {
-  live need = book.tally.need(server.plan)
+  live need = book.tally.need(server.plan, book.now)
   live is_in_turn = book.tally.at(:waiting).first() == server
 
   <Slip
@@ -56,7 +56,7 @@ view NearestMiss() {
 
   if @shortest is some(server) {
     <Slip server={server} caption="The shortest left" note="doesn’t fit">
-      <Sum need={book.tally.need(server.plan)}/>
+      <Sum need={book.tally.need(server.plan, book.now)}/>
       <StartButton server={server}/>
     </Slip>
   }
@@ -66,7 +66,7 @@ view NearestMiss() {
 view UnderWay(server: Server) {
   live started_at = book.tally.started_at(server.id) else book.now
   live seconds = max(0, book.now - @started_at)
-  live expected = book.pace.expected(server.plan.patch)
+  live expected = book.tally.pace().expected(server.plan.patch)
 
   <Slip server={server} caption="Patching" note="since {hour_and_minute(@started_at)}">
     <div class="results">

@@ -54,7 +54,7 @@ view ServerSheet(server: Server, on.close) {
           "It has {server.stage.label}, and holds {server.plan.rollback} min of the reserve."
         </p>
       } else {
-        <Sum need={book.tally.need(server.plan)}/>
+        <Sum need={book.tally.need(server.plan, book.now)}/>
         if book.is_busy {
           <p class="aside caution">
             "Another patch is still under way, and this sum doesn’t count the rest of it."

@@ -6,7 +6,7 @@ import ../rules/need { Need }
 import ../rules/server { Outcome, Server }
 
 pub view StartButton(server: Server, on.done) {
-  live need = book.tally.need(server.plan)
+  live need = book.tally.need(server.plan, book.now)
   live fits = @need.fits(book.now, book.closes_at)
 
   <button
