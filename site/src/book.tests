@@ -4,6 +4,7 @@ import ./helpers { figures, open_until, patch, text_of }
 with test_tabs
 
 const unreadable_notice = "What was saved here couldn’t be read, so this is the sample batch."
+const changed_notice = "That wasn’t done, because the book has changed in another tab."
 
 test "a damaged save is owned up to" {
   tab = open_tab("/")
@@ -63,6 +64,67 @@ test "an old question about the batch can't throw away a night's reserve" {
   tab.click("Start web-01")
   forgotten.click("Discard this batch")
   expect figures(tab) == "1 h | 09:57 | 3 min"
+}
+
+test "an old question about a practice can't close a real night that opened at the pretended time" {
+  forgotten = open_tab("/")
+  forgotten.type("Or pretend that it’s", "09:01")
+  forgotten.click("Practice on a fast clock")
+  forgotten.click("End practice")
+  wait(1m)
+  tab = open_tab("/")
+  for button in ["End practice", "Clear the tally", "Begin tonight’s tally", "Start web-01"] {
+    tab.click(button)
+  }
+
+  forgotten.click("Clear the tally")
+  expect tab.is_visible("Passed: web-01")
+  expect forgotten.is_visible(changed_notice)
+}
+
+test "an old form can't put back a rollback time that has since been corrected" {
+  forgotten = open_until("10:00")
+  forgotten.click("Start web-01")
+  tab = open_tab("/")
+  for button in ["Plan", "Edit web-01"] {
+    forgotten.click(button)
+    tab.click(button)
+  }
+
+  tab.type("Minutes to roll back", "30")
+  tab.click("Save")
+  forgotten.click("Save")
+  expect figures(tab) == "1 h | 09:30 | 30 min"
+  expect forgotten.is_visible(changed_notice)
+}
+
+test "an old form or question can't touch a batch that she has put in since" {
+  (opener, button) =
+    each(("Edit ash", "Save"), ("Edit ash", "Remove"), ("Clear", "Discard this batch"))
+  forgotten = open_tab("/")
+  forgotten.click("Edit web-01")
+  forgotten.type("Name", "ash")
+  forgotten.click("Save")
+  forgotten.click(opener)
+  tab = open_tab("/")
+  tab.click("Use sample")
+  tab.click("Discard this batch")
+  forgotten.click(button)
+  expect tab.texts(css(".batch .name")) == sample.plans.map(plan => Text(plan.name))
+  expect forgotten.is_visible(changed_notice)
+}
+
+test "a stale practice can't give its closing time to a real night" {
+  tab = open_until("10:00")
+  real_night = tab.stored(:unsent, "book") else panic("the book is saved")
+  for button in ["Close the book", "Clear the tally", "Practice on a fast clock", "Plan"] {
+    tab.click(button)
+  }
+
+  tab.type("Closes at", "04:30")
+  tab.store(:unsent, "book", real_night, is_heard: false)
+  tab.click("Change")
+  expect figures(tab) == "1 h | 10:00 | 0 min"
 }
 
 test "taps are still taken when the phone has no room to save them" {
