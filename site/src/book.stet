@@ -1,31 +1,23 @@
 // All that the page remembers. It's saved at every change, since a phone may drop a tab at any
 // time.
-import json { Json }
 import storage
 import time { TimeOfDay }
 import widgets/toasts
 import ./local_time
+import ./rules/book { Answer, Book }
 import ./rules/clock { Instant, PracticeClock, Speed }
 import ./rules/night { Night }
 import ./rules/outlook { Outlook }
 import ./rules/sample
 import ./rules/server { Outcome, Plan }
-import ./rules/tally { Tally, Tap }
+import ./rules/tally { Tap }
 
-type Book { tally: Tally, closing: TimeOfDay, night: Night? = none }
-  // Between nights there are no taps, so each begins with no reserve and at the planned pace.
-  claim @night is not none or @tally.taps.is_empty()
-
-Book is Json
-
-const first_book = Book {
-  tally: Tally(sample.plans),
-  closing: TimeOfDay { hour: 4, minute: 0, second: 0, ms: 0 },
-}
+const first_book = Book(sample.plans, TimeOfDay { hour: 4, minute: 0, second: 0, ms: 0 })
 
 live saved = storage.slot("book", first_book, area: :unsent)
 
 pub live is_unreadable = @saved.is_unreadable
+pub live whole = @saved.value
 pub live tally = @saved.value.tally
 pub live closing = @saved.value.closing
 pub live tonight = @saved.value.night
@@ -70,79 +62,39 @@ pub fn open_practice(opening: TimeOfDay, closing: TimeOfDay) {
   begin(Night { opened_at, closes_at: local_time.next(closing, opened_at), practice }, closing)
 }
 
-fn begin(night: Night, closing: TimeOfDay) {
-  @saved.change(it => {
-    // Another tab may have begun already, and its taps belong to its own clock.
-    if it.night is not none { return }
-    it.night = night
-    it.closing = closing
-  })
-}
-
-pub fn move_closing(closes_at: Instant) {
-  @saved.change(it => {
-    if edit it.night is some(night) and night.opened_at < closes_at { night.closes_at = closes_at }
-  })
-}
-
-// While she was being asked, another tab may have closed that night and opened a new one.
-pub fn close(asked_about: Night) {
-  @saved.change(it => {
-    if it.night?.opened_at != asked_about.opened_at { return }
-    it.night = none
-    it.tally.clear()
-  })
-}
+fn begin(night: Night, closing: TimeOfDay) { @saved.change(it => it.begin(night, closing)) }
 
 pub fn set_speed(speed: Speed) {
   tapped = read_clock()
-  @saved.change(it => {
-    if edit it.night is some(night) and edit night.practice is some(clock) {
-      clock.set_speed(speed, tapped)
-    }
-  })
+  @saved.change(it => it.set_speed(speed, tapped))
 }
 
-pub fn skip_ahead(minutes: u8) {
-  @saved.change(it => {
-    if edit it.night is some(night) and edit night.practice is some(clock) { clock.skip(minutes) }
-  })
-}
+pub fn skip_ahead(minutes: u8) { @saved.change(it => it.skip_ahead(minutes)) }
 
 pub fn start(id: Int) {
   tapped = read_clock()
-  has_started = @saved.change(it => {
-    night = it.night else return false
-    it.tally.start(id, night.time_at(tapped), night.closes_at)
-  })
-
-  if not has_started {
+  if not @saved.change(it => it.start(id, tapped)) {
     toasts.show("That server can’t be started now.", kind: :warning)
   }
 }
 
 pub fn record(id: Int, outcome: Outcome) {
   tapped = read_clock()
-  @saved.change(it => {
-    night = it.night else return
-    it.tally.record(id, outcome, night.time_at(tapped))
-  })
+  @saved.change(it => it.record(id, outcome, tapped))
 }
 
-// If another tab has tapped since this one was drawn, that tap isn't the one that she meant.
-pub fn undo(shown: Tap) {
-  @saved.change(it => if it.tally.taps.last() == shown { it.tally.undo() })
-}
+pub fn undo(shown: Tap) { @saved.change(it => it.undo(shown)) }
 
 pub fn add(plans: List<Plan>) {
-  @saved.change(it => for plan in plans { it.tally.add(plan) })
+  @saved.change(it => for plan in plans { it.add(plan) })
 }
 
-pub fn revise(id: Int, plan: Plan) { @saved.change(it => it.tally.revise(id, plan)) }
-pub fn remove(id: Int) { @saved.change(it => it.tally.remove(id)) }
-pub fn move(id: Int, ahead_of: Int?) { @saved.change(it => it.tally.move(id, ahead_of)) }
+pub fn move(id: Int, ahead_of: Int?) { @saved.change(it => it.move(id, ahead_of)) }
 
-// During a night this does nothing, since it would throw the reserve away.
-pub fn replace_batch(plans: List<Plan>) {
-  @saved.change(it => if it.night is none { it.tally = Tally(plans) })
-}
+pub fn close(seen: Book) { send(:close, seen) }
+pub fn move_closing(closes_at: Instant) { send(:move_closing(closes_at), @whole) }
+pub fn revise(id: Int, plan: Plan, seen: Book) { send(:revise(id, plan), seen) }
+pub fn remove(id: Int, seen: Book) { send(:remove(id), seen) }
+pub fn replace_batch(plans: List<Plan>, seen: Book) { send(:replace_batch(plans), seen) }
+
+fn send(answer: Answer, seen: Book) { _ = @saved.change(it => it.accept(answer, seen)) }

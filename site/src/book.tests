@@ -1,3 +1,4 @@
+import json
 import test_tabs { css, open_tab, wait }
 import ./helpers { figures, open_until, patch, text_of }
 
@@ -140,14 +141,16 @@ test "taps are still taken when the phone has no room to save them" {
 test "a night of two hundred servers adds up" {
   opened_at = Clock.now().seconds() - 5 * 3600
   night = Night { opened_at, closes_at: opened_at + 10 * 3600 }
-  var large = Tally(List.filled_by(200, i => Plan { name: "node-{i}", patch: 4, rollback: 1 }))
+  plans = List.filled_by(200, i => Plan { name: "node-{i}", patch: 4, rollback: 1 })
+  var large = Book(plans, first_book.closing)
+  large.begin(night, first_book.closing)
   for id in 0..149 {
-    expect large.start(id, opened_at + 120 * id, night.closes_at)
-    large.record(id, :passed, opened_at + 120 * (id + 1))
+    expect large.start(id, Moment.from_seconds(opened_at + 120 * id))
+    large.record(id, :passed, Moment.from_seconds(opened_at + 120 * (id + 1)))
   }
 
   tab = open_tab("/")
-  tab.store(:unsent, "book", json.encode(Book { ..first_book, tally: large, night }))
+  tab.store(:unsent, "book", json.encode(large))
   tab.reload()
   wait(1m)
   expect figures(tab) == "4 h 59 min | 11:31 | 2 h 29 min"

@@ -141,7 +141,8 @@ fn failed_next(later: [Tap], tap: Tap) -> Bool {
 // its result would take back what the page had promised.
 pub fn Tally.pace_at(self, now: Instant) -> Pace {
   claim if @pace() returns so_far {
-    slow = @servers.filter(server => so_far.is_slowed_by(server.plan.patch, @run_time(server.id, now)))
+    slow =
+      @servers.filter(server => so_far.is_slowed_by(server.plan.patch, @run_time(server.id, now)))
     result.patches == so_far.patches + slow.size
       and result.took_seconds == so_far.took_seconds + slow.sum(server => @run_time(server.id, now))
       and result.planned_minutes == so_far.planned_minutes + slow.sum(server => server.plan.patch)

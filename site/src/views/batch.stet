@@ -69,12 +69,13 @@ pub view Batch() {
 action replace_batch(plans: List<Plan>, question: Text) {
   skip if running
 
-  is_sure = book.tally.servers.is_empty()
+  seen = book.whole
+  is_sure = seen.tally.servers.is_empty()
     or await dialog.confirm(
       question,
       detail: "The batch that’s here now will be lost.",
       accept: "Discard this batch",
       is_destructive: true,
     )
-  if is_sure { book.replace_batch(plans) }
+  if is_sure { book.replace_batch(plans, seen) }
 }

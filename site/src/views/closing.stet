@@ -7,7 +7,7 @@ import ./log { CopyButton }
 action ask_to_close() {
   skip if running
 
-  night = book.tonight else return
+  seen = book.whole
   is_sure = await dialog.confirm(
     "Close the book?",
     detail: "{words.standing(book.tally)} Closing clears the tally and keeps the batch.",
@@ -15,7 +15,7 @@ action ask_to_close() {
     decline: "Keep it open",
     is_destructive: true,
   )
-  if is_sure { book.close(night) }
+  if is_sure { book.close(seen) }
 }
 
 pub view CloseButton() {

@@ -63,6 +63,7 @@ pub view AddDialog(on.close) {
 }
 
 pub view EditDialog(server: Server, on.close) {
+  var seen = book.whole
   var name: Text = server.plan.name
   var patch: Minutes? = server.plan.patch
   var rollback: Minutes? = server.plan.rollback
@@ -75,12 +76,12 @@ pub view EditDialog(server: Server, on.close) {
   live plan = plan_of(@name.trim(), @patch, @rollback)
 
   fn save() {
-    book.revise(server.id, @plan else return)
+    book.revise(server.id, @plan else return, @seen)
     on.close()
   }
 
   fn remove() {
-    book.remove(server.id)
+    book.remove(server.id, @seen)
     on.close()
   }
 

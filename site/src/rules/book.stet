@@ -1,0 +1,104 @@
+// What's saved, and every change that can be made to it.
+import json { Json }
+import time { TimeOfDay }
+import ./clock { Instant, Speed }
+import ./night { Night }
+import ./server { Outcome, Plan }
+import ./tally { Tally, Tap }
+
+pub type Book {
+  pub readonly tally: Tally,
+  pub readonly closing: TimeOfDay,
+  pub readonly night: Night? = none,
+}
+  // Between nights there are no taps, so each begins with no reserve and at the planned pace.
+  claim @night is not none or @tally.taps.is_empty()
+  // Nothing but an answer ends a night, moves its closing time or changes a server's plan, and
+  // nothing else but Undo loses a tap.
+  claim every method except [accept] {
+    old @night is none or @night?.closes_at == old @night?.closes_at
+  }
+  claim every method except [accept] {
+    every was in old @tally.servers {
+      any now in @tally.servers { now.plan == was.plan }
+    }
+  }
+  claim every method except [accept, undo] { @tally.taps.starts_with(old @tally.taps) }
+
+pub Book is Json
+
+pub fn Book.new(plans: [Plan], closing: TimeOfDay) -> Book { Book { tally: Tally(plans), closing } }
+
+pub fn Book.begin(edit self, night: Night, closing: TimeOfDay) {
+  // Another tab may have begun already, and its taps belong to its own clock.
+  if @night is not none { return }
+  @night = night
+  @closing = closing
+}
+
+pub fn Book.set_speed(edit self, speed: Speed, tapped: Moment) {
+  if edit @night is some(night) and edit night.practice is some(clock) {
+    clock.set_speed(speed, tapped)
+  }
+}
+
+pub fn Book.skip_ahead(edit self, minutes: u8) {
+  if edit @night is some(night) and edit night.practice is some(clock) { clock.skip(minutes) }
+}
+
+pub fn Book.start(edit self, id: Int, tapped: Moment) -> Bool {
+  night = @night else return false
+  @tally.start(id, night.time_at(tapped), night.closes_at)
+}
+
+pub fn Book.record(edit self, id: Int, outcome: Outcome, tapped: Moment) {
+  night = @night else return
+  @tally.record(id, outcome, night.time_at(tapped))
+}
+
+// If another tab has tapped since this one was drawn, that tap isn't the one that she meant.
+pub fn Book.undo(edit self, shown: Tap) {
+  if @tally.taps.last() == shown { @tally.undo() }
+}
+
+pub fn Book.add(edit self, plan: Plan) { @tally.add(plan) }
+pub fn Book.move(edit self, id: Int, ahead_of: Int?) { @tally.move(id, ahead_of) }
+
+// These overwrite or discard something for good. Each comes from a form or a question, which may
+// have been left open for hours while she worked in another tab.
+pub type Answer =
+  | close
+  | move_closing(Instant)
+  | revise(id: Int, plan: Plan)
+  | remove(id: Int)
+  | replace_batch(List<Plan>)
+
+// `seen` is the book as it was when she was asked. Returns false if the answer is out of date.
+pub fn Book.accept(edit self, answer: Answer, seen: Book) -> Bool {
+  // No night, tap or plan is lost or overwritten unless it's the one that she saw.
+  claim @night == old @night or old @night == seen.night
+  claim @tally.taps == old @tally.taps or (answer is :close and old @tally.taps == seen.tally.taps)
+  claim every server in old @tally.servers {
+    seen.tally.get(server.id)?.plan == server.plan
+      or any kept in @tally.servers { kept.plan == server.plan }
+  }
+
+  claim result or (identical(self, old self) and self != seen)
+
+  if answer is :close and @night?.opened_at != seen.night?.opened_at { return false }
+  match answer {
+    :close => {
+      @night = none
+      @tally.clear()
+    }
+    :move_closing(closes_at) => if edit @night is some(night) and night.opened_at < closes_at {
+      night.closes_at = closes_at
+    }
+    :revise(id, plan) => @tally.revise(id, plan)
+    :remove(id) => @tally.remove(id)
+    // During a night, this would throw the reserve away.
+    :replace_batch(plans) => if @night is none { @tally = Tally(plans) }
+  }
+
+  true
+}
