@@ -33,6 +33,7 @@ Where [the brief](SPEC.md) is silent, the page decides as follows. The first two
 - The forecast goes down the batch, and passes over a server that's too long. It leaves out those that were rolled back.
 - A rollback stays in the reserve, in full, until it's tapped as done.
 - A server that has been tapped can't be removed. Correcting its minutes does change the reserve and the pace.
+- A form or question is refused, with a message, if another tab has changed what it was about.
 - The window closes the first time that the clocks show the closing time after it was opened. If they jump forward over that time, it closes as they jump.
 
 ## What's proved

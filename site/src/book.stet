@@ -97,4 +97,8 @@ pub fn revise(id: Int, plan: Plan, seen: Book) { send(:revise(id, plan), seen) }
 pub fn remove(id: Int, seen: Book) { send(:remove(id), seen) }
 pub fn replace_batch(plans: List<Plan>, seen: Book) { send(:replace_batch(plans), seen) }
 
-fn send(answer: Answer, seen: Book) { _ = @saved.change(it => it.accept(answer, seen)) }
+fn send(answer: Answer, seen: Book) {
+  if not @saved.change(it => it.accept(answer, seen)) {
+    toasts.show("That wasn’t done, because the book has changed in another tab.", kind: :warning)
+  }
+}

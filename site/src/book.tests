@@ -99,6 +99,17 @@ test "an old form can't put back a rollback time that has since been corrected" 
   expect forgotten.is_visible(changed_notice)
 }
 
+test "a form still saves if another tab has only tapped its server" {
+  editing = open_until("10:00")
+  editing.click("Plan")
+  editing.click("Edit web-01")
+  editing.type("Minutes to roll back", "30")
+  tab = open_tab("/")
+  tab.click("Start web-01")
+  editing.click("Save")
+  expect figures(tab) == "1 h | 09:30 | 30 min"
+}
+
 test "an old form or question can't touch a batch that she has put in since" {
   (opener, button) =
     each(("Edit ash", "Save"), ("Edit ash", "Remove"), ("Clear", "Discard this batch"))

@@ -83,9 +83,22 @@ pub fn Book.accept(edit self, answer: Answer, seen: Book) -> Bool {
       or any kept in @tally.servers { kept.plan == server.plan }
   }
 
-  claim result or (identical(self, old self) and self != seen)
+  claim result or identical(self, old self)
 
-  if answer is :close and @night?.opened_at != seen.night?.opened_at { return false }
+  // If the book is as she saw it, all that's refused is a new batch during a night.
+  claim if old self == seen {
+    result == (answer is not :replace_batch(_) or seen.night is none)
+  }
+
+  is_current = match answer {
+    :close => self == seen
+    :move_closing(_) => @night == seen.night
+    :revise(id, _) => @tally.get(id)?.plan == seen.tally.get(id)?.plan
+    :remove(id) => @tally.get(id) == seen.tally.get(id)
+    :replace_batch(_) => @night is none and @tally == seen.tally
+  }
+
+  if not is_current { return false }
   match answer {
     :close => {
       @night = none
@@ -96,8 +109,7 @@ pub fn Book.accept(edit self, answer: Answer, seen: Book) -> Bool {
     }
     :revise(id, plan) => @tally.revise(id, plan)
     :remove(id) => @tally.remove(id)
-    // During a night, this would throw the reserve away.
-    :replace_batch(plans) => if @night is none { @tally = Tally(plans) }
+    :replace_batch(plans) => @tally = Tally(plans)
   }
 
   true

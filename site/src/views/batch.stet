@@ -4,13 +4,13 @@ import extra/sortable { Sortable }
 import widgets/dialog
 import ../book
 import ../rules/sample
-import ../rules/server { Plan }
+import ../rules/server { Plan, Server }
 import ../words
 import ./server_forms { AddDialog, EditDialog }
 
 pub view Batch() {
   var is_adding = false
-  var edited: Int? = none
+  var edited: Server? = none  // An id won't do, since a new batch uses the same ones.
   live servers = book.tally.servers
   live patching = words.length(@servers.sum(server => server.plan.patch))
   live rollback = words.length(@servers.sum(server => server.plan.rollback))
@@ -32,7 +32,7 @@ pub view Batch() {
           <button
             class="plain entry"
             aria-label="Edit {server.plan.name}"
-            on.click={@edited = server.id}
+            on.click={@edited = server}
           >
             <span class="name">{server.plan.name}</span>
             <span class="minutes">
@@ -61,8 +61,8 @@ pub view Batch() {
     </div>
   </div>
   if @is_adding { <AddDialog on.close={@is_adding = false}/> }
-  if @edited is some(id) and book.tally.get(id) is some(server) {
-    <EditDialog key={id} server={server} on.close={@edited = none}/>
+  if @edited is some(server) {
+    <EditDialog key={server.id} server={server} on.close={@edited = none}/>
   }
 }
 
