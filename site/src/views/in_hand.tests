@@ -29,6 +29,19 @@ test "a server is offered until its last second, and then a shorter one, and the
   expect tab.is_disabled("Can’t start: 1 min short")
 }
 
+test "a server that stops fitting under her finger isn't swapped for another" {
+  tab = open_until("09:10")
+  wait(1m + 900ms)
+  tab.finger_down("Start web-01", 10.0, 10.0)
+  wait(150ms)
+  expect tab.is_visible("Start cache-01")
+  tab.finger_up()
+  expect text_of(tab, ".undo-bar p") == "Nothing tapped yet"
+  expect tab.is_visible("That server can’t be started now.")
+  tab.tap("Start cache-01")
+  expect text_of(tab, ".undo-bar p") == "cache-01 started at 09:01"
+}
+
 test "a failed server holds its share until it's rolled back" {
   tab = open_until("10:00")
   patch(tab, "web-01", 1m, result: "Failed")
