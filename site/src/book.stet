@@ -73,10 +73,10 @@ pub fn skip_ahead(minutes: u8) { @saved.change(it => it.skip_ahead(minutes)) }
 
 pub fn start(id: Int) {
   tapped = read_clock()
-  if not @saved.change(it => it.start(id, tapped)) {
-    toasts.show("That server can’t be started now.", kind: :warning)
-  }
+  if not @saved.change(it => it.start(id, tapped)) { refuse_start() }
 }
+
+pub fn refuse_start() { toasts.show("That server can’t be started now.", kind: :warning) }
 
 pub fn record(id: Int, outcome: Outcome) {
   tapped = read_clock()

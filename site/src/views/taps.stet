@@ -9,13 +9,21 @@ pub view StartButton(server: Server, on.done) {
   live need = book.tally.need(server.plan, book.now)
   live fits = @need.fits(book.now, book.closes_at)
 
+  // A tick of the clock can put another server on this button in the middle of a press.
+  var pressed: Int? = none
+
+  fn start() {
+    meant = @pressed.take() else server.id
+    if meant == server.id { book.start(server.id) } else { book.refuse_start() }
+    on.done()
+  }
+
   <button
     class="primary large"
     disabled={not @fits}
-    on.click={
-      book.start(server.id)
-      on.done()
-    }
+    on.pointerdown={@pressed = server.id}
+    on.keydown={if not event.repeat { @pressed = server.id }}
+    on.click={start()}
   >
     <span class="one-line">
       if @fits {
