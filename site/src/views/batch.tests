@@ -62,6 +62,30 @@ test "a form with a mistake says what it is, and can't be sent" {
   expect text_of(tab, ".batch .name") == "ash | birch | cedar"
 }
 
+test "a list that's pasted from a wiki or an export adds no nameless server, and none twice" {
+  tab = own_batch()
+  tab.click("Add servers")
+  for (typed, problem) in [
+    ("ash\u{a0}", "ash is already in the batch."),
+    ("\u{feff}birch", "birch is already in the batch."),
+    ("zürich, ZÜRICH", "ZÜRICH is listed twice."),
+  ] {
+    tab.type("Names, one to a line", typed)
+    expect text_of(tab, ".problem") == problem
+  }
+
+  tab.type("Names, one to a line", "zürich\n\u{a0}\n")
+  tab.click("Add")
+  tab.click("Edit ash")
+  for (typed, problem) in [
+    ("\u{a0}", "It needs a name."),
+    ("ZÜRICH\u{a0}", "ZÜRICH is already in the batch."),
+  ] {
+    tab.type("Name", typed)
+    expect text_of(tab, ".problem") == problem and tab.is_disabled("Save")
+  }
+}
+
 test "the sample replaces her batch only if she agrees" {
   tab = own_batch()
   tab.click("Use sample")
