@@ -1,6 +1,7 @@
 // The batch, and every tap that has been made on it. A Tally has no clock of its own. It's told the
 // time, so nothing that's done to it can rewind one.
 import json { Json }
+import unicode
 import ./clock { Instant }
 import ./need { Need }
 import ./pace { Pace }
@@ -259,10 +260,11 @@ pub fn Tally.undo(edit self) {
 // Two servers with one name would be tapped in mistake for each other.
 pub fn Tally.is_name_taken(self, name: Str, except_by: Int? = none) -> Bool {
   claim result == any server in @servers {
-    server.id != except_by and server.plan.name.lower_ascii() == name.lower_ascii()
+    server.id != except_by and unicode.name_key(server.plan.name) == unicode.name_key(name)
   }
 
-  @servers.any(server => server.id != except_by and server.plan.name.equals_no_case_ascii(name))
+  wanted = unicode.name_key(name)
+  @servers.any(server => server.id != except_by and unicode.name_key(server.plan.name) == wanted)
 }
 
 pub fn Tally.add(edit self, plan: Plan) {

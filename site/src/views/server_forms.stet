@@ -1,3 +1,4 @@
+import unicode
 import widgets/dialog
 import ../book
 import ../rules/server { Minutes, Name, Plan, Server }
@@ -6,7 +7,7 @@ import ../rules/server { Minutes, Name, Plan, Server }
 fn names_in(typed: Str) -> List<Text> {
   typed.replace(",", "\n")
     .lines()
-    .map(line => Text(line.trim()))
+    .map(line => Text(unicode.trim(line)))
     .filter(name => not name.is_empty())
 }
 
@@ -20,8 +21,7 @@ fn problem_with(names: [Text], renamed: Int? = none) -> Text? {
       return "{name} is already in the batch."
     }
 
-    if seen.has(name.lower_ascii()) { return "{name} is listed twice." }
-    seen.add(name.lower_ascii())
+    if not seen.add(unicode.name_key(name)) { return "{name} is listed twice." }
   }
 
   none
@@ -67,13 +67,14 @@ pub view EditDialog(server: Server, on.close) {
   var name: Text = server.plan.name
   var patch: Minutes? = server.plan.patch
   var rollback: Minutes? = server.plan.rollback
-  live problem: Text? = if @name.is_blank() {
+  live trimmed = Text(unicode.trim(@name))
+  live problem: Text? = if @trimmed.is_empty() {
     "It needs a name."
   } else {
-    problem_with([@name.trim()], renamed: server.id)
+    problem_with([@trimmed], renamed: server.id)
   }
 
-  live plan = plan_of(@name.trim(), @patch, @rollback)
+  live plan = plan_of(@trimmed, @patch, @rollback)
 
   fn save() {
     book.revise(server.id, @plan else return, @seen)
