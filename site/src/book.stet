@@ -76,7 +76,9 @@ pub fn start(id: Int) {
   if not @saved.change(it => it.start(id, tapped)) { refuse_start() }
 }
 
-pub fn refuse_start() { toasts.show("That server can’t be started now.", kind: :warning) }
+pub fn refuse_start() {
+  toasts.show("That server can’t be started now.", kind: :warning)
+}
 
 pub fn record(id: Int, outcome: Outcome) {
   tapped = read_clock()

@@ -47,17 +47,31 @@ pub fn Book.skip_ahead(edit self, minutes: u8) {
 }
 
 pub fn Book.start(edit self, id: Int, tapped: Moment) -> Bool {
+  // It goes by tonight's own clock and closing time.
+  claim result
+    == (@night is some(tonight)
+      and old @tally.get(id) is some(server)
+      and server.stage is :waiting | :rolled_back
+      and (old @tally).need(server.plan, tonight.time_at(tapped))
+        .fits(tonight.time_at(tapped), tonight.closes_at))
+
   night = @night else return false
   @tally.start(id, night.time_at(tapped), night.closes_at)
 }
 
 pub fn Book.record(edit self, id: Int, outcome: Outcome, tapped: Moment) {
+  claim if @night is not none and old @tally.get(id) is not none {
+    @tally.get(id)?.stage == outcome.stage
+  }
+
   night = @night else return
   @tally.record(id, outcome, night.time_at(tapped))
 }
 
 // If another tab has tapped since this one was drawn, that tap isn't the one that she meant.
 pub fn Book.undo(edit self, shown: Tap) {
+  claim @night == old @night
+
   if @tally.taps.last() == shown { @tally.undo() }
 }
 

@@ -38,6 +38,7 @@ pub fn PracticeClock.set_speed(edit self, speed: Speed, device_time: Moment) {
 
 pub fn PracticeClock.skip(edit self, minutes: u8) {
   claim @reading >= old @reading and @read_at == old @read_at and @speed == old @speed
+  claim @reading - old @reading == 60 * minutes or @reading == end_of_year_9999
 
   @reading = min(@reading + 60 * Int(minutes), end_of_year_9999)
 }

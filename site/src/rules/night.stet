@@ -7,5 +7,7 @@ pub data Night is Json { opened_at: Instant, closes_at: Instant, practice: Pract
   where opened_at < closes_at
 
 pub fn Night.time_at(self, device_time: Moment) -> Instant {
+  claim if @practice is none { result == device_time.seconds() }
+
   @practice?.time_at(device_time) else device_time.seconds()
 }

@@ -24,6 +24,9 @@ pub table Outcome | stage: Stage | label: Str {
   rolled_back     | :rolled_back | "Rolled back"
 }
 
+// The claims about a result go through this table, so they'd share a slip in it.
+claim every outcome: Outcome { outcome.stage.name == outcome.name }
+
 // What the administrator writes down about a server beforehand.
 pub data Plan is Json { name: Name, patch: Minutes, rollback: Minutes }
 
