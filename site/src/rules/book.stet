@@ -118,9 +118,7 @@ pub fn Book.accept(edit self, answer: Answer, seen: Book) -> Bool {
       @night = none
       @tally.clear()
     }
-    :move_closing(closes_at) => if edit @night is some(night) and night.opened_at < closes_at {
-      night.closes_at = closes_at
-    }
+    :move_closing(closes_at) => if edit @night is some(night) { night.closes_at = closes_at }
     :revise(id, plan) => @tally.revise(id, plan)
     :remove(id) => @tally.remove(id)
     :replace_batch(plans) => @tally = Tally(plans)

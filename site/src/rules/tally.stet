@@ -115,7 +115,8 @@ pub fn Tally.pace(self) -> Pace {
     }
 
     seconds = tap.took_seconds else continue
-    planned = @get(tap.server)?.plan.patch else continue
+    prove @get(tap.server) is not none  // So the panic below is never reached.
+    planned = @get(tap.server)?.plan.patch else panic("every tap's server is in the batch")
     if tap.became == :rolled_back { continue }
     pace = if tap.became == :failed or failed_next(@taps[done + 1..], tap) {
       pace.after_failure(planned, seconds)

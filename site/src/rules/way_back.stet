@@ -47,7 +47,9 @@ fn newest_first(tally: Tally) -> List<Server> {
   }
 
   tally.servers.filter(server => server.stage.is_held).sorted_by(server => {
-    -(tally.taps.find_last_where(tap => tap.server == server.id and not tap.was.is_held) else 0)
+    joined = tally.taps.find_last_where(tap => tap.server == server.id and not tap.was.is_held)
+      else panic("only a tap brings a server into the reserve")
+    -joined
   })
 }
 
