@@ -14,6 +14,27 @@ test "a damaged save is owned up to" {
   expect tab.is_visible(unreadable_notice)
 }
 
+// The page really wrote this, when it still took the last two names to be different.
+const earlier_save = `{"tally":{"servers":[`
+  + `{"id":0,"plan":{"name":"ash","patch":10,"rollback":5},"stage":"passed"},`
+  + `{"id":1,"plan":{"name":"zürich","patch":10,"rollback":5},"stage":"started"},`
+  + `{"id":2,"plan":{"name":"ZÜRICH","patch":10,"rollback":5},"stage":"waiting"}],"taps":[`
+  + `{"server":0,"was":"waiting","became":"started","at":1803952800},`
+  + `{"server":0,"was":"started","became":"passed","at":1803953520,"took_seconds":720},`
+  + `{"server":1,"was":"waiting","became":"started","at":1803953520}],"next_id":3},`
+  + `"closing":"04:00:00","night":{"opened_at":1803952800,"closes_at":1803960000,`
+  + `"practice":{"reading":1803952800,"read_at":"2027-03-01T09:00:00.000252Z","speed":"fast"}}}`
+
+test "a night that an earlier version saved is read, and can be closed" {
+  tab = open_tab("/")
+  tab.store(:unsent, "book", earlier_save)
+  tab.reload()
+  tab.set_storage_full(each(false, true))
+  expect figures(tab) == "2 h | 03:50 | 10 min"
+  for button in ["Pause", "End practice", "Clear the tally"] { tab.click(button) }
+  expect text_of(tab, ".batch .name") == "ash | zürich | ZÜRICH"
+}
+
 // Each of these is well-formed, and is one edit away from a save that the page really made.
 test "a save whose taps and stages disagree is owned up to, and kept aside" {
   (sound, damaged) = each(
