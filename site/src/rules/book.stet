@@ -71,6 +71,11 @@ pub fn Book.record(edit self, id: Int, outcome: Outcome, tapped: Moment) {
 // If another tab has tapped since this one was drawn, that tap isn't the one that she meant.
 pub fn Book.undo(edit self, shown: Tap) {
   claim @night == old @night
+  claim if old @tally.taps.last() == shown {
+    @tally.taps + [shown] == old @tally.taps
+  } else {
+    identical(self, old self)
+  }
 
   if @tally.taps.last() == shown { @tally.undo() }
 }
