@@ -9,6 +9,17 @@ It's written in Stet, whose pages are experimental. It has only been tried in Ch
     stet prove          # proves the claims
     stet release        # writes the site to site/dist
 
+## Open questions for the owner
+
+The brief doesn't settle these, and the claims allow them. Each of the first five can let her start a server that there's no time to roll back, so they need an answer before a release.
+
+1. **Should a second start wait for the first?** With 31 minutes left, she can start web-01 and then db-primary from the list, though one after the other they need 37. She's warned, but both patches are timed from their own taps, so the alarm clears after six minutes. Refusing it, or adding the running patch to the sum, would depart from the brief's "exactly when".
+2. **How far should one quick pass be trusted?** A six-minute patch that's tapped as passed after 31 seconds makes an 18-minute one look like two. Raising a finished server's planned minutes does the like. The pace could have a floor, or wait for several patches.
+3. **Should a long patch count if it's rolled back with no Failed tap?** It doesn't, since its time includes the rollback, so the pace forgets a hang of half an hour. It could count, less its planned rollback.
+4. **Should a closing time at or before the opening mean tomorrow?** It does, so moving it to 09:00 in a night that opened at 09:00 gives nearly 24 hours. The form says so first. It could ask, or close the window.
+5. **Should the card move on by itself when its server stops fitting?** It offers the next that fits, on the same button. A press that spans the change is refused, but one just after it starts the new server. The card could stay until she moves it on.
+6. **Should a rollback have a Start too?** It stays in the reserve, in full, until it's tapped as done. So the page says "Past turning back" while she's following its own timetable.
+
 ## Using it
 
 1. Edit the sample batch, or clear it and paste in your own hosts. Each has its minutes to patch and to roll back.
@@ -25,13 +36,12 @@ It's written in Stet, whose pages are experimental. It has only been tried in Ch
 - The reserve is the rollback time of every server that has started, passed or failed. A failed server stays in it until it's rolled back.
 - Undo restores the tally, and leaves the clock alone. It doesn't undo edits to the plan.
 
-Where [the brief](SPEC.md) is silent, the page decides as follows. The first two are the ones most worth a second opinion.
+Where [the brief](SPEC.md) is silent, the page decides as follows.
 
-- **One at a time is an assumption, and not a lock.** The brief says "exactly when", so a second server that fits can be started from the list, with a warning. The forecast counts patches one after another.
+- **One at a time is an assumption, and not a lock.** The brief says "exactly when", so a second server that fits can be started from the list, with a warning. The forecast adds up what remains of each running patch.
 - **The pace** is the time that patches took, divided by the time planned for them. An estimate is a server's plan at that pace, rounded up to a minute. A result less than 30 seconds after its start doesn't count. A failure counts only if it had overrun, and so does a pass that she changes to a failure. A patch that's still running counts, for the servers after it, once it has been slower than the pace. Rollback times are never scaled.
 - A server that's in the reserve can't be started again until it's rolled back, but its result can be changed.
 - The forecast goes down the batch, and passes over a server that's too long. It leaves out those that were rolled back.
-- A rollback stays in the reserve, in full, until it's tapped as done.
 - A server that has been tapped can't be removed. Correcting its minutes does change the reserve and the pace.
 - A form or question is refused, with a message, if another tab has changed what it was about.
 - The window closes the first time that the clocks show the closing time after it was opened. If they jump forward over that time, it closes as they jump.
@@ -43,30 +53,32 @@ The rules are in site/src/rules. These claims hold for every batch and every tim
 **The tally**
 
 - The taps and the stages agree. Each server stands where its last tap left it, each tap's server is in the batch, and each tap follows from that server's tap before it. Between nights there are no taps.
-- A waiting or rolled back server starts exactly when the sum fits, and a refusal changes nothing. After a start, there's time for that server's estimated patch and then the whole reserve.
+- A waiting or rolled back server starts exactly when the sum fits, by tonight's clock and closing time, and a refusal changes nothing in the tally. After a start, there's time for that server's estimated patch and then the whole reserve. That leaves out any other patch that's still running.
 - A result is always taken, and changes no other server. No result but a rollback shrinks the reserve, and that only by its own server's share.
 - An undo straight after a tap gives back exactly the tally from before it. Undoing any number of taps puts every server back where it stood before them, and keeps any edits that were made to the batch meanwhile.
 - Adding, revising, removing or moving a server does just that, and leaves the other servers and all the taps alone. An edit is refused only if the name is taken, the server has gone, or the one to remove has been tapped. Of these edits, only revising can change the reserve.
 
 **The pace**
 
-- It adds up exactly the patches that the rule above says count, each timed from its start to its result, beside its planned minutes as they now stand.
+- It adds up exactly the patches that the rule above says count, each timed from its start to its result, beside its planned minutes as they now stand. For the servers that are yet to start, it adds exactly those running patches that would slow it if they passed now.
 - An estimate is the plan scaled by the pace and rounded up.
 - The pace is never quicker than the plan unless a patch passed early, and she hasn't changed that to a failure. Counting a failure never shortens an estimate.
 
 **The forecast**
 
 - The moment to turn back is the closing time less the reserve. The way back has each server in the reserve once, newest first, and runs without a gap from that moment to closing.
-- The time allowed for what's under way is what remains of each running patch's estimate, added together. One that has overrun adds nothing.
+- The time allowed for what's under way is what remains of each running patch's estimate, at the pace of those that have ended, added together. One that has overrun adds nothing.
 - Up to the moment to turn back, the verdict is that a patch may run too long exactly when that time reaches past it. Otherwise, one more fits exactly when a waiting server does after that time, and no more will fit exactly when some are waiting and none does. After that moment it's too late, and from closing time the window is closed.
 - The servers that should fit are chosen down the batch, passing over only those that are too long. If each takes its estimate, one after another, there's still time to roll everything back.
 
 **The page**
 
+- Undo takes back the tap that's shown or nothing, and leaves the clock and the closing time alone.
+- Only a form or a question can end a night, move its closing time, or change or remove a server's plan, and nothing else but Undo loses a tap. It can only do so to the night, taps or plan that it says she saw. If nothing has changed since, it's accepted, unless it would replace the batch during a night.
 - The practice clock doesn't jump when its speed changes, and never runs backward unless the phone's own clock does.
 - The book is only closed after a yes to a question. This one rests on Stet's experimental model of a page.
 
-**Where the proofs stop.** They cover calls that return, so they don't rule out an overflow. They take the time, the closing time and the server that was tapped as given, and say nothing of what's drawn.
+**Where the proofs stop.** They cover calls that return, so they don't rule out an overflow. They take the phone's time, the closing time, the server that was tapped and what a form says she saw as given, and say nothing of what's drawn.
 
 ## What's checked at run time
 
@@ -74,7 +86,9 @@ Each time that a save is read, it's checked against the first rule of the tally 
 
 ## What's only tested
 
-- That the page hands each tap, edit and new closing time to the rules, that Undo doesn't rewind the clock, and that the batch can't be replaced during a night. Four random nights are tapped out on the page and compared with a plain model. The rules themselves are compared with that model on hundreds of generated nights.
+- That the page hands each tap, edit and new closing time to the rules, and that an accepted form or question does what it says. Four random nights are tapped out on the page and compared with a plain model. The rules themselves are compared with that model on hundreds of generated nights.
+- That with one patch running, the servers that are promised after it still fit if it ends at that moment.
+- That a press on Start starts the server that it named, or none.
 - That the page gives the rules the right time and closing time, including across midnight and when the clocks go forward or back.
 - All that's shown: the figures, the sentences, the ribbon, the strokes and the log.
 - The forms, saving and reloading, double taps, two tabs at once, damaged or full storage, and a 320-pixel screen.
@@ -82,6 +96,6 @@ Each time that a save is read, it's checked against the first rule of the tally 
 
 ## The code
 
-site/src/book.stet has the saved state, words.stet the main sentences, and views/ the views, with their styles and tests beside them. The plain model is rules/model.tests.
+site/src/rules/book.stet has what's saved and every change to it. In site/src, book.stet keeps that in the browser, words.stet has the main sentences, and views/ has the views, with their styles and tests beside them. The plain model is rules/model.tests.
 
 It uses Stet's look, icons, dialog, toasts, tabs, sortable and data_table. It leaves out extra/undo, because the taps are already a saved log, and undoing from that works after a reload and keeps later edits to the batch. Menus, tooltips and shortcuts are left out because it's meant for a thumb, and a sheet has room for the sum. The serif is the device's own.
