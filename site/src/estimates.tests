@@ -1,0 +1,62 @@
+// Whole nights with the sample batch, and the estimates that the page gives in them.
+import test_tabs { BrowserTab, css, wait }
+import ./helpers { open_until, patch, text_of }
+
+with test_tabs
+
+// The sum and the Start button on a server's sheet.
+fn sheet(tab: BrowserTab, name: Str) -> Text {
+  tab.click(css(".servers [aria-label^='{name},']"))
+  shown = text_of(tab, "dialog .sum, dialog .primary")
+  tab.click("Close")
+  shown
+}
+
+fn estimate(tab: BrowserTab, name: Str) -> Int? { sheet(tab, name).cut(' ').0.to_int() }
+
+test "one quick pass doesn't make room for a long server" {
+  tab = open_until("09:20")
+  patch(tab, "web-01", 31s)
+  expect sheet(tab, "db-primary")
+    == "18 patching + 10 rollback + 3 reserve = 31 needed > 19 min left | Can’t start: 12 min short"
+  expect text_of(tab, ".sum") == "6 patching + 3 rollback + 3 reserve = 12 needed ≤ 19 min left"
+  tab.click("Start web-02")
+  expect text_of(tab, ".elapsed") == "0 min gone, of about 6"
+  expect text_of(tab, ".pace")
+    == "Tonight’s pace: 91% under plan, from 1 patch. Going by the plan until three have passed."
+}
+
+test "a quick pace is used only while three passes stand" {
+  tab = open_until("10:00")
+  for name in ["web-01", "web-02"] { patch(tab, name, 3m) }
+  expect estimate(tab, "db-primary") == 18
+  patch(tab, "web-03", 3m)
+  expect estimate(tab, "db-primary") == 9
+  expect text_of(tab, ".pace") == "Tonight’s pace: 50% under plan, from 3 patches."
+  tab.click("web-03, passed")
+  tab.click("Failed: web-03")
+  expect estimate(tab, "db-primary") == 18
+  tab.click("Undo")
+  expect estimate(tab, "db-primary") == 9
+  tab.click("Undo")
+  expect estimate(tab, "db-primary") == 18
+}
+
+test "a slow pace counts at once" {
+  tab = open_until("10:00")
+  patch(tab, "web-01", 9m)
+  expect estimate(tab, "db-primary") == 27
+  expect text_of(tab, ".pace") == "Tonight’s pace: 50% over plan, from 1 patch."
+}
+
+test "a patch that has overrun isn't a third pass, while it runs or once it has failed" {
+  tab = open_until("10:00")
+  for name in ["web-01", "web-02"] { patch(tab, name, 3m) }
+  tab.click("Start web-03")
+  wait(7m)
+  expect estimate(tab, "db-primary") == 18
+  tab.click("Failed: web-03")
+  expect estimate(tab, "db-primary") == 18
+  expect text_of(tab, ".pace")
+    == "Tonight’s pace: 28% under plan, from 3 patches. Going by the plan until three have passed."
+}
