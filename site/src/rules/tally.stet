@@ -4,8 +4,8 @@ import json { Json }
 import unicode
 import ./clock { Instant }
 import ./need { Need }
-import ./pace { Pace }
-import ./server { Outcome, Plan, Server, Stage }
+import ./pace { Pace, estimate }
+import ./server { Minutes, Outcome, Plan, Server, Stage }
 
 pub data Tap is Json {
   server: Int,
@@ -106,6 +106,9 @@ pub fn Tally.pace(self) -> Pace {
     passed_early(self, tap) and not failed_next(@taps[i + 1..], tap)
   }
 
+  // One or two quick patches may be luck, or a slip of the thumb.
+  claim standing_passes(@taps, @taps.size) >= 3 or shortens_no_plan(result)
+
   var pace = Pace {}
   for done, tap in @taps {
     invariant timings(self, @taps[..done]) == Timings {
@@ -150,6 +153,8 @@ pub fn Tally.pace_at(self, now: Instant) -> Pace {
       and result.planned_minutes == so_far.planned_minutes + slow.sum(server => server.plan.patch)
   }
 
+  claim standing_passes(@taps, @taps.size) >= 3 or shortens_no_plan(result)
+
   ended = @pace()
   var pace = ended
   for server in @servers {
@@ -191,6 +196,11 @@ pub fn Tally.start(edit self, id: Int, now: Instant, closes_at: Instant) -> Bool
   // If the patch takes as long as expected, there's then still time to roll everything back.
   claim if result and @get(id) is some(server) {
     now + 60 * (old @pace_at(now)).expected(server.plan.patch) + 60 * @reserve() <= closes_at
+  }
+
+  // Until three passes count, there's also time for that if it takes as long as she planned.
+  claim if result and standing_passes(old @taps, old @taps.size) < 3 and @get(id) is some(server) {
+    now + 60 * server.plan.patch + 60 * @reserve() <= closes_at
   }
 
   place = @place_of(id) else return false
@@ -379,6 +389,21 @@ spec fn timings(tally: Tally, taps: [Tap]) -> Timings {
     took_seconds: so_far.took_seconds + took,
     planned_minutes: so_far.planned_minutes + planned,
   }
+}
+
+// How many of the first `size` taps are timed passes that she hasn't changed to failures.
+spec fn standing_passes(taps: [Tap], size: Int) -> Int {
+  if not (0 < size <= taps.size) { return 0 }
+  tap = taps[size - 1]
+  stands = tap.became == :passed
+    and tap.took_seconds is some(took)
+    and took >= 30
+    and not failed_next(taps[size..], tap)
+  standing_passes(taps, size - 1) + (if stands { 1 } else { 0 })
+}
+
+spec fn shortens_no_plan(pace: Pace) -> Bool {
+  every planned: Minutes { estimate(pace, planned) >= planned }
 }
 
 spec fn passed_early(tally: Tally, tap: Tap) -> Bool {
