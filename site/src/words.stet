@@ -65,7 +65,8 @@ pub fn pace_note(pace: Pace) -> Text {
     "{-over}% under plan"
   }
 
-  "Tonight’s pace: {comparison}, from {pace.patches.with_noun("patch", "patches")}."
+  note = "Tonight’s pace: {comparison}, from {pace.patches.with_noun("patch", "patches")}."
+  if pace.is_held_back() { "{note} Going by the plan until three have passed." } else { note }
 }
 
 pub fn mark(tap: Tap) -> Text {

@@ -78,30 +78,31 @@ pub fn Model.way_back(self) -> List<Entry> { @progress.held.map(id => @entry(id)
 pub fn Model.reserve(self) -> Int { @way_back().sum(entry => entry.rollback) }
 pub fn Model.can_undo(self) -> Bool { not @earlier.is_empty() }
 
-fn scaled(patch: Int, took: Int, planned: Int) -> Int {
+fn scaled(patch: Int, took: Int, planned: Int, passes: Int) -> Int {
   if planned == 0 { return patch }
-  var minutes = 1
+  var minutes = if passes < 3 { patch } else { 1 }
   while minutes * planned < patch * took { minutes += 1 }
   minutes
 }
 
-// The seconds that the patches that have ended took, and were planned to.
-fn Model.timings(self) -> (Int, Int) {
-  var took = 0, planned = 0
+// The seconds that the patches that have ended took, and were planned to, and how many passed.
+fn Model.timings(self) -> (Int, Int, Int) {
+  var took = 0, planned = 0, passes = 0
   for ended in @progress.ended {
     plan = @entry(ended.id).patch
     if (ended.outcome == :passed and ended.took >= 30)
-        or (ended.outcome == :failed and ended.took > 60 * scaled(plan, took, planned)) {
+        or (ended.outcome == :failed and ended.took > 60 * scaled(plan, took, planned, passes)) {
       took += ended.took
       planned += 60 * plan
+      if ended.outcome == :passed { passes += 1 }
     }
   }
 
-  (took, planned)
+  (took, planned, passes)
 }
 
 pub fn Model.estimate(self, patch: Int) -> Int {
-  (ended_took, ended_planned) = @timings()
+  (ended_took, ended_planned, passes) = @timings()
   var took = ended_took, planned = ended_planned
   for id, since in @progress.since {
     plan = 60 * @entry(id).patch
@@ -112,7 +113,7 @@ pub fn Model.estimate(self, patch: Int) -> Int {
     }
   }
 
-  scaled(patch, took, planned)
+  scaled(patch, took, planned, passes)
 }
 
 fn Model.seconds_for(self, row: Row) -> Int {
@@ -126,10 +127,10 @@ pub fn Model.can_start(self, row: Row) -> Bool {
 }
 
 pub fn Model.busy_seconds(self) -> Int {
-  (took, planned) = @timings()
+  (took, planned, passes) = @timings()
   var seconds = 0
   for id, since in @progress.since {
-    seconds += max(0, since + 60 * scaled(@entry(id).patch, took, planned) - @now)
+    seconds += max(0, since + 60 * scaled(@entry(id).patch, took, planned, passes) - @now)
   }
 
   seconds

@@ -12,6 +12,7 @@ test "a long patch weighs more than a short one" {
 test "an estimate is rounded up, and is never nothing" {
   expect Pace {}.after_pass(10, 601).expected(10) == 11
   expect Pace {}.after_pass(1440, 30).expected(1) == 1
+  expect Pace {}.after_pass(1440, 30).after_pass(1440, 30).after_pass(1440, 30).expected(2) == 1
 }
 
 test "a start and a pass that are tapped together don't set the pace" {
@@ -27,4 +28,11 @@ test "a failure counts only once it has overrun tonight's pace" {
   slow = Pace {}.after_pass(10, 20 * 60)
   expect slow.after_failure(10, 20 * 60) == slow
   expect slow.after_failure(10, 40 * 60).percent() == 300
+}
+
+test "until three have passed, a failure has only overrun once it's past its plan" {
+  two = Pace {}.after_pass(10, 5 * 60).after_pass(10, 5 * 60)
+  expect two.after_failure(10, 10 * 60) == two
+  expect two.after_failure(10, 10 * 60 + 1).patches == 3
+  expect two.after_pass(10, 5 * 60).after_failure(10, 5 * 60 + 1).patches == 4
 }

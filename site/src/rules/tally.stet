@@ -97,6 +97,7 @@ pub fn Tally.at(self, stage: Stage) -> List<Server> {
 // The pace of the patches that have ended. One that's under way is measured against this.
 pub fn Tally.pace(self) -> Pace {
   claim result.patches == timings(self, @taps).patches
+  claim result.passes == standing_passes(@taps, @taps.size)
   claim result.took_seconds == timings(self, @taps).took_seconds
   claim result.planned_minutes == timings(self, @taps).planned_minutes
 
@@ -106,11 +107,12 @@ pub fn Tally.pace(self) -> Pace {
     passed_early(self, tap) and not failed_next(@taps[i + 1..], tap)
   }
 
-  // One or two quick patches may be luck, or a slip of the thumb.
+  // Nor is she before three have passed.
   claim standing_passes(@taps, @taps.size) >= 3 or shortens_no_plan(result)
 
   var pace = Pace {}
   for done, tap in @taps {
+    invariant pace.passes == standing_passes(@taps, done)
     invariant timings(self, @taps[..done]) == Timings {
       patches: pace.patches,
       took_seconds: pace.took_seconds,
@@ -149,6 +151,7 @@ pub fn Tally.pace_at(self, now: Instant) -> Pace {
     slow =
       @servers.filter(server => so_far.is_slowed_by(server.plan.patch, @run_time(server.id, now)))
     result.patches == so_far.patches + slow.size
+      and result.passes == so_far.passes
       and result.took_seconds == so_far.took_seconds + slow.sum(server => @run_time(server.id, now))
       and result.planned_minutes == so_far.planned_minutes + slow.sum(server => server.plan.patch)
   }
@@ -161,7 +164,7 @@ pub fn Tally.pace_at(self, now: Instant) -> Pace {
     if server.stage != :started { continue }
     seconds = @run_time(server.id, now)
     if ended.is_slowed_by(server.plan.patch, seconds) {
-      pace = pace.after_pass(server.plan.patch, seconds)
+      pace = pace.with_patch(server.plan.patch, seconds)
     }
   }
 
@@ -370,12 +373,14 @@ spec fn timings(tally: Tally, taps: [Tap]) -> Timings {
   start = earlier.last_where(tap => tap.server == end.server) else return so_far
   planned = tally.get(end.server)?.plan.patch else return so_far
   took = end.at - start.at
-  expected = if so_far.planned_minutes <= 0 {
+  scaled = if so_far.planned_minutes <= 0 {
     planned
   } else {
     (planned * so_far.took_seconds).ceil_div(60 * so_far.planned_minutes)
   }
 
+  is_trusted = standing_passes(tally.taps, earlier.size) >= 3
+  expected = if is_trusted { scaled } else { max(planned, scaled) }
   later = tally.taps[min(taps.size, tally.taps.size)..]
   counts = match end.became {
     :passed if not failed_next(later, end) => took >= 30

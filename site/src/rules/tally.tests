@@ -51,7 +51,7 @@ test "a result that's undone leaves the patch running from its first start" {
   tally.record(0, :passed, 60)
   tally.undo()
   tally.record(0, :passed, 12 * 60)
-  expect tally.pace() == Pace { patches: 1, took_seconds: 720, planned_minutes: 10 }
+  expect tally.pace() == Pace { patches: 1, passes: 1, took_seconds: 720, planned_minutes: 10 }
 }
 
 test "only a patch's own failure takes its pass out of the pace, and a late pass doesn't restore it" {
@@ -65,7 +65,7 @@ test "only a patch's own failure takes its pass out of the pace, and a late pass
   // If she mends it by hand, that first minute still wasn't the whole patch.
   for outcome in [Outcome.failed, Outcome.passed] {
     tally.record(0, outcome, 30 * 60)
-    expect tally.pace() == Pace { patches: 1, took_seconds: 300, planned_minutes: 10 }
+    expect tally.pace() == Pace { patches: 1, passes: 1, took_seconds: 300, planned_minutes: 10 }
   }
 }
 

@@ -111,10 +111,10 @@ test "a tab that has missed another's tap neither repeats nor undoes it" {
 
 test "a patch's progress is measured against tonight's pace" {
   tab = open_until("10:00")
-  patch(tab, "web-01", 4m)
-  tab.click("Start web-02")
+  for name in ["web-01", "web-02", "web-03"] { patch(tab, name, 3m) }
+  tab.click("Start api-01")
   wait(1m)
-  expect text_of(tab, ".slip header > *") == "Patching | since 09:04 | web-02"
+  expect text_of(tab, ".slip header > *") == "Patching | since 09:09 | api-01"
   expect text_of(tab, ".elapsed") == "1 min gone, of about 4"
   expect tab.attribute(css(".track div"), "style")?.contains("25%") == true
 }

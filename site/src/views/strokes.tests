@@ -24,7 +24,8 @@ test "the pace is told in words" {
   tab = open_until("11:00")
   expect text_of(tab, ".pace") == "Going by the plan until a patch has been timed."
   patch(tab, "web-01", 3m)
-  expect text_of(tab, ".pace") == "Tonight’s pace: 50% under plan, from 1 patch."
+  expect text_of(tab, ".pace")
+    == "Tonight’s pace: 50% under plan, from 1 patch. Going by the plan until three have passed."
   patch(tab, "web-02", 9m)
   expect text_of(tab, ".pace") == "Tonight’s pace: as planned, from 2 patches."
   patch(tab, "web-03", 9m, result: "Failed")
