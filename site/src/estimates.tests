@@ -60,3 +60,34 @@ test "a patch that has overrun isn't a third pass, while it runs or once it has 
   expect text_of(tab, ".pace")
     == "Tonight’s pace: 28% under plan, from 3 patches. Going by the plan until three have passed."
 }
+
+// She never taps Failed.
+fn roll_back_after(tab: BrowserTab, name: Str, took: Duration) {
+  tab.click("Start {name}")
+  wait(took)
+  tab.click("{name}, started")
+  tab.click("Rolled back: {name}")
+}
+
+test "a hung patch that's rolled back still slows the pace" {
+  tab = open_until("10:05")
+  roll_back_after(tab, "web-01", 33m)
+  expect text_of(tab, ".pace") == "Tonight’s pace: 400% over plan, from 1 patch."
+  expect sheet(tab, "db-primary")
+    == "90 patching + 10 rollback + 0 reserve = 100 needed > 32 min left | Can’t start: 68 min short"
+  expect text_of(tab, ".servers [aria-label$='should fit'] .name") == "cache-01"
+  tab.click("Copy the log")
+  expect tab.copied()?.ends_with("09:33 web-01 rolled back after 33 min") == true
+}
+
+test "a rolled back patch counts only if it had overrun, less its planned rollback" {
+  (took, minutes, note) = each(
+    (1m, 6, "Going by the plan until a patch has been timed."),
+    (9m, 6, "Going by the plan until a patch has been timed."),
+    (9m + 1s, 7, "Tonight’s pace: as planned, from 1 patch."),
+  )
+  tab = open_until("10:05")
+  roll_back_after(tab, "web-01", took)
+  expect estimate(tab, "web-02") == minutes
+  expect text_of(tab, ".pace") == note
+}
