@@ -69,3 +69,25 @@ test "what's promised after the patch in hand still fits if that patch ends now,
     }
   }
 }
+
+test "a patch that's given up slows the night alike, whether or not she taps Failed first" (
+  batch: List<Entry>,
+  turns: List<Turn>,
+) {
+  var plain = Model(batch)
+  var tally = Tally(plain.rows.map(row => row.entry.plan()))
+  for step in steps_of(turns) {
+    take_step(edit tally, plain, step)
+    plain.take_step(step)
+
+    for in_hand in tally.at(:started) {
+      var failed_first = copy tally, straight = copy tally
+      rolled_back_at = plain.now + 60 * in_hand.plan.rollback
+      failed_first.record(in_hand.id, :failed, plain.now)
+      failed_first.record(in_hand.id, :rolled_back, rolled_back_at)
+      straight.record(in_hand.id, :rolled_back, rolled_back_at)
+      expect straight.pace() == failed_first.pace()
+      expect straight.pace().expected(1440) >= tally.pace().expected(1440)
+    }
+  }
+}

@@ -365,14 +365,15 @@ spec fn is_marked(was: Tally, now: Tally, id: Int, stage: Stage) -> Bool {
 spec data Timings { patches: Int = 0, took_seconds: Int = 0, planned_minutes: Int = 0 }
 
 // The patches that count toward the pace, added up. Each runs from a start to its server's next
-// tap.
+// tap, less its planned rollback if that tap was Rolled back.
 spec fn timings(tally: Tally, taps: [Tap]) -> Timings {
   end = taps.last() else return Timings {}
   earlier = taps[..taps.size - 1]
   so_far = timings(tally, earlier)
   start = earlier.last_where(tap => tap.server == end.server) else return so_far
-  planned = tally.get(end.server)?.plan.patch else return so_far
-  took = end.at - start.at
+  plan = tally.get(end.server)?.plan else return so_far
+  planned = plan.patch
+  took = end.at - start.at - (if end.became == :rolled_back { 60 * plan.rollback } else { 0 })
   scaled = if so_far.planned_minutes <= 0 {
     planned
   } else {
@@ -384,7 +385,7 @@ spec fn timings(tally: Tally, taps: [Tap]) -> Timings {
   later = tally.taps[min(taps.size, tally.taps.size)..]
   counts = match end.became {
     :passed if not failed_next(later, end) => took >= 30
-    :passed | :failed => took > 60 * expected
+    :passed | :failed | :rolled_back => took > 60 * expected
     else => false
   }
 
