@@ -11,13 +11,12 @@ It's written in Stet, whose pages are experimental. It has only been tried in Ch
 
 ## Open questions for the owner
 
-The brief doesn't settle these, and the claims allow them. Each of the first four can let her start a server that there's no time to roll back, so they need an answer before a release.
+The brief doesn't settle these, and the claims allow them. Each of the first three can let her start a server that there's no time to roll back, so they need an answer before a release.
 
 1. **Should a second start wait for the first?** With 31 minutes left, she can start web-01 and then db-primary from the list, though one after the other they need 37. She's warned, but both patches are timed from their own taps, so the alarm clears after six minutes. Refusing it, or adding the running patch to the sum, would depart from the brief's "exactly when".
-2. **Should a long patch count if it's rolled back with no Failed tap?** It doesn't, since its time includes the rollback, so the pace forgets a hang of half an hour. It could count, less its planned rollback.
-3. **Should a closing time at or before the opening mean tomorrow?** It does, so moving it to 09:00 in a night that opened at 09:00 gives nearly 24 hours. The form says so first. It could ask, or close the window.
-4. **Should the card move on by itself when its server stops fitting?** It offers the next that fits, on the same button. A press that spans the change is refused, but one just after it starts the new server. The card could stay until she moves it on.
-5. **Should a rollback have a Start too?** It stays in the reserve, in full, until it's tapped as done. So the page says "Past turning back" while she's following its own timetable.
+2. **Should a closing time at or before the opening mean tomorrow?** It does, so moving it to 09:00 in a night that opened at 09:00 gives nearly 24 hours. The form says so first. It could ask, or close the window.
+3. **Should the card move on by itself when its server stops fitting?** It offers the next that fits, on the same button. A press that spans the change is refused, but one just after it starts the new server. The card could stay until she moves it on.
+4. **Should a rollback have a Start too?** It stays in the reserve, in full, until it's tapped as done. So the page says "Past turning back" while she's following its own timetable.
 
 ## Using it
 
@@ -40,6 +39,7 @@ Where [the brief](SPEC.md) is silent, the page decides as follows.
 - **One at a time is an assumption, and not a lock.** The brief says "exactly when", so a second server that fits can be started from the list, with a warning. The forecast adds up what remains of each running patch.
 - **The pace** is the time that patches took, divided by the time planned for them. An estimate is a server's plan at that pace, rounded up to a minute. A result less than 30 seconds after its start doesn't count. A failure counts only if it had overrun, and so does a pass that she changes to a failure. A patch that's still running counts, for the servers after it, once it has been slower than the pace. Rollback times are never scaled.
 - **Until three passes count in the pace, no estimate is shorter than its server's plan.** That includes a running patch's, and the one that says whether a failure had overrun. Failures and running patches aren't among the three, and neither is a pass that she undoes or changes to a failure. A slow pace counts at once, and the note on the pace says when a quick one is being held back.
+- **A server that goes straight from started to rolled back** is a failure to the pace, after the time between the two taps less its planned rollback. So it counts only if that had overrun. The log shows the whole time.
 - A server that's in the reserve can't be started again until it's rolled back, but its result can be changed.
 - The forecast goes down the batch, and passes over a server that's too long. It leaves out those that were rolled back.
 - A server that has been tapped can't be removed. Correcting its minutes does change the reserve and the pace.
@@ -60,9 +60,9 @@ The rules are in site/src/rules. These claims hold for every batch and every tim
 
 **The pace**
 
-- It adds up exactly the patches that the rule above says count, each timed from its start to its result, beside its planned minutes as they now stand. For the servers that are yet to start, it adds exactly those running patches that would slow it if they passed now.
+- It adds up exactly the patches that the rules above say count, each timed from its start to its result, less its planned rollback if it went straight to rolled back, beside its planned minutes as they now stand. For the servers that are yet to start, it adds exactly those running patches that would slow it if they passed now.
 - An estimate is the plan scaled by the pace and rounded up, but it's never shorter than the plan until three passes count. Until then, a start leaves time for that server's planned patch and then the whole reserve.
-- The pace is never quicker than the plan unless a patch passed early, and she hasn't changed that to a failure. Counting a failure never shortens an estimate.
+- The pace is never quicker than the plan unless a patch passed early, and she hasn't changed that to a failure. Adding a failure or a rollback to the patches that ended before it never shortens an estimate.
 
 **The forecast**
 

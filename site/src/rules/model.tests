@@ -90,9 +90,11 @@ fn Model.timings(self) -> (Int, Int, Int) {
   var took = 0, planned = 0, passes = 0
   for ended in @progress.ended {
     plan = @entry(ended.id).patch
-    if (ended.outcome == :passed and ended.took >= 30)
-        or (ended.outcome == :failed and ended.took > 60 * scaled(plan, took, planned, passes)) {
-      took += ended.took
+    rollback = if ended.outcome == :rolled_back { @entry(ended.id).rollback } else { 0 }
+    patching = ended.took - 60 * rollback
+    if (ended.outcome == :passed and patching >= 30)
+        or (ended.outcome != :passed and patching > 60 * scaled(plan, took, planned, passes)) {
+      took += patching
       planned += 60 * plan
       if ended.outcome == :passed { passes += 1 }
     }
@@ -205,8 +207,9 @@ fn Model.record(edit self, row: Row, outcome: Outcome) {
     if outcome == :rolled_back { ended.is_rolled_back = true }
   }
 
-  if @progress.since.swap_remove(row.id) is some(since) and outcome != :rolled_back {
-    @progress.ended.push(Ended { id: row.id, outcome, took: @now - since })
+  if @progress.since.swap_remove(row.id) is some(since) {
+    is_rolled_back = outcome == :rolled_back
+    @progress.ended.push(Ended { id: row.id, outcome, took: @now - since, is_rolled_back })
   }
 
   if not @progress.held.has(row.id) { @progress.held.insert(0, row.id) }

@@ -121,12 +121,14 @@ pub fn Tally.pace(self) -> Pace {
 
     seconds = tap.took_seconds else continue
     prove @get(tap.server) is not none  // So the panic below is never reached.
-    planned = @get(tap.server)?.plan.patch else panic("every tap's server is in the batch")
-    if tap.became == :rolled_back { continue }
-    pace = if tap.became == :failed or failed_next(@taps[done + 1..], tap) {
-      pace.after_failure(planned, seconds)
+    plan = @get(tap.server)?.plan else panic("every tap's server is in the batch")
+    pace = if tap.became == :rolled_back {
+      // With no Failed tap, the time includes the rollback.
+      pace.after_failure(plan.patch, seconds - 60 * plan.rollback)
+    } else if tap.became == :failed or failed_next(@taps[done + 1..], tap) {
+      pace.after_failure(plan.patch, seconds)
     } else {
-      pace.after_pass(planned, seconds)
+      pace.after_pass(plan.patch, seconds)
     }
   }
 
