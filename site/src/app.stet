@@ -2,6 +2,7 @@ import site
 import widgets/dialog
 import widgets/toasts
 import ./book
+import ./rules/book as rules { Book }
 import ./screen { BrowserDisplay, Display }
 import ./views/night_page { NightPage }
 import ./views/title_page { TitlePage }
@@ -21,6 +22,17 @@ const config = site.Config {
 
 // A night's tally is never cleared without asking.
 claim before book.close(_) { dialog.confirm returned true }
+
+// No window is made longer than 12 hours without her yes.
+claim before Book.begin(_, night, _) {
+  night.closes_at - night.opened_at <= 12 * 3600 or dialog.confirm returned true
+}
+
+claim before Book.accept(_, answer, seen) {
+  if answer is :move_closing(closes_at) and seen.night is some(night) {
+    closes_at - night.opened_at <= 12 * 3600 or dialog.confirm returned true
+  }
+}
 
 live is_open = book.tonight is not none
 

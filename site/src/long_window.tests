@@ -44,3 +44,46 @@ test "moving the closing time to the opening time gives a whole day only after a
   expect question(tab) == ""
   expect figures(tab) == "23 h 54 min | 09:00 | 0 min"
 }
+
+table Form | field: Str             | button: Str {
+  real     | "The window closes at" | "Begin tonight’s tally"
+  practice | "The window closes at" | "Practice on a fast clock"
+  move     | "Closes at"            | "Change"
+}
+
+// In each form, the window opens at 09:00.
+fn open_form(form: Form) -> BrowserTab {
+  tab = if form == :move { open_until("10:00") } else { open_tab("/") }
+  if form == :move { tab.click("Plan") }
+  if form == :practice { tab.type("Or pretend that it’s", "09:00") }
+  tab
+}
+
+test "every form asks exactly when the window would be over 12 hours, and only a yes saves it" {
+  form = each(Form.real, Form.practice, Form.move)
+  (closing, length, is_long) = each(
+    ("09:01", "1 min", false),
+    ("21:00", "12 h", false),
+    ("21:01", "12 h 1 min", true),
+    ("08:55", "23 h 55 min", true),
+    ("09:00", "24 h", true),
+  )
+  tab = open_form(form)
+  saved = tab.stored(:unsent, "book")
+  tab.type(form.field, closing)
+  tab.click(form.button)
+  if is_long {
+    for is_escape in [false, true] {
+      expect question(tab) == "Make the window {length} long?"
+      if is_escape { tab.press("escape") } else { tab.click(no) }
+      expect tab.stored(:unsent, "book") == saved
+      expect tab.value(form.field) == closing
+      tab.click(form.button)
+    }
+
+    tab.click(yes)
+  }
+
+  expect question(tab) == ""
+  expect figures(tab) == "{length} | {closing} | 0 min"
+}

@@ -24,12 +24,19 @@ pub type Book {
     }
   }
   claim every method except [accept, undo] { @tally.taps.starts_with(old @tally.taps) }
+  // Nothing else opens a window or changes its length, so these two are all that have to be asked
+  // about.
+  claim every method except [accept, begin] {
+    @night?.opened_at == old @night?.opened_at and @night?.closes_at == old @night?.closes_at
+  }
 
 pub Book is Json
 
 pub fn Book.new(plans: [Plan], closing: TimeOfDay) -> Book { Book { tally: Tally(plans), closing } }
 
 pub fn Book.begin(edit self, night: Night, closing: TimeOfDay) {
+  claim @night == (old @night else night)
+
   // Another tab may have begun already, and its taps belong to its own clock.
   if @night is not none { return }
   @night = night
@@ -101,6 +108,13 @@ pub fn Book.accept(edit self, answer: Answer, seen: Book) -> Bool {
     seen.tally.get(server.id)?.plan == server.plan
       or any kept in @tally.servers { kept.plan == server.plan }
   }
+
+  // A window's length changes only by the closing time that she gave, in the night that she saw.
+  claim @night is none
+    or @night == old @night
+    or (answer is :move_closing(closes_at)
+      and @night?.closes_at == closes_at
+      and @night?.opened_at == seen.night?.opened_at)
 
   claim result or identical(self, old self)
 
