@@ -11,12 +11,11 @@ It's written in Stet, whose pages are experimental. It has only been tried in Ch
 
 ## Open questions for the owner
 
-The brief doesn't settle these, and the claims allow them. Each of the first three can let her start a server that there's no time to roll back, so they need an answer before a release.
+The brief doesn't settle these, and the claims allow them. Each of the first two can let her start a server that there's no time to roll back, so they need an answer before a release.
 
 1. **Should a second start wait for the first?** With 31 minutes left, she can start web-01 and then db-primary from the list, though one after the other they need 37. She's warned, but both patches are timed from their own taps, so the alarm clears after six minutes. Refusing it, or adding the running patch to the sum, would depart from the brief's "exactly when".
-2. **Should a closing time at or before the opening mean tomorrow?** It does, so moving it to 09:00 in a night that opened at 09:00 gives nearly 24 hours. The form says so first. It could ask, or close the window.
-3. **Should the card move on by itself when its server stops fitting?** It offers the next that fits, on the same button. A press that spans the change is refused, but one just after it starts the new server. The card could stay until she moves it on.
-4. **Should a rollback have a Start too?** It stays in the reserve, in full, until it's tapped as done. So the page says "Past turning back" while she's following its own timetable.
+2. **Should the card move on by itself when its server stops fitting?** It offers the next that fits, on the same button. A press that spans the change is refused, but one just after it starts the new server. The card could stay until she moves it on.
+3. **Should a rollback have a Start too?** It stays in the reserve, in full, until it's tapped as done. So the page says "Past turning back" while she's following its own timetable.
 
 ## Using it
 
@@ -45,6 +44,7 @@ Where [the brief](SPEC.md) is silent, the page decides as follows.
 - A server that has been tapped can't be removed. Correcting its minutes does change the reserve and the pace.
 - A form or question is refused, with a message, if another tab has changed what it was about.
 - The window closes the first time that the clocks show the closing time after it was opened. If they jump forward over that time, it closes as they jump.
+- **A window of more than 12 hours, from opening to closing, needs her yes.** She's asked when she begins a night, real or practice, or moves its closing time. The question gives the length, rounded up to a minute. Any other way out of it changes nothing and leaves what she typed, though a reload resets this form as it does any other. A night opens at her yes, and she's asked again if it would by then be longer than she was told.
 
 ## What's proved
 
@@ -76,7 +76,7 @@ The rules are in site/src/rules. These claims hold for every batch and every tim
 - Undo takes back the tap that's shown or nothing, and leaves the clock and the closing time alone.
 - Only a form or a question can end a night, move its closing time, or change or remove a server's plan, and nothing else but Undo loses a tap. It can only do so to the night, taps or plan that it says she saw. If nothing has changed since, it's accepted, unless it would replace the batch during a night.
 - The practice clock doesn't jump when its speed changes, and never runs backward unless the phone's own clock does.
-- The book is only closed after a yes to a question. This one rests on Stet's experimental model of a page.
+- The book is only closed, and a window only made longer than 12 hours, after a yes to a question. These rest on Stet's experimental model of a page.
 
 **Where the proofs stop.** They cover calls that return, so they don't rule out an overflow. They take the phone's time, the closing time, the server that was tapped and what a form says she saw as given, and say nothing of what's drawn.
 

@@ -4,6 +4,7 @@ import storage
 import time { TimeOfDay }
 import widgets/toasts
 import ./local_time
+import ./long_window
 import ./rules/book { Answer, Book }
 import ./rules/clock { Instant, PracticeClock, Speed }
 import ./rules/night { Night }
@@ -50,19 +51,44 @@ fn read_clock() -> Moment {
   @device_time
 }
 
-pub fn open_window(closing: TimeOfDay) {
-  opened_at = read_clock().seconds()
-  begin(Night { opened_at, closes_at: local_time.next(closing, opened_at) }, closing)
+// With a pretended time to open at, it's a practice.
+pub action open_window(closing: TimeOfDay, pretended: TimeOfDay? = none) {
+  skip if running
+
+  loop {
+    asked = night_from_now(closing, pretended)
+    if not await long_window.is_allowed(asked.opened_at, asked.closes_at) { return }
+
+    // It opens when she answers. If that makes it longer than she was told, she's asked again.
+    night = night_from_now(closing, pretended)
+    if night.closes_at - night.opened_at <= asked.closes_at - asked.opened_at {
+      if not @saved.change(it => it.begin(night, closing)) { refuse_stale() }
+      return
+    }
+  }
 }
 
-pub fn open_practice(opening: TimeOfDay, closing: TimeOfDay) {
+fn night_from_now(closing: TimeOfDay, pretended: TimeOfDay?) -> Night {
   read_at = read_clock()
-  opened_at = local_time.next(opening, read_at.seconds())
-  practice = PracticeClock { reading: opened_at, read_at, speed: :fast }
-  begin(Night { opened_at, closes_at: local_time.next(closing, opened_at), practice }, closing)
+  practice = pretended.map(opening => PracticeClock {
+    reading: local_time.next(opening, read_at.seconds()),
+    read_at,
+    speed: :fast,
+  })
+
+  opened_at: Instant = practice?.reading else read_at.seconds()
+  Night { opened_at, closes_at: local_time.next(closing, opened_at), practice }
 }
 
-fn begin(night: Night, closing: TimeOfDay) { @saved.change(it => it.begin(night, closing)) }
+pub action move_closing(closes_at: Instant) {
+  skip if running
+
+  seen = @whole
+  night = seen.night else return
+  if await long_window.is_allowed(night.opened_at, closes_at) {
+    send(:move_closing(closes_at), seen)
+  }
+}
 
 pub fn set_speed(speed: Speed) {
   tapped = read_clock()
@@ -94,13 +120,14 @@ pub fn add(plans: List<Plan>) {
 pub fn move(id: Int, ahead_of: Int?) { @saved.change(it => it.move(id, ahead_of)) }
 
 pub fn close(seen: Book) { send(:close, seen) }
-pub fn move_closing(closes_at: Instant) { send(:move_closing(closes_at), @whole) }
 pub fn revise(id: Int, plan: Plan, seen: Book) { send(:revise(id, plan), seen) }
 pub fn remove(id: Int, seen: Book) { send(:remove(id), seen) }
 pub fn replace_batch(plans: List<Plan>, seen: Book) { send(:replace_batch(plans), seen) }
 
 fn send(answer: Answer, seen: Book) {
-  if not @saved.change(it => it.accept(answer, seen)) {
-    toasts.show("That wasn’t done, because the book has changed in another tab.", kind: :warning)
-  }
+  if not @saved.change(it => it.accept(answer, seen)) { refuse_stale() }
+}
+
+fn refuse_stale() {
+  toasts.show("That wasn’t done, because the book has changed in another tab.", kind: :warning)
 }

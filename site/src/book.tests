@@ -1,11 +1,10 @@
 import json
 import test_tabs { css, open_tab, wait }
-import ./helpers { figures, open_until, patch, text_of }
+import ./helpers { changed_notice, figures, open_until, patch, text_of }
 
 with test_tabs
 
 const unreadable_notice = "What was saved here couldn’t be read, so this is the sample batch."
-const changed_notice = "That wasn’t done, because the book has changed in another tab."
 
 test "a damaged save is owned up to" {
   tab = open_tab("/")
@@ -53,6 +52,7 @@ test "a save whose taps and stages disagree is owned up to, and kept aside" {
   tab.reload()
   expect tab.is_visible(unreadable_notice)
   tab.click("Begin tonight’s tally")
+  tab.click("Yes, it’s that long")
   expect tab.stored(:unsent, "book.unread") == saved_text.replace(sound, damaged)
 }
 
@@ -92,12 +92,13 @@ test "an old question about a practice can't close a real night that opened at t
   forgotten = open_tab("/")
   forgotten.type("Or pretend that it’s", "09:01")
   forgotten.click("Practice on a fast clock")
+  forgotten.click("Yes, it’s that long")
   forgotten.click("End practice")
   wait(1m)
   tab = open_tab("/")
-  for button in ["End practice", "Clear the tally", "Begin tonight’s tally", "Start web-01"] {
-    tab.click(button)
-  }
+  for button in ["End practice", "Clear the tally", "Begin tonight’s tally"] { tab.click(button) }
+  tab.click("Yes, it’s that long")
+  tab.click("Start web-01")
 
   forgotten.click("Clear the tally")
   expect tab.is_visible("Passed: web-01")
@@ -175,7 +176,7 @@ test "a night of two hundred servers adds up" {
   night = Night { opened_at, closes_at: opened_at + 10 * 3600 }
   plans = List.filled_by(200, i => Plan { name: "node-{i}", patch: 4, rollback: 1 })
   var large = Book(plans, first_book.closing)
-  large.begin(night, first_book.closing)
+  expect large.begin(night, first_book.closing)
   for id in 0..149 {
     expect large.start(id, Moment.from_seconds(opened_at + 120 * id))
     large.record(id, :passed, Moment.from_seconds(opened_at + 120 * (id + 1)))

@@ -1,6 +1,8 @@
 // A test's clock starts just after 09:00.
 import test_tabs { BrowserTab, css, open_tab, wait }
 
+pub const changed_notice = "That wasn’t done, because the book has changed in another tab."
+
 pub fn open_until(closing: Str) -> BrowserTab {
   tab = open_tab("/")
   tab.type("The window closes at", closing)

@@ -1,6 +1,6 @@
 // The question that comes before a window of more than 12 hours.
 import test_tabs { BrowserTab, open_tab, wait }
-import ./helpers { figures, open_until, text_of }
+import ./helpers { changed_notice, figures, open_until, text_of }
 
 with test_tabs
 
@@ -86,4 +86,61 @@ test "every form asks exactly when the window would be over 12 hours, and only a
 
   expect question(tab) == ""
   expect figures(tab) == "{length} | {closing} | 0 min"
+}
+
+test "a window that's a second over 12 hours is asked about, and a second Enter isn't a yes" {
+  tab = open_tab("/")
+  wait(59s)
+  tab.type("The window closes at", "21:01")
+  tab.press_in("The window closes at", "enter")
+  expect question(tab) == "Make the window 12 h 1 min long?"
+  tab.press("enter")
+  expect figures(tab) == ""
+}
+
+test "a night opens at her yes, so no practice time goes by while she reads the question" {
+  (form, opened, left) =
+    each((Form.real, "09:02", "23 h 53 min"), (Form.practice, "09:00", "23 h 55 min"))
+  tab = open_form(form)
+  tab.type(form.field, "08:55")
+  tab.click(form.button)
+  wait(2m)
+  tab.click(yes)
+  expect text_of(tab, ".timeline > text:not(.legend)") == "{opened} | closes 08:55"
+  expect figures(tab) == "{left} | 08:55 | 0 min"
+}
+
+test "a yes that comes after the closing time isn't a yes to a whole day" {
+  set_time_limit(120s)
+  tab = open_until("21:01")
+  wait(12h + 2m)
+  tab.click(yes)
+  expect figures(tab) == ""
+  expect question(tab) == "Make the window 23 h 59 min long?"
+  tab.click(no)
+  expect tab.stored(:unsent, "book") is none
+}
+
+test "a yes is refused if another tab has since set the closing time" {
+  form = each(Form.real, Form.practice, Form.move)
+  forgotten = open_form(form)
+  forgotten.type(form.field, "08:55")
+  forgotten.click(form.button)
+  tab = open_tab("/")
+  other_form = if form == :move { Form.move } else { Form.real }
+  if form == :move { tab.click("Plan") }
+  tab.type(other_form.field, "09:30")
+  tab.click(other_form.button)
+  forgotten.click(yes)
+  expect figures(tab) == "30 min | 09:30 | 0 min"
+  expect forgotten.is_visible(changed_notice)
+}
+
+test "a yes can't begin a night if another tab has since emptied the batch" {
+  forgotten = open_until("08:55")
+  tab = open_tab("/")
+  for button in ["Clear", "Discard this batch"] { tab.click(button) }
+  forgotten.click(yes)
+  expect figures(forgotten) == ""
+  expect forgotten.is_visible(changed_notice)
 }

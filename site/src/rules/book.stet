@@ -34,13 +34,16 @@ pub Book is Json
 
 pub fn Book.new(plans: [Plan], closing: TimeOfDay) -> Book { Book { tally: Tally(plans), closing } }
 
-pub fn Book.begin(edit self, night: Night, closing: TimeOfDay) {
-  claim @night == (old @night else night)
+// Returns false if another tab has emptied the batch, or has begun already, since its taps belong
+// to its own clock.
+pub fn Book.begin(edit self, night: Night, closing: TimeOfDay) -> Bool {
+  claim result == (old @night is none and not @tally.servers.is_empty())
+  claim if result { @night == night } else { identical(self, old self) }
 
-  // Another tab may have begun already, and its taps belong to its own clock.
-  if @night is not none { return }
+  if @night is not none or @tally.servers.is_empty() { return false }
   @night = night
   @closing = closing
+  true
 }
 
 pub fn Book.set_speed(edit self, speed: Speed, tapped: Moment) {

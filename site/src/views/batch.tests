@@ -31,6 +31,7 @@ test "a batch is pasted in, edited and put in order, and the night follows it" {
   expect text_of(tab, ".batch .minutes") == "25 · 8 | 25 · 5"
   expect text_of(tab, ".totals") == "In all, 50 min to patch and 13 min to roll back."
   tab.click("Begin tonight’s tally")
+  tab.click("Yes, it’s that long")
   expect tab.is_enabled("Start beech")
 }
 

@@ -51,9 +51,9 @@ test "an old question about a practice can't close the real night" {
   forgotten.click("Practice on a fast clock")
   forgotten.click("End practice")
   tab = open_tab("/")
-  for button in ["End practice", "Clear the tally", "Begin tonight’s tally", "Start web-01"] {
-    tab.click(button)
-  }
+  for button in ["End practice", "Clear the tally", "Begin tonight’s tally"] { tab.click(button) }
+  tab.click("Yes, it’s that long")
+  tab.click("Start web-01")
 
   forgotten.click("Clear the tally")
   expect tab.is_visible("Passed: web-01")

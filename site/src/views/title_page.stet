@@ -46,7 +46,7 @@ view OpeningForm() {
     </p>
     <button class="primary large" disabled={not @is_ready}>"Begin tonight’s tally"</button>
   </form>
-  <form on.submit={book.open_practice(@pretended else return, @closing else return)}>
+  <form on.submit={book.open_window(@closing else return, pretended: some(@pretended else return))}>
     <label class="in-line">
       "Or pretend that it’s" <input type="time" required value={edit @pretended}/>
     </label>
