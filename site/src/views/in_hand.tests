@@ -29,6 +29,38 @@ test "a server is offered until its last second, and then a shorter one, and the
   expect tab.is_disabled("Can’t start: 1 min short")
 }
 
+test "the card keeps a server that has stopped fitting, until she puts the next one on it" {
+  tab = open_until("09:10")
+  wait(1m)
+  expect tab.is_enabled("Start web-01") and text_of(tab, ".move-on") == ""
+  wait(1s)
+  expect text_of(tab, ".slip header > *") == "Was next | no longer fits | web-01"
+  expect tab.is_disabled("Can’t start: 1 min short")
+  tab.click("Move on to cache-01")
+  expect text_of(tab, ".slip header > *") == "Next that fits | start by 09:03 | cache-01"
+  expect tab.is_enabled("Start cache-01") and text_of(tab, ".move-on") == ""
+  expect text_of(tab, ".undo-bar p") == "Nothing tapped yet"
+  wait(2m)
+  expect text_of(tab, ".slip h3") == "cache-01" and tab.is_disabled("Can’t start: 1 min short")
+  expect text_of(tab, ".move-on") == "Move on to bastion"
+  wait(1m)
+  expect text_of(tab, ".verdict h2") == "No more will fit." and text_of(tab, ".move-on") == ""
+}
+
+test "a tap where Start is, a second too late, starts nothing" {
+  tab = open_until("09:10")
+  tab.resize(390, 800)
+  wait(1m)
+  tab.hover("Start web-01")
+  start = tab.bounding_box("Start web-01")
+  wait(1s)
+  tab.pointer_down()
+  tab.pointer_up()
+  expect text_of(tab, ".undo-bar p") == "Nothing tapped yet"
+  expect text_of(tab, ".slip h3") == "web-01"
+  expect tab.bounding_box("Move on to cache-01").y > start.y + start.height + 16.0
+}
+
 test "a server that stops fitting under her finger isn't swapped for another" {
   tab = open_until("09:10")
   wait(1m + 900ms)
