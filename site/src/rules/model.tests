@@ -24,6 +24,7 @@ pub type Step =
   | remove(Host)
   | move(Host, Host?)
   | move_closing(WindowMinutes)
+  | move_on
 
 // A start, a wait and a result seldom line up by chance, so whole patches are generated too.
 pub type Turn = step(Step) | patch(Host, Pause, Outcome)
@@ -57,6 +58,7 @@ pub type Model {
   pub readonly now: Int = 0,
   pub readonly closes_at: Int = 3600,
   added: Int = 0,
+  chosen: Row? = none,
   progress: Progress = Progress {},
   earlier: List<Progress> = [],
 }
@@ -157,7 +159,18 @@ pub fn Model.verdict(self) -> Verdict {
   if @rows.any(row => @stage(row) == :waiting) { :full } else { :none_waiting }
 }
 
+// The server that's on the card to be started next, unless one is under way or none fits.
+pub fn Model.card(self) -> Row? {
+  if @progress.since.size == 0 and not @fitting().is_empty() { @chosen } else { none }
+}
+
 pub fn Model.take_step(edit self, step: Step) {
+  was = (@rows, @earlier.size, @closes_at)
+  @apply(step)
+  if step == :move_on or was != (@rows, @earlier.size, @closes_at) { @chosen = @fitting().first() }
+}
+
+fn Model.apply(edit self, step: Step) {
   match step {
     :start(host) => @start(@row(host) else return)
     :record(host, outcome) => @record(@row(host) else return, outcome)
@@ -180,6 +193,7 @@ pub fn Model.take_step(edit self, step: Step) {
       @rows.insert(@rows.find_where(other => other.entry.host == ahead_of) else @rows.size, row)
     }
     :move_closing(minutes) => @closes_at = 60 * minutes
+    :move_on => {}
   }
 }
 

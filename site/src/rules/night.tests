@@ -20,7 +20,7 @@ fn take_step(edit tally: Tally, plain: Model, step: Step) {
     :remove(host) => tally.remove(id_of(plain, host))
     :move(host, ahead_of) =>
       tally.move(id_of(plain, host), ahead_of.map(next => id_of(plain, next)))
-    :wait(_) | :move_closing(_) => {}
+    :wait(_) | :move_closing(_) | :move_on => {}
   }
 }
 

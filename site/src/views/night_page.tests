@@ -63,7 +63,22 @@ fn take_step(tab: BrowserTab, step: Step) {
       tab.type("Closes at", time_shown(60 * minutes))
       if tab.is_enabled("Change") { tab.click("Change") }
     }
+    :move_on => if tab.is_visible(css(".move-on")) { tab.click(css(".move-on")) }
   }
+}
+
+fn expect_card(tab: BrowserTab, plain: Model) {
+  var offer = ""
+  if plain.card() is some(row) {
+    expect text_of(tab, ".slip h3") == row.entry.host.name
+    offer = if plain.can_start(row) {
+      "Start {row.entry.host.name}"
+    } else {
+      "Move on to {plain.fitting()[0].entry.host.name}"
+    }
+  }
+
+  expect text_of(tab, ".slip .primary:not([disabled]), .move-on") == offer
 }
 
 fn expect_shown(tab: BrowserTab, plain: Model) {
@@ -73,6 +88,7 @@ fn expect_shown(tab: BrowserTab, plain: Model) {
   expect text_of(tab, ".clock") == "{time_shown(plain.now)}:{(plain.now % 60).zero_pad(2)}"
   expect figures(tab) == "{left} | {turn_back_by} | {words.length(plain.reserve())}"
   expect text_of(tab, ".verdict h2") == words.headline(plain.verdict(), is_busy)
+  expect_card(tab, plain)
   tab.click("Servers")
   expect tab.texts(css(".servers .name")) == plain.rows.map(row => Text(row.entry.host.name))
   expect tab.texts(css(".servers .aside")) == plain.rows.map(row => {
@@ -109,22 +125,47 @@ fn draw_night(seed: u8) -> List<Turn> {
   turns
 }
 
-test "a random night that's tapped out on the page shows what a plain model says" {
-  set_time_limit(120s)
-  turns = draw_night(each(1, 2, 3, 4))
+fn tap_out(batch: [Entry], turns: [Turn]) {
   tab = open_tab("/")
   tab.click("Clear")
   tab.click("Discard this batch")
-  for entry in first_batch { add(tab, entry) }
+  for entry in batch { add(tab, entry) }
   tab.type("The window closes at", "10:00")
   tab.click("Begin tonight’s tally")
-  var plain = Model(first_batch)
+  var plain = Model(batch)
   for step in steps_of(turns) {
     take_step(tab, step)
     plain.take_step(step)
     expect_shown(tab, plain)
   }
 
+  // A reload changes nothing, except that the card chooses afresh.
   tab.reload()
+  plain.take_step(:move_on)
   expect_shown(tab, plain)
+}
+
+test "a random night that's tapped out on the page shows what a plain model says" {
+  set_time_limit(120s)
+  tap_out(first_batch, draw_night(each(1, 2, 3, 4)))
+}
+
+test "so does one in which she mostly waits, while one server after another stops fitting" {
+  set_time_limit(120s)
+  var rng = random.new(each(1, 2, 3)), turns: List<Turn> = [:step(:move_closing(22))]
+  batch = List.filled_by(5, i => Entry { host: Host.all[i], patch: 18 - 4 * i, rollback: 1 })
+  for _ in 0..12 {
+    entry = batch[rng.below(5)]
+    turns.push(:step(:wait(rng.below(180))))
+    turns.push(:step(match rng.below(10) {
+      0 => :record(entry.host, Outcome.all[rng.below(3)])
+      1 => :undo
+      2 => :revise(entry.host, Entry { ..entry, rollback: 1 + rng.below(3) })
+      3 => :move_closing(20 + rng.below(5))
+      4 | 5 => :move_on
+      else => :wait(1)
+    }))
+  }
+
+  tap_out(batch, turns)
 }

@@ -1,4 +1,4 @@
-import test_tabs { BrowserTab, wait }
+import test_tabs { BrowserTab, open_tab, wait }
 import ../helpers { open_until, text_of }
 
 with test_tabs
@@ -38,4 +38,28 @@ test "however Start is pressed, it starts the server that it named if that still
   hold(tab, means, "Start {name}", if is_late { 250ms } else { 50ms })
   expect text_of(tab, ".undo-bar p")
     == if is_late { "Nothing tapped yet" } else { "{name} started at 09:00" }
+}
+
+type Passing = real_clock | fast_clock | skipping
+
+test "however time passes, Start is for the server that it was for, or for none" {
+  passing = each(Passing.real_clock, Passing.fast_clock, Passing.skipping)
+  tab = open_tab("/")
+  tab.type("The window closes at", each("09:11", "09:13"))
+  tab.type("Or pretend that it’s", "09:00")
+  tab.click(
+    if passing == :real_clock { "Begin tonight’s tally" } else { "Practice on a fast clock" }
+  )
+  expect tab.is_enabled("Start web-01")
+  for _ in 0..14 {
+    match passing {
+      :real_clock => wait(1m)
+      :fast_clock => wait(1s)
+      :skipping => for button in ["Pause", "+5 min", "15×"] { tab.click(button) }
+    }
+
+    expect text_of(tab, ".primary:not([disabled])") is "Start web-01" | ""
+  }
+
+  expect text_of(tab, ".verdict h2") == "The window has closed."
 }
