@@ -11,11 +11,10 @@ It's written in Stet, whose pages are experimental. It has only been tried in Ch
 
 ## Open questions for the owner
 
-The brief doesn't settle these, and the claims allow them. Each of the first two can let her start a server that there's no time to roll back, so they need an answer before a release.
+The brief doesn't settle these, and the claims allow them. The first can let her start a server that there's no time to roll back, so it needs an answer before a release.
 
 1. **Should a second start wait for the first?** With 31 minutes left, she can start web-01 and then db-primary from the list, though one after the other they need 37. She's warned, but both patches are timed from their own taps, so the alarm clears after six minutes. Refusing it, or adding the running patch to the sum, would depart from the brief's "exactly when".
-2. **Should the card move on by itself when its server stops fitting?** It offers the next that fits, on the same button. A press that spans the change is refused, but one just after it starts the new server. The card could stay until she moves it on.
-3. **Should a rollback have a Start too?** It stays in the reserve, in full, until it's tapped as done. So the page says "Past turning back" while she's following its own timetable.
+2. **Should a rollback have a Start too?** It stays in the reserve, in full, until it's tapped as done. So the page says "Past turning back" while she's following its own timetable.
 
 ## Using it
 
@@ -41,6 +40,7 @@ Where [the brief](SPEC.md) is silent, the page decides as follows.
 - **A server that goes straight from started to rolled back** is a failure to the pace, after the time between the two taps less its planned rollback. So it counts only if that had overrun. The log shows the whole time.
 - A server that's in the reserve can't be started again until it's rolled back, but its result can be changed.
 - The forecast goes down the batch, and passes over a server that's too long. It leaves out those that were rolled back.
+- **Time passing never changes which server a Start button would start,** and neither does skipping ahead in practice. When the card's server stops fitting, the card keeps it, with Start disabled and saying how short it is. **Move on**, below the card, names the next server that fits, and only puts it on the card. After a tap on the tally, an undo, a change to the batch or the closing time, or a reload, the card takes the first waiting server that fits. When none fits, it shows the shortest. The Servers list starts any server that fits.
 - A server that has been tapped can't be removed. Correcting its minutes does change the reserve and the pace.
 - A form or question is refused, with a message, if another tab has changed what it was about.
 - The window closes the first time that the clocks show the closing time after it was opened. If they jump forward over that time, it closes as they jump.
@@ -86,9 +86,9 @@ Each time that a save is read, it's checked against the first rule of the tally 
 
 ## What's only tested
 
-- That the page hands each tap, edit and new closing time to the rules, and that an accepted form or question does what it says. Four random nights are tapped out on the page and compared with a plain model. The rules themselves are compared with that model on hundreds of generated nights.
+- That the page hands each tap, edit and new closing time to the rules, and that an accepted form or question does what it says. Seven random nights are tapped out on the page and compared with a plain model. The rules themselves are compared with that model on hundreds of generated nights.
 - That with one patch running, the servers that are promised after it still fit if it ends at that moment.
-- That a press on Start starts the server that it named, or none.
+- That a press on Start starts the server that it named, or none, and that time passing never changes which that is.
 - That the page gives the rules the right time and closing time, including across midnight and when the clocks go forward or back.
 - All that's shown: the figures, the sentences, the ribbon, the strokes and the log.
 - The forms, saving and reloading, double taps, two tabs at once, damaged or full storage, and a 320-pixel screen.

@@ -25,3 +25,5 @@ h3 { grid-column: 1 / -1; font-size: 1.6rem; line-height: 1.15; overflow-wrap: a
 
 .failure { display: grid; grid-template-columns: 1fr auto; align-items: center; gap: 0.75rem }
 .failure p { font-size: 0.95rem; line-height: 1.25; color: var(--ribbon); overflow-wrap: anywhere }
+
+.move-on { justify-self: center; max-width: 100% }

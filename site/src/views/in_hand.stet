@@ -8,11 +8,22 @@ import ./taps { ResultButton, StartButton, Sum }
 
 pub view InHand() {
   live is_settled = not book.is_busy and book.tally.count(:failed) == 0
+  live first_fitting: Server? = if book.is_busy { none } else { book.outlook.fitting.first() }
+  live has_next = @first_fitting is not none
+
+  // She may read Start, look away, and then tap it. So the card keeps its server as time passes.
+  var chosen = @first_fitting
+
+  task choose_afresh {
+    restart on book.tally, book.closes_at, @has_next
+
+    @chosen = @first_fitting
+  }
 
   <div class="in-hand" tabindex="-1">
     for server in book.tally.at(:started) { <UnderWay server={server}/> }
     if not book.is_busy {
-      if book.outlook.fitting.first() is some(server) {
+      if @chosen is some(server) {
         <Next server={server}/>
       } else if book.outlook.verdict == :full {
         <NearestMiss/>
@@ -26,7 +37,12 @@ pub view InHand() {
         <ResultButton server={server} outcome={:rolled_back}/>
       </div>
     }
-    if @is_settled and book.outlook.verdict is :none_waiting | :closed {
+    // This comes and goes with the clock, so it's below the failures, whose buttons stay put.
+    if @first_fitting is some(next) and @chosen is some(kept) and not fits(kept) {
+      <button class="move-on" on.click={@chosen = next}>
+        <span class="one-line">"Move on to {next.plan.name}"</span>
+      </button>
+    } else if @is_settled and book.outlook.verdict is :none_waiting | :closed {
       <Ending/>
     } else if book.outlook.verdict != :fits and book.tally.reserve() > 0 {
       <div class="buttons">
@@ -36,14 +52,21 @@ pub view InHand() {
   </div>
 }
 
+fn fits(server: Server) -> Bool {
+  book.tally.need(server.plan, book.now).fits(book.now, book.closes_at)
+}
+
 view Next(server: Server) {
   live need = book.tally.need(server.plan, book.now)
   live is_in_turn = book.tally.at(:waiting).first() == server
+  live start_by = hour_and_minute(@need.latest_start(book.closes_at))
 
   <Slip
     server={server}
-    caption={if @is_in_turn { "Next" } else { "Next that fits" }}
-    note="start by {hour_and_minute(@need.latest_start(book.closes_at))}"
+    caption={
+      if not fits(server) { "Was next" } else if @is_in_turn { "Next" } else { "Next that fits" }
+    }
+    note={if fits(server) { "start by {@start_by}" } else { "no longer fits" }}
   >
     <Sum need={@need}/>
     <StartButton server={server}/>

@@ -22,6 +22,7 @@ test "a server is offered until its last second, and then a shorter one, and the
   wait(1m)
   expect tab.is_enabled("Start web-01")
   wait(1s)
+  tab.click("Move on to cache-01")
   expect text_of(tab, ".slip header > *") == "Next that fits | start by 09:03 | cache-01"
   wait(3m)
   expect text_of(tab, ".slip h3") == "bastion"
@@ -66,12 +67,89 @@ test "a server that stops fitting under her finger isn't swapped for another" {
   wait(1m + 900ms)
   tab.finger_down("Start web-01", 10.0, 10.0)
   wait(150ms)
+  expect tab.is_disabled("Can’t start: 1 min short")
+  tab.finger_up()
+  expect text_of(tab, ".undo-bar p") == "Nothing tapped yet"
+  tab.tap("Move on to cache-01")
+  tab.tap("Start cache-01")
+  expect text_of(tab, ".undo-bar p") == "cache-01 started at 09:01"
+}
+
+test "nor is one that another tab takes off the card" {
+  other = open_until("10:00")
+  wait(1m)
+  other.click("Plan")
+  other.type("Closes at", "09:09")
+  tab = open_tab("/")
+  tab.finger_down("Start web-01", 10.0, 10.0)
+  other.click("Change")
   expect tab.is_visible("Start cache-01")
   tab.finger_up()
   expect text_of(tab, ".undo-bar p") == "Nothing tapped yet"
   expect tab.is_visible("That server can’t be started now.")
   tab.tap("Start cache-01")
   expect text_of(tab, ".undo-bar p") == "cache-01 started at 09:01"
+}
+
+test "the card chooses afresh after a tap, an undo, an edit or a reload, and after nothing else" {
+  (steps, card) = each(
+    ("Rolled back: bastion", "web-02"),
+    ("Undo", "web-02"),
+    ("Plan, Edit mail-01, Remove", "web-02"),
+    ("reload", "web-02"),
+    ("15×, Plan, Edit mail-01, Cancel, End practice, Keep it open", "web-01"),
+  )
+  tab = open_tab("/")
+  tab.type("The window closes at", "02:20")
+  tab.click("Edit web-01")
+  tab.type("Minutes to patch", "15")
+  tab.click("Save")
+  for button in [
+    "Practice on a fast clock",
+    "Pause",
+    "bastion, another night",
+    "Failed: bastion",
+    "+5 min",
+  ] {
+    tab.click(button)
+  }
+
+  expect text_of(tab, ".slip h3") == "web-01" and tab.is_disabled("Can’t start: 5 min short")
+  for step in steps.split_text(", ") {
+    if step == "reload" { tab.reload() } else { tab.click(step) }
+  }
+
+  expect text_of(tab, ".slip h3") == card
+}
+
+test "the list starts a server that fits while the card keeps one that doesn't" {
+  tab = open_until("09:10")
+  wait(61s)
+  tab.click("bastion, another night")
+  tab.click("Start bastion")
+  expect text_of(tab, ".undo-bar p") == "bastion started at 09:01"
+  expect text_of(tab, ".move-on") == ""
+}
+
+test "moving on twice by the keyboard starts nothing" {
+  tab = open_until("09:10")
+  wait(61s)
+  tab.press_in("Move on to cache-01", "enter")
+  tab.press("enter")
+  expect tab.is_enabled("Start cache-01")
+}
+
+test "nor does a double tap, when a long name pushes Start down to where she tapped" {
+  name = "postgresreplica02.frankfurt.production.internal.example.com"
+  tab = open_until("09:10")
+  tab.resize(320, 568)
+  for button in ["Plan", "Edit cache-01"] { tab.click(button) }
+  tab.type("Name", name)
+  tab.click("Save")
+  wait(61s)
+  expect not tab.overflows_horizontally(css("html"))
+  tab.double_click("Move on to {name}")
+  expect tab.is_enabled("Start {name}")
 }
 
 test "a failed server holds its share until it's rolled back" {

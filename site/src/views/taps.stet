@@ -9,7 +9,7 @@ pub view StartButton(server: Server, on.done) {
   live need = book.tally.need(server.plan, book.now)
   live fits = @need.fits(book.now, book.closes_at)
 
-  // A tick of the clock can put another server on this button in the middle of a press.
+  // A change in another tab can put another server on this button in the middle of a press.
   var pressed: Int? = none
 
   fn start() {

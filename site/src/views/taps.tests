@@ -31,7 +31,7 @@ test "however Start is pressed, it starts the server that it named if that still
   means = each(Means.finger, Means.mouse, Means.space_bar)
   is_late = each(false, true)
 
-  // After web-01's last second the card offers a shorter server, and after bastion's it has none.
+  // After web-01's last second a shorter server still fits, and after bastion's none does.
   (closing, name) = each(("09:09", "web-01"), ("09:06", "bastion"))
   tab = open_until(closing)
   wait(800ms)
