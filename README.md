@@ -9,13 +9,6 @@ It's written in Stet, whose pages are experimental. It has only been tried in Ch
     stet prove          # proves the claims
     stet release        # writes the site to site/dist
 
-## Open questions for the owner
-
-The brief doesn't settle these, and the claims allow them. The first can let her start a server that there's no time to roll back, so it needs an answer before a release.
-
-1. **Should a second start wait for the first?** With 31 minutes left, she can start web-01 and then db-primary from the list, though one after the other they need 37. She's warned, but both patches are timed from their own taps, so the alarm clears after six minutes. Refusing it, or adding the running patch to the sum, would depart from the brief's "exactly when".
-2. **Should a rollback have a Start too?** It stays in the reserve, in full, until it's tapped as done. So the page says "Past turning back" while she's following its own timetable.
-
 ## Using it
 
 1. Edit the sample batch, or clear it and paste in your own hosts. Each has its minutes to patch and to roll back.
@@ -34,7 +27,7 @@ The brief doesn't settle these, and the claims allow them. The first can let her
 
 Where [the brief](SPEC.md) is silent, the page decides as follows.
 
-- **One at a time is an assumption, and not a lock.** The brief says "exactly when", so a second server that fits can be started from the list, with a warning. The forecast adds up what remains of each running patch.
+- **One at a time is an assumption, and not a lock.** The brief says "exactly when", so a second server that fits can be started from the list, with a warning. Its sum leaves out the rest of the first patch, and each is timed from its own tap. The forecast adds up what remains of each running patch.
 - **The pace** is the time that patches took, divided by the time planned for them. An estimate is a server's plan at that pace, rounded up to a minute. A result less than 30 seconds after its start doesn't count. A failure counts only if it had overrun, and so does a pass that she changes to a failure. A patch that's still running counts, for the servers after it, once it has been slower than the pace. Rollback times are never scaled.
 - **Until three passes count in the pace, no estimate is shorter than its server's plan.** That includes a running patch's, and the one that says whether a failure had overrun. Failures and running patches aren't among the three, and neither is a pass that she undoes or changes to a failure. A slow pace counts at once, and the note on the pace says when a quick one is being held back.
 - **A server that goes straight from started to rolled back** is a failure to the pace, after the time between the two taps less its planned rollback. So it counts only if that had overrun. The log shows the whole time.
@@ -43,8 +36,14 @@ Where [the brief](SPEC.md) is silent, the page decides as follows.
 - **Time passing never changes which server a Start button would start,** and neither does skipping ahead in practice. When the card's server stops fitting, the card keeps it, with Start disabled and saying how short it is. **Move on**, below the card, names the next server that fits, and only puts it on the card. After a tap on the tally, an undo, a change to the batch or the closing time, or a reload, the card takes the first waiting server that fits. When none fits, it shows the shortest. The Servers list starts any server that fits.
 - A server that has been tapped can't be removed. Correcting its minutes does change the reserve and the pace.
 - A form or question is refused, with a message, if another tab has changed what it was about.
+- A save that disagrees with itself is kept aside, and not repaired.
 - The window closes the first time that the clocks show the closing time after it was opened. If they jump forward over that time, it closes as they jump.
 - **A window of more than 12 hours, from opening to closing, needs her yes.** She's asked when she begins a night, real or practice, or moves its closing time. The question gives the length, rounded up to a minute. Any other way out of it changes nothing and leaves what she typed, though a reload resets this form as it does any other. A night opens at her yes, and she's asked again if it would by then be longer than she was told.
+
+## Its limits
+
+- After three passes, a late tap or a corrected plan can still make the pace too quick.
+- A rollback isn't timed. It stays in the reserve, in full, until it's tapped as done, so the page can say "Past turning back" while she's following its own timetable.
 
 ## What's proved
 
@@ -89,6 +88,8 @@ Each time that a save is read, it's checked against the first rule of the tally 
 - That the page hands each tap, edit and new closing time to the rules, and that an accepted form or question does what it says. Seven random nights are tapped out on the page and compared with a plain model. The rules themselves are compared with that model on hundreds of generated nights.
 - That with one patch running, the servers that are promised after it still fit if it ends at that moment.
 - That a press on Start starts the server that it named, or none, and that time passing never changes which that is.
+- That going straight to rolled back gives the pace that Failed and then Rolled back would, if the rollback took as long as planned.
+- That the yes to a long window is to a question that gave its length, that a shorter window isn't asked about, and that a no changes nothing.
 - That the page gives the rules the right time and closing time, including across midnight and when the clocks go forward or back.
 - All that's shown: the figures, the sentences, the ribbon, the strokes and the log.
 - The forms, saving and reloading, double taps, two tabs at once, damaged or full storage, and a 320-pixel screen.
@@ -96,6 +97,6 @@ Each time that a save is read, it's checked against the first rule of the tally 
 
 ## The code
 
-site/src/rules/book.stet has what's saved and every change to it. In site/src, book.stet keeps that in the browser, words.stet has the main sentences, and views/ has the views, with their styles and tests beside them. The plain model is rules/model.tests.
+site/src/rules/book.stet has what's saved and every change to it. In site/src, book.stet keeps that in the browser, long_window.stet asks about a long window, words.stet has the main sentences, and views/ has the views, with their styles and tests beside them. The plain model is rules/model.tests.
 
 It uses Stet's look, icons, dialog, toasts, tabs, sortable and data_table. It leaves out extra/undo, because the taps are already a saved log, and undoing from that works after a reload and keeps later edits to the batch. Menus, tooltips and shortcuts are left out because it's meant for a thumb, and a sheet has room for the sum. The serif is the device's own.
