@@ -43,6 +43,7 @@ Where [the brief](SPEC.md) is silent, the page decides as follows.
 ## Its limits
 
 - After three passes, a late tap or a corrected plan can still make the pace too quick.
+- An estimate can still fall when she taps Failed or Rolled back, if that takes time out of the pace: a pass that no longer counts, or the planned rollback of a patch that was running slow.
 - A rollback isn't timed. It stays in the reserve, in full, until it's tapped as done, so the page can say "Past turning back" while she's following its own timetable.
 
 ## What's proved
