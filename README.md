@@ -22,13 +22,15 @@ It's written in Stet, whose pages are experimental. It has only been tried in Ch
 
 - A server may start exactly when its patching, its rollback and the existing reserve all fit in the time left.
 - A result may always be recorded, even after closing, or for a server that was never started.
-- The reserve is the rollback time of every server that has started, passed or failed. A failed server stays in it until it's rolled back.
+- Both of those hold whether or not she's turning back.
+- The reserve is the rollback estimate of every server that has started, passed or failed, or is rolling back. Each holds at least its planned rollback until it's rolled back.
+- If she turns back in time, and each rollback follows at once and keeps within its estimate, she's never told that she's late.
 - Undo restores the tally, and leaves the clock alone. It doesn't undo edits to the plan.
 
 Where [the brief](SPEC.md) is silent, the page decides as follows.
 
 - **One at a time is an assumption, and not a lock.** The brief says "exactly when", so a second server that fits can be started from the list, with a warning. Its sum leaves out the rest of the first patch, and each is timed from its own tap. The forecast adds up what remains of each running patch.
-- **The pace** is the time that patches took, divided by the time planned for them. An estimate is a server's plan at that pace, rounded up to a minute. A result less than 30 seconds after its start doesn't count. A failure counts only if it had overrun, and so does a pass that she changes to a failure. A patch that's still running counts, for the servers after it, once it has been slower than the pace. Rollback times are never scaled.
+- **The pace** is the time that patches took, divided by the time planned for them. An estimate is a server's plan at that pace, rounded up to a minute. A result less than 30 seconds after its start doesn't count. A failure counts only if it had overrun, and so does a pass that she changes to a failure. A patch that's still running counts, for the servers after it, once it has been slower than the pace.
 - **Until three passes count in the pace, no estimate is shorter than its server's plan.** That includes a running patch's, and the one that says whether a failure had overrun. Failures and running patches aren't among the three, and neither is a pass that she undoes or changes to a failure. A slow pace counts at once, and the note on the pace says when a quick one is being held back.
 - **A server that goes straight from started to rolled back** is a failure to the pace, after the time between the two taps less its planned rollback. So it counts only if that had overrun. The log shows the whole time.
 - A server that's in the reserve can't be started again until it's rolled back, but its result can be changed.
@@ -40,11 +42,30 @@ Where [the brief](SPEC.md) is silent, the page decides as follows.
 - The window closes the first time that the clocks show the closing time after it was opened. If they jump forward over that time, it closes as they jump.
 - **A window of more than 12 hours, from opening to closing, needs her yes.** She's asked when she begins a night, real or practice, or moves its closing time. The question gives the length, rounded up to a minute. Any other way out of it changes nothing and leaves what she typed, though a reload resets this form as it does any other. A night opens at her yes, and she's asked again if it would by then be longer than she was told.
 
+### Rolling back
+
+- **Begin rollback** is offered for a started, passed or failed server, at any hour, wherever Rolled back is. The server is then rolling back, and has no stroke. It takes the card as a running patch does, and Start in the list warns of it. Several may run at once. On a running patch, the tap counts in the patching pace as Failed would.
+- Rolled back ends a rollback, and the log gives its time. Passed or Failed abandons it, and changes neither pace, so a pass still counts after Failed has abandoned its rollback. The card has Rolled back and Failed. Passed is only in the list, since on the card it could be taken to mean that the rollback had worked.
+- **The rollback pace** begins at the plan. When a timed rollback finishes, it becomes the time that all such took, divided by their planned minutes as those now stand. But one that kept within its estimate never makes it slower, though its time stays in the total. That goes by its estimate as it finished, worked out from the plans as they now stand. One under 30 seconds doesn't count.
+- **A rollback's estimate** is its plan at that pace, to the nearest minute with halves up, and never less than its plan. It's used in the reserve, the sum, the ribbon, the forecast and the way back. The note on the pace says when rollbacks are over plan, to the nearest percent.
+- **While a rollback runs,** its whole estimate stays in the reserve and in every sum. The time spent on it, up to its estimate, moves the moment to turn back later. The verdict, the forecast and the ribbon's tip follow that moment, so a server may be forecast that can't start until the rollback ends.
+- The way back lists running rollbacks first, with when they began. The rest follow, newest first, ending at closing. A server whose rollback is abandoned goes back to its old place.
+
+### Turning back
+
+- **Turn back** is offered below the card whenever the reserve isn't empty. It changes no server. It lasts until she taps **Carry on patching**, or starts a server from the list.
+- Meanwhile the card never offers Start. When no rollback is running, it offers Begin rollback for the first server on the way back, below any running patch. The list and the ribbon go on showing what would fit if she carried on.
+- The headline is "Turning back.", with no last call. **Back by** is now, plus the reserve, less the time spent as above, rounded up to a minute. It allows nothing for a running patch.
+- She's told the minutes to spare, rounded down, or the minutes late, rounded up. Ending exactly at closing is on time.
+- From closing, the headline is "The window has closed.", but the card and Back by go on leading her, and the screen is kept on until the reserve is empty.
+- While the reserve is empty, at any hour, the headline is "All rolled back.", above the night's ending, and nothing is said of being early or late.
+- Begin rollback, Turn back and Carry on patching are logged, copied, saved and undone like any other tap.
+
 ## Its limits
 
 - After three passes, a late tap or a corrected plan can still make the pace too quick.
 - An estimate can still fall when she taps Failed or Rolled back, if that takes time out of the pace: a pass that no longer counts, or the planned rollback of a patch that was running slow.
-- A rollback isn't timed. It stays in the reserve, in full, until it's tapped as done, so the page can say "Past turning back" while she's following its own timetable.
+- A running, abandoned or untimed rollback doesn't count in the rollback pace. So one that hangs lengthens no other estimate until it's tapped as rolled back, and one without a Begin rollback tap never does.
 
 ## What's proved
 
