@@ -23,7 +23,9 @@ pub live tally = @saved.value.tally
 pub live closing = @saved.value.closing
 pub live tonight = @saved.value.night
 pub live is_practice = @tonight?.practice is not none
-pub live is_busy = @tally.count(:started) > 0
+pub live is_patching = @tally.count(:started) > 0
+pub live is_rolling_back = @tally.count(:rolling_back) > 0
+pub live is_busy = @is_patching or @is_rolling_back
 
 // This is for drawing. A tap reads the clock afresh, since timers stop while a phone sleeps.
 var device_time = Clock.now()
@@ -109,6 +111,11 @@ pub fn refuse_start() {
 pub fn record(id: Int, outcome: Outcome) {
   tapped = read_clock()
   @saved.change(it => it.record(id, outcome, tapped))
+}
+
+pub fn begin_rollback(id: Int) {
+  tapped = read_clock()
+  @saved.change(it => it.begin_rollback(id, tapped))
 }
 
 pub fn undo(shown: Tap) { @saved.change(it => it.undo(shown)) }

@@ -1,16 +1,8 @@
 // Whole nights with the sample batch, and the estimates that the page gives in them.
-import test_tabs { BrowserTab, css, wait }
-import ./helpers { open_until, patch, text_of }
+import test_tabs { BrowserTab, wait }
+import ./helpers { open_until, patch, sheet, text_of }
 
 with test_tabs
-
-// The sum and the Start button on a server's sheet.
-fn sheet(tab: BrowserTab, name: Str) -> Text {
-  tab.click(css(".servers [aria-label^='{name},']"))
-  shown = text_of(tab, "dialog .sum, dialog .primary")
-  tab.click("Close")
-  shown
-}
 
 fn estimate(tab: BrowserTab, name: Str) -> Int? { sheet(tab, name).cut(' ').0.to_int() }
 

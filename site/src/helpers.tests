@@ -22,3 +22,31 @@ pub fn patch(tab: BrowserTab, name: Str, took: Duration, result: Str = "Passed")
   wait(took)
   tab.click("{result}: {name}")
 }
+
+// It's then 09:18, and the reserve is 9 minutes.
+pub fn patch_three(closing: Str, last_result: Str = "Passed") -> BrowserTab {
+  tab = open_until(closing)
+  for name in ["web-01", "web-02"] { patch(tab, name, 6m) }
+  patch(tab, "web-03", 6m, result: last_result)
+  tab
+}
+
+// The sum and the Start button on a server's sheet.
+pub fn sheet(tab: BrowserTab, name: Str) -> Text {
+  tab.click(css(".servers [aria-label^='{name},']"))
+  shown = text_of(tab, "dialog .sum, dialog .primary")
+  tab.click("Close")
+  shown
+}
+
+pub fn tap_in_list(tab: BrowserTab, name: Str, button: Str) {
+  tab.click(css(".servers [aria-label^='{name},']"))
+  tab.click(css("dialog [aria-label='{button}: {name}']"))
+}
+
+pub fn card(tab: BrowserTab) -> Text { text_of(tab, ".slip header > *, .elapsed") }
+
+pub fn copied_log(tab: BrowserTab) -> Text {
+  tab.click(css("#second-page button", text: "Copy the log"))
+  tab.copied() else panic("the log is copied")
+}

@@ -1,6 +1,7 @@
 // The page's sentences.
 import ./rules/outlook { Outlook, Verdict }
 import ./rules/pace { Pace }
+import ./rules/server { Stage }
 import ./rules/tally { Tally, Tap }
 
 pub fn length(minutes: Int) -> Text {
@@ -51,6 +52,7 @@ pub fn standing(tally: Tally) -> Text {
   }
 
   if tally.count(:started) > 0 { sentence.add(" {tally.count(:started)} under way.") }
+  if tally.count(:rolling_back) > 0 { sentence.add(" {tally.count(:rolling_back)} rolling back.") }
   sentence
 }
 
@@ -69,10 +71,20 @@ pub fn pace_note(pace: Pace) -> Text {
   if pace.is_held_back() { "{note} Going by the plan until three have passed." } else { note }
 }
 
+pub fn share(stage: Stage, minutes: Int) -> Text {
+  verb = if stage == :rolling_back { "is" } else { "has" }
+  "It {verb} {stage.label}, and holds {minutes} min of the reserve."
+}
+
+pub fn deed(tap: Tap) -> Text {
+  if tap.became == :rolling_back { "began rolling back" } else { tap.became.label }
+}
+
 pub fn mark(tap: Tap) -> Text {
+  of_what = if tap.became == :rolling_back { " of patching" } else { "" }
   match tap.took_seconds {
-    some(seconds) if seconds >= 60 => "{tap.became.label} after {length((seconds + 30) / 60)}"
-    some(seconds) if seconds >= 0 => "{tap.became.label} after {seconds} s"
-    else => tap.became.label
+    some(seconds) if seconds >= 60 => "{deed(tap)} after {length((seconds + 30) / 60)}{of_what}"
+    some(seconds) if seconds >= 0 => "{deed(tap)} after {seconds} s{of_what}"
+    else => deed(tap)
   }
 }

@@ -78,6 +78,17 @@ pub fn Book.record(edit self, id: Int, outcome: Outcome, tapped: Moment) {
   @tally.record(id, outcome, night.time_at(tapped))
 }
 
+pub fn Book.begin_rollback(edit self, id: Int, tapped: Moment) {
+  claim if @night is some(tonight)
+      and old @tally.get(id) is some(server)
+      and server.stage is :started | :passed | :failed {
+    @tally.rolling_back_since(id) == tonight.time_at(tapped)
+  }
+
+  night = @night else return
+  @tally.begin_rollback(id, night.time_at(tapped))
+}
+
 // If another tab has tapped since this one was drawn, that tap isn't the one that she meant.
 pub fn Book.undo(edit self, shown: Tap) {
   claim @night == old @night

@@ -17,6 +17,7 @@ pub fn Entry.plan(self) -> Plan {
 pub type Step =
   | start(Host)
   | record(Host, Outcome)
+  | begin_rollback(Host)
   | undo
   | wait(Pause)
   | add(Entry)
@@ -26,8 +27,9 @@ pub type Step =
   | move_closing(WindowMinutes)
   | move_on
 
-// A start, a wait and a result seldom line up by chance, so whole patches are generated too.
-pub type Turn = step(Step) | patch(Host, Pause, Outcome)
+// A start, a wait and a result seldom line up by chance, so whole patches are generated too, and
+// whole rollbacks.
+pub type Turn = step(Step) | patch(Host, Pause, Outcome) | roll_back(Host, Pause)
 
 pub fn steps_of(turns: [Turn]) -> List<Step> {
   var steps = List<Step>()
@@ -36,6 +38,8 @@ pub fn steps_of(turns: [Turn]) -> List<Step> {
       :step(step) => steps.push(step)
       :patch(host, took, outcome) =>
         steps.extend([:start(host), :wait(took), :record(host, outcome)])
+      :roll_back(host, took) =>
+        steps.extend([:begin_rollback(host), :wait(took), :record(host, :rolled_back)])
     }
   }
 
@@ -48,6 +52,7 @@ data Ended { id: Int, outcome: Outcome, took: Int, is_rolled_back: Bool = false 
 data Progress {
   stages: Map<Int, Stage> = Map(),
   since: Map<Int, Int> = Map(),
+  rolling_since: Map<Int, Int> = Map(),
   ended: List<Ended> = [],
   held: List<Int> = [],  // The servers in the reserve, newest first.
 }
@@ -159,9 +164,11 @@ pub fn Model.verdict(self) -> Verdict {
   if @rows.any(row => @stage(row) == :waiting) { :full } else { :none_waiting }
 }
 
+pub fn Model.is_busy(self) -> Bool { @progress.since.size + @progress.rolling_since.size > 0 }
+
 // The server that's on the card to be started next, unless one is under way or none fits.
 pub fn Model.card(self) -> Row? {
-  if @progress.since.size == 0 and not @fitting().is_empty() { @chosen } else { none }
+  if not @is_busy() and not @fitting().is_empty() { @chosen } else { none }
 }
 
 pub fn Model.take_step(edit self, step: Step) {
@@ -174,6 +181,7 @@ fn Model.apply(edit self, step: Step) {
   match step {
     :start(host) => @start(@row(host) else return)
     :record(host, outcome) => @record(@row(host) else return, outcome)
+    :begin_rollback(host) => @begin_rollback(@row(host) else return)
     :undo => @progress = @earlier.pop() else Progress {}
     :wait(seconds) => @now += seconds
     :add(entry) => if @row(entry.host) is none {
@@ -205,6 +213,16 @@ fn Model.start(edit self, row: Row) {
   @progress.held.insert(0, row.id)
 }
 
+fn Model.begin_rollback(edit self, row: Row) {
+  if not @progress.held.has(row.id) or @progress.rolling_since.has(row.id) { return }
+  @earlier.push(@progress)
+  @progress.stages[row.id] = :rolling_back
+  @progress.rolling_since[row.id] = @now
+  if @progress.since.swap_remove(row.id) is some(since) {
+    @progress.ended.push(Ended { id: row.id, outcome: :failed, took: @now - since })
+  }
+}
+
 fn Model.record(edit self, row: Row, outcome: Outcome) {
   stage: Stage = match outcome {
     :passed => :passed
@@ -215,9 +233,10 @@ fn Model.record(edit self, row: Row, outcome: Outcome) {
   if @stage(row) == stage { return }
   @earlier.push(@progress)
   @progress.stages[row.id] = stage
+  rolling_since = @progress.rolling_since.swap_remove(row.id)
   for edit ended in @progress.ended {
     if ended.id != row.id or ended.is_rolled_back { continue }
-    if outcome == :failed { ended.outcome = :failed }
+    if outcome == :failed and rolling_since is none { ended.outcome = :failed }
     if outcome == :rolled_back { ended.is_rolled_back = true }
   }
 

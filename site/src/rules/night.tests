@@ -14,6 +14,7 @@ fn take_step(edit tally: Tally, plain: Model, step: Step) {
       expect tally.start(id_of(plain, host), plain.now, plain.closes_at) == is_allowed
     }
     :record(host, outcome) => tally.record(id_of(plain, host), outcome, plain.now)
+    :begin_rollback(host) => tally.begin_rollback(id_of(plain, host), plain.now)
     :undo => tally.undo()
     :add(entry) => tally.add(entry.plan())
     :revise(host, entry) => tally.revise(id_of(plain, host), entry.plan())

@@ -8,15 +8,18 @@ pub type Minutes = Int where 1 <= it <= 1440, "Give whole minutes, from 1 to 144
 pub type Name = Text where 1 <= it.size <= 253, "Give a name of 1 to 253 letters."
 
 // A server is held in the reserve for as long as it has changes that could need undoing.
-pub table Stage | label: Str    | is_held: Bool {
-  waiting       | "waiting"     | false
-  started       | "started"     | true
-  passed        | "passed"      | true
-  failed        | "failed"      | true
-  rolled_back   | "rolled back" | false
+pub table Stage | label: Str     | is_held: Bool {
+  waiting       | "waiting"      | false
+  started       | "started"      | true
+  passed        | "passed"       | true
+  failed        | "failed"       | true
+  rolling_back  | "rolling back" | true
+  rolled_back   | "rolled back"  | false
 }
 
 pub Stage is Json
+
+pub fn Stage.can_begin_rollback(self) -> Bool { self is :started | :passed | :failed }
 
 pub table Outcome | stage: Stage | label: Str {
   passed          | :passed      | "Passed"

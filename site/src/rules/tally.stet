@@ -12,7 +12,7 @@ pub data Tap is Json {
   was: Stage,
   became: Stage,
   at: Instant,
-  took_seconds: Int? = none,  // How long the patch had run, if this tap ended one.
+  took_seconds: Int? = none,  // How long it had run, if this tap ended a patch or a rollback.
 }
 
 pub type Tally { pub readonly servers: List<Server>, pub readonly taps: List<Tap>, next_id: Int }
@@ -33,7 +33,7 @@ pub type Tally { pub readonly servers: List<Server>, pub readonly taps: List<Tap
   // allow(slow-guard): As above.
   claim every i, tap in @taps { can_follow(@taps[..i], tap) }
   // Only a result, an undo or a new night can take a server out of the reserve.
-  claim every method except [record, mark, undo, clear] {
+  claim every method except [record, begin_rollback, mark, undo, clear] {
     every was in old @servers {
       not was.stage.is_held or any now in @servers { now.id == was.id and now.stage == was.stage }
     }
@@ -48,14 +48,17 @@ fn stage_after(taps: [Tap], id: Int) -> Stage {
   taps.last_where(tap => tap.server == id)?.became else :waiting
 }
 
-// A tap takes its server on from where the earlier ones left it, and is timed if it ends a patch.
+// A tap takes its server on from where the earlier ones left it, and is timed if it ends a patch or
+// finishes a rollback.
 fn can_follow(earlier: [Tap], tap: Tap) -> Bool {
   since = earlier.last_where(other => other.server == tap.server)?.at else tap.at
+  is_timed = tap.was == :started or (tap.was == :rolling_back and tap.became == :rolled_back)
   tap.was == stage_after(earlier, tap.server)
     and tap.became != tap.was
     and tap.became != :waiting
     and not (tap.became == :started and tap.was.is_held)
-    and tap.took_seconds == if tap.was == :started { some(tap.at - since) } else { none }
+    and (tap.became != :rolling_back or tap.was.can_begin_rollback())
+    and tap.took_seconds == if is_timed { some(tap.at - since) } else { none }
 }
 
 pub fn Tally.new(plans: [Plan]) -> Tally {
@@ -104,7 +107,7 @@ pub fn Tally.pace(self) -> Pace {
   // She's never promised a quicker night than she planned, unless a patch passed early, and
   // she hasn't changed that to a failure.
   claim result.took_seconds >= 60 * result.planned_minutes or any i, tap in @taps {
-    passed_early(self, tap) and not failed_next(@taps[i + 1..], tap)
+    passed_early(self, tap) and not failed_later(@taps[i + 1..], tap)
   }
 
   // Nor is she before three have passed.
@@ -119,13 +122,14 @@ pub fn Tally.pace(self) -> Pace {
       planned_minutes: pace.planned_minutes,
     }
 
-    seconds = tap.took_seconds else continue
+    if tap.was != :started { continue }
+    seconds = tap.took_seconds else panic("a tap that ends a patch is timed")
     prove @get(tap.server) is not none  // So the panic below is never reached.
     plan = @get(tap.server)?.plan else panic("every tap's server is in the batch")
     pace = if tap.became == :rolled_back {
       // With no Failed tap, the time includes the rollback.
       pace.after_failure(plan.patch, seconds - 60 * plan.rollback)
-    } else if tap.became == :failed or failed_next(@taps[done + 1..], tap) {
+    } else if tap.became != :passed or failed_later(@taps[done + 1..], tap) {
       pace.after_failure(plan.patch, seconds)
     } else {
       pace.after_pass(plan.patch, seconds)
@@ -135,15 +139,23 @@ pub fn Tally.pace(self) -> Pace {
   pace
 }
 
-// The next thing that she said of this tap's server is that it had failed.
-fn failed_next(later: [Tap], tap: Tap) -> Bool {
+// She changed this tap's pass to a failure before its server was rolled back. A Failed that
+// abandons a rollback isn't such a change.
+fn failed_later(later: [Tap], tap: Tap) -> Bool {
   claim result == any i, next in later {
     next.server == tap.server
+      and next.was == :passed
       and next.became == :failed
-      and every between in 0..i { later[between].server != tap.server }
+      and every between in 0..i {
+        later[between].server != tap.server or later[between].became != :rolled_back
+      }
   }
 
-  later.first_where(other => other.server == tap.server)?.became == :failed
+  last_word = later.first_where(
+    other => other.server == tap.server
+      and (other.became == :rolled_back or (other.was == :passed and other.became == :failed))
+  )
+  last_word?.became == :failed
 }
 
 // The pace for a server that's yet to start. A patch that's running slow counts before it ends, or
@@ -231,7 +243,26 @@ pub fn Tally.record(edit self, id: Int, outcome: Outcome, now: Instant) {
 
   place = @place_of(id) else return
   if @servers[place].stage == outcome.stage { return }
-  @mark(place, outcome.stage, now, @started_at(id).map(start => now - start))
+  is_finishing = @servers[place].stage == :rolling_back and outcome == :rolled_back
+  began_at = if is_finishing { @rolling_back_since(id) } else { @started_at(id) }
+  @mark(place, outcome.stage, now, began_at.map(start => now - start))
+}
+
+// Like a result, this is taken at any hour.
+pub fn Tally.begin_rollback(edit self, id: Int, now: Instant) {
+  claim if old @get(id) is some(server) and server.stage is :started | :passed | :failed {
+    is_marked(old self, self, id, :rolling_back)
+      and @rolling_back_since(id) == now
+      and undone(self) == old self
+  } else {
+    identical(self, old self)
+  }
+
+  claim @reserve() == old @reserve()
+
+  place = @place_of(id) else return
+  if not @servers[place].stage.can_begin_rollback() { return }
+  @mark(place, :rolling_back, now, @started_at(id).map(start => now - start))
 }
 
 // When this server's patch began, if it's still under way.
@@ -242,6 +273,16 @@ pub fn Tally.started_at(self, id: Int) -> Instant? {
 
   tap = try @taps.last_where(tap => tap.server == id)
   if tap.became == :started { tap.at } else { none }
+}
+
+// When this server's rollback began, if it's still running.
+pub fn Tally.rolling_back_since(self, id: Int) -> Instant? {
+  claim (result is not none) == (@get(id)?.stage == :rolling_back)
+  claim result is none
+    or result == @taps.last_where(tap => tap.server == id and tap.became == :rolling_back)?.at
+
+  tap = try @taps.last_where(tap => tap.server == id)
+  if tap.became == :rolling_back { tap.at } else { none }
 }
 
 fn Tally.mark(edit self, place: Size, stage: Stage, now: Instant, took_seconds: Int?) {
@@ -386,7 +427,7 @@ spec fn timings(tally: Tally, taps: [Tap]) -> Timings {
   expected = if is_trusted { scaled } else { max(planned, scaled) }
   later = tally.taps[min(taps.size, tally.taps.size)..]
   counts = match end.became {
-    :passed if not failed_next(later, end) => took >= 30
+    :passed if not failed_later(later, end) => took >= 30
     :passed | :failed | :rolled_back => took > 60 * expected
     else => false
   }
@@ -406,7 +447,7 @@ spec fn standing_passes(taps: [Tap], size: Int) -> Int {
   stands = tap.became == :passed
     and tap.took_seconds is some(took)
     and took >= 30
-    and not failed_next(taps[size..], tap)
+    and not failed_later(taps[size..], tap)
   standing_passes(taps, size - 1) + (if stands { 1 } else { 0 })
 }
 

@@ -69,6 +69,20 @@ test "only a patch's own failure takes its pass out of the pace, and a late pass
   }
 }
 
+test "abandoning a rollback leaves a pass in the pace, and changing that pass to a failure doesn't" {
+  var tally = three_servers()
+  expect tally.start(0, 0, closing)
+  tally.record(0, :passed, 5 * 60)
+  for outcome in [Outcome.failed, Outcome.passed] {
+    tally.begin_rollback(0, 5 * 60)
+    tally.record(0, outcome, 30 * 60)
+    expect tally.pace() == Pace { patches: 1, passes: 1, took_seconds: 300, planned_minutes: 10 }
+  }
+
+  tally.record(0, :failed, 30 * 60)
+  expect tally.pace() == Pace {}
+}
+
 fn names(tally: Tally) -> Text { tally.servers.map(server => server.plan.name).join(" ") }
 
 test "a server that has been tapped can't be removed" {

@@ -16,6 +16,7 @@ h3 { grid-column: 1 / -1; font-size: 1.6rem; line-height: 1.15; overflow-wrap: a
 
 .results { display: grid; grid-template-columns: 3fr 2fr; gap: 0.6rem; align-self: stretch }
 .results :global(button) { width: 100%; font-size: 1.2rem }
+.results :global(button.rolled_back) { color: var(--card); background: var(--night) }
 
 .elapsed { align-self: end; text-align: center }
 .track { height: 5px; margin-bottom: 0.3rem; background: var(--paper-shade) }
@@ -23,7 +24,7 @@ h3 { grid-column: 1 / -1; font-size: 1.6rem; line-height: 1.15; overflow-wrap: a
 .over .track div { background: var(--ribbon) }
 .over p { color: var(--ribbon) }
 
-.failure { display: grid; grid-template-columns: 1fr auto; align-items: center; gap: 0.75rem }
+.failure { display: grid; gap: 0.35rem }
 .failure p { font-size: 0.95rem; line-height: 1.25; color: var(--ribbon); overflow-wrap: anywhere }
 
 .move-on { justify-self: center; max-width: 100% }

@@ -1,10 +1,10 @@
-// The card for the server that she's patching, or should patch next.
+// The card for the server that she's working on, or should take next.
 import ../book
 import ../local_time { hour_and_minute }
 import ../rules/server { Server }
 import ./chapters
 import ./closing { Ending }
-import ./taps { ResultButton, StartButton, Sum }
+import ./taps { ResultButton, RollbackButtons, StartButton, Sum }
 
 pub view InHand() {
   live is_settled = not book.is_busy and book.tally.count(:failed) == 0
@@ -22,6 +22,7 @@ pub view InHand() {
 
   <div class="in-hand" tabindex="-1">
     for server in book.tally.at(:started) { <UnderWay server={server}/> }
+    for server in book.tally.at(:rolling_back) { <RollingBack server={server}/> }
     if not book.is_busy {
       if @chosen is some(server) {
         <Next server={server}/>
@@ -34,7 +35,7 @@ pub view InHand() {
         <p>
           "{server.plan.name} failed, and still holds {server.plan.rollback} min of the reserve."
         </p>
-        <ResultButton server={server} outcome={:rolled_back}/>
+        <RollbackButtons server={server}/>
       </div>
     }
     // This comes and goes with the clock, so it's below the failures, whose buttons stay put.
@@ -88,7 +89,6 @@ view NearestMiss() {
 // The results take the place of the sum, and not of Start, so a stray second tap lands on nothing.
 view UnderWay(server: Server) {
   live started_at = book.tally.started_at(server.id) else book.now
-  live seconds = max(0, book.now - @started_at)
   live expected = book.tally.pace().expected(server.plan.patch)
 
   <Slip server={server} caption="Patching" note="since {hour_and_minute(@started_at)}">
@@ -96,13 +96,32 @@ view UnderWay(server: Server) {
       <ResultButton server={server} outcome={:passed}/>
       <ResultButton server={server} outcome={:failed}/>
     </div>
-    <div class="elapsed" class.over={@seconds > 60 * @expected}>
-      <div class="track">
-        <div style.width="{min(100, 100 * @seconds / (60 * @expected))}%"></div>
-      </div>
-      <p class="aside">"{@seconds / 60} min gone, of about {@expected}"</p>
-    </div>
+    <Elapsed since={@started_at} expected={@expected}/>
   </Slip>
+}
+
+// Passed is left to the list, since here it could be taken to mean that the rollback had worked.
+view RollingBack(server: Server) {
+  live began_at = book.tally.rolling_back_since(server.id) else book.now
+
+  <Slip server={server} caption="Rolling back" note="since {hour_and_minute(@began_at)}">
+    <div class="results">
+      <ResultButton server={server} outcome={:rolled_back}/>
+      <ResultButton server={server} outcome={:failed}/>
+    </div>
+    <Elapsed since={@began_at} expected={server.plan.rollback}/>
+  </Slip>
+}
+
+view Elapsed(since: Int, expected: Int) {
+  live seconds = max(0, book.now - since)
+
+  <div class="elapsed" class.over={@seconds > 60 * expected}>
+    <div class="track">
+      <div style.width="{min(100, 100 * @seconds / (60 * expected))}%"></div>
+    </div>
+    <p class="aside">"{@seconds / 60} min gone, of about {expected}"</p>
+  </div>
 }
 
 view Slip(server: Server, caption: Str, note: Str, children: view()) {

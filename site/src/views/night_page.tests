@@ -51,6 +51,7 @@ fn take_step(tab: BrowserTab, step: Step) {
   match step {
     :start(host) => tap_in_sheet(tab, host, ".primary")
     :record(host, outcome) => tap_in_sheet(tab, host, ".result.{outcome.name}")
+    :begin_rollback(host) => tap_in_sheet(tab, host, ".begin-rollback")
     :undo => if tab.is_enabled("Undo") { tab.click("Undo") }
     :wait(seconds) => wait(1s * seconds)
     :add(entry) => add(tab, entry)
@@ -84,10 +85,9 @@ fn expect_card(tab: BrowserTab, plain: Model) {
 fn expect_shown(tab: BrowserTab, plain: Model) {
   left = words.length(max(0, plain.closes_at - plain.now) / 60)
   turn_back_by = time_shown(plain.closes_at - 60 * plain.reserve())
-  is_busy = plain.rows.any(row => plain.stage(row) == :started)
   expect text_of(tab, ".clock") == "{time_shown(plain.now)}:{(plain.now % 60).zero_pad(2)}"
   expect figures(tab) == "{left} | {turn_back_by} | {words.length(plain.reserve())}"
-  expect text_of(tab, ".verdict h2") == words.headline(plain.verdict(), is_busy)
+  expect text_of(tab, ".verdict h2") == words.headline(plain.verdict(), plain.is_busy())
   expect_card(tab, plain)
   tab.click("Servers")
   expect tab.texts(css(".servers .name")) == plain.rows.map(row => Text(row.entry.host.name))

@@ -1,5 +1,5 @@
-.stage-started, .stage-passed, .stage-failed { font-style: normal; font-weight: 700 }
-.stage-started { color: var(--night) }
+.stage-started, .stage-passed, .stage-failed, .stage-rolling_back { font-style: normal; font-weight: 700 }
+.stage-started, .stage-rolling_back { color: var(--night) }
 .stage-passed { color: var(--green) }
 .stage-failed, .caution { color: var(--ribbon) }
 .stage-rolled_back { font-style: normal }

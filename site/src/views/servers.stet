@@ -3,7 +3,8 @@ import icons { Icon }
 import widgets/dialog
 import ../book
 import ../rules/server { Outcome, Server }
-import ./taps { ResultButton, StartButton, Sum }
+import ../words
+import ./taps { BeginRollbackButton, ResultButton, StartButton, Sum }
 
 pub view Servers() {
   var chosen: Int? = none
@@ -50,14 +51,20 @@ view ServerSheet(server: Server, on.close) {
         </button>
       </header>
       if server.stage.is_held {
-        <p class="aside">
-          "It has {server.stage.label}, and holds {server.plan.rollback} min of the reserve."
-        </p>
+        <p class="aside">{words.share(server.stage, server.plan.rollback)}</p>
+        if server.stage.can_begin_rollback() {
+          <BeginRollbackButton server={server} on.done={on.close()}/>
+        }
       } else {
         <Sum need={book.tally.need(server.plan, book.now)}/>
-        if book.is_busy {
+        if book.is_patching {
           <p class="aside caution">
             "Another patch is still under way, and this sum doesn’t count the rest of it."
+          </p>
+        }
+        if book.is_rolling_back {
+          <p class="aside caution">
+            "A rollback is still under way, and this sum counts its whole estimate."
           </p>
         }
         <StartButton server={server} on.done={on.close()}/>

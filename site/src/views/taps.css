@@ -1,7 +1,12 @@
-.result { white-space: nowrap }
+.result, .begin-rollback { white-space: nowrap }
 .result.passed { color: var(--card); background: var(--green) }
 .result.failed { color: var(--ribbon) }
 .large:disabled { opacity: 1; color: var(--ribbon); background: none; border: 1px dashed; box-shadow: none }
+
+/* Rolled back keeps to its own side, so it never takes the place of Begin rollback. */
+.rollback-buttons { display: grid; grid-template-columns: 1fr 1fr; gap: 0.5rem }
+.rollback-buttons .result { grid-column: 2 }
+.rollback-buttons button { padding-inline: 0.5rem }
 
 .sum { display: flex; justify-content: space-between; font-size: 1.25rem; line-height: 1.25; color: var(--faded) }
 .sum span { color: var(--ink); text-align: center }

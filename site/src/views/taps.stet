@@ -4,6 +4,7 @@ import ../book
 import ../local_time { hour_and_minute }
 import ../rules/need { Need }
 import ../rules/server { Outcome, Server }
+import ../words
 
 pub view StartButton(server: Server, on.done) {
   live need = book.tally.need(server.plan, book.now)
@@ -53,6 +54,28 @@ pub view ResultButton(server: Server, outcome: Outcome, on.done) {
   </button>
 }
 
+pub view BeginRollbackButton(server: Server, on.done) {
+  <button
+    class="begin-rollback"
+    aria-label="Begin rollback: {server.plan.name}"
+    on.click={
+      book.begin_rollback(server.id)
+      on.done()
+    }
+  >
+    <Icon name={icons.timer}/>
+    "Begin rollback"
+  </button>
+}
+
+// Both ways to roll a server back, for its row in a list.
+pub view RollbackButtons(server: Server) {
+  <div class="rollback-buttons">
+    if server.stage.can_begin_rollback() { <BeginRollbackButton server={server}/> }
+    <ResultButton server={server} outcome={:rolled_back}/>
+  </div>
+}
+
 // The starting rule, written out so that she can check it.
 pub view Sum(need: Need) {
   <p class="sum">
@@ -79,7 +102,7 @@ pub view UndoBar() {
   <footer class="undo-bar">
     <p class="aside one-line" role="status">
       if @latest is some(tap) and book.tally.get(tap.server) is some(server) {
-        "{server.plan.name} {tap.became.label} at {hour_and_minute(tap.at)}"
+        "{server.plan.name} {words.deed(tap)} at {hour_and_minute(tap.at)}"
       } else {
         "Nothing tapped yet"
       }

@@ -2,9 +2,7 @@ ol { outline: none }
 
 li {
   display: grid;
-  grid-template-columns: 1fr auto;
-  align-items: center;
-  gap: 0.5rem;
+  gap: 0.35rem;
   margin-bottom: 2px;
   padding: 0.35rem 0 0.35rem 0.75rem;
   border-left: 6px solid var(--ribbon);

@@ -1,7 +1,7 @@
 import ../book
 import ../local_time { hour_and_minute }
 import ../rules/way_back { timetable }
-import ./taps { ResultButton }
+import ./taps { RollbackButtons }
 
 pub view WayBack() {
   live steps = timetable(book.tally, book.closes_at)
@@ -20,7 +20,7 @@ pub view WayBack() {
             "begin by {hour_and_minute(step.begin_by)}, takes {step.server.plan.rollback} min"
           </small>
         </p>
-        <ResultButton server={step.server} outcome={:rolled_back}/>
+        <RollbackButtons server={step.server}/>
       </li>
     }
   </ol>
