@@ -36,6 +36,8 @@ pub live now: Instant = @tonight?.time_at(@device_time) else @device_time.second
 pub live closes_at: Instant = @tonight?.closes_at else @now
 pub live minutes_left = max(0, @closes_at - @now) / 60
 pub live pace = @tally.pace_at(@now)
+pub live rollback_pace = @tally.rollback_pace()
+pub live reserve = @tally.reserve()
 pub live outlook = Outlook(@tally, @now, @closes_at)
 
 task follow_the_clock {

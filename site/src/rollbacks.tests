@@ -1,5 +1,5 @@
 // Whole nights with the sample batch, in which she times her rollbacks.
-import test_tabs { css, wait }
+import test_tabs { BrowserTab, css, wait }
 import ./helpers {
   card, copied_log, figures, open_until, patch_three, sheet, tap_in_list, text_of, verdict,
 }
@@ -63,4 +63,82 @@ test "a running patch whose rollback begins counts as a failure, and Failed aban
   expect tab.is_enabled("Begin rollback: web-01")
   expect copied_log(tab)
     .ends_with("09:12 web-01 began rolling back after 12 min of patching\n09:22 web-01 failed")
+}
+
+fn roll_back(tab: BrowserTab, name: Str, took: Duration) {
+  tap_in_list(tab, name, "Begin rollback")
+  wait(took)
+  tab.click("Rolled back: {name}")
+}
+
+fn rollback_estimate(tab: BrowserTab, name: Str) -> Int? {
+  sheet(tab, name).words().list()[3].to_int()
+}
+
+test "a slow rollback lengthens every share" {
+  tab = patch_three("09:45", last_result: "Failed")
+  roll_back(tab, "web-03", 9m)
+  expect text_of(tab, ".pace")
+    == "Tonight’s pace: as planned, from 2 patches. Rollbacks are 200% over plan."
+  expect figures(tab) == "18 min | 09:27 | 18 min"
+  expect sheet(tab, "api-01")
+    == "8 patching + 12 rollback + 18 reserve = 38 needed > 18 min left | Can’t start: 20 min short"
+  tab.click("web-02, passed")
+  expect tab.is_visible("It has passed, and holds 9 min of the reserve.")
+  tab.click("Failed: web-02")
+  expect text_of(tab, ".failure p") == "web-02 failed, and still holds 9 min of the reserve."
+  tab.click("Way back")
+  expect text_of(tab, ".way-back p")
+    == "web-02 begin by 09:27, takes 9 min | web-01 begin by 09:36, takes 9 min"
+  tab.click("Begin rollback: web-01")
+  expect text_of(tab, ".elapsed") == "0 min gone, of about 9"
+}
+
+test "a rollback that's untimed, abandoned or still running lengthens none" {
+  (first, last, sum) = each(
+    ("Servers", "Rolled back", "6 reserve = 18 needed ≤ 18 min left | Start api-01"),
+    (
+      "Begin rollback: web-03",
+      "Failed",
+      "9 reserve = 21 needed > 18 min left | Can’t start: 3 min short",
+    ),
+    (
+      "Begin rollback: web-03",
+      "Passed",
+      "9 reserve = 21 needed > 18 min left | Can’t start: 3 min short",
+    ),
+  )
+  tab = patch_three("09:45", last_result: "Failed")
+  tab.click(first)
+  wait(9m)
+  expect rollback_estimate(tab, "api-01") == 4
+  tap_in_list(tab, "web-03", last)
+  expect text_of(tab, ".pace") == "Tonight’s pace: as planned, from 2 patches."
+  expect sheet(tab, "api-01") == "8 patching + 4 rollback + {sum}"
+}
+
+test "a rollback slows the pace only if it overran, and counts only from 30 seconds" {
+  (took, minutes) = each((4m, 12), (4m + 1s, 13), (29s, 12), (30s, 10))
+  tab = patch_three("11:00")
+  roll_back(tab, "web-03", 3m + 30s)
+  expect rollback_estimate(tab, "cache-01") == 2 and rollback_estimate(tab, "db-primary") == 12
+  tap_in_list(tab, "web-02", "Begin rollback")
+  expect text_of(tab, ".elapsed") == "0 min gone, of about 4"
+  wait(took)
+  tab.click("Rolled back: web-02")
+  expect rollback_estimate(tab, "db-primary") == minutes
+}
+
+test "the rollback pace goes by the plans as they now stand, and so does the ribbon" {
+  tab = open_until("10:00")
+  tap_in_list(tab, "web-01", "Failed")
+  roll_back(tab, "web-01", 6m)
+  expect text_of(tab, ".pace")
+    == "Going by the plan until a patch has been timed. Rollbacks are 100% over plan."
+  expect tab.attribute(css(".next-rollback"), "width") == "36"
+  for button in ["Plan", "Edit web-01"] { tab.click(button) }
+  tab.type("Minutes to roll back", "6")
+  tab.click("Save")
+  expect text_of(tab, ".pace") == "Going by the plan until a patch has been timed."
+  expect tab.attribute(css(".next-rollback"), "width") == "18"
 }

@@ -1,6 +1,7 @@
 // The page's sentences.
 import ./rules/outlook { Outlook, Verdict }
 import ./rules/pace { Pace }
+import ./rules/rollback_pace { RollbackPace }
 import ./rules/server { Stage }
 import ./rules/tally { Tally, Tap }
 
@@ -56,7 +57,13 @@ pub fn standing(tally: Tally) -> Text {
   sentence
 }
 
-pub fn pace_note(pace: Pace) -> Text {
+pub fn pace_note(pace: Pace, rollbacks: RollbackPace) -> Text {
+  note = patching_note(pace)
+  over = rollbacks.percent() - 100
+  if over > 0 { "{note} Rollbacks are {over}% over plan." } else { note }
+}
+
+fn patching_note(pace: Pace) -> Text {
   if pace.patches == 0 { return "Going by the plan until a patch has been timed." }
   over = pace.percent() - 100
   comparison = if over == 0 {

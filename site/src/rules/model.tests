@@ -54,7 +54,8 @@ data Progress {
   since: Map<Int, Int> = Map(),
   rolling_since: Map<Int, Int> = Map(),
   ended: List<Ended> = [],
-  held: List<Int> = [],  // The servers in the reserve, newest first.
+  timed_rollbacks: List<(Int, Int)> = [],  // Each has its server and its seconds.
+  held: List<Int> = [],                    // The servers in the reserve, newest first.
 }
 
 // Its times are in seconds from the window's opening.
@@ -82,7 +83,7 @@ fn Model.entry(self, id: Int) -> Entry {
 
 pub fn Model.stage(self, row: Row) -> Stage { @progress.stages.get(row.id) else :waiting }
 pub fn Model.way_back(self) -> List<Entry> { @progress.held.map(id => @entry(id)) }
-pub fn Model.reserve(self) -> Int { @way_back().sum(entry => entry.rollback) }
+pub fn Model.reserve(self) -> Int { @way_back().sum(entry => @rollback_estimate(entry.rollback)) }
 pub fn Model.can_undo(self) -> Bool { not @earlier.is_empty() }
 
 fn scaled(patch: Int, took: Int, planned: Int, passes: Int) -> Int {
@@ -125,8 +126,29 @@ pub fn Model.estimate(self, patch: Int) -> Int {
   scaled(patch, took, planned, passes)
 }
 
+fn nearest(rollback: Int, took: Int, planned: Int) -> Int {
+  var minutes = rollback
+  while (2 * minutes + 1) * planned <= 2 * rollback * took { minutes += 1 }
+  minutes
+}
+
+pub fn Model.rollback_estimate(self, rollback: Int) -> Int {
+  counted = @progress.timed_rollbacks.filter(((_, seconds)) => seconds >= 30)
+  var took = 1, planned = 1
+  for i, (id, seconds) in counted {
+    all_took = counted[..i + 1].sum(timed => timed.1)
+    all_planned = counted[..i + 1].sum(timed => 60 * @entry(timed.0).rollback)
+    kept_within = seconds <= 60 * nearest(@entry(id).rollback, took, planned)
+    if kept_within and all_took * planned > took * all_planned { continue }
+    took = all_took
+    planned = all_planned
+  }
+
+  nearest(rollback, took, planned)
+}
+
 fn Model.seconds_for(self, row: Row) -> Int {
-  60 * (@estimate(row.entry.patch) + row.entry.rollback)
+  60 * (@estimate(row.entry.patch) + @rollback_estimate(row.entry.rollback))
 }
 
 fn Model.time_in_hand(self) -> Int { @closes_at - @now - 60 * @reserve() }
@@ -234,6 +256,10 @@ fn Model.record(edit self, row: Row, outcome: Outcome) {
   @earlier.push(@progress)
   @progress.stages[row.id] = stage
   rolling_since = @progress.rolling_since.swap_remove(row.id)
+  if outcome == :rolled_back and rolling_since is some(since) {
+    @progress.timed_rollbacks.push((row.id, @now - since))
+  }
+
   for edit ended in @progress.ended {
     if ended.id != row.id or ended.is_rolled_back { continue }
     if outcome == :failed and rolling_since is none { ended.outcome = :failed }

@@ -39,6 +39,7 @@ test "any night agrees with a plain model, and can be read back from its save" (
       == plain.rows.map(row => (row.entry.plan(), plain.stage(row)))
     expect tally.reserve() == plain.reserve()
     expect tally.pace_at(plain.now).expected(1440) == plain.estimate(1440)
+    expect tally.rollback_pace().expected(1440) == plain.rollback_estimate(1440)
     outlook = Outlook(tally, plain.now, plain.closes_at)
     expect outlook.verdict == plain.verdict()
     expect outlook.busy_seconds == plain.busy_seconds()
@@ -65,7 +66,10 @@ test "what's promised after the patch in hand still fits if that patch ends now,
     for outcome in Outcome.all {
       var ended = copy tally
       ended.record(in_hand.id, outcome, plain.now)
-      minutes = promised.sum(next => ended.pace().expected(next.plan.patch) + next.plan.rollback)
+      minutes = promised.sum(
+        next => ended.pace().expected(next.plan.patch)
+          + ended.rollback_pace().expected(next.plan.rollback)
+      )
       expect plain.now + 60 * (minutes + ended.reserve()) <= plain.closes_at
     }
   }

@@ -1,6 +1,7 @@
 // What the rest of the night looks like, if the servers are patched one at a time.
 import ./clock { Instant }
 import ./pace { Pace, estimate }
+import ./rollback_pace { RollbackPace, rollback_estimate }
 import ./server { Server }
 import ./tally { Tally }
 
@@ -25,13 +26,14 @@ pub data Outlook {
 pub fn Outlook.new(tally: Tally, now: Instant, closes_at: Instant) -> Outlook {
   spec ended = tally.pace()
   spec tonight = tally.pace_at(now)
+  spec rollbacks = tally.rollback_pace()
   claim result.turn_back_at + 60 * tally.reserve() == closes_at
   claim result.is_last_call == (tally.reserve() > 0 and now <= result.turn_back_at <= now + 300)
 
   // One server at a time: the next can't begin until those under way have had their time.
   claim result.busy_seconds == all_still_due(tally, ended, now)
   claim result.fitting
-    == picked(result.turn_back_at - now - result.busy_seconds, tally.servers, tonight)
+    == picked(result.turn_back_at - now - result.busy_seconds, tally.servers, tonight, rollbacks)
 
   // Exactly when each verdict is given.
   claim (result.verdict == :closed) == (now >= closes_at)
@@ -39,10 +41,9 @@ pub fn Outlook.new(tally: Tally, now: Instant, closes_at: Instant) -> Outlook {
   claim (result.verdict == :overrunning) == (now <= result.turn_back_at < now + result.busy_seconds)
   claim (result.verdict == :fits) == any server in tally.servers {
     server.stage == :waiting
-      and now
-          + result.busy_seconds
-          + 60 * (estimate(tonight, server.plan.patch) + server.plan.rollback)
-        <= result.turn_back_at
+      and now + result.busy_seconds + 60 * (
+        estimate(tonight, server.plan.patch) + rollback_estimate(rollbacks, server.plan.rollback)
+      ) <= result.turn_back_at
   }
 
   claim (result.verdict == :full)
@@ -58,14 +59,19 @@ pub fn Outlook.new(tally: Tally, now: Instant, closes_at: Instant) -> Outlook {
   // The page never says that a server fits while it would refuse to start it.
   claim every server in result.fitting {
     server.stage == :waiting
-      and now + 60 * (tonight.expected(server.plan.patch) + server.plan.rollback + tally.reserve())
-        <= closes_at
+      and now + 60 * (
+        tonight.expected(server.plan.patch) + rollback_estimate(rollbacks, server.plan.rollback)
+          + tally.reserve()
+      ) <= closes_at
   }
 
   // If she patches all that it says should fit, one after another, she can still roll back those
   // and the rest before closing.
   claim result.fitting.is_empty()
-    or now + result.busy_seconds + all_both_ways(result.fitting, tonight) + 60 * tally.reserve()
+    or now
+        + result.busy_seconds
+        + all_both_ways(result.fitting, tonight, rollbacks)
+        + 60 * tally.reserve()
       <= closes_at
 
   // It's never calm about a patch that's due to end too late to turn back.
@@ -79,7 +85,7 @@ pub fn Outlook.new(tally: Tally, now: Instant, closes_at: Instant) -> Outlook {
   turn_back_at = closes_at - 60 * tally.reserve()
   busy_seconds = seconds_to_finish(tally, tally.pace(), now)
   spare_seconds = turn_back_at - now - busy_seconds
-  fitting = fit_in(spare_seconds, tally.servers, tally.pace_at(now))
+  fitting = fit_in(spare_seconds, tally.servers, tally.pace_at(now), tally.rollback_pace())
   verdict: Verdict = if now >= closes_at {
     :closed
   } else if now > turn_back_at {
@@ -116,28 +122,28 @@ fn seconds_to_finish(tally: Tally, pace: Pace, now: Instant) -> Int {
 }
 
 // A server uses up time at both ends of the night: its patch now, and its rollback before closing.
-fn cost(server: Server, pace: Pace) -> Int {
-  60 * (pace.expected(server.plan.patch) + server.plan.rollback)
+fn cost(server: Server, pace: Pace, rollbacks: RollbackPace) -> Int {
+  60 * (pace.expected(server.plan.patch) + rollbacks.expected(server.plan.rollback))
 }
 
 // Goes down the batch, and passes over any server that's too long for the time that remains.
-fn fit_in(seconds: Int, servers: [Server], pace: Pace) -> List<Server> {
-  claim result == picked(seconds, servers, pace)
-  claim result.is_empty() or all_both_ways(result, pace) <= seconds
+fn fit_in(seconds: Int, servers: [Server], pace: Pace, rollbacks: RollbackPace) -> List<Server> {
+  claim result == picked(seconds, servers, pace, rollbacks)
+  claim result.is_empty() or all_both_ways(result, pace, rollbacks) <= seconds
   claim result.is_empty() == every server in servers {
-    server.stage != :waiting or both_ways(server, pace) > seconds
+    server.stage != :waiting or both_ways(server, pace, rollbacks) > seconds
   }
 
   claim every server in result {
-    server.stage == :waiting and both_ways(server, pace) <= seconds
+    server.stage == :waiting and both_ways(server, pace, rollbacks) <= seconds
   }
 
   var fitting = List<Server>(), left = seconds
   for server in servers {
-    invariant left + all_both_ways(fitting, pace) == seconds
+    invariant left + all_both_ways(fitting, pace, rollbacks) == seconds
 
-    if server.stage == :waiting and cost(server, pace) <= left {
-      left -= cost(server, pace)
+    if server.stage == :waiting and cost(server, pace, rollbacks) <= left {
+      left -= cost(server, pace, rollbacks)
       fitting.push(server)
     }
   }
@@ -156,18 +162,18 @@ spec fn all_still_due(tally: Tally, pace: Pace, now: Instant) -> Int {
 }
 
 // The seconds that it should take to patch a server and to roll it back.
-spec fn both_ways(server: Server, pace: Pace) -> Int {
-  60 * estimate(pace, server.plan.patch) + 60 * server.plan.rollback
+spec fn both_ways(server: Server, pace: Pace, rollbacks: RollbackPace) -> Int {
+  60 * estimate(pace, server.plan.patch) + 60 * rollback_estimate(rollbacks, server.plan.rollback)
 }
 
-spec fn all_both_ways(servers: [Server], pace: Pace) -> Int {
-  servers.sum(server => both_ways(server, pace))
+spec fn all_both_ways(servers: [Server], pace: Pace, rollbacks: RollbackPace) -> Int {
+  servers.sum(server => both_ways(server, pace, rollbacks))
 }
 
 // A waiting server is picked if there's time for it as well as those picked ahead of it.
-spec fn picked(seconds: Int, servers: [Server], pace: Pace) -> [Server] {
+spec fn picked(seconds: Int, servers: [Server], pace: Pace, rollbacks: RollbackPace) -> [Server] {
   last = servers.last() else return []
-  ahead = picked(seconds, servers[..servers.size - 1], pace)
-  has_time = all_both_ways(ahead, pace) + both_ways(last, pace) <= seconds
+  ahead = picked(seconds, servers[..servers.size - 1], pace, rollbacks)
+  has_time = all_both_ways(ahead, pace, rollbacks) + both_ways(last, pace, rollbacks) <= seconds
   if last.stage == :waiting and has_time { ahead + [last] } else { ahead }
 }

@@ -1,5 +1,6 @@
 // One server of the batch, and how far it has got tonight.
 import json { Json }
+import ./rollback_pace { RollbackPace, rollback_estimate }
 
 // A window is a day long at most, and so is anything that could fit in one.
 pub type Minutes = Int where 1 <= it <= 1440, "Give whole minutes, from 1 to 1440."
@@ -36,8 +37,8 @@ pub data Plan is Json { name: Name, patch: Minutes, rollback: Minutes }
 pub data Server is Json { key id: Int, plan: Plan, stage: Stage = :waiting }
 
 // The minutes that this server adds to the reserve.
-pub fn Server.reserved(self) -> Int {
-  claim result == if @stage is :waiting | :rolled_back { 0 } else { @plan.rollback }
+pub fn Server.reserved(self, pace: RollbackPace) -> Int {
+  claim result == if @stage is :waiting | :rolled_back { 0 } else { rollback_estimate(pace, @plan.rollback) }
 
-  if @stage.is_held { @plan.rollback } else { 0 }
+  if @stage.is_held { pace.expected(@plan.rollback) } else { 0 }
 }

@@ -5,6 +5,7 @@ import unicode
 import ./clock { Instant }
 import ./need { Need }
 import ./pace { Pace, estimate }
+import ./rollback_pace { RollbackPace, rollback_estimate, scaled_plan }
 import ./server { Minutes, Outcome, Plan, Server, Stage }
 
 pub data Tap is Json {
@@ -82,13 +83,17 @@ pub fn Tally.get(self, id: Int) -> Server? {
 
 // The minutes that it would take to roll back every server that has been touched.
 pub fn Tally.reserve(self) -> Int {
-  claim result == @servers.sum(server => if server.stage is :started | :passed | :failed {
-    server.plan.rollback
-  } else {
+  claim result == all_shares(@servers, rollback_timings(self, @taps))
+
+  // However quick the rollbacks have been, it never holds less than she planned.
+  claim result >= @servers.sum(server => if server.stage is :waiting | :rolled_back {
     0
+  } else {
+    server.plan.rollback
   })
 
-  @servers.sum(server => server.reserved())
+  pace = @rollback_pace()
+  @servers.sum(server => server.reserved(pace))
 }
 
 pub fn Tally.count(self, stage: Stage) -> Int { @servers.count(server => server.stage == stage) }
@@ -192,11 +197,33 @@ fn Tally.run_time(self, id: Int, now: Instant) -> Int {
   now - (@started_at(id) else now)
 }
 
+// The pace of the rollbacks that were timed to their end.
+pub fn Tally.rollback_pace(self) -> RollbackPace {
+  claim timings_of(result) == rollback_timings(self, @taps)
+
+  var pace = RollbackPace {}
+  for done, tap in @taps {
+    invariant timings_of(pace) == rollback_timings(self, @taps[..done])
+
+    if tap.was != :rolling_back { continue }
+    seconds = tap.took_seconds else continue
+    plan = @get(tap.server)?.plan else panic("every tap's server is in the batch")
+    pace = pace.after_rollback(plan.rollback, seconds)
+  }
+
+  pace
+}
+
 pub fn Tally.need(self, plan: Plan, now: Instant) -> Need {
   claim result.patch == @pace_at(now).expected(plan.patch)
-  claim result.rollback == plan.rollback and result.reserve == @reserve()
+  claim result.rollback == @rollback_pace().expected(plan.rollback)
+  claim result.reserve == @reserve()
 
-  Need { patch: @pace_at(now).expected(plan.patch), rollback: plan.rollback, reserve: @reserve() }
+  Need {
+    patch: @pace_at(now).expected(plan.patch),
+    rollback: @rollback_pace().expected(plan.rollback),
+    reserve: @reserve(),
+  }
 }
 
 // Returns false if the server doesn't fit, or is already in the reserve.
@@ -204,9 +231,10 @@ pub fn Tally.start(edit self, id: Int, now: Instant, closes_at: Instant) -> Bool
   claim result
     == (old @get(id) is some(server)
       and server.stage is :waiting | :rolled_back
-      and 60
-          * (old @pace_at(now).expected(server.plan.patch) + server.plan.rollback + old @reserve())
-        <= closes_at - now)
+      and 60 * (
+        old @pace_at(now).expected(server.plan.patch)
+          + old @rollback_pace().expected(server.plan.rollback) + old @reserve()
+      ) <= closes_at - now)
   claim if result { is_marked(old self, self, id, :started) } else { identical(self, old self) }
   claim if result { undone(self) == old self and @taps.last()?.at == now }
 
@@ -232,13 +260,20 @@ pub fn Tally.record(edit self, id: Int, outcome: Outcome, now: Instant) {
   claim if old @get(id) is not none { is_marked(old self, self, id, outcome.stage) }
   claim self == old self or (undone(self) == old self and @taps.last()?.at == now)
 
-  // Only a rollback gives time back, and then only that server's share.
+  // Only a rollback gives time back, and unless it was timed, only that server's share.
   claim if outcome != :rolled_back { @reserve() >= old @reserve() }
-  claim if old @get(id) is some(server) {
-    @reserve()
-      == old @reserve()
-        - server.reserved()
-        + (if outcome == :rolled_back { 0 } else { server.plan.rollback })
+  claim if old @get(id) is some(server)
+      and (server.stage != :rolling_back or outcome != :rolled_back) {
+    pace = old @rollback_pace()
+    @rollback_pace() == pace
+      and @reserve()
+        == old @reserve()
+          - server.reserved(pace)
+          + (if outcome == :rolled_back {
+            0
+          } else {
+            rollback_estimate(pace, server.plan.rollback)
+          })
   }
 
   place = @place_of(id) else return
@@ -460,6 +495,53 @@ spec fn passed_early(tally: Tally, tap: Tap) -> Bool {
     and tap.took_seconds is some(took)
     and tally.get(tap.server) is some(server)
     and took < 60 * server.plan.patch
+}
+
+spec data RollbackTimings {
+  took_seconds: Int = 60,
+  planned_minutes: Int = 1,
+  total_seconds: Int = 0,
+  total_minutes: Int = 0,
+}
+
+spec fn timings_of(pace: RollbackPace) -> RollbackTimings {
+  RollbackTimings {
+    took_seconds: pace.took_seconds,
+    planned_minutes: pace.planned_minutes,
+    total_seconds: pace.total_seconds,
+    total_minutes: pace.total_minutes,
+  }
+}
+
+// The rollbacks that count toward their pace, added up, and the pace that they leave.
+spec fn rollback_timings(tally: Tally, taps: [Tap]) -> RollbackTimings {
+  end = taps.last() else return RollbackTimings {}
+  so_far = rollback_timings(tally, taps[..taps.size - 1])
+  took = end.took_seconds else return so_far
+  if end.was != :rolling_back or end.became != :rolled_back or took < 30 { return so_far }
+  plan = tally.get(end.server)?.plan else return so_far
+  total_seconds = so_far.total_seconds + took
+  total_minutes = so_far.total_minutes + plan.rollback
+  overran = took > 60 * scaled_plan(plan.rollback, so_far.took_seconds, so_far.planned_minutes)
+  if overran or total_seconds * so_far.planned_minutes <= so_far.took_seconds * total_minutes {
+    RollbackTimings {
+      took_seconds: total_seconds,
+      planned_minutes: total_minutes,
+      total_seconds,
+      total_minutes,
+    }
+  } else {
+    RollbackTimings { ..so_far, total_seconds, total_minutes }
+  }
+}
+
+spec fn share(server: Server, timed: RollbackTimings) -> Int {
+  if server.stage is :waiting | :rolled_back { return 0 }
+  scaled_plan(server.plan.rollback, timed.took_seconds, timed.planned_minutes)
+}
+
+spec fn all_shares(servers: [Server], timed: RollbackTimings) -> Int {
+  servers.sum(server => share(server, timed))
 }
 
 spec fn undone(tally: Tally) -> Tally {

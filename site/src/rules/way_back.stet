@@ -1,9 +1,10 @@
 // The timetable for rolling everything back at the last possible moment.
 import ./clock { Instant }
+import ./rollback_pace { rollback_estimate }
 import ./server { Server }
 import ./tally { Tally }
 
-pub data Rollback { server: Server, begin_by: Int }
+pub data Rollback { server: Server, minutes: Int, begin_by: Int }
 
 pub fn timetable(tally: Tally, closes_at: Instant) -> List<Rollback> {
   claim is_permutation(
@@ -11,11 +12,14 @@ pub fn timetable(tally: Tally, closes_at: Instant) -> List<Rollback> {
     tally.servers.filter(server => server.stage.is_held),
   )
 
+  spec rollbacks = tally.rollback_pace()
+  claim every step in result { step.minutes == rollback_estimate(rollbacks, step.server.plan.rollback) }
+
   // The first begins at the moment to turn back, and each ends as the next begins or the window
   // closes.
   claim if result.first() is some(first) { first.begin_by == closes_at - 60 * tally.reserve() }
   claim every i, step in result {
-    step.begin_by + 60 * step.server.reserved() == (result.get(i + 1)?.begin_by else closes_at)
+    step.begin_by + 60 * step.minutes == (result.get(i + 1)?.begin_by else closes_at)
   }
 
   // The server that joined the reserve last is rolled back first.
@@ -24,16 +28,18 @@ pub fn timetable(tally: Tally, closes_at: Instant) -> List<Rollback> {
   }
 
   var steps = List<Rollback>(), begin_by = closes_at - 60 * tally.reserve()
+  pace = tally.rollback_pace()
   held = newest_first(tally)
   for done, server in held {
     invariant steps.map(step => step.server) == held[..done]
-    invariant begin_by == closes_at - 60 * held[done..].sum(later => later.reserved())
+    invariant begin_by == closes_at - 60 * held[done..].sum(later => rollback_estimate(pace, later.plan.rollback))
     invariant every i, step in steps {
-      step.begin_by + 60 * step.server.reserved() == (steps.get(i + 1)?.begin_by else begin_by)
+      step.begin_by + 60 * step.minutes == (steps.get(i + 1)?.begin_by else begin_by)
     }
 
-    steps.push(Rollback { server, begin_by })
-    begin_by += 60 * server.reserved()
+    minutes = server.reserved(pace)
+    steps.push(Rollback { server, minutes, begin_by })
+    begin_by += 60 * minutes
   }
 
   steps
@@ -41,7 +47,8 @@ pub fn timetable(tally: Tally, closes_at: Instant) -> List<Rollback> {
 
 // Changes come off in the opposite order to that in which they went on.
 fn newest_first(tally: Tally) -> List<Server> {
-  claim result.sum(server => server.reserved()) == tally.reserve()
+  spec pace = tally.rollback_pace()
+  claim result.sum(server => rollback_estimate(pace, server.plan.rollback)) == tally.reserve()
   claim every i in 1..result.size {
     joined_at(tally, result[i - 1]) >= joined_at(tally, result[i])
   }

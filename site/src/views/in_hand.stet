@@ -33,7 +33,7 @@ pub view InHand() {
     for server in book.tally.at(:failed) {
       <div class="failure">
         <p>
-          "{server.plan.name} failed, and still holds {server.plan.rollback} min of the reserve."
+          "{server.plan.name} failed, and still holds {server.reserved(book.rollback_pace)} min of the reserve."
         </p>
         <RollbackButtons server={server}/>
       </div>
@@ -45,7 +45,7 @@ pub view InHand() {
       </button>
     } else if @is_settled and book.outlook.verdict is :none_waiting | :closed {
       <Ending/>
-    } else if book.outlook.verdict != :fits and book.tally.reserve() > 0 {
+    } else if book.outlook.verdict != :fits and book.reserve > 0 {
       <div class="buttons">
         <button on.click={chapters.turn_to(:way_back)}>"See the way back"</button>
       </div>
@@ -76,7 +76,7 @@ view Next(server: Server) {
 
 view NearestMiss() {
   live shortest = book.tally.at(:waiting)
-    .min_by(server => server.plan.rollback + book.pace.expected(server.plan.patch))
+    .min_by(server => book.rollback_pace.expected(server.plan.rollback) + book.pace.expected(server.plan.patch))
 
   if @shortest is some(server) {
     <Slip server={server} caption="The shortest left" note="doesn’t fit">
@@ -109,7 +109,7 @@ view RollingBack(server: Server) {
       <ResultButton server={server} outcome={:rolled_back}/>
       <ResultButton server={server} outcome={:failed}/>
     </div>
-    <Elapsed since={@began_at} expected={server.plan.rollback}/>
+    <Elapsed since={@began_at} expected={server.reserved(book.rollback_pace)}/>
   </Slip>
 }
 

@@ -50,6 +50,6 @@ view Figures() {
       <dt class="caption">"Turn back by"</dt>
       <dd>{hour_and_minute(book.outlook.turn_back_at)}</dd>
     </div>
-    <div><dt class="caption">"Reserve"</dt><dd>{words.length(book.tally.reserve())}</dd></div>
+    <div><dt class="caption">"Reserve"</dt><dd>{words.length(book.reserve)}</dd></div>
   </dl>
 }

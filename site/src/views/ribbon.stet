@@ -22,7 +22,7 @@ pub view Timeline(night: Night) {
     class="timeline"
     viewBox="0 0 {width} 74"
     role="img"
-    aria-label="A reserve of {words.length(book.tally.reserve())} reaches back from {hour_and_minute(night.closes_at)} to {hour_and_minute(@turn_back_at)}"
+    aria-label="A reserve of {words.length(book.reserve)} reaches back from {hour_and_minute(night.closes_at)} to {hour_and_minute(@turn_back_at)}"
   >
     <Span night={night} from={night.opened_at} to={night.closes_at} class="window"/>
     <Span night={night} from={night.opened_at} to={book.now} class="gone"/>
@@ -42,7 +42,7 @@ pub view Timeline(night: Night) {
       <Span night={night} from={@free_at} to={patched_at} class="next-patch"/>
       <Span
         night={night}
-        from={@turn_back_at - 60 * next.plan.rollback}
+        from={@turn_back_at - 60 * book.rollback_pace.expected(next.plan.rollback)}
         to={@turn_back_at}
         class="next-rollback"
       />

@@ -51,7 +51,7 @@ view ServerSheet(server: Server, on.close) {
         </button>
       </header>
       if server.stage.is_held {
-        <p class="aside">{words.share(server.stage, server.plan.rollback)}</p>
+        <p class="aside">{words.share(server.stage, server.reserved(book.rollback_pace))}</p>
         if server.stage.can_begin_rollback() {
           <BeginRollbackButton server={server} on.done={on.close()}/>
         }

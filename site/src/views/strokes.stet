@@ -20,7 +20,7 @@ pub view Strokes() {
         </div>
       }
     </dl>
-    <p class="aside pace">{words.pace_note(book.pace)}</p>
+    <p class="aside pace">{words.pace_note(book.pace, book.rollback_pace)}</p>
   </div>
 }
 

@@ -17,7 +17,7 @@ pub view WayBack() {
         <p>
           "{step.server.plan.name} "
           <small class="aside">
-            "begin by {hour_and_minute(step.begin_by)}, takes {step.server.plan.rollback} min"
+            "begin by {hour_and_minute(step.begin_by)}, takes {step.minutes} min"
           </small>
         </p>
         <RollbackButtons server={step.server}/>

@@ -1,0 +1,73 @@
+// How long tonight's timed rollbacks really took, beside how long they were planned to.
+import ./server { Minutes }
+
+// Anything quicker is someone catching up on her taps.
+const shortest_rollback_seconds = 30
+
+// The pace is `took_seconds` for every `planned_minutes`. The totals are kept apart from it, since
+// a rollback that kept within its estimate adds to them even when it leaves the pace alone.
+pub data RollbackPace {
+  took_seconds: Int = 60,
+  planned_minutes: Int = 1,
+  total_seconds: Int = 0,
+  total_minutes: Int = 0,
+} where took_seconds > 0 and planned_minutes > 0 and total_seconds >= 0 and total_minutes >= 0
+
+// How many minutes a rollback should take tonight.
+pub fn RollbackPace.expected(self, planned: Minutes) -> Int {
+  claim result >= planned and result == rollback_estimate(self, planned)
+
+  // A quick pace gives the plan. Otherwise it's the nearest minute, and a half goes up.
+  claim if @took_seconds <= 60 * @planned_minutes {
+    result == planned
+  } else {
+    (60 * result - 30) * @planned_minutes
+      <= planned * @took_seconds
+      < (60 * result + 30) * @planned_minutes
+  }
+
+  max(planned, (planned * @took_seconds + 30 * @planned_minutes) / (60 * @planned_minutes))
+}
+
+// The same, for claims that add up estimates, since this one can't overflow.
+pub spec fn rollback_estimate(pace: RollbackPace, planned: Minutes) -> Int {
+  claim result >= planned
+
+  scaled_plan(planned, pace.took_seconds, pace.planned_minutes)
+}
+
+pub spec fn scaled_plan(planned: Minutes, seconds: Int, for_minutes: Int) -> Int {
+  claim result >= planned
+
+  if for_minutes <= 0 { return planned }
+  max(planned, (planned * seconds + 30 * for_minutes) / (60 * for_minutes))
+}
+
+pub fn RollbackPace.after_rollback(self, planned: Minutes, seconds: Int) -> RollbackPace {
+  // One that kept within its estimate lengthens no other.
+  claim if seconds <= 60 * rollback_estimate(self, planned) {
+    every other: Minutes {
+      rollback_estimate(result, other) <= rollback_estimate(self, other)
+    }
+  }
+
+  if seconds < shortest_rollback_seconds { return self }
+  total_seconds = @total_seconds + seconds
+  total_minutes = @total_minutes + planned
+  is_slower = total_seconds * @planned_minutes > @took_seconds * total_minutes
+  if is_slower and seconds <= 60 * @expected(planned) {
+    return RollbackPace { ..self, total_seconds, total_minutes }
+  }
+
+  RollbackPace {
+    took_seconds: total_seconds,
+    planned_minutes: total_minutes,
+    total_seconds,
+    total_minutes,
+  }
+}
+
+// The pace as a percentage of the plan, to the nearest one.
+pub fn RollbackPace.percent(self) -> Int {
+  (100 * @took_seconds + 30 * @planned_minutes) / (60 * @planned_minutes)
+}
