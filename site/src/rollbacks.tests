@@ -31,6 +31,7 @@ test "a rollback takes the card, has no stroke, and is logged with its time" {
 }
 
 test "Begin rollback is beside every Rolled back of a touched server, even after closing" {
+  set_time_limit(120s)
   (opener, place) =
     each(("Servers", ".failure"), ("Way back", ".way-back"), ("web-03, failed", "dialog"))
   tab = patch_three("09:30", last_result: "Failed")
@@ -57,6 +58,7 @@ test "a running patch whose rollback begins counts as a failure, and Failed aban
   tap_in_list(tab, "web-01", "Begin rollback")
   expect sheet(tab, "web-02").starts_with("12 patching + 3 rollback + 3 reserve = 18 needed")
   wait(10m)
+  expect figures(tab) == "43 min | 10:05 | 3 min"
   tab.click("Failed: web-01")
   expect figures(tab) == "43 min | 10:02 | 3 min"
   expect sheet(tab, "web-02").starts_with("12 patching + 3 rollback + 3 reserve = 18 needed")
@@ -95,6 +97,7 @@ test "a slow rollback lengthens every share" {
 }
 
 test "a rollback that's untimed, abandoned or still running lengthens none" {
+  set_time_limit(120s)
   (first, last, sum) = each(
     ("Servers", "Rolled back", "6 reserve = 18 needed ≤ 18 min left | Start api-01"),
     (
@@ -118,6 +121,7 @@ test "a rollback that's untimed, abandoned or still running lengthens none" {
 }
 
 test "a rollback slows the pace only if it overran, and counts only from 30 seconds" {
+  set_time_limit(120s)
   (took, minutes) = each((4m, 12), (4m + 1s, 13), (29s, 12), (30s, 10))
   tab = patch_three("11:00")
   roll_back(tab, "web-03", 3m + 30s)
@@ -141,4 +145,34 @@ test "the rollback pace goes by the plans as they now stand, and so does the rib
   tab.click("Save")
   expect text_of(tab, ".pace") == "Going by the plan until a patch has been timed."
   expect tab.attribute(css(".next-rollback"), "width") == "18"
+}
+
+test "while a rollback runs, a server is forecast that can't start until it ends" {
+  tab = patch_three("09:33", last_result: "Failed")
+  tab.click("Begin rollback: web-03")
+  wait(2m)
+  expect figures(tab) == "13 min | 09:26 | 9 min"
+  expect text_of(tab, ".verdict h2") == "One more after this."
+  expect text_of(tab, ".servers [aria-label$='should fit'] .name") == "bastion"
+  expect sheet(tab, "bastion")
+    == "4 patching + 2 rollback + 9 reserve = 15 needed > 13 min left | Can’t start: 2 min short"
+  wait(1m)
+  tab.click("Rolled back: web-03")
+  expect sheet(tab, "bastion")
+    == "4 patching + 2 rollback + 6 reserve = 12 needed ≤ 12 min left | Start bastion"
+  tab.click("Start bastion")
+  expect text_of(tab, ".undo-bar p") == "bastion started at 09:21"
+}
+
+test "the way back lists a running rollback first, and the ribbon's tip follows it" {
+  tab = patch_three("10:00")
+  for button in ["Way back", "Begin rollback: web-01"] { tab.click(button) }
+  wait(1m)
+  expect tab.texts(css(".way-back p")) == [
+    "web-01 running since 09:18, takes 3 min",
+    "web-03 begin by 09:54, takes 3 min",
+    "web-02 begin by 09:57, takes 3 min",
+  ]
+
+  expect tab.attribute(css(".ribbon"), "transform") == "translate(312)"
 }

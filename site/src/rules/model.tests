@@ -82,7 +82,12 @@ fn Model.entry(self, id: Int) -> Entry {
 }
 
 pub fn Model.stage(self, row: Row) -> Stage { @progress.stages.get(row.id) else :waiting }
-pub fn Model.way_back(self) -> List<Entry> { @progress.held.map(id => @entry(id)) }
+
+pub fn Model.way_back(self) -> List<Entry> {
+  running = @progress.held.filter(id => @progress.rolling_since.has(id))
+  (running + @progress.held.filter(id => not running.has(id))).map(id => @entry(id))
+}
+
 pub fn Model.reserve(self) -> Int { @way_back().sum(entry => @rollback_estimate(entry.rollback)) }
 pub fn Model.can_undo(self) -> Bool { not @earlier.is_empty() }
 
@@ -151,10 +156,19 @@ fn Model.seconds_for(self, row: Row) -> Int {
   60 * (@estimate(row.entry.patch) + @rollback_estimate(row.entry.rollback))
 }
 
-fn Model.time_in_hand(self) -> Int { @closes_at - @now - 60 * @reserve() }
+pub fn Model.turn_back_at(self) -> Int {
+  var moment = @closes_at - 60 * @reserve()
+  for id, since in @progress.rolling_since {
+    moment += min(@now - since, 60 * @rollback_estimate(@entry(id).rollback))
+  }
+
+  moment
+}
+
+fn Model.time_in_hand(self) -> Int { @turn_back_at() - @now }
 
 pub fn Model.can_start(self, row: Row) -> Bool {
-  not @progress.held.has(row.id) and @seconds_for(row) <= @time_in_hand()
+  not @progress.held.has(row.id) and @seconds_for(row) + 60 * @reserve() <= @closes_at - @now
 }
 
 pub fn Model.busy_seconds(self) -> Int {

@@ -2,7 +2,7 @@ import ./model { Entry, Host, Model, Step, Turn, steps_of }
 import ./outlook { Outlook }
 import ./server { Outcome }
 import ./tally { Tally }
-import ./way_back { timetable }
+import ./way_back { seconds_spent, timetable }
 
 // A stale tab can name a server that has gone, so that's tried too.
 fn id_of(plain: Model, host: Host) -> Int { plain.row(host)?.id else -1 }
@@ -42,6 +42,7 @@ test "any night agrees with a plain model, and can be read back from its save" (
     expect tally.rollback_pace().expected(1440) == plain.rollback_estimate(1440)
     outlook = Outlook(tally, plain.now, plain.closes_at)
     expect outlook.verdict == plain.verdict()
+    expect outlook.turn_back_at == plain.turn_back_at()
     expect outlook.busy_seconds == plain.busy_seconds()
     expect outlook.fitting.map(server => server.id) == plain.fitting().map(row => row.id)
     expect timetable(tally, plain.closes_at).map(rollback => rollback.server.plan)
@@ -70,7 +71,8 @@ test "what's promised after the patch in hand still fits if that patch ends now,
         next => ended.pace().expected(next.plan.patch)
           + ended.rollback_pace().expected(next.plan.rollback)
       )
-      expect plain.now + 60 * (minutes + ended.reserve()) <= plain.closes_at
+      expect plain.now + 60 * (minutes + ended.reserve()) - seconds_spent(ended, plain.now)
+        <= plain.closes_at
     }
   }
 }

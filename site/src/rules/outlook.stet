@@ -4,6 +4,7 @@ import ./pace { Pace, estimate }
 import ./rollback_pace { RollbackPace, rollback_estimate }
 import ./server { Server }
 import ./tally { Tally }
+import ./way_back { all_spent, seconds_spent }
 
 const last_call_seconds = 5 * 60
 
@@ -27,8 +28,10 @@ pub fn Outlook.new(tally: Tally, now: Instant, closes_at: Instant) -> Outlook {
   spec ended = tally.pace()
   spec tonight = tally.pace_at(now)
   spec rollbacks = tally.rollback_pace()
-  claim result.turn_back_at + 60 * tally.reserve() == closes_at
-  claim result.is_last_call == (tally.reserve() > 0 and now <= result.turn_back_at <= now + 300)
+  claim result.turn_back_at + 60 * tally.reserve() == closes_at + all_spent(tally, rollbacks, now)
+  claim result.turn_back_at <= closes_at
+  claim result.is_last_call
+    == (tally.reserve() > 0 and now < closes_at and now <= result.turn_back_at <= now + 300)
 
   // One server at a time: the next can't begin until those under way have had their time.
   claim result.busy_seconds == all_still_due(tally, ended, now)
@@ -38,7 +41,8 @@ pub fn Outlook.new(tally: Tally, now: Instant, closes_at: Instant) -> Outlook {
   // Exactly when each verdict is given.
   claim (result.verdict == :closed) == (now >= closes_at)
   claim (result.verdict == :too_late) == (result.turn_back_at < now < closes_at)
-  claim (result.verdict == :overrunning) == (now <= result.turn_back_at < now + result.busy_seconds)
+  claim (result.verdict == :overrunning)
+    == (now < closes_at and now <= result.turn_back_at < now + result.busy_seconds)
   claim (result.verdict == :fits) == any server in tally.servers {
     server.stage == :waiting
       and now + result.busy_seconds + 60 * (
@@ -56,13 +60,14 @@ pub fn Outlook.new(tally: Tally, now: Instant, closes_at: Instant) -> Outlook {
       and now + result.busy_seconds <= result.turn_back_at
       and every server in tally.servers { server.stage != :waiting })
 
-  // The page never says that a server fits while it would refuse to start it.
+  // The page never says that a server fits while it would refuse to start it, but for the time
+  // that has been spent on running rollbacks.
   claim every server in result.fitting {
     server.stage == :waiting
       and now + 60 * (
         tonight.expected(server.plan.patch) + rollback_estimate(rollbacks, server.plan.rollback)
           + tally.reserve()
-      ) <= closes_at
+      ) <= closes_at + all_spent(tally, rollbacks, now)
   }
 
   // If she patches all that it says should fit, one after another, she can still roll back those
@@ -72,17 +77,18 @@ pub fn Outlook.new(tally: Tally, now: Instant, closes_at: Instant) -> Outlook {
         + result.busy_seconds
         + all_both_ways(result.fitting, tonight, rollbacks)
         + 60 * tally.reserve()
-      <= closes_at
+      <= closes_at + all_spent(tally, rollbacks, now)
 
   // It's never calm about a patch that's due to end too late to turn back.
   claim every server in tally.servers {
     if tally.started_at(server.id) is some(start)
         and result.verdict is :fits | :full | :none_waiting {
-      start + 60 * (estimate(ended, server.plan.patch) + tally.reserve()) <= closes_at
+      start + 60 * (estimate(ended, server.plan.patch) + tally.reserve())
+        <= closes_at + all_spent(tally, rollbacks, now)
     }
   }
 
-  turn_back_at = closes_at - 60 * tally.reserve()
+  turn_back_at = closes_at - 60 * tally.reserve() + seconds_spent(tally, now)
   busy_seconds = seconds_to_finish(tally, tally.pace(), now)
   spare_seconds = turn_back_at - now - busy_seconds
   fitting = fit_in(spare_seconds, tally.servers, tally.pace_at(now), tally.rollback_pace())
@@ -100,7 +106,8 @@ pub fn Outlook.new(tally: Tally, now: Instant, closes_at: Instant) -> Outlook {
     :none_waiting
   }
 
-  is_last_call = tally.reserve() > 0 and 0 <= turn_back_at - now <= last_call_seconds
+  is_last_call =
+    tally.reserve() > 0 and now < closes_at and 0 <= turn_back_at - now <= last_call_seconds
   Outlook { verdict, turn_back_at, is_last_call, busy_seconds, fitting }
 }
 

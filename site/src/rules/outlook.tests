@@ -55,4 +55,13 @@ test "a patch may run too long from the second that it's due to end after turnin
   expect Outlook(tally, 60, 27 * 60 - 1).verdict == :overrunning
 }
 
+test "a running rollback moves the moment to turn back no further than closing, and never earlier" {
+  var tally = four_servers()
+  tally.record(1, :failed, 0)
+  tally.begin_rollback(1, 600)
+  expect Outlook(tally, 0, closing).turn_back_at == 53 * 60
+  at_closing = Outlook(tally, closing, closing)
+  expect at_closing.turn_back_at == closing and not at_closing.is_last_call
+}
+
 expect Outlook(Tally([]), 0, closing).verdict == :none_waiting

@@ -84,7 +84,7 @@ fn expect_card(tab: BrowserTab, plain: Model) {
 
 fn expect_shown(tab: BrowserTab, plain: Model) {
   left = words.length(max(0, plain.closes_at - plain.now) / 60)
-  turn_back_by = time_shown(plain.closes_at - 60 * plain.reserve())
+  turn_back_by = time_shown(plain.turn_back_at())
   expect text_of(tab, ".clock") == "{time_shown(plain.now)}:{(plain.now % 60).zero_pad(2)}"
   expect figures(tab) == "{left} | {turn_back_by} | {words.length(plain.reserve())}"
   expect text_of(tab, ".verdict h2") == words.headline(plain.verdict(), plain.is_busy())

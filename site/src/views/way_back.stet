@@ -13,11 +13,16 @@ pub view WayBack() {
   }
   <ol class="contents way-back" tabindex="-1">
     for step in @steps key step.server.id {
-      <li class.late={book.now > step.begin_by}>
+      <li class.late={step.is_late(book.now)}>
         <p>
           "{step.server.plan.name} "
           <small class="aside">
-            "begin by {hour_and_minute(step.begin_by)}, takes {step.minutes} min"
+            if step.began_at is some(since) {
+              "running since {hour_and_minute(since)}"
+            } else {
+              "begin by {hour_and_minute(step.begin_by)}"
+            }
+            ", takes {step.minutes} min"
           </small>
         </p>
         <RollbackButtons server={step.server}/>
