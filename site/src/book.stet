@@ -11,7 +11,7 @@ import ./rules/night { Night }
 import ./rules/outlook { Outlook }
 import ./rules/sample
 import ./rules/server { Outcome, Plan }
-import ./rules/tally { Tap }
+import ./rules/tap { Tap }
 
 const first_book = Book(sample.plans, TimeOfDay { hour: 4, minute: 0, second: 0, ms: 0 })
 

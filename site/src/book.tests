@@ -34,6 +34,19 @@ test "a night that an earlier version saved is read, and can be closed" {
   expect text_of(tab, ".batch .name") == "ash | zürich | ZÜRICH"
 }
 
+test "its taps keep their times, and are saved again and undone along with new ones" {
+  tab = open_tab("/")
+  tab.store(:unsent, "book", earlier_save)
+  tab.reload()
+  for button in ["Way back", "Begin rollback: ash"] { tab.click(button) }
+  tab.reload()
+  expect text_of(tab, ".pace") == "Tonight’s pace: 20% over plan, from 1 patch."
+  for shown in ["zürich started at 02:12", "ash passed at 02:12", "ash started at 02:00"] {
+    tab.click("Undo")
+    expect text_of(tab, ".undo-bar p") == shown
+  }
+}
+
 // Each of these is well-formed, and is one edit away from a save that the page really made.
 test "a save whose taps and stages disagree is owned up to, and kept aside" {
   (sound, damaged) = each(
@@ -57,16 +70,13 @@ test "a save whose taps and stages disagree is owned up to, and kept aside" {
 }
 
 test "a save that has taps but no night can't carry them into the next one" {
-  var stray = copy first_book.tally
-  stray.record(0, :passed, 0)
-  tab = open_tab("/")
-  tab.store(
-    :unsent,
-    "book",
-    json.encode(first_book).replace(json.encode(first_book.tally), json.encode(stray)),
-  )
+  has_taps = each(false, true)
+  tab = open_until("10:00")
+  if has_taps { tab.click("Start web-01") }
+  saved_text = tab.stored(:unsent, "book") else panic("the book is saved")
+  tab.store(:unsent, "book", saved_text.cut_text(`,"night":`).0 + "}")
   tab.reload()
-  expect tab.is_visible(unreadable_notice)
+  expect tab.is_visible(unreadable_notice) == has_taps
 }
 
 test "a stale title page can't put a practice clock on a real night" {

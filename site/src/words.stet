@@ -3,7 +3,8 @@ import ./rules/outlook { Outlook, Verdict }
 import ./rules/pace { Pace }
 import ./rules/rollback_pace { RollbackPace }
 import ./rules/server { Stage }
-import ./rules/tally { Tally, Tap }
+import ./rules/tally { Tally }
+import ./rules/tap { Tap }
 
 pub fn length(minutes: Int) -> Text {
   if minutes < 60 { return "{minutes} min" }
@@ -84,12 +85,17 @@ pub fn share(stage: Stage, minutes: Int) -> Text {
 }
 
 pub fn deed(tap: Tap) -> Text {
-  if tap.became == :rolling_back { "began rolling back" } else { tap.became.label }
+  match tap.deed {
+    :mark(mark) if mark.became == :rolling_back => "began rolling back"
+    :mark(mark) => mark.became.label
+    :turn_back => "Turned back"
+    :carry_on => "Carried on patching"
+  }
 }
 
 pub fn mark(tap: Tap) -> Text {
-  of_what = if tap.became == :rolling_back { " of patching" } else { "" }
-  match tap.took_seconds {
+  of_what = if tap.became() == :rolling_back { " of patching" } else { "" }
+  match tap.mark()?.took_seconds {
     some(seconds) if seconds >= 60 => "{deed(tap)} after {length((seconds + 30) / 60)}{of_what}"
     some(seconds) if seconds >= 0 => "{deed(tap)} after {seconds} s{of_what}"
     else => deed(tap)

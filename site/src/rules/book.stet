@@ -4,7 +4,8 @@ import time { TimeOfDay }
 import ./clock { Instant, Speed }
 import ./night { Night }
 import ./server { Outcome, Plan }
-import ./tally { Tally, Tap }
+import ./tally { Tally }
+import ./tap { Tap }
 
 pub type Book {
   pub readonly tally: Tally,
@@ -30,7 +31,7 @@ pub type Book {
     @night?.opened_at == old @night?.opened_at and @night?.closes_at == old @night?.closes_at
   }
 
-pub Book is Json
+pub Book is Json { is_saved = true }
 
 pub fn Book.new(plans: [Plan], closing: TimeOfDay) -> Book { Book { tally: Tally(plans), closing } }
 
@@ -87,6 +88,16 @@ pub fn Book.begin_rollback(edit self, id: Int, tapped: Moment) {
 
   night = @night else return
   @tally.begin_rollback(id, night.time_at(tapped))
+}
+
+pub fn Book.turn_back(edit self, tapped: Moment) {
+  night = @night else return
+  @tally.turn_back(night.time_at(tapped))
+}
+
+pub fn Book.carry_on(edit self, tapped: Moment) {
+  night = @night else return
+  @tally.carry_on(night.time_at(tapped))
 }
 
 // If another tab has tapped since this one was drawn, that tap isn't the one that she meant.

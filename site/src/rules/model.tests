@@ -18,6 +18,8 @@ pub type Step =
   | start(Host)
   | record(Host, Outcome)
   | begin_rollback(Host)
+  | turn_back
+  | carry_on
   | undo
   | wait(Pause)
   | add(Entry)
@@ -56,6 +58,7 @@ data Progress {
   ended: List<Ended> = [],
   timed_rollbacks: List<(Int, Int)> = [],  // Each has its server and its seconds.
   held: List<Int> = [],                    // The servers in the reserve, newest first.
+  is_turning_back: Bool = false,
 }
 
 // Its times are in seconds from the window's opening.
@@ -89,6 +92,7 @@ pub fn Model.way_back(self) -> List<Entry> {
 }
 
 pub fn Model.reserve(self) -> Int { @way_back().sum(entry => @rollback_estimate(entry.rollback)) }
+pub fn Model.is_turning_back(self) -> Bool { @progress.is_turning_back }
 pub fn Model.can_undo(self) -> Bool { not @earlier.is_empty() }
 
 fn scaled(patch: Int, took: Int, planned: Int, passes: Int) -> Int {
@@ -218,6 +222,8 @@ fn Model.apply(edit self, step: Step) {
     :start(host) => @start(@row(host) else return)
     :record(host, outcome) => @record(@row(host) else return, outcome)
     :begin_rollback(host) => @begin_rollback(@row(host) else return)
+    :turn_back => if @reserve() > 0 { @set_turning_back(true) }
+    :carry_on => @set_turning_back(false)
     :undo => @progress = @earlier.pop() else Progress {}
     :wait(seconds) => @now += seconds
     :add(entry) => if @row(entry.host) is none {
@@ -241,10 +247,17 @@ fn Model.apply(edit self, step: Step) {
   }
 }
 
+fn Model.set_turning_back(edit self, is_turning_back: Bool) {
+  if @progress.is_turning_back == is_turning_back { return }
+  @earlier.push(@progress)
+  @progress.is_turning_back = is_turning_back
+}
+
 fn Model.start(edit self, row: Row) {
   if not @can_start(row) { return }
   @earlier.push(@progress)
   @progress.stages[row.id] = :started
+  @progress.is_turning_back = false
   @progress.since[row.id] = @now
   @progress.held.insert(0, row.id)
 }

@@ -15,6 +15,8 @@ fn take_step(edit tally: Tally, plain: Model, step: Step) {
     }
     :record(host, outcome) => tally.record(id_of(plain, host), outcome, plain.now)
     :begin_rollback(host) => tally.begin_rollback(id_of(plain, host), plain.now)
+    :turn_back => tally.turn_back(plain.now)
+    :carry_on => tally.carry_on(plain.now)
     :undo => tally.undo()
     :add(entry) => tally.add(entry.plan())
     :revise(host, entry) => tally.revise(id_of(plain, host), entry.plan())
@@ -37,6 +39,7 @@ test "any night agrees with a plain model, and can be read back from its save" (
 
     expect tally.servers.map(server => (server.plan, server.stage))
       == plain.rows.map(row => (row.entry.plan(), plain.stage(row)))
+    expect tally.is_turning_back() == plain.is_turning_back()
     expect tally.reserve() == plain.reserve()
     expect tally.pace_at(plain.now).expected(1440) == plain.estimate(1440)
     expect tally.rollback_pace().expected(1440) == plain.rollback_estimate(1440)

@@ -38,7 +38,8 @@ pub data Server is Json { key id: Int, plan: Plan, stage: Stage = :waiting }
 
 // The minutes that this server adds to the reserve.
 pub fn Server.reserved(self, pace: RollbackPace) -> Int {
-  claim result == if @stage is :waiting | :rolled_back { 0 } else { rollback_estimate(pace, @plan.rollback) }
+  claim result
+    == if @stage is :waiting | :rolled_back { 0 } else { rollback_estimate(pace, @plan.rollback) }
 
   if @stage.is_held { pace.expected(@plan.rollback) } else { 0 }
 }

@@ -7,14 +7,7 @@ import ./need { Need }
 import ./pace { Pace, estimate }
 import ./rollback_pace { RollbackPace, rollback_estimate, scaled_plan }
 import ./server { Minutes, Outcome, Plan, Server, Stage }
-
-pub data Tap is Json {
-  server: Int,
-  was: Stage,
-  became: Stage,
-  at: Instant,
-  took_seconds: Int? = none,  // How long it had run, if this tap ended a patch or a rollback.
-}
+import ./tap { Mark, Tap }
 
 pub type Tally { pub readonly servers: List<Server>, pub readonly taps: List<Tap>, next_id: Int }
   // A tap can only ever mean one server.
@@ -29,7 +22,7 @@ pub type Tally { pub readonly servers: List<Server>, pub readonly taps: List<Tap
   claim every server in @servers { server.stage == stage_after(@taps, server.id) }
   // allow(slow-guard): As above.
   claim every tap in @taps {
-    any server in @servers { server.id == tap.server }
+    tap.deed is not :mark(_) or any server in @servers { server.id == tap.server() }
   }
   // allow(slow-guard): As above.
   claim every i, tap in @taps { can_follow(@taps[..i], tap) }
@@ -46,20 +39,21 @@ pub Tally is Json
 
 // Where these taps leave a server.
 fn stage_after(taps: [Tap], id: Int) -> Stage {
-  taps.last_where(tap => tap.server == id)?.became else :waiting
+  taps.last_where(tap => tap.server() == id)?.became() else :waiting
 }
 
-// A tap takes its server on from where the earlier ones left it, and is timed if it ends a patch or
-// finishes a rollback.
+// A mark takes its server on from where the earlier ones left it, and is timed if it ends a patch
+// or finishes a rollback.
 fn can_follow(earlier: [Tap], tap: Tap) -> Bool {
-  since = earlier.last_where(other => other.server == tap.server)?.at else tap.at
-  is_timed = tap.was == :started or (tap.was == :rolling_back and tap.became == :rolled_back)
-  tap.was == stage_after(earlier, tap.server)
-    and tap.became != tap.was
-    and tap.became != :waiting
-    and not (tap.became == :started and tap.was.is_held)
-    and (tap.became != :rolling_back or tap.was.can_begin_rollback())
-    and tap.took_seconds == if is_timed { some(tap.at - since) } else { none }
+  mark = tap.mark() else return true
+  since = earlier.last_where(other => other.server() == mark.server)?.at else tap.at
+  is_timed = mark.was == :started or (mark.was == :rolling_back and mark.became == :rolled_back)
+  mark.was == stage_after(earlier, mark.server)
+    and mark.became != mark.was
+    and mark.became != :waiting
+    and not (mark.became == :started and mark.was.is_held)
+    and (mark.became != :rolling_back or mark.was.can_begin_rollback())
+    and mark.took_seconds == if is_timed { some(tap.at - since) } else { none }
 }
 
 pub fn Tally.new(plans: [Plan]) -> Tally {
@@ -112,7 +106,9 @@ pub fn Tally.pace(self) -> Pace {
   // She's never promised a quicker night than she planned, unless a patch passed early, and
   // she hasn't changed that to a failure.
   claim result.took_seconds >= 60 * result.planned_minutes or any i, tap in @taps {
-    passed_early(self, tap) and not failed_later(@taps[i + 1..], tap)
+    tap.deed is :mark(mark)
+      and passed_early(self, mark)
+      and not failed_later(@taps[i + 1..], mark.server)
   }
 
   // Nor is she before three have passed.
@@ -127,14 +123,15 @@ pub fn Tally.pace(self) -> Pace {
       planned_minutes: pace.planned_minutes,
     }
 
-    if tap.was != :started { continue }
-    seconds = tap.took_seconds else panic("a tap that ends a patch is timed")
-    prove @get(tap.server) is not none  // So the panic below is never reached.
-    plan = @get(tap.server)?.plan else panic("every tap's server is in the batch")
-    pace = if tap.became == :rolled_back {
+    mark = tap.mark() else continue
+    if mark.was != :started { continue }
+    seconds = mark.took_seconds else panic("a tap that ends a patch is timed")
+    prove @get(mark.server) is not none  // So the panic below is never reached.
+    plan = @get(mark.server)?.plan else panic("every tap's server is in the batch")
+    pace = if mark.became == :rolled_back {
       // With no Failed tap, the time includes the rollback.
       pace.after_failure(plan.patch, seconds - 60 * plan.rollback)
-    } else if tap.became != :passed or failed_later(@taps[done + 1..], tap) {
+    } else if mark.became != :passed or failed_later(@taps[done + 1..], mark.server) {
       pace.after_failure(plan.patch, seconds)
     } else {
       pace.after_pass(plan.patch, seconds)
@@ -144,23 +141,23 @@ pub fn Tally.pace(self) -> Pace {
   pace
 }
 
-// She changed this tap's pass to a failure before its server was rolled back. A Failed that
+// She changed this server's pass to a failure before it was rolled back. A Failed that
 // abandons a rollback isn't such a change.
-fn failed_later(later: [Tap], tap: Tap) -> Bool {
+fn failed_later(later: [Tap], id: Int) -> Bool {
   claim result == any i, next in later {
-    next.server == tap.server
-      and next.was == :passed
-      and next.became == :failed
+    next.server() == id
+      and next.was() == :passed
+      and next.became() == :failed
       and every between in 0..i {
-        later[between].server != tap.server or later[between].became != :rolled_back
+        later[between].server() != id or later[between].became() != :rolled_back
       }
   }
 
   last_word = later.first_where(
-    other => other.server == tap.server
-      and (other.became == :rolled_back or (other.was == :passed and other.became == :failed))
+    other => other.server() == id
+      and (other.became() == :rolled_back or (other.was() == :passed and other.became() == :failed))
   )
-  last_word?.became == :failed
+  last_word?.became() == :failed
 }
 
 // The pace for a server that's yet to start. A patch that's running slow counts before it ends, or
@@ -205,9 +202,10 @@ pub fn Tally.rollback_pace(self) -> RollbackPace {
   for done, tap in @taps {
     invariant timings_of(pace) == rollback_timings(self, @taps[..done])
 
-    if tap.was != :rolling_back { continue }
-    seconds = tap.took_seconds else continue
-    plan = @get(tap.server)?.plan else panic("every tap's server is in the batch")
+    mark = tap.mark() else continue
+    if mark.was != :rolling_back { continue }
+    seconds = mark.took_seconds else continue
+    plan = @get(mark.server)?.plan else panic("every tap's server is in the batch")
     pace = pace.after_rollback(plan.rollback, seconds)
   }
 
@@ -237,6 +235,7 @@ pub fn Tally.start(edit self, id: Int, now: Instant, closes_at: Instant) -> Bool
       ) <= closes_at - now)
   claim if result { is_marked(old self, self, id, :started) } else { identical(self, old self) }
   claim if result { undone(self) == old self and @taps.last()?.at == now }
+  claim if result { not @is_turning_back() }
 
   // If the patch takes as long as expected, there's then still time to roll everything back.
   claim if result and @get(id) is some(server) {
@@ -304,48 +303,89 @@ pub fn Tally.begin_rollback(edit self, id: Int, now: Instant) {
 pub fn Tally.started_at(self, id: Int) -> Instant? {
   claim (result is not none) == (@get(id)?.stage == :started)
   claim result is none
-    or result == @taps.last_where(tap => tap.server == id and tap.became == :started)?.at
+    or result == @taps.last_where(tap => tap.server() == id and tap.became() == :started)?.at
 
-  tap = try @taps.last_where(tap => tap.server == id)
-  if tap.became == :started { tap.at } else { none }
+  tap = try @taps.last_where(tap => tap.server() == id)
+  if tap.became() == :started { tap.at } else { none }
 }
 
 // When this server's rollback began, if it's still running.
 pub fn Tally.rolling_back_since(self, id: Int) -> Instant? {
   claim (result is not none) == (@get(id)?.stage == :rolling_back)
   claim result is none
-    or result == @taps.last_where(tap => tap.server == id and tap.became == :rolling_back)?.at
+    or result == @taps.last_where(tap => tap.server() == id and tap.became() == :rolling_back)?.at
 
-  tap = try @taps.last_where(tap => tap.server == id)
-  if tap.became == :rolling_back { tap.at } else { none }
+  tap = try @taps.last_where(tap => tap.server() == id)
+  if tap.became() == :rolling_back { tap.at } else { none }
 }
 
 fn Tally.mark(edit self, place: Size, stage: Stage, now: Instant, took_seconds: Int?) {
   proved require @servers.get(place) is some(marked) and can_follow(@taps, Tap {
-    server: marked.id,
-    was: marked.stage,
-    became: stage,
     at: now,
-    took_seconds,
+    deed: :mark(Mark { server: marked.id, was: marked.stage, became: stage, took_seconds }),
   })
 
   edit server = @servers[place]
-  @taps.push(Tap { server: server.id, was: server.stage, became: stage, at: now, took_seconds })
+  mark = Mark { server: server.id, was: server.stage, became: stage, took_seconds }
+  @taps.push(Tap { at: now, deed: :mark(mark) })
   server.stage = stage
+}
+
+pub fn Tally.is_turning_back(self) -> Bool {
+  claim result == any i, tap in @taps {
+    tap.deed == :turn_back and every later in i + 1..@taps.size {
+      @taps[later].deed != :carry_on and @taps[later].became() != :started
+    }
+  }
+
+  @taps.last_where(tap => tap.deed is :turn_back | :carry_on or tap.became() == :started)?.deed
+    == :turn_back
+}
+
+pub fn Tally.turn_back(edit self, now: Instant) {
+  claim @servers == old @servers
+  claim if old @is_turning_back() or old @reserve() == 0 {
+    identical(self, old self)
+  } else {
+    @is_turning_back() and undone(self) == old self and @taps.last()?.at == now
+  }
+
+  claim @reserve() == old @reserve()
+
+  if @reserve() > 0 and not @is_turning_back() { @taps.push(Tap { at: now, deed: :turn_back }) }
+}
+
+pub fn Tally.carry_on(edit self, now: Instant) {
+  claim @servers == old @servers and not @is_turning_back()
+  claim if old @is_turning_back() {
+    undone(self) == old self and @taps.last()?.at == now
+  } else {
+    identical(self, old self)
+  }
+
+  if @is_turning_back() { @taps.push(Tap { at: now, deed: :carry_on }) }
 }
 
 // Takes back the latest tap, if there is one.
 pub fn Tally.undo(edit self) {
   claim never panics
   claim if old @taps.last() is some(last) {
-    @taps + [last] == old @taps and is_marked(old self, self, last.server, last.was)
+    @taps + [last] == old @taps
+      and if last.deed is :mark(mark) {
+        is_marked(old self, self, mark.server, mark.was)
+      } else {
+        @servers == old @servers
+      }
   } else {
     identical(self, old self)
   }
 
   tap = @taps.last() else return
-  place = @place_of(tap.server) else panic("every tap's server is in the batch")
-  @servers[place].stage = tap.was
+  if tap.deed is :mark(mark) {
+    place = @place_of(mark.server) else panic("every tap's server is in the batch")
+    @servers[place].stage = mark.was
+  }
+
   _ = @taps.pop()
 }
 
@@ -392,7 +432,7 @@ pub fn Tally.revise(edit self, id: Int, plan: Plan) {
 // Once a server has been tapped it stays, or the reserve could be shrunk by deleting it.
 pub fn Tally.remove(edit self, id: Int) {
   claim @servers == (old @servers).filter(server => server.id != id or server.stage != :waiting)
-  claim (@get(id) is not none) == any tap in @taps { tap.server == id }
+  claim (@get(id) is not none) == any tap in @taps { tap.server() == id }
   claim @taps == old @taps
   claim @reserve() == old @reserve()
 
@@ -445,13 +485,14 @@ spec data Timings { patches: Int = 0, took_seconds: Int = 0, planned_minutes: In
 // The patches that count toward the pace, added up. Each runs from a start to its server's next
 // tap, less its planned rollback if that tap was Rolled back.
 spec fn timings(tally: Tally, taps: [Tap]) -> Timings {
-  end = taps.last() else return Timings {}
+  last = taps.last() else return Timings {}
   earlier = taps[..taps.size - 1]
   so_far = timings(tally, earlier)
-  start = earlier.last_where(tap => tap.server == end.server) else return so_far
+  end = last.mark() else return so_far
+  start = earlier.last_where(tap => tap.server() == end.server) else return so_far
   plan = tally.get(end.server)?.plan else return so_far
   planned = plan.patch
-  took = end.at - start.at - (if end.became == :rolled_back { 60 * plan.rollback } else { 0 })
+  took = last.at - start.at - (if end.became == :rolled_back { 60 * plan.rollback } else { 0 })
   scaled = if so_far.planned_minutes <= 0 {
     planned
   } else {
@@ -462,12 +503,12 @@ spec fn timings(tally: Tally, taps: [Tap]) -> Timings {
   expected = if is_trusted { scaled } else { max(planned, scaled) }
   later = tally.taps[min(taps.size, tally.taps.size)..]
   counts = match end.became {
-    :passed if not failed_later(later, end) => took >= 30
+    :passed if not failed_later(later, end.server) => took >= 30
     :passed | :failed | :rolled_back => took > 60 * expected
     else => false
   }
 
-  if start.became != :started or not counts { return so_far }
+  if start.became() != :started or not counts { return so_far }
   Timings {
     patches: so_far.patches + 1,
     took_seconds: so_far.took_seconds + took,
@@ -478,11 +519,11 @@ spec fn timings(tally: Tally, taps: [Tap]) -> Timings {
 // How many of the first `size` taps are timed passes that she hasn't changed to failures.
 spec fn standing_passes(taps: [Tap], size: Int) -> Int {
   if not (0 < size <= taps.size) { return 0 }
-  tap = taps[size - 1]
-  stands = tap.became == :passed
-    and tap.took_seconds is some(took)
+  stands = taps[size - 1].deed is :mark(mark)
+    and mark.became == :passed
+    and mark.took_seconds is some(took)
     and took >= 30
-    and not failed_later(taps[size..], tap)
+    and not failed_later(taps[size..], mark.server)
   standing_passes(taps, size - 1) + (if stands { 1 } else { 0 })
 }
 
@@ -490,10 +531,10 @@ spec fn shortens_no_plan(pace: Pace) -> Bool {
   every planned: Minutes { estimate(pace, planned) >= planned }
 }
 
-spec fn passed_early(tally: Tally, tap: Tap) -> Bool {
-  tap.became == :passed
-    and tap.took_seconds is some(took)
-    and tally.get(tap.server) is some(server)
+spec fn passed_early(tally: Tally, mark: Mark) -> Bool {
+  mark.became == :passed
+    and mark.took_seconds is some(took)
+    and tally.get(mark.server) is some(server)
     and took < 60 * server.plan.patch
 }
 
@@ -515,8 +556,9 @@ spec fn timings_of(pace: RollbackPace) -> RollbackTimings {
 
 // The rollbacks that count toward their pace, added up, and the pace that they leave.
 spec fn rollback_timings(tally: Tally, taps: [Tap]) -> RollbackTimings {
-  end = taps.last() else return RollbackTimings {}
+  last = taps.last() else return RollbackTimings {}
   so_far = rollback_timings(tally, taps[..taps.size - 1])
+  end = last.mark() else return so_far
   took = end.took_seconds else return so_far
   if end.was != :rolling_back or end.became != :rolled_back or took < 30 { return so_far }
   plan = tally.get(end.server)?.plan else return so_far

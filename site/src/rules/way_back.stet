@@ -16,7 +16,10 @@ pub fn timetable(tally: Tally, closes_at: Instant) -> List<Rollback> {
   )
 
   spec rollbacks = tally.rollback_pace()
-  claim every step in result { step.minutes == rollback_estimate(rollbacks, step.server.plan.rollback) and step.began_at == tally.rolling_back_since(step.server.id) }
+  claim every step in result {
+    step.minutes == rollback_estimate(rollbacks, step.server.plan.rollback)
+      and step.began_at == tally.rolling_back_since(step.server.id)
+  }
 
   // Together they take up the reserve, and each ends as the next begins or the window closes.
   claim if result.first() is some(first) { first.begin_by == closes_at - 60 * tally.reserve() }
@@ -31,13 +34,20 @@ pub fn timetable(tally: Tally, closes_at: Instant) -> List<Rollback> {
   held = in_order(tally)
   for done, server in held {
     invariant steps.map(step => step.server) == held[..done]
-    invariant begin_by == closes_at - 60 * held[done..].sum(later => rollback_estimate(pace, later.plan.rollback))
+    invariant begin_by
+      == closes_at - 60 * held[done..].sum(later => rollback_estimate(pace, later.plan.rollback))
     invariant every i, step in steps {
       step.begin_by + 60 * step.minutes == (steps.get(i + 1)?.begin_by else begin_by)
     }
 
     minutes = server.reserved(pace)
-    steps.push(Rollback { server, minutes, begin_by, began_at: tally.rolling_back_since(server.id) })
+    steps.push(Rollback {
+      server,
+      minutes,
+      begin_by,
+      began_at: tally.rolling_back_since(server.id),
+    })
+
     begin_by += 60 * minutes
   }
 
@@ -48,13 +58,12 @@ pub fn timetable(tally: Tally, closes_at: Instant) -> List<Rollback> {
 fn in_order(tally: Tally) -> List<Server> {
   spec pace = tally.rollback_pace()
   claim result.sum(server => rollback_estimate(pace, server.plan.rollback)) == tally.reserve()
-  claim every i in 1..result.size {
-    is_ahead(tally, result[i - 1], result[i])
-  }
+  claim every i in 1..result.size { is_ahead(tally, result[i - 1], result[i]) }
 
   tally.servers.filter(server => server.stage.is_held).sorted_by(server => {
-    joined = tally.taps.find_last_where(tap => tap.server == server.id and not tap.was.is_held)
-      else panic("only a tap brings a server into the reserve")
+    joined = tally.taps.find_last_where(
+      tap => tap.server() == server.id and tap.was()?.is_held == false
+    ) else panic("only a tap brings a server into the reserve")
     (server.stage != :rolling_back, -joined)
   })
 }
@@ -97,6 +106,7 @@ spec fn is_ahead(tally: Tally, first: Server, second: Server) -> Bool {
 
 // The place in the log of the tap that last brought a server into the reserve.
 spec fn joined_at(tally: Tally, server: Server) -> Int {
-  tally.taps.find_last_where(tap => tap.server == server.id and tap.was is :waiting | :rolled_back)
-    else 0
+  tally.taps.find_last_where(
+    tap => tap.server() == server.id and tap.was() is some(:waiting | :rolled_back)
+  ) else 0
 }

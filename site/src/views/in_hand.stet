@@ -75,8 +75,10 @@ view Next(server: Server) {
 }
 
 view NearestMiss() {
-  live shortest = book.tally.at(:waiting)
-    .min_by(server => book.rollback_pace.expected(server.plan.rollback) + book.pace.expected(server.plan.patch))
+  live shortest = book.tally.at(:waiting).min_by(
+    server => book.rollback_pace.expected(server.plan.rollback)
+      + book.pace.expected(server.plan.patch)
+  )
 
   if @shortest is some(server) {
     <Slip server={server} caption="The shortest left" note="doesn’t fit">

@@ -17,8 +17,14 @@ pub Line is fields.Fields
 fn lines_of(tally: Tally) -> List<Line> {
   List.filled_by(tally.taps.size, number => {
     tap = tally.taps[number]
-    server = tally.get(tap.server) else panic("a server that has been tapped is never removed")
-    Line { number, time: hour_and_minute(tap.at), server: server.plan.name, mark: words.mark(tap) }
+    server = tap.server()
+      .map(id => tally.get(id) else panic("a server that has been tapped is never removed"))
+    Line {
+      number,
+      time: hour_and_minute(tap.at),
+      server: server?.plan.name else "",
+      mark: words.mark(tap),
+    }
   })
 }
 
@@ -63,6 +69,11 @@ fn report(night: Night, tally: Tally) -> Text {
     if not names.is_empty() { text.add("{names.size} {stage.label}: {names.join(", ")}\n") }
   }
 
-  for line in lines_of(tally) { text.add("\n{line.time} {line.server} {line.mark}") }
+  for line in lines_of(tally) {
+    text.add(
+      "\n" + [line.time, line.server, line.mark].filter(part => not part.is_empty()).join(" ")
+    )
+  }
+
   text
 }

@@ -52,6 +52,8 @@ fn take_step(tab: BrowserTab, step: Step) {
     :start(host) => tap_in_sheet(tab, host, ".primary")
     :record(host, outcome) => tap_in_sheet(tab, host, ".result.{outcome.name}")
     :begin_rollback(host) => tap_in_sheet(tab, host, ".begin-rollback")
+    :turn_back => if tab.is_visible("Turn back") { tab.click("Turn back") }
+    :carry_on => if tab.is_visible("Carry on patching") { tab.click("Carry on patching") }
     :undo => if tab.is_enabled("Undo") { tab.click("Undo") }
     :wait(seconds) => wait(1s * seconds)
     :add(entry) => add(tab, entry)

@@ -28,13 +28,8 @@ pub view Timeline(night: Night) {
     <Span night={night} from={night.opened_at} to={book.now} class="gone"/>
     <Span night={night} from={book.now} to={@free_at} class="busy"/>
     for i, tap in book.tally.taps key i {
-      if tap.became is :passed | :failed {
-        <circle
-          class="star {tap.became.name}"
-          cx={place(night, tap.at)}
-          cy={32 + i * 5 % 13}
-          r="1.7"
-        />
+      if tap.became() is some(stage) and stage is :passed | :failed {
+        <circle class="star {stage.name}" cx={place(night, tap.at)} cy={32 + i * 5 % 13} r="1.7"/>
       }
     }
     if book.outlook.fitting.first() is some(next) {

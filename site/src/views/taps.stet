@@ -101,8 +101,9 @@ pub view UndoBar() {
 
   <footer class="undo-bar">
     <p class="aside one-line" role="status">
-      if @latest is some(tap) and book.tally.get(tap.server) is some(server) {
-        "{server.plan.name} {words.deed(tap)} at {hour_and_minute(tap.at)}"
+      if @latest is some(tap) {
+        if tap.server() is some(id) and book.tally.get(id) is some(server) { "{server.plan.name} " }
+        "{words.deed(tap)} at {hour_and_minute(tap.at)}"
       } else {
         "Nothing tapped yet"
       }
