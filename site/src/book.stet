@@ -26,6 +26,7 @@ pub live is_practice = @tonight?.practice is not none
 pub live is_patching = @tally.count(:started) > 0
 pub live is_rolling_back = @tally.count(:rolling_back) > 0
 pub live is_busy = @is_patching or @is_rolling_back
+pub live is_turning_back = @tally.is_turning_back()
 
 // This is for drawing. A tap reads the clock afresh, since timers stop while a phone sleeps.
 var device_time = Clock.now()
@@ -118,6 +119,16 @@ pub fn record(id: Int, outcome: Outcome) {
 pub fn begin_rollback(id: Int) {
   tapped = read_clock()
   @saved.change(it => it.begin_rollback(id, tapped))
+}
+
+pub fn turn_back() {
+  tapped = read_clock()
+  @saved.change(it => it.turn_back(tapped))
+}
+
+pub fn carry_on() {
+  tapped = read_clock()
+  @saved.change(it => it.carry_on(tapped))
 }
 
 pub fn undo(shown: Tap) { @saved.change(it => it.undo(shown)) }

@@ -9,8 +9,11 @@ pub port Display {
   let_sleep() within forever
 }
 
+// After closing, the page goes on leading her back.
+live is_at_work = book.now < book.closes_at or (book.is_turning_back and book.reserve > 0)
+
 // A browser drops the lock whenever the page is hidden, so it's asked for again on each return.
-live is_needed = tab.visible and book.tonight is not none and book.outlook.verdict != :closed
+live is_needed = tab.visible and book.tonight is not none and @is_at_work
 
 task follow_the_window {
   restart on @is_needed

@@ -40,3 +40,12 @@ test "the screen is asked for again when she comes back to the page, or reloads 
   phone.reload()
   expect Display.keep_on.calls.size == 3
 }
+
+test "the screen stays on after closing while she's turning back, until all is rolled back" {
+  phone = open_until("09:01")
+  for button in ["web-01, another night", "Failed: web-01", "Turn back"] { phone.click(button) }
+  wait(1m)
+  expect asked_and_released() == (1, 1)
+  phone.click("Rolled back: web-01")
+  expect asked_and_released() == (1, 2)
+}

@@ -1,5 +1,5 @@
 // The page's sentences.
-import ./rules/outlook { Outlook, Verdict }
+import ./rules/outlook { Margin, Outlook, Verdict }
 import ./rules/pace { Pace }
 import ./rules/rollback_pace { RollbackPace }
 import ./rules/server { Stage }
@@ -14,15 +14,17 @@ pub fn length(minutes: Int) -> Text {
 expect [59, 60, 61].map(length) == ["59 min", "1 h", "1 h 1 min"]
 
 pub table headline(verdict: Verdict, is_busy: Bool) -> Str {
-  :fits         | false => "One more fits."
-  :fits         | true  => "One more after this."
-  :full         | false => "No more will fit."
-  :full         | true  => "Make this the last."
-  :none_waiting | false => "That’s the batch."
-  :none_waiting | true  => "This is the last one."
-  :overrunning  | _     => "This may run too long."
-  :too_late     | _     => "Past turning back."
-  :closed       | _     => "The window has closed."
+  :fits            | false => "One more fits."
+  :fits            | true  => "One more after this."
+  :full            | false => "No more will fit."
+  :full            | true  => "Make this the last."
+  :none_waiting    | false => "That’s the batch."
+  :none_waiting    | true  => "This is the last one."
+  :overrunning     | _     => "This may run too long."
+  :too_late        | _     => "Past turning back."
+  :closed          | _     => "The window has closed."
+  :turning_back    | _     => "Turning back."
+  :all_rolled_back | _     => "All rolled back."
 }
 
 pub fn explanation(outlook: Outlook, tally: Tally, now: Int) -> Text {
@@ -38,7 +40,15 @@ pub fn explanation(outlook: Outlook, tally: Tally, now: Int) -> Text {
     :overrunning => "It’s likely to end too late to turn back."
     :too_late =>
       "A full rollback from now would end {length((now - outlook.turn_back_at).ceil_div(60))} late."
-    :none_waiting | :closed => standing(tally)
+    :turning_back | :closed => outlook.margin.map(against_closing) else standing(tally)
+    :none_waiting | :all_rolled_back => standing(tally)
+  }
+}
+
+fn against_closing(margin: Margin) -> Text {
+  match margin {
+    :to_spare(minutes) => "On time, with {length(minutes)} to spare."
+    :late(minutes) => "You’ll be back {length(minutes)} late."
   }
 }
 

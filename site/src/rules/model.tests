@@ -142,11 +142,11 @@ fn nearest(rollback: Int, took: Int, planned: Int) -> Int {
 }
 
 pub fn Model.rollback_estimate(self, rollback: Int) -> Int {
-  counted = @progress.timed_rollbacks.filter(((_, seconds)) => seconds >= 30)
-  var took = 1, planned = 1
-  for i, (id, seconds) in counted {
-    all_took = counted[..i + 1].sum(timed => timed.1)
-    all_planned = counted[..i + 1].sum(timed => 60 * @entry(timed.0).rollback)
+  var took = 1, planned = 1, all_took = 0, all_planned = 0
+  for (id, seconds) in @progress.timed_rollbacks {
+    if seconds < 30 { continue }
+    all_took += seconds
+    all_planned += 60 * @entry(id).rollback
     kept_within = seconds <= 60 * nearest(@entry(id).rollback, took, planned)
     if kept_within and all_took * planned > took * all_planned { continue }
     took = all_took
@@ -166,6 +166,12 @@ pub fn Model.turn_back_at(self) -> Int {
     moment += min(@now - since, 60 * @rollback_estimate(@entry(id).rollback))
   }
 
+  moment
+}
+
+pub fn Model.back_by(self) -> Int {
+  var moment = @now + @closes_at - @turn_back_at()
+  while moment % 60 != 0 { moment += 1 }
   moment
 }
 
@@ -197,8 +203,10 @@ pub fn Model.fitting(self) -> List<Row> {
 }
 
 pub fn Model.verdict(self) -> Verdict {
-  if not @fitting().is_empty() { return :fits }
+  if @is_turning_back() and @progress.held.is_empty() { return :all_rolled_back }
   if @now >= @closes_at { return :closed }
+  if @is_turning_back() { return :turning_back }
+  if not @fitting().is_empty() { return :fits }
   if @time_in_hand() < 0 { return :too_late }
   if @time_in_hand() < @busy_seconds() { return :overrunning }
   if @rows.any(row => @stage(row) == :waiting) { :full } else { :none_waiting }
@@ -206,9 +214,9 @@ pub fn Model.verdict(self) -> Verdict {
 
 pub fn Model.is_busy(self) -> Bool { @progress.since.size + @progress.rolling_since.size > 0 }
 
-// The server that's on the card to be started next, unless one is under way or none fits.
+// The server that's on the card to be started next, if there is one.
 pub fn Model.card(self) -> Row? {
-  if not @is_busy() and not @fitting().is_empty() { @chosen } else { none }
+  if not @is_busy() and @verdict() == :fits { @chosen } else { none }
 }
 
 pub fn Model.take_step(edit self, step: Step) {

@@ -15,6 +15,10 @@ pub type Verdict =
   | overrunning  // What's under way should end after the last moment to turn back.
   | too_late     // That moment has gone.
   | closed
+  | turning_back
+  | all_rolled_back  // She has turned back, and the reserve is empty.
+
+pub type Margin = to_spare(minutes: Int) | late(minutes: Int)
 
 pub data Outlook {
   verdict: Verdict,
@@ -22,16 +26,21 @@ pub data Outlook {
   is_last_call: Bool,  // There's something to roll back, and that moment is nearly here.
   busy_seconds: Int,
   fitting: List<Server>,  // The waiting servers that should still get their turn, in order.
+  // The minute by which everything should be rolled back, if she goes straight there.
+  back_by: Int,
+  margin: Margin?,  // How that compares with closing, while she's on her way.
 }
 
 pub fn Outlook.new(tally: Tally, now: Instant, closes_at: Instant) -> Outlook {
   spec ended = tally.pace()
   spec tonight = tally.pace_at(now)
   spec rollbacks = tally.rollback_pace()
+  spec is_turning_back = tally.is_turning_back()
+  spec is_going_on = now < closes_at and not is_turning_back
   claim result.turn_back_at + 60 * tally.reserve() == closes_at + all_spent(tally, rollbacks, now)
   claim result.turn_back_at <= closes_at
   claim result.is_last_call
-    == (tally.reserve() > 0 and now < closes_at and now <= result.turn_back_at <= now + 300)
+    == (tally.reserve() > 0 and is_going_on and now <= result.turn_back_at <= now + 300)
 
   // One server at a time: the next can't begin until those under way have had their time.
   claim result.busy_seconds == all_still_due(tally, ended, now)
@@ -39,26 +48,40 @@ pub fn Outlook.new(tally: Tally, now: Instant, closes_at: Instant) -> Outlook {
     == picked(result.turn_back_at - now - result.busy_seconds, tally.servers, tonight, rollbacks)
 
   // Exactly when each verdict is given.
-  claim (result.verdict == :closed) == (now >= closes_at)
-  claim (result.verdict == :too_late) == (result.turn_back_at < now < closes_at)
+  claim (result.verdict == :all_rolled_back) == (is_turning_back and tally.reserve() == 0)
+  claim (result.verdict == :turning_back)
+    == (is_turning_back and tally.reserve() > 0 and now < closes_at)
+  claim (result.verdict == :closed) == (now >= closes_at and result.verdict != :all_rolled_back)
+  claim (result.verdict == :too_late) == (is_going_on and result.turn_back_at < now)
   claim (result.verdict == :overrunning)
-    == (now < closes_at and now <= result.turn_back_at < now + result.busy_seconds)
-  claim (result.verdict == :fits) == any server in tally.servers {
-    server.stage == :waiting
-      and now + result.busy_seconds + 60 * (
-        estimate(tonight, server.plan.patch) + rollback_estimate(rollbacks, server.plan.rollback)
-      ) <= result.turn_back_at
-  }
+    == (is_going_on and now <= result.turn_back_at < now + result.busy_seconds)
+  claim (result.verdict == :fits)
+    == (is_going_on and any server in tally.servers {
+      server.stage == :waiting
+        and now + result.busy_seconds + 60 * (
+          estimate(tonight, server.plan.patch) + rollback_estimate(rollbacks, server.plan.rollback)
+        ) <= result.turn_back_at
+    })
 
   claim (result.verdict == :full)
-    == (now < closes_at
+    == (is_going_on
       and now + result.busy_seconds <= result.turn_back_at
       and result.verdict != :fits
       and any server in tally.servers { server.stage == :waiting })
   claim (result.verdict == :none_waiting)
-    == (now < closes_at
+    == (is_going_on
       and now + result.busy_seconds <= result.turn_back_at
       and every server in tally.servers { server.stage != :waiting })
+
+  // No rounding is in her favor, but ending exactly at closing is on time.
+  spec back_at = now + 60 * tally.reserve() - all_spent(tally, rollbacks, now)
+  claim result.back_by % 60 == 0 and back_at <= result.back_by < back_at + 60
+  claim (result.margin is not none) == (is_turning_back and tally.reserve() > 0)
+  claim match result.margin {
+    some(:to_spare(minutes)) => 0 <= 60 * minutes <= closes_at - back_at < 60 * (minutes + 1)
+    some(:late(minutes)) => 0 <= 60 * (minutes - 1) < back_at - closes_at <= 60 * minutes
+    none => true
+  }
 
   // The page never says that a server fits while it would refuse to start it, but for the time
   // that has been spent on running rollbacks.
@@ -88,12 +111,18 @@ pub fn Outlook.new(tally: Tally, now: Instant, closes_at: Instant) -> Outlook {
     }
   }
 
-  turn_back_at = closes_at - 60 * tally.reserve() + seconds_spent(tally, now)
+  reserve = tally.reserve()
+  has_turned = tally.is_turning_back()
+  turn_back_at = closes_at - 60 * reserve + seconds_spent(tally, now)
   busy_seconds = seconds_to_finish(tally, tally.pace(), now)
   spare_seconds = turn_back_at - now - busy_seconds
   fitting = fit_in(spare_seconds, tally.servers, tally.pace_at(now), tally.rollback_pace())
-  verdict: Verdict = if now >= closes_at {
+  verdict: Verdict = if has_turned and reserve == 0 {
+    :all_rolled_back
+  } else if now >= closes_at {
     :closed
+  } else if has_turned {
+    :turning_back
   } else if now > turn_back_at {
     :too_late
   } else if spare_seconds < 0 {
@@ -106,9 +135,24 @@ pub fn Outlook.new(tally: Tally, now: Instant, closes_at: Instant) -> Outlook {
     :none_waiting
   }
 
+  in_hand = turn_back_at - now
   is_last_call =
-    tally.reserve() > 0 and now < closes_at and 0 <= turn_back_at - now <= last_call_seconds
-  Outlook { verdict, turn_back_at, is_last_call, busy_seconds, fitting }
+    reserve > 0 and not has_turned and now < closes_at and 0 <= in_hand <= last_call_seconds
+  Outlook {
+    verdict,
+    turn_back_at,
+    is_last_call,
+    busy_seconds,
+    fitting,
+    back_by: 60 * (closes_at - in_hand).ceil_div(60),
+    margin: if has_turned and reserve > 0 { margin_of(in_hand) } else { none },
+  }
+}
+
+pub fn Outlook.is_late(self) -> Bool { @margin is some(:late(_)) }
+
+fn margin_of(seconds: Int) -> Margin {
+  if seconds >= 0 { :to_spare(seconds / 60) } else { :late((-seconds).ceil_div(60)) }
 }
 
 // How much longer the patches that are under way should take. One that has overrun could end at any

@@ -28,3 +28,9 @@ h3 { grid-column: 1 / -1; font-size: 1.6rem; line-height: 1.15; overflow-wrap: a
 .failure p { font-size: 0.95rem; line-height: 1.25; color: var(--ribbon); overflow-wrap: anywhere }
 
 .move-on { justify-self: center; max-width: 100% }
+
+/* There's a thumb's width between Start and Turn back. */
+.course { display: grid; grid-template-columns: 1fr 1fr; gap: 0.5rem; margin-top: 0.9rem }
+.course button { padding-inline: 0.5rem; white-space: nowrap }
+.homeward { color: var(--ribbon) }
+.onward { grid-column: 2 }

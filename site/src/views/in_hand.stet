@@ -2,13 +2,22 @@
 import ../book
 import ../local_time { hour_and_minute }
 import ../rules/server { Server }
+import ../rules/way_back { Rollback, timetable }
+import ../words
 import ./chapters
 import ./closing { Ending }
-import ./taps { ResultButton, RollbackButtons, StartButton, Sum }
+import ./taps { BeginRollbackButton, ResultButton, RollbackButtons, StartButton, Sum }
 
 pub view InHand() {
   live is_settled = not book.is_busy and book.tally.count(:failed) == 0
-  live first_fitting: Server? = if book.is_busy { none } else { book.outlook.fitting.first() }
+  live is_over = if book.is_turning_back {
+    book.reserve == 0
+  } else {
+    @is_settled and book.outlook.verdict is :none_waiting | :closed
+  }
+
+  live may_offer_start = not book.is_busy and not book.is_turning_back
+  live first_fitting: Server? = if @may_offer_start { book.outlook.fitting.first() } else { none }
   live has_next = @first_fitting is not none
 
   // She may read Start, look away, and then tap it. So the card keeps its server as time passes.
@@ -23,7 +32,12 @@ pub view InHand() {
   <div class="in-hand" tabindex="-1">
     for server in book.tally.at(:started) { <UnderWay server={server}/> }
     for server in book.tally.at(:rolling_back) { <RollingBack server={server}/> }
-    if not book.is_busy {
+    if book.is_turning_back and not book.is_rolling_back {
+      if timetable(book.tally, book.closes_at).first() is some(step) {
+        <NextBack key={step.server.id} step={step}/>
+      }
+    }
+    if @may_offer_start {
       if @chosen is some(server) {
         <Next server={server}/>
       } else if book.outlook.verdict == :full {
@@ -38,17 +52,27 @@ pub view InHand() {
         <RollbackButtons server={server}/>
       </div>
     }
-    // This comes and goes with the clock, so it's below the failures, whose buttons stay put.
+    if book.is_turning_back or book.reserve > 0 {
+      <div class="course">
+        if not book.is_turning_back {
+          <button class="homeward" on.click={book.turn_back()}>"Turn back"</button>
+        }
+        if not @is_over and book.outlook.verdict != :fits {
+          <button on.click={chapters.turn_to(:way_back)}>"See the way back"</button>
+        }
+        // This never takes the place of Turn back, so a stray second tap can't cancel the first.
+        if book.is_turning_back {
+          <button class="onward" on.click={book.carry_on()}>"Carry on patching"</button>
+        }
+      </div>
+    }
+    // This comes and goes with the clock, so it's below the other buttons, which stay put.
     if @first_fitting is some(next) and @chosen is some(kept) and not fits(kept) {
       <button class="move-on" on.click={@chosen = next}>
         <span class="one-line">"Move on to {next.plan.name}"</span>
       </button>
-    } else if @is_settled and book.outlook.verdict is :none_waiting | :closed {
+    } else if @is_over {
       <Ending/>
-    } else if book.outlook.verdict != :fits and book.reserve > 0 {
-      <div class="buttons">
-        <button on.click={chapters.turn_to(:way_back)}>"See the way back"</button>
-      </div>
     }
   </div>
 }
@@ -86,6 +110,13 @@ view NearestMiss() {
       <StartButton server={server}/>
     </Slip>
   }
+}
+
+view NextBack(step: Rollback) {
+  <Slip server={step.server} caption="Next to roll back" note="about {step.minutes} min">
+    <p class="aside">{words.share(step.server.stage, step.minutes)}</p>
+    <BeginRollbackButton server={step.server} is_leading/>
+  </Slip>
 }
 
 // The results take the place of the sum, and not of Start, so a stray second tap lands on nothing.

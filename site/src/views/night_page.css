@@ -12,7 +12,12 @@
 .verdict h2 { font-size: clamp(1.5rem, 8.4vw, 2.3rem); line-height: 1.2 }
 .alarming h2, .alarming p { color: var(--ribbon) }
 
+/* The band is painted outside its box, so that falling late moves no button. */
+.late { background: var(--ribbon); box-shadow: 0 0 0 0.35rem var(--ribbon) }
+.late h2, .late p { color: var(--card) }
+
 .figures { display: grid; grid-template-columns: 1fr auto 1fr; margin: 0; text-align: center }
 .figures dd { margin: 0; font-size: 1.15rem; line-height: 2.6rem; white-space: nowrap }
 .turn-back dt { color: var(--ribbon) }
 .turn-back dd { font-size: 2.6rem; color: var(--ribbon) }
+.calm dt, .calm dd { color: var(--green) }

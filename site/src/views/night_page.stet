@@ -37,6 +37,7 @@ view Verdict() {
   <div
     class="verdict"
     class.alarming={book.outlook.is_last_call or book.outlook.verdict is :overrunning | :too_late}
+    class.late={book.outlook.is_late()}
   >
     <h2 aria-live="polite">{words.headline(book.outlook.verdict, book.is_busy)}</h2>
     <p class="aside">{words.explanation(book.outlook, book.tally, book.now)}</p>
@@ -46,9 +47,14 @@ view Verdict() {
 view Figures() {
   <dl class="figures">
     <div><dt class="caption">"Time left"</dt><dd>{words.length(book.minutes_left)}</dd></div>
-    <div class="turn-back">
-      <dt class="caption">"Turn back by"</dt>
-      <dd>{hour_and_minute(book.outlook.turn_back_at)}</dd>
+    <div class="turn-back" class.calm={book.is_turning_back and not book.outlook.is_late()}>
+      if book.is_turning_back {
+        <dt class="caption">"Back by"</dt>
+        <dd>{hour_and_minute(book.outlook.back_by)}</dd>
+      } else {
+        <dt class="caption">"Turn back by"</dt>
+        <dd>{hour_and_minute(book.outlook.turn_back_at)}</dd>
+      }
     </div>
     <div><dt class="caption">"Reserve"</dt><dd>{words.length(book.reserve)}</dd></div>
   </dl>

@@ -1,5 +1,5 @@
 import random
-import test_tabs { BrowserTab, css, open_tab, wait }
+import test_tabs { BrowserTab, css, open_tab, role, wait }
 import ../helpers { figures, text_of }
 import ../rules/model { Entry, Host, Model, Step, Turn, steps_of }
 import ../rules/server { Outcome }
@@ -52,7 +52,7 @@ fn take_step(tab: BrowserTab, step: Step) {
     :start(host) => tap_in_sheet(tab, host, ".primary")
     :record(host, outcome) => tap_in_sheet(tab, host, ".result.{outcome.name}")
     :begin_rollback(host) => tap_in_sheet(tab, host, ".begin-rollback")
-    :turn_back => if tab.is_visible("Turn back") { tab.click("Turn back") }
+    :turn_back => if tab.is_visible(role(:button, "Turn back")) { tab.click("Turn back") }
     :carry_on => if tab.is_visible("Carry on patching") { tab.click("Carry on patching") }
     :undo => if tab.is_enabled("Undo") { tab.click("Undo") }
     :wait(seconds) => wait(1s * seconds)
@@ -81,14 +81,21 @@ fn expect_card(tab: BrowserTab, plain: Model) {
     }
   }
 
+  if plain.is_turning_back()
+      and not plain.rows.any(row => plain.stage(row) == :rolling_back)
+      and plain.way_back().first() is some(entry) {
+    expect tab.name_of(css(".slip .primary")) == "Begin rollback: {entry.host.name}"
+    offer = "Begin rollback"
+  }
+
   expect text_of(tab, ".slip .primary:not([disabled]), .move-on") == offer
 }
 
 fn expect_shown(tab: BrowserTab, plain: Model) {
   left = words.length(max(0, plain.closes_at - plain.now) / 60)
-  turn_back_by = time_shown(plain.turn_back_at())
+  moment = time_shown(if plain.is_turning_back() { plain.back_by() } else { plain.turn_back_at() })
   expect text_of(tab, ".clock") == "{time_shown(plain.now)}:{(plain.now % 60).zero_pad(2)}"
-  expect figures(tab) == "{left} | {turn_back_by} | {words.length(plain.reserve())}"
+  expect figures(tab) == "{left} | {moment} | {words.length(plain.reserve())}"
   expect text_of(tab, ".verdict h2") == words.headline(plain.verdict(), plain.is_busy())
   expect_card(tab, plain)
   tab.click("Servers")
@@ -170,4 +177,23 @@ test "so does one in which she mostly waits, while one server after another stop
   }
 
   tap_out(batch, turns)
+}
+
+test "and so does one in which she keeps turning back and rolling servers back" {
+  set_time_limit(120s)
+  var rng = random.new(each(1, 2, 3)), turns = List<Turn>()
+  for _ in 0..24 {
+    host = Host.all[rng.below(3)]
+    turns.push(match rng.below(12) {
+      0 => :step(:start(host))
+      1..=3 => :step(:record(host, Outcome.all[rng.below(2)]))
+      4 => :step(:begin_rollback(host))
+      5 | 6 => :step(:turn_back)
+      7 => :step(:carry_on)
+      8 => :step(:undo)
+      else => :roll_back(host, rng.below(600))
+    })
+  }
+
+  tap_out(first_batch, turns)
 }

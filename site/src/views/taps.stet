@@ -54,9 +54,11 @@ pub view ResultButton(server: Server, outcome: Outcome, on.done) {
   </button>
 }
 
-pub view BeginRollbackButton(server: Server, on.done) {
+pub view BeginRollbackButton(server: Server, is_leading: Bool = false, on.done) {
   <button
     class="begin-rollback"
+    class.primary={is_leading}
+    class.large={is_leading}
     aria-label="Begin rollback: {server.plan.name}"
     on.click={
       book.begin_rollback(server.id)

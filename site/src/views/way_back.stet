@@ -8,6 +8,8 @@ pub view WayBack() {
 
   if @steps.is_empty() {
     <p class="aside">"There’s nothing to roll back."</p>
+  } else if book.is_turning_back {
+    <p class="aside">"Newest first, one at a time."</p>
   } else {
     <p class="aside">"If you have to turn back: newest first, one at a time."</p>
   }
