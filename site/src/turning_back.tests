@@ -1,5 +1,5 @@
 // Whole nights with the sample batch, in which she turns back.
-import test_tabs { BrowserTab, css, role, wait }
+import test_tabs { BrowserTab, css, open_tab, role, wait }
 import ./helpers {
   card, copied_log, figures, open_until, patch_three, tap_in_list, text_of, verdict,
 }
@@ -118,4 +118,95 @@ test "she can turn back after closing, when the page had already said good night
   expect tab.is_visible("And so to bed.")
   tab.click("Turn back")
   expect verdict(tab) == "The window has closed. | You’ll be back 3 min late."
+}
+
+// It's then 02:00, and stays so. web-01 and web-02 have passed, and web-03 has failed.
+fn paused_practice() -> BrowserTab {
+  tab = open_tab("/")
+  for button in ["Practice on a fast clock", "Pause"] { tab.click(button) }
+  for name in ["web-01", "web-02"] { tap_in_list(tab, name, "Passed") }
+  tap_in_list(tab, "web-03", "Failed")
+  tab
+}
+
+test "the new taps go by the practice clock" {
+  tab = paused_practice()
+  for button in ["Begin rollback: web-03", "+5 min", "Turn back", "Rolled back: web-03"] {
+    tab.click(button)
+  }
+
+  expect figures(tab) == "1 h 55 min | 02:15 | 10 min"
+  for button in ["+5 min", "Carry on patching"] { tab.click(button) }
+  expect copied_log(tab).ends_with("""
+    02:00 web-03 began rolling back
+    02:05 Turned back
+    02:05 web-03 rolled back after 5 min
+    02:10 Carried on patching
+    """)
+  for button in ["Turn back", "End practice", "Clear the tally", "Practice on a fast clock"] {
+    tab.click(button)
+  }
+
+  expect tab.is_enabled("Start web-01")
+}
+
+test "a tab that has missed one of the new taps doesn't make it again" {
+  tab = paused_practice()
+  for button in ["Begin rollback: web-03", "Turn back", "Carry on patching"] {
+    tab.click(button)
+    elsewhere = tab.stored(:unsent, "book") else panic("the book is saved")
+    tab.click("Undo")
+    tab.store(:unsent, "book", elsewhere, is_heard: false)
+    tab.click(button)
+    expect tab.stored(:unsent, "book") == elsewhere
+  }
+}
+
+fn taps_saved(tab: BrowserTab) -> Int {
+  saved_text = tab.stored(:unsent, "book") else panic("the book is saved")
+  saved_text.split_text(`"deed"`).list().size - 1
+}
+
+type Means = mouse | keyboard
+
+test "on a small phone, no double tap on the way back makes two taps, and nothing overflows" {
+  set_time_limit(120s)
+  means = each(Means.mouse, Means.keyboard)
+  tab = paused_practice()
+  tab.resize(320, 568)
+  tab.click("Way back")
+  for i, selector in [
+    ".homeward",
+    ".failure .begin-rollback",
+    ".slip .failed",
+    ".way-back li:last-child .begin-rollback",
+    ".way-back li:last-child .begin-rollback",
+    ".slip:first-child .rolled_back",
+    ".way-back li:first-child .rolled_back",
+    ".slip .begin-rollback",
+    ".slip .rolled_back",
+    ".onward",
+  ] {
+    wait(1s)
+    match means {
+      :mouse => tab.double_click(css(selector))
+      :keyboard => {
+        tab.press_in(css(selector), "enter")
+        tab.press("enter")
+      }
+    }
+
+    expect taps_saved(tab) == 4 + i
+    expect not tab.overflows_horizontally(css("html"))
+  }
+}
+
+test "Turn back is clear of Start, and Carry on patching doesn't take its place" {
+  tab = paused_practice()
+  tab.resize(320, 568)
+  tab.click("Rolled back: web-03")
+  (start, turn_back) = (tab.bounding_box("Start api-01"), tab.bounding_box(css(".homeward")))
+  expect turn_back.y > start.y + start.height + 32.0
+  tab.click("Turn back")
+  expect tab.bounding_box("Carry on patching").x > turn_back.x + turn_back.width
 }

@@ -1,4 +1,4 @@
-import ./model { Entry, Host, Model, Step, Turn, steps_of }
+import ./model { Entry, Host, Model, Pause, Step, Turn, steps_of }
 import ./outlook { Outlook }
 import ./server { Outcome }
 import ./tally { Tally }
@@ -101,4 +101,35 @@ test "a patch that's given up slows the night alike, whether or not she taps Fai
       expect straight.pace().expected(1440) >= tally.pace().expected(1440)
     }
   }
+}
+
+test "if she turns back at the last moment of any night, and keeps to each estimate, she's never late" (
+  batch: List<Entry>,
+  turns: List<Turn>,
+  early_by: List<Pause>,
+) {
+  var plain = Model(batch)
+  var tally = Tally(plain.rows.map(row => row.entry.plan()))
+  for step in steps_of(turns) {
+    take_step(edit tally, plain, step)
+    plain.take_step(step)
+  }
+
+  // A rollback that's running may have overrun already, so she begins it again.
+  var now = plain.now
+  for server in tally.at(:rolling_back) { tally.record(server.id, :failed, now) }
+  closes_at = now + 60 * tally.reserve()
+  tally.turn_back(now)
+  for i in 0..plain.way_back().size {
+    next = timetable(tally, closes_at)[0]
+    expect not Outlook(tally, now, closes_at).is_late() and not next.is_late(now)
+    tally.begin_rollback(next.server.id, now)
+    now += max(0, 60 * next.minutes - (early_by.get(i) else 0))
+    expect not Outlook(tally, now, closes_at).is_late()
+    expect not timetable(tally, closes_at).any(step => step.is_late(now))
+    tally.record(next.server.id, :rolled_back, now)
+  }
+
+  afterward = Outlook(tally, closes_at + 60, closes_at)
+  expect tally.reserve() == 0 and not afterward.is_late()
 }
