@@ -59,11 +59,39 @@ pub fn RollbackPace.after_rollback(self, planned: Minutes, seconds: Int) -> Roll
     return RollbackPace { ..self, total_seconds, total_minutes }
   }
 
+  prove every other: Minutes {
+    is_slower or scaled_plan(other, total_seconds, total_minutes) <= rollback_estimate(self, other)
+  } by {
+    no_slower_no_longer(other, total_seconds, total_minutes, @took_seconds, @planned_minutes)
+  }
+
   RollbackPace {
     took_seconds: total_seconds,
     planned_minutes: total_minutes,
     total_seconds,
     total_minutes,
+  }
+}
+
+proof fn no_slower_no_longer(
+  planned: Minutes,
+  seconds: Int,
+  minutes: Int,
+  was_seconds: Int,
+  was_minutes: Int,
+) {
+  require seconds > 0 and minutes > 0 and was_seconds > 0 and was_minutes > 0
+
+  claim if seconds * was_minutes <= was_seconds * minutes {
+    scaled_plan(planned, seconds, minutes) <= scaled_plan(planned, was_seconds, was_minutes)
+  }
+
+  if seconds * was_minutes <= was_seconds * minutes {
+    limit = 60 * scaled_plan(planned, was_seconds, was_minutes) + 30
+    prove planned * was_seconds < limit * was_minutes
+    prove planned * seconds * was_minutes <= planned * was_seconds * minutes
+    prove planned * was_seconds * minutes < limit * was_minutes * minutes
+    prove planned * seconds < limit * minutes
   }
 }
 

@@ -79,6 +79,12 @@ pub fn Tally.get(self, id: Int) -> Server? {
 pub fn Tally.reserve(self) -> Int {
   claim result == all_shares(@servers, rollback_timings(self, @taps))
 
+  claim if @rollback_pace() returns tonight {
+    result == @servers
+      .filter(server => server.stage.is_held)
+      .sum(server => rollback_estimate(tonight, server.plan.rollback))
+  }
+
   // However quick the rollbacks have been, it never holds less than she planned.
   claim result >= @servers.sum(server => if server.stage is :waiting | :rolled_back {
     0
@@ -438,6 +444,7 @@ pub fn Tally.remove(edit self, id: Int) {
 
   place = @place_of(id) else return
   if @servers[place].stage == :waiting { _ = @servers.remove(place) }
+  proof same_plans_same_timings(old self, self, @taps)
 }
 
 // Puts a server just ahead of another, or at the end.
@@ -461,6 +468,7 @@ pub fn Tally.move(edit self, id: Int, ahead_of: Int?) {
   new_place = @servers.find_where(server => server.id == ahead_of) else @servers.size
   @servers.insert(new_place, moved)
   prove others == @servers.filter(server => server.id != id)
+  proof same_plans_same_timings(old self, self, @taps)
 }
 
 // Readies the same batch for another night.
@@ -504,7 +512,7 @@ spec fn timings(tally: Tally, taps: [Tap]) -> Timings {
   later = tally.taps[min(taps.size, tally.taps.size)..]
   counts = match end.became {
     :passed if not failed_later(later, end.server) => took >= 30
-    :passed | :failed | :rolled_back => took > 60 * expected
+    :passed | :failed | :rolling_back | :rolled_back => took > 60 * expected
     else => false
   }
 
@@ -575,6 +583,16 @@ spec fn rollback_timings(tally: Tally, taps: [Tap]) -> RollbackTimings {
   } else {
     RollbackTimings { ..so_far, total_seconds, total_minutes }
   }
+}
+
+proof fn same_plans_same_timings(one: Tally, other: Tally, taps: [Tap]) {
+  require every tap in taps {
+    if tap.deed is :mark(mark) { one.get(mark.server)?.plan == other.get(mark.server)?.plan }
+  }
+
+  claim rollback_timings(one, taps) == rollback_timings(other, taps)
+
+  if taps.size > 0 { same_plans_same_timings(one, other, taps[..taps.size - 1]) }
 }
 
 spec fn share(server: Server, timed: RollbackTimings) -> Int {

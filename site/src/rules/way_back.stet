@@ -32,6 +32,7 @@ pub fn timetable(tally: Tally, closes_at: Instant) -> List<Rollback> {
   var steps = List<Rollback>(), begin_by = closes_at - 60 * tally.reserve()
   pace = tally.rollback_pace()
   held = in_order(tally)
+  prove held.sum(server => rollback_estimate(pace, server.plan.rollback)) == tally.reserve()
   for done, server in held {
     invariant steps.map(step => step.server) == held[..done]
     invariant begin_by
@@ -56,8 +57,7 @@ pub fn timetable(tally: Tally, closes_at: Instant) -> List<Rollback> {
 
 // Changes come off in the opposite order to that in which they went on.
 fn in_order(tally: Tally) -> List<Server> {
-  spec pace = tally.rollback_pace()
-  claim result.sum(server => rollback_estimate(pace, server.plan.rollback)) == tally.reserve()
+  claim is_permutation(result, tally.servers.filter(server => server.stage.is_held))
   claim every i in 1..result.size { is_ahead(tally, result[i - 1], result[i]) }
 
   tally.servers.filter(server => server.stage.is_held).sorted_by(server => {
