@@ -38,7 +38,7 @@ pub fn Outlook.new(tally: Tally, now: Instant, closes_at: Instant) -> Outlook {
   spec is_turning_back = tally.is_turning_back()
   spec is_going_on = now < closes_at and not is_turning_back
   claim result.turn_back_at + 60 * tally.reserve() == closes_at + all_spent(tally, rollbacks, now)
-  claim result.turn_back_at <= closes_at
+  claim closes_at - 60 * tally.reserve() <= result.turn_back_at <= closes_at
   claim result.is_last_call
     == (tally.reserve() > 0 and is_going_on and now <= result.turn_back_at <= now + 300)
 
@@ -227,4 +227,59 @@ spec fn picked(seconds: Int, servers: [Server], pace: Pace, rollbacks: RollbackP
   ahead = picked(seconds, servers[..servers.size - 1], pace, rollbacks)
   has_time = all_both_ways(ahead, pace, rollbacks) + both_ways(last, pace, rollbacks) <= seconds
   if last.stage == :waiting and has_time { ahead + [last] } else { ahead }
+}
+
+// The page never calls this. It's here for its claims, which are about one rollback on the way
+// back. It leaves her as it requires to find her, so they hold for any number in a row.
+pub fn roll_back_at_once(
+  tally: Tally,
+  id: Int,
+  began_at: Instant,
+  now: Instant,
+  closes_at: Instant,
+) -> (Outlook, Tally, Outlook) {
+  // There's time for the whole reserve, and this rollback has kept within its estimate until now.
+  proved require is_in_time(tally, tally.reserve(), began_at, closes_at)
+  proved require tally.get(id) is some(server)
+    and server.stage.is_held
+    and began_at
+      <= now
+      <= began_at + 60 * rollback_estimate(tally.rollback_pace(), server.plan.rollback)
+
+  // She isn't told that she's late while it runs, or if she ends it now.
+  claim says_nothing_late(result.0) and says_nothing_late(result.2)
+  claim is_in_time(result.1, result.1.reserve(), now, closes_at)
+
+  reserve = tally.reserve()
+  pace = tally.rollback_pace()
+  chosen = tally.get(id) else panic("it's in the batch")
+  minutes = pace.expected(chosen.plan.rollback)
+  prove now - began_at <= 60 * minutes and began_at + 60 * reserve <= closes_at
+
+  var after = tally
+  after.begin_rollback(id, began_at)
+  (running_reserve, running_pace) = (after.reserve(), after.rollback_pace())
+  prove running_reserve == reserve and running_pace == pace
+  prove after.get(id) == Server { ..chosen, stage: :rolling_back }
+  prove after.rolling_back_since(id) == began_at
+  spent = seconds_spent(after, now)
+  prove spent >= now - began_at
+  running = Outlook(after, now, closes_at)
+  prove running.turn_back_at >= now
+
+  after.record(id, :rolled_back, now)
+  left = after.reserve()
+  prove left <= reserve - minutes
+  ended = Outlook(after, now, closes_at)
+  prove ended.turn_back_at >= now
+  (running, after, ended)
+}
+
+spec fn is_in_time(tally: Tally, reserve: Int, now: Instant, closes_at: Instant) -> Bool {
+  now + 60 * reserve <= closes_at
+    and every server in tally.servers { server.stage != :rolling_back }
+}
+
+spec fn says_nothing_late(outlook: Outlook) -> Bool {
+  outlook.margin is not some(:late(_)) and outlook.verdict != :too_late
 }

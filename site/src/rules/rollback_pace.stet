@@ -73,7 +73,7 @@ pub fn RollbackPace.after_rollback(self, planned: Minutes, seconds: Int) -> Roll
   }
 }
 
-proof fn no_slower_no_longer(
+pub proof fn no_slower_no_longer(
   planned: Minutes,
   seconds: Int,
   minutes: Int,

@@ -5,7 +5,7 @@ import unicode
 import ./clock { Instant }
 import ./need { Need }
 import ./pace { Pace, estimate }
-import ./rollback_pace { RollbackPace, rollback_estimate, scaled_plan }
+import ./rollback_pace { RollbackPace, no_slower_no_longer, rollback_estimate, scaled_plan }
 import ./server { Minutes, Outcome, Plan, Server, Stage }
 import ./tap { Mark, Tap }
 
@@ -211,6 +211,7 @@ pub fn Tally.rollback_pace(self) -> RollbackPace {
     mark = tap.mark() else continue
     if mark.was != :rolling_back { continue }
     seconds = mark.took_seconds else continue
+    prove @get(mark.server) is not none  // So the panic below is never reached.
     plan = @get(mark.server)?.plan else panic("every tap's server is in the batch")
     pace = pace.after_rollback(plan.rollback, seconds)
   }
@@ -281,11 +282,34 @@ pub fn Tally.record(edit self, id: Int, outcome: Outcome, now: Instant) {
           })
   }
 
+  // A timed rollback that kept within its estimate gives back at least that much.
+  claim if outcome == :rolled_back
+      and old @get(id) is some(server)
+      and old @rolling_back_since(id) is some(since) {
+    minutes = rollback_estimate(old @rollback_pace(), server.plan.rollback)
+    if now - since <= 60 * minutes { @reserve() <= old @reserve() - minutes }
+  }
+
   place = @place_of(id) else return
   if @servers[place].stage == outcome.stage { return }
   is_finishing = @servers[place].stage == :rolling_back and outcome == :rolled_back
   began_at = if is_finishing { @rolling_back_since(id) } else { @started_at(id) }
   @mark(place, outcome.stage, now, began_at.map(start => now - start))
+
+  // The reserve changes by this server's share at the old pace, and then by any change of pace.
+  spec was = rollback_timings(old self, old @taps)
+  proof same_plans_same_timings(old self, self, old @taps)
+  prove all_shares(@servers, was)
+    == all_shares(old @servers, was) - share(old @servers[place], was) + share(@servers[place], was)
+  spec timed = rollback_timings(self, @taps)
+  proof no_slower_no_larger(@servers, timed, was)
+  prove if is_finishing
+      and began_at is some(since)
+      and now - since <= 60 * share(old @servers[place], was) {
+    timed.took_seconds * was.planned_minutes <= was.took_seconds * timed.planned_minutes
+      and all_shares(@servers, timed)
+        <= all_shares(old @servers, was) - share(old @servers[place], was)
+  }
 }
 
 // Like a result, this is taken at any hour.
@@ -298,11 +322,12 @@ pub fn Tally.begin_rollback(edit self, id: Int, now: Instant) {
     identical(self, old self)
   }
 
-  claim @reserve() == old @reserve()
+  claim @reserve() == old @reserve() and @rollback_pace() == old @rollback_pace()
 
   place = @place_of(id) else return
   if not @servers[place].stage.can_begin_rollback() { return }
   @mark(place, :rolling_back, now, @started_at(id).map(start => now - start))
+  proof same_plans_same_timings(old self, self, old @taps)
 }
 
 // When this server's patch began, if it's still under way.
@@ -564,6 +589,9 @@ spec fn timings_of(pace: RollbackPace) -> RollbackTimings {
 
 // The rollbacks that count toward their pace, added up, and the pace that they leave.
 spec fn rollback_timings(tally: Tally, taps: [Tap]) -> RollbackTimings {
+  claim result.took_seconds > 0 and result.planned_minutes > 0
+  claim result.total_seconds >= 0 and result.total_minutes >= 0
+
   last = taps.last() else return RollbackTimings {}
   so_far = rollback_timings(tally, taps[..taps.size - 1])
   end = last.mark() else return so_far
@@ -602,6 +630,26 @@ spec fn share(server: Server, timed: RollbackTimings) -> Int {
 
 spec fn all_shares(servers: [Server], timed: RollbackTimings) -> Int {
   servers.sum(server => share(server, timed))
+}
+
+proof fn no_slower_no_larger(servers: [Server], now: RollbackTimings, was: RollbackTimings) {
+  require now.took_seconds > 0
+    and now.planned_minutes > 0
+    and was.took_seconds > 0
+    and was.planned_minutes > 0
+
+  claim if now.took_seconds * was.planned_minutes <= was.took_seconds * now.planned_minutes {
+    all_shares(servers, now) <= all_shares(servers, was)
+  }
+
+  if now.took_seconds * was.planned_minutes <= was.took_seconds * now.planned_minutes {
+    prove every server in servers { share(server, now) <= share(server, was) } by {
+      no_slower_no_longer(
+        server.plan.rollback, now.took_seconds, now.planned_minutes, was.took_seconds,
+        was.planned_minutes,
+      )
+    }
+  }
 }
 
 spec fn undone(tally: Tally) -> Tally {

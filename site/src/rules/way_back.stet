@@ -73,6 +73,8 @@ pub fn seconds_spent(tally: Tally, now: Instant) -> Int {
   claim result == all_spent(tally, tally.rollback_pace(), now)
   claim 0 <= result <= 60 * tally.reserve()
   claim result == 0 or any server in tally.servers { server.stage == :rolling_back }
+  spec tonight = tally.rollback_pace()
+  claim every server in tally.servers { spent(tally, server, tonight, now) <= result }
 
   pace = tally.rollback_pace()
   var seconds = 0
