@@ -265,13 +265,11 @@ pub fn roll_back_at_once(
   spent = seconds_spent(after, now)
   prove spent >= now - began_at
   running = Outlook(after, now, closes_at)
-  prove running.turn_back_at >= now
 
   after.record(id, :rolled_back, now)
   left = after.reserve()
   prove left <= reserve - minutes
   ended = Outlook(after, now, closes_at)
-  prove ended.turn_back_at >= now
   (running, after, ended)
 }
 

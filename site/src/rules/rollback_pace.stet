@@ -88,9 +88,6 @@ pub proof fn no_slower_no_longer(
 
   if seconds * was_minutes <= was_seconds * minutes {
     limit = 60 * scaled_plan(planned, was_seconds, was_minutes) + 30
-    prove planned * was_seconds < limit * was_minutes
-    prove planned * seconds * was_minutes <= planned * was_seconds * minutes
-    prove planned * was_seconds * minutes < limit * was_minutes * minutes
     prove planned * seconds < limit * minutes
   }
 }

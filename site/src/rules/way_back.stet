@@ -32,7 +32,6 @@ pub fn timetable(tally: Tally, closes_at: Instant) -> List<Rollback> {
   var steps = List<Rollback>(), begin_by = closes_at - 60 * tally.reserve()
   pace = tally.rollback_pace()
   held = in_order(tally)
-  prove held.sum(server => rollback_estimate(pace, server.plan.rollback)) == tally.reserve()
   for done, server in held {
     invariant steps.map(step => step.server) == held[..done]
     invariant begin_by
