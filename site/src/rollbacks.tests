@@ -176,3 +176,15 @@ test "the way back lists a running rollback first, and the ribbon's tip follows 
 
   expect tab.attribute(css(".ribbon"), "transform") == "translate(312)"
 }
+
+test "the shortest server left is the shortest at the rollback pace" {
+  tab = open_until("09:10")
+  for button in ["Plan", "Edit mail-01"] { tab.click(button) }
+  tab.type("Minutes to roll back", "1")
+  for button in ["Save", "Servers"] { tab.click(button) }
+  tap_in_list(tab, "cache-01", "Failed")
+  roll_back(tab, "cache-01", 8m)
+
+  // It needs 7 + 4 minutes, and bastion needs 4 + 8.
+  expect card(tab) == "The shortest left | doesn’t fit | mail-01"
+}

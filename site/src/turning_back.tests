@@ -210,3 +210,12 @@ test "Turn back is clear of Start, and Carry on patching doesn't take its place"
   tab.click("Turn back")
   expect tab.bounding_box("Carry on patching").x > turn_back.x + turn_back.width
 }
+
+test "a double tap on Begin rollback in a server's sheet doesn't reach what's under it" {
+  tab = paused_practice()
+  tab.resize(320, 568)
+  tab.click("web-01, passed")
+  wait(1s)
+  tab.double_click("Begin rollback: web-01")
+  expect taps_saved(tab) == 4 and not tab.is_visible(role(:dialog))
+}
