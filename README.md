@@ -15,6 +15,7 @@ It's written in Stet, whose pages are experimental. It has only been tried in Ch
 2. Give the closing time and begin. Or practice first, on a clock that runs at a minute a second.
 3. Tap **Start**, and then **Passed** or **Failed**. The page says whether one more fits, and shows the sum.
 4. Watch the moon move forward and the red ribbon creep back. Where they meet is the last moment to turn back.
+5. If it all has to come off, tap **Turn back**. The card leads you through **Begin rollback** and **Rolled back** for each server, and the page says when you'll be back.
 
 **Servers** lets you tap any server out of turn. **Way back** is the timetable for rolling everything back. **Log** lists the taps, which you can copy for a ticket. **Plan** changes the batch or the closing time. **Undo** takes back taps, one at a time.
 
@@ -36,7 +37,7 @@ Where [the brief](SPEC.md) is silent, the page decides as follows.
 - A server that's in the reserve can't be started again until it's rolled back, but its result can be changed.
 - The forecast goes down the batch, and passes over a server that's too long. It leaves out those that were rolled back.
 - **Time passing never changes which server a Start button would start,** and neither does skipping ahead in practice. When the card's server stops fitting, the card keeps it, with Start disabled and saying how short it is. **Move on**, below the card, names the next server that fits, and only puts it on the card. After a tap on the tally, an undo, a change to the batch or the closing time, or a reload, the card takes the first waiting server that fits. When none fits, it shows the shortest. The Servers list starts any server that fits.
-- A server that has been tapped can't be removed. Correcting its minutes does change the reserve and the pace.
+- A server that has been tapped can't be removed. Correcting its minutes does change the reserve and both paces.
 - A form or question is refused, with a message, if another tab has changed what it was about.
 - A save that disagrees with itself is kept aside, and not repaired.
 - The window closes the first time that the clocks show the closing time after it was opened. If they jump forward over that time, it closes as they jump.
@@ -66,6 +67,8 @@ Where [the brief](SPEC.md) is silent, the page decides as follows.
 - After three passes, a late tap or a corrected plan can still make the pace too quick.
 - An estimate can still fall when she taps Failed or Rolled back, if that takes time out of the pace: a pass that no longer counts, or the planned rollback of a patch that was running slow.
 - A running, abandoned or untimed rollback doesn't count in the rollback pace. So one that hangs lengthens no other estimate until it's tapped as rolled back, and one without a Begin rollback tap never does.
+- The time between one rollback and the next isn't allowed for, so with nothing to spare, a pause of a second makes her late.
+- Earlier saves are read, but an earlier version of the page can't read a night that this one has saved.
 
 ## What's proved
 
@@ -73,24 +76,32 @@ The rules are in site/src/rules. These claims hold for every batch and every tim
 
 **The tally**
 
-- The taps and the stages agree. Each server stands where its last tap left it, each tap's server is in the batch, and each tap follows from that server's tap before it. Between nights there are no taps.
+- The taps and the stages agree. Each server stands where its last tap left it, each tap's server is in the batch, and each follows from that server's tap before it. Between nights there are no taps.
 - A waiting or rolled back server starts exactly when the sum fits, by tonight's clock and closing time, and a refusal changes nothing in the tally. After a start, there's time for that server's estimated patch and then the whole reserve. That leaves out any other patch that's still running.
-- A result is always taken, and changes no other server. No result but a rollback shrinks the reserve, and that only by its own server's share.
+- A result is always taken, and changes no other server. No result but a rollback shrinks the reserve. An untimed one does so by just its own server's share, and a timed one that kept within its estimate by at least that.
+- The reserve adds up a share for every server that's touched and not rolled back, and no share is less than its planned rollback.
+- Begin rollback is taken exactly for a started, passed or failed server, and changes no other server, nor the reserve. Turn back is taken exactly when there's a reserve and she isn't turning back already. It changes no server, and lasts until she carries on or starts one. The rules above for a start and a result hold either way.
 - An undo straight after a tap gives back exactly the tally from before it. Undoing any number of taps puts every server back where it stood before them, and keeps any edits that were made to the batch meanwhile.
 - Adding, revising, removing or moving a server does just that, and leaves the other servers and all the taps alone. An edit is refused only if the name is taken, the server has gone, or the one to remove has been tapped. Of these edits, only revising can change the reserve.
 
 **The pace**
 
-- It adds up exactly the patches that the rules above say count, each timed from its start to its result, less its planned rollback if it went straight to rolled back, beside its planned minutes as they now stand. For the servers that are yet to start, it adds exactly those running patches that would slow it if they passed now.
+- It adds up exactly the patches that the rules above say count, each timed from its start to its result or to Begin rollback, less its planned rollback if it went straight to rolled back, beside its planned minutes as they now stand. For the servers that are yet to start, it adds exactly those running patches that would slow it if they passed now.
 - An estimate is the plan scaled by the pace and rounded up, but it's never shorter than the plan until three passes count. Until then, a start leaves time for that server's planned patch and then the whole reserve.
 - The pace is never quicker than the plan unless a patch passed early, and she hasn't changed that to a failure. Adding a failure or a rollback to the patches that ended before it never shortens an estimate.
+- The rollback pace is the one that the rules above give, from exactly the rollbacks that they say count. A rollback's estimate is its plan at that pace, to the nearest minute with halves up, and never less than the plan. One that kept within its estimate lengthens no other.
 
 **The forecast**
 
-- The moment to turn back is the closing time less the reserve. The way back has each server in the reserve once, newest first, and runs without a gap from that moment to closing.
+- The moment to turn back is the closing time less the reserve, plus the time spent on each running rollback, up to its estimate. The way back has each server in the reserve once, running rollbacks first and then newest first, and their estimates run without a gap up to closing.
 - The time allowed for what's under way is what remains of each running patch's estimate, at the pace of those that have ended, added together. One that has overrun adds nothing.
-- Up to the moment to turn back, the verdict is that a patch may run too long exactly when that time reaches past it. Otherwise, one more fits exactly when a waiting server does after that time, and no more will fit exactly when some are waiting and none does. After that moment it's too late, and from closing time the window is closed.
-- The servers that should fit are chosen down the batch, passing over only those that are too long. If each takes its estimate, one after another, there's still time to roll everything back.
+- If she isn't turning back, then up to the moment to turn back, the verdict is that a patch may run too long exactly when that time reaches past it. Otherwise, one more fits exactly when a waiting server does after that time, and no more will fit exactly when some are waiting and none does. After that moment it's too late, and from closing time the window is closed.
+- The servers that should fit are chosen down the batch, passing over only those that are too long. If each takes its estimate, one after another, there's still time to roll everything back, counting only what remains of any running rollback.
+
+**Turning back**
+
+- Back by, and the minutes to spare or late, are worked out and rounded as the rules above say. There's no last call. All is rolled back exactly when the reserve is empty, and she's then never late.
+- Say that no rollback is running, and there's time for the whole reserve. If she begins one at once, she isn't late or past turning back at any moment within its estimate. If she ends it at any such moment, there's again time for the whole reserve, so the same goes for the next.
 
 **The page**
 
@@ -107,18 +118,20 @@ Each time that a save is read, it's checked against the first rule of the tally 
 
 ## What's only tested
 
-- That the page hands each tap, edit and new closing time to the rules, and that an accepted form or question does what it says. Seven random nights are tapped out on the page and compared with a plain model. The rules themselves are compared with that model on hundreds of generated nights.
+- That the page hands each tap, edit and new closing time to the rules, and that an accepted form or question does what it says. Ten random nights are tapped out on the page and compared with a plain model. The rules themselves are compared with that model on hundreds of generated nights.
 - That with one patch running, the servers that are promised after it still fit if it ends at that moment.
 - That a press on Start starts the server that it named, or none, and that time passing never changes which that is.
+- That the card leads her down the way back and never offers Start meanwhile, and that no row of the way back is marked late while she keeps to it.
+- That abandoning a rollback leaves the patching pace alone.
 - That going straight to rolled back gives the pace that Failed and then Rolled back would, if the rollback took as long as planned.
 - That the yes to a long window is to a question that gave its length, that a shorter window isn't asked about, and that a no changes nothing.
 - That the page gives the rules the right time and closing time, including across midnight and when the clocks go forward or back.
 - All that's shown: the figures, the sentences, the ribbon, the strokes and the log.
-- The forms, saving and reloading, double taps, two tabs at once, damaged or full storage, and a 320-pixel screen.
+- The forms, saving and reloading, reading an earlier version's save, double taps, two tabs at once, damaged or full storage, and a 320-pixel screen.
 - When the page asks to keep the screen on and to let it sleep, and that it opens offline after a first visit. These tests use stand-ins, so the browser's real wake lock and service worker were only checked by hand, in Chromium.
 
 ## The code
 
-site/src/rules/book.stet has what's saved and every change to it. In site/src, book.stet keeps that in the browser, long_window.stet asks about a long window, words.stet has the main sentences, and views/ has the views, with their styles and tests beside them. The plain model is rules/model.tests.
+site/src/rules/book.stet has what's saved and every change to it, and tap.stet beside it upgrades the taps of earlier saves. In site/src, book.stet keeps that in the browser, long_window.stet asks about a long window, words.stet has the main sentences, and views/ has the views, with their styles and tests beside them. The plain model is rules/model.tests.
 
 It uses Stet's look, icons, dialog, toasts, tabs, sortable and data_table. It leaves out extra/undo, because the taps are already a saved log, and undoing from that works after a reload and keeps later edits to the batch. Menus, tooltips and shortcuts are left out because it's meant for a thumb, and a sheet has room for the sum. The serif is the device's own.
