@@ -11,7 +11,7 @@ It's written in Stet, whose pages are experimental. It has only been tried in Ch
 
 ## Using it
 
-1. Edit the sample batch, or clear it and paste in your own hosts. Each has its minutes to patch and to roll back.
+1. Edit the sample batch, or clear it and paste in your own hosts. Each has its minutes to patch and to roll back. **Edit as a list** takes all three from a spreadsheet.
 2. Give the closing time and begin. Or practice first, on a clock that runs at a minute a second.
 3. Tap **Start**, and then **Passed** or **Failed**. The page says whether one more fits, and shows the sum.
 4. Watch the moon move forward and the red ribbon creep back. Where they meet is the last moment to turn back.
@@ -27,6 +27,7 @@ It's written in Stet, whose pages are experimental. It has only been tried in Ch
 - The reserve is the rollback estimate of every server that has started, passed or failed, or is rolling back. Each holds at least its planned rollback until it's rolled back.
 - If she turns back in time, and each rollback follows at once and keeps within its estimate, she's never told that she's late.
 - Undo restores the tally, and leaves the clock alone. It doesn't undo edits to the plan.
+- Opening the batch as a list and saving it untouched changes nothing. Nor does a list with a bad line.
 
 Where [the brief](SPEC.md) is silent, the page decides as follows.
 
@@ -43,10 +44,22 @@ Where [the brief](SPEC.md) is silent, the page decides as follows.
 - The window closes the first time that the clocks show the closing time after it was opened. If they jump forward over that time, it closes as they jump.
 - **A window of more than 12 hours, from opening to closing, needs her yes.** She's asked when she begins a night, real or practice, or moves its closing time. The question gives the length, rounded up to a minute. Any other way out of it changes nothing and leaves what she typed, though a reload resets this form as it does any other. A night opens at her yes, and she's asked again if it would by then be longer than she was told.
 
+### Editing the batch as a list
+
+- **Edit as a list** is offered before a night and during one. Its box has one server to a line: name, minutes to patch, minutes to roll back. Save makes the batch that list, in that order.
+- A name that's already in the batch, whatever its case, is the same server. It takes the listed spelling and minutes, and keeps its stage and taps. A new name is a new waiting server, and a waiting server that isn't listed is dropped.
+- **A list that leaves out a server that has been tapped can't be saved,** even if that server has been rolled back. Dropping it would take its share out of the reserve, or its taps out of the log. The form gives the line to put back. To rename such a server, use its own Edit form.
+- The form says how many will be added, changed and dropped. A new spelling is a change, and a move isn't.
+- Commas or tabs part the fields. Blank lines, and spaces around a field, are ignored. An empty fourth field isn't, since it may mean that the columns have slipped. A name may hold a comma or tab only if it's already in the batch.
+- A bad line or a repeated name disables Save, and the form gives the first such line's number, counting blank ones, and what's wrong. An empty list can't be saved.
+- The list is refused if another tab has changed the batch's plans or order since it was opened. A tap there only matters if it's on a server that the list leaves out.
+- An early save may have two names that now count as one, such as zürich and ZÜRICH. They're a repeated name until she renames one by its Edit form or leaves one out, and the spelling that she keeps says which stays.
+
 ### Rolling back
 
 - **Begin rollback** is offered for a started, passed or failed server, at any hour, wherever Rolled back is. The server is then rolling back, and has no stroke. It takes the card as a running patch does, and Start in the list warns of it. Several may run at once. On a running patch, the tap counts in the patching pace as Failed would.
 - Rolled back ends a rollback, and the log gives its time. Passed or Failed abandons it, and changes neither pace, so a pass still counts after Failed has abandoned its rollback. The card has Rolled back and Failed. Passed is only in the list, since on the card it could be taken to mean that the rollback had worked.
+- With only rollbacks running, the headline is "No more will fit." or "That's the batch.", where a running patch has "Make this the last." or "This is the last one."
 - **The rollback pace** begins at the plan. When a timed rollback finishes, it becomes the time that all such took, divided by their planned minutes as those now stand. But one that kept within its estimate never makes it slower, though its time stays in the total. That goes by its estimate as it finished, worked out from the plans as they now stand. One under 30 seconds doesn't count.
 - **A rollback's estimate** is its plan at that pace, to the nearest minute with halves up, and never less than its plan. It's used in the reserve, the sum, the ribbon, the forecast and the way back. The note on the pace says when rollbacks are over plan, to the nearest percent.
 - **While a rollback runs,** its whole estimate stays in the reserve and in every sum. The time spent on it, up to its estimate, moves the moment to turn back later. The verdict, the forecast and the ribbon's tip follow that moment, so a server may be forecast that can't start until the rollback ends.
@@ -55,11 +68,11 @@ Where [the brief](SPEC.md) is silent, the page decides as follows.
 ### Turning back
 
 - **Turn back** is offered below the card whenever the reserve isn't empty. It changes no server. It lasts until she taps **Carry on patching**, or starts a server from the list.
-- Meanwhile the card never offers Start. When no rollback is running, it offers Begin rollback for the first server on the way back, below any running patch. The list and the ribbon go on showing what would fit if she carried on.
+- Meanwhile the card never offers Start. When no rollback is running, it offers Begin rollback for the first server on the way back, below any running patch. If that server has failed, its row below the card has only Rolled back. The list and the ribbon go on showing what would fit if she carried on.
 - The headline is "Turning back.", with no last call. **Back by** is now, plus the reserve, less the time spent as above, rounded up to a minute. It allows nothing for a running patch.
 - She's told the minutes to spare, rounded down, or the minutes late, rounded up. Ending exactly at closing is on time.
 - From closing, the headline is "The window has closed.", but the card and Back by go on leading her, and the screen is kept on until the reserve is empty.
-- While the reserve is empty, at any hour, the headline is "All rolled back.", above the night's ending, and nothing is said of being early or late.
+- While the reserve is empty, at any hour, the headline is "All rolled back.", above the night's ending, and nothing is said of being early or late. **Back at** then takes the place of Back by, with the time of the last Rolled back tap, as the log gives it.
 - Begin rollback, Turn back and Carry on patching are logged, copied, saved and undone like any other tap.
 
 ## Its limits
