@@ -3,6 +3,7 @@ import test_tabs { BrowserTab, css, wait }
 import ./helpers {
   card, copied_log, figures, open_until, patch_three, sheet, tap_in_list, text_of, verdict,
 }
+import ./rules/sample
 
 with test_tabs
 
@@ -187,4 +188,26 @@ test "the shortest server left is the shortest at the rollback pace" {
 
   // It needs 7 + 4 minutes, and bastion needs 4 + 8.
   expect card(tab) == "The shortest left | doesn’t fit | mail-01"
+}
+
+test "with only a rollback running, no more will fit, and there's no last one to make" {
+  tab = patch_three("09:30", last_result: "Failed")
+  for button in ["Turn back", "Carry on patching", "Begin rollback: web-03"] { tab.click(button) }
+  expect text_of(tab, ".verdict h2") == "No more will fit."
+}
+
+test "a patch that runs beside a rollback is still the last one" {
+  (closing, passed, patching, rolling_back) = each(
+    ("09:13", 1, "Make this the last.", "No more will fit."),
+    ("12:00", 11, "This is the last one.", "That’s the batch."),
+  )
+  tab = open_until(closing)
+  for plan in sample.plans[..passed] { tap_in_list(tab, plan.name, "Passed") }
+  last = sample.plans[passed].name
+  tab.click("Start {last}")
+  wait(2m)
+  tap_in_list(tab, "web-01", "Begin rollback")
+  expect text_of(tab, ".verdict h2") == patching
+  tap_in_list(tab, last, "Begin rollback")
+  expect text_of(tab, ".verdict h2") == rolling_back
 }

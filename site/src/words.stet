@@ -13,18 +13,18 @@ pub fn length(minutes: Int) -> Text {
 
 expect [59, 60, 61].map(length) == ["59 min", "1 h", "1 h 1 min"]
 
-pub table headline(verdict: Verdict, is_busy: Bool) -> Str {
-  :fits            | false => "One more fits."
-  :fits            | true  => "One more after this."
-  :full            | false => "No more will fit."
-  :full            | true  => "Make this the last."
-  :none_waiting    | false => "That’s the batch."
-  :none_waiting    | true  => "This is the last one."
-  :overrunning     | _     => "This may run too long."
-  :too_late        | _     => "Past turning back."
-  :closed          | _     => "The window has closed."
-  :turning_back    | _     => "Turning back."
-  :all_rolled_back | _     => "All rolled back."
+pub table headline(verdict: Verdict, is_patching: Bool, is_rolling_back: Bool) -> Str {
+  :fits            | false | false => "One more fits."
+  :fits            | _     | _     => "One more after this."
+  :full            | false | _     => "No more will fit."
+  :full            | true  | _     => "Make this the last."
+  :none_waiting    | false | _     => "That’s the batch."
+  :none_waiting    | true  | _     => "This is the last one."
+  :overrunning     | _     | _     => "This may run too long."
+  :too_late        | _     | _     => "Past turning back."
+  :closed          | _     | _     => "The window has closed."
+  :turning_back    | _     | _     => "Turning back."
+  :all_rolled_back | _     | _     => "All rolled back."
 }
 
 pub fn explanation(outlook: Outlook, tally: Tally, now: Int) -> Text {

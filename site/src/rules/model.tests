@@ -212,7 +212,9 @@ pub fn Model.verdict(self) -> Verdict {
   if @rows.any(row => @stage(row) == :waiting) { :full } else { :none_waiting }
 }
 
-pub fn Model.is_busy(self) -> Bool { @progress.since.size + @progress.rolling_since.size > 0 }
+pub fn Model.is_patching(self) -> Bool { @progress.since.size > 0 }
+pub fn Model.is_rolling_back(self) -> Bool { @progress.rolling_since.size > 0 }
+fn Model.is_busy(self) -> Bool { @is_patching() or @is_rolling_back() }
 
 // The server that's on the card to be started next, if there is one.
 pub fn Model.card(self) -> Row? {

@@ -39,7 +39,7 @@ view Verdict() {
     class.alarming={book.outlook.is_last_call or book.outlook.verdict is :overrunning | :too_late}
     class.late={book.outlook.is_late()}
   >
-    <h2 aria-live="polite">{words.headline(book.outlook.verdict, book.is_busy)}</h2>
+    <h2 aria-live="polite">{words.headline(book.outlook.verdict, book.is_patching, book.is_rolling_back)}</h2>
     <p class="aside">{words.explanation(book.outlook, book.tally, book.now)}</p>
   </div>
 }

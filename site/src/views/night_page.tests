@@ -96,7 +96,7 @@ fn expect_shown(tab: BrowserTab, plain: Model) {
   moment = time_shown(if plain.is_turning_back() { plain.back_by() } else { plain.turn_back_at() })
   expect text_of(tab, ".clock") == "{time_shown(plain.now)}:{(plain.now % 60).zero_pad(2)}"
   expect figures(tab) == "{left} | {moment} | {words.length(plain.reserve())}"
-  expect text_of(tab, ".verdict h2") == words.headline(plain.verdict(), plain.is_busy())
+  expect text_of(tab, ".verdict h2") == words.headline(plain.verdict(), plain.is_patching(), plain.is_rolling_back())
   expect_card(tab, plain)
   tab.click("Servers")
   expect tab.texts(css(".servers .name")) == plain.rows.map(row => Text(row.entry.host.name))
