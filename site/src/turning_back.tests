@@ -120,6 +120,19 @@ test "she can turn back after closing, when the page had already said good night
   expect verdict(tab) == "The window has closed. | You’ll be back 3 min late."
 }
 
+test "a failed server that's next to roll back has one Begin rollback, and any other keeps its own" {
+  tab = patch_three("09:30", last_result: "Failed")
+  tab.click("Turn back")
+  expect text_of(tab, ".slip button") == "Begin rollback"
+  expect text_of(tab, ".in-hand [aria-label$='web-03']") == "Begin rollback | Rolled back"
+  tap_in_list(tab, "web-01", "Failed")
+  expect text_of(tab, ".failure [aria-label$='web-01']") == "Begin rollback | Rolled back"
+
+  // Once another rollback has the card, its own row offers both again.
+  tab.click("Begin rollback: web-01")
+  expect text_of(tab, ".failure [aria-label$='web-03']") == "Begin rollback | Rolled back"
+}
+
 // It's then 02:00, and stays so. web-01 and web-02 have passed, and web-03 has failed.
 fn paused_practice() -> BrowserTab {
   tab = open_tab("/")
@@ -176,8 +189,10 @@ test "on a small phone, no double tap on the way back makes two taps, and nothin
   tab.resize(320, 568)
   tab.click("Way back")
   for i, selector in [
-    ".homeward",
     ".failure .begin-rollback",
+    ".slip .failed",
+    ".homeward",
+    ".slip .begin-rollback",
     ".slip .failed",
     ".way-back li:last-child .begin-rollback",
     ".way-back li:last-child .begin-rollback",

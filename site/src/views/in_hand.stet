@@ -19,6 +19,11 @@ pub view InHand() {
   live may_offer_start = not book.is_busy and not book.is_turning_back
   live first_fitting: Server? = if @may_offer_start { book.outlook.fitting.first() } else { none }
   live has_next = @first_fitting is not none
+  live next_back: Rollback? = if book.is_turning_back and not book.is_rolling_back {
+    timetable(book.tally, book.closes_at).first()
+  } else {
+    none
+  }
 
   // She may read Start, look away, and then tap it. So the card keeps its server as time passes.
   var chosen = @first_fitting
@@ -32,11 +37,7 @@ pub view InHand() {
   <div class="in-hand" tabindex="-1">
     for server in book.tally.at(:started) { <UnderWay server={server}/> }
     for server in book.tally.at(:rolling_back) { <RollingBack server={server}/> }
-    if book.is_turning_back and not book.is_rolling_back {
-      if timetable(book.tally, book.closes_at).first() is some(step) {
-        <NextBack key={step.server.id} step={step}/>
-      }
-    }
+    if @next_back is some(step) { <NextBack key={step.server.id} step={step}/> }
     if @may_offer_start {
       if @chosen is some(server) {
         <Next server={server}/>
@@ -49,7 +50,7 @@ pub view InHand() {
         <p>
           "{server.plan.name} failed, and still holds {server.reserved(book.rollback_pace)} min of the reserve."
         </p>
-        <RollbackButtons server={server}/>
+        <RollbackButtons server={server} is_on_card={@next_back?.server.id == server.id}/>
       </div>
     }
     if book.is_turning_back or book.reserve > 0 {

@@ -70,10 +70,10 @@ pub view BeginRollbackButton(server: Server, is_leading: Bool = false, on.done) 
   </button>
 }
 
-// Both ways to roll a server back, for its row in a list.
-pub view RollbackButtons(server: Server) {
+// Both ways to roll a server back, for its row in a list. The card has its own Begin rollback.
+pub view RollbackButtons(server: Server, is_on_card: Bool = false) {
   <div class="rollback-buttons">
-    if server.stage.can_begin_rollback() { <BeginRollbackButton server={server}/> }
+    if server.stage.can_begin_rollback() and not is_on_card { <BeginRollbackButton server={server}/> }
     <ResultButton server={server} outcome={:rolled_back}/>
   </div>
 }
