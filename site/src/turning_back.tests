@@ -1,7 +1,7 @@
 // Whole nights with the sample batch, in which she turns back.
 import test_tabs { BrowserTab, css, open_tab, role, wait }
 import ./helpers {
-  card, copied_log, figures, open_until, patch_three, tap_in_list, text_of, verdict,
+  card, copied_log, figures, open_until, patch, patch_three, tap_in_list, text_of, verdict,
 }
 
 with test_tabs
@@ -33,11 +33,30 @@ test "the card leads her all the way back, and ending at closing is on time" {
 
   for _ in 0..2 {
     expect verdict(tab) == "All rolled back. | 0 of 12 passed."
+    expect text_of(tab, ".turn-back > *") == "Back at | 09:40"
     expect tab.is_visible("And so to bed.") and tab.count(css(".late")) == 0
     wait(1m)
   }
 
   expect copied_log(tab).lines().filter(line => line.ends_with("rolled back after 3 min")).size == 3
+}
+
+test "once all is rolled back, the page says when she got back, however long ago that was" {
+  set_time_limit(120s)
+  tab = open_until("10:00")
+  patch(tab, "web-01", 6m)
+  for button in ["Turn back", "Begin rollback: web-01"] { tab.click(button) }
+  wait(3m + 40s)
+  tab.click("Rolled back: web-01")
+  for (pause, clock) in [(4m + 20s, "09:14:00"), (47m, "10:01:00")] {
+    wait(pause)
+    expect text_of(tab, ".clock, .verdict h2, .turn-back > *")
+      == "{clock} | All rolled back. | Back at | 09:09"
+  }
+
+  expect copied_log(tab).ends_with("09:09 web-01 rolled back after 4 min")
+  tab.click("Undo")
+  expect text_of(tab, ".turn-back > *") == "Back by | 10:01"
 }
 
 test "a rollback that runs on makes her late, and she's still led after closing" {

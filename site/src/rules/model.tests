@@ -59,6 +59,7 @@ data Progress {
   timed_rollbacks: List<(Int, Int)> = [],  // Each has its server and its seconds.
   held: List<Int> = [],                    // The servers in the reserve, newest first.
   is_turning_back: Bool = false,
+  last_rolled_back_at: Int? = none,
 }
 
 // Its times are in seconds from the window's opening.
@@ -173,6 +174,10 @@ pub fn Model.back_by(self) -> Int {
   var moment = @now + @closes_at - @turn_back_at()
   while moment % 60 != 0 { moment += 1 }
   moment
+}
+
+pub fn Model.got_back_at(self) -> Int? {
+  if @is_turning_back() and @progress.held.is_empty() { @progress.last_rolled_back_at } else { none }
 }
 
 fn Model.time_in_hand(self) -> Int { @turn_back_at() - @now }
@@ -309,5 +314,8 @@ fn Model.record(edit self, row: Row, outcome: Outcome) {
   }
 
   if not @progress.held.has(row.id) { @progress.held.insert(0, row.id) }
-  if outcome == :rolled_back { @progress.held.retain(id => id != row.id) }
+  if outcome == :rolled_back {
+    @progress.held.retain(id => id != row.id)
+    @progress.last_rolled_back_at = @now
+  }
 }

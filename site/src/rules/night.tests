@@ -47,6 +47,7 @@ test "any night agrees with a plain model, and can be read back from its save" (
     expect outlook.verdict == plain.verdict()
     expect outlook.turn_back_at == plain.turn_back_at()
     expect outlook.back_by == plain.back_by()
+    expect outlook.got_back_at == plain.got_back_at()
     expect outlook.busy_seconds == plain.busy_seconds()
     expect outlook.fitting.map(server => server.id) == plain.fitting().map(row => row.id)
     expect timetable(tally, plain.closes_at).map(rollback => rollback.server.plan)

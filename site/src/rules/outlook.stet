@@ -29,6 +29,7 @@ pub data Outlook {
   // The minute by which everything should be rolled back, if she goes straight there.
   back_by: Int,
   margin: Margin?,  // How that compares with closing, while she's on her way.
+  got_back_at: Instant?,  // The time of the last Rolled back tap, once all is rolled back.
 }
 
 pub fn Outlook.new(tally: Tally, now: Instant, closes_at: Instant) -> Outlook {
@@ -146,6 +147,11 @@ pub fn Outlook.new(tally: Tally, now: Instant, closes_at: Instant) -> Outlook {
     fitting,
     back_by: 60 * (closes_at - in_hand).ceil_div(60),
     margin: if has_turned and reserve > 0 { margin_of(in_hand) } else { none },
+    got_back_at: if verdict == :all_rolled_back {
+      tally.taps.last_where(tap => tap.became() == :rolled_back)?.at
+    } else {
+      none
+    },
   }
 }
 

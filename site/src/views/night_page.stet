@@ -39,7 +39,9 @@ view Verdict() {
     class.alarming={book.outlook.is_last_call or book.outlook.verdict is :overrunning | :too_late}
     class.late={book.outlook.is_late()}
   >
-    <h2 aria-live="polite">{words.headline(book.outlook.verdict, book.is_patching, book.is_rolling_back)}</h2>
+    <h2 aria-live="polite">
+      {words.headline(book.outlook.verdict, book.is_patching, book.is_rolling_back)}
+    </h2>
     <p class="aside">{words.explanation(book.outlook, book.tally, book.now)}</p>
   </div>
 }
@@ -48,7 +50,10 @@ view Figures() {
   <dl class="figures">
     <div><dt class="caption">"Time left"</dt><dd>{words.length(book.minutes_left)}</dd></div>
     <div class="turn-back" class.calm={book.is_turning_back and not book.outlook.is_late()}>
-      if book.is_turning_back {
+      if book.outlook.got_back_at is some(moment) {
+        <dt class="caption">"Back at"</dt>
+        <dd>{hour_and_minute(moment)}</dd>
+      } else if book.is_turning_back {
         <dt class="caption">"Back by"</dt>
         <dd>{hour_and_minute(book.outlook.back_by)}</dd>
       } else {

@@ -93,10 +93,12 @@ fn expect_card(tab: BrowserTab, plain: Model) {
 
 fn expect_shown(tab: BrowserTab, plain: Model) {
   left = words.length(max(0, plain.closes_at - plain.now) / 60)
-  moment = time_shown(if plain.is_turning_back() { plain.back_by() } else { plain.turn_back_at() })
+  deadline = if plain.is_turning_back() { plain.back_by() } else { plain.turn_back_at() }
+  moment = time_shown(plain.got_back_at() else deadline)
   expect text_of(tab, ".clock") == "{time_shown(plain.now)}:{(plain.now % 60).zero_pad(2)}"
   expect figures(tab) == "{left} | {moment} | {words.length(plain.reserve())}"
-  expect text_of(tab, ".verdict h2") == words.headline(plain.verdict(), plain.is_patching(), plain.is_rolling_back())
+  expect text_of(tab, ".verdict h2")
+    == words.headline(plain.verdict(), plain.is_patching(), plain.is_rolling_back())
   expect_card(tab, plain)
   tab.click("Servers")
   expect tab.texts(css(".servers .name")) == plain.rows.map(row => Text(row.entry.host.name))
