@@ -26,12 +26,17 @@ pub type Step =
   | revise(Host, Entry)
   | remove(Host)
   | move(Host, Host?)
+  | relist(List<Entry>)
   | move_closing(WindowMinutes)
   | move_on
 
 // A start, a wait and a result seldom line up by chance, so whole patches are generated too, and
-// whole rollbacks.
-pub type Turn = step(Step) | patch(Host, Pause, Outcome) | roll_back(Host, Pause)
+// whole rollbacks. Nor is a list often free of repeats, so some have them taken out.
+pub type Turn =
+  | step(Step)
+  | patch(Host, Pause, Outcome)
+  | roll_back(Host, Pause)
+  | proper_list(List<Entry>)
 
 pub fn steps_of(turns: [Turn]) -> List<Step> {
   var steps = List<Step>()
@@ -42,6 +47,8 @@ pub fn steps_of(turns: [Turn]) -> List<Step> {
         steps.extend([:start(host), :wait(took), :record(host, outcome)])
       :roll_back(host, took) =>
         steps.extend([:begin_rollback(host), :wait(took), :record(host, :rolled_back)])
+      :proper_list(entries) =>
+        steps.push(:relist(Map.of(entries, entry => (entry.host.name, entry)).values()))
     }
   }
 
@@ -257,9 +264,38 @@ fn Model.apply(edit self, step: Step) {
       @rows.retain(other => other != row)
       @rows.insert(@rows.find_where(other => other.entry.host == ahead_of) else @rows.size, row)
     }
+    :relist(entries) => if @can_relist(entries) { @relist(entries) }
     :move_closing(minutes) => @closes_at = 60 * minutes
     :move_on => {}
   }
+}
+
+pub fn is_proper_list(entries: [Entry]) -> Bool {
+  not entries.is_empty() and Host.all.all(host => entries.count(entry => entry.host == host) <= 1)
+}
+
+pub fn Model.can_relist(self, entries: [Entry]) -> Bool {
+  is_proper_list(entries)
+    and @rows.all(
+      row => @stage(row) == :waiting or entries.any(entry => entry.host == row.entry.host)
+    )
+}
+
+// How many servers a list would add, change and drop.
+pub fn Model.counts(self, entries: [Entry]) -> (Int, Int, Int) {
+  added = entries.count(entry => @row(entry.host) is none)
+  unchanged = entries.count(entry => @row(entry.host)?.entry == entry)
+  (added, entries.size - added - unchanged, @rows.size + added - entries.size)
+}
+
+fn Model.relist(edit self, entries: [Entry]) {
+  for entry in entries {
+    @apply(:add(entry))
+    @apply(:revise(entry.host, entry))
+    @apply(:move(entry.host, none))
+  }
+
+  @rows.remove_range(0, @rows.size - entries.size)
 }
 
 fn Model.set_turning_back(edit self, is_turning_back: Bool) {

@@ -1,4 +1,4 @@
-import ./model { Entry, Host, Model, Pause, Step, Turn, steps_of }
+import ./model { Entry, Host, Model, Pause, Step, Turn, is_proper_list, steps_of }
 import ./outlook { Outlook }
 import ./server { Outcome }
 import ./tally { Tally }
@@ -23,6 +23,12 @@ fn take_step(edit tally: Tally, plain: Model, step: Step) {
     :remove(host) => tally.remove(id_of(plain, host))
     :move(host, ahead_of) =>
       tally.move(id_of(plain, host), ahead_of.map(next => id_of(plain, next)))
+    :relist(entries) => if is_proper_list(entries) {
+      plans = entries.map(entry => entry.plan())
+      revised = tally.revision(plans)
+      expect (revised.added, revised.changed, revised.dropped.size) == plain.counts(entries)
+      expect tally.relist(plans) == plain.can_relist(entries)
+    }
     :wait(_) | :move_closing(_) | :move_on => {}
   }
 }

@@ -5,6 +5,7 @@ import unicode
 import ./clock { Instant }
 import ./need { Need }
 import ./pace { Pace, estimate }
+import ./revision { Revision, has_no_repeats }
 import ./rollback_pace { RollbackPace, no_slower_no_longer, rollback_estimate, scaled_plan }
 import ./server { Minutes, Outcome, Plan, Server, Stage }
 import ./tap { Mark, Tap }
@@ -494,6 +495,19 @@ pub fn Tally.move(edit self, id: Int, ahead_of: Int?) {
   @servers.insert(new_place, moved)
   prove others == @servers.filter(server => server.id != id)
   proof same_plans_same_timings(old self, self, @taps)
+}
+
+pub fn Tally.revision(self, plans: [Plan]) -> Revision { Revision(@servers, plans, @next_id) }
+
+// Makes the batch this list. Returns false if that would drop a server that has been tapped.
+pub fn Tally.relist(edit self, plans: [Plan]) -> Bool {
+  proved require has_no_repeats(plans)
+
+  revised = @revision(plans)
+  if revised.tapped_but_dropped() is not none { return false }
+  @servers = revised.servers
+  @next_id += revised.added
+  true
 }
 
 // Readies the same batch for another night.

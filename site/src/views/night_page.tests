@@ -62,6 +62,7 @@ fn take_step(tab: BrowserTab, step: Step) {
       tab.click(if tab.is_visible("Remove") { "Remove" } else { "Cancel" })
     }
     :move(..) => panic("reordering needs a real layout")
+    :relist(_) => panic("the page has no list yet")
     :move_closing(minutes) => {
       tab.type("Closes at", time_shown(60 * minutes))
       if tab.is_enabled("Change") { tab.click("Change") }
