@@ -143,6 +143,7 @@ pub fn close(seen: Book) { send(:close, seen) }
 pub fn revise(id: Int, plan: Plan, seen: Book) { send(:revise(id, plan), seen) }
 pub fn remove(id: Int, seen: Book) { send(:remove(id), seen) }
 pub fn replace_batch(plans: List<Plan>, seen: Book) { send(:replace_batch(plans), seen) }
+pub fn relist(typed: Text, seen: Book) { send(:relist(typed), seen) }
 
 fn send(answer: Answer, seen: Book) {
   if not @saved.change(it => it.accept(answer, seen)) { refuse_stale() }

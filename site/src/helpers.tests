@@ -2,6 +2,7 @@
 import test_tabs { BrowserTab, css, open_tab, wait }
 
 pub const changed_notice = "That wasn’t done, because the book has changed in another tab."
+pub const list_box = "Servers, one to a line"
 
 pub fn open_until(closing: Str) -> BrowserTab {
   tab = open_tab("/")

@@ -1,8 +1,10 @@
 // The page's sentences.
+import ./rules/listing { Fault, line_of }
 import ./rules/outlook { Margin, Outlook, Verdict }
 import ./rules/pace { Pace }
+import ./rules/revision { Revision }
 import ./rules/rollback_pace { RollbackPace }
-import ./rules/server { Stage }
+import ./rules/server { Plan, Stage }
 import ./rules/tally { Tally }
 import ./rules/tap { Tap }
 
@@ -110,4 +112,31 @@ pub fn mark(tap: Tap) -> Text {
     some(seconds) if seconds >= 0 => "{deed(tap)} after {seconds} s{of_what}"
     else => deed(tap)
   }
+}
+
+pub fn changes(revised: Revision) -> Text {
+  "If you save: {how_many(revised.added)} added, {how_many(revised.changed)} changed"
+    + " and {how_many(revised.dropped.size)} dropped."
+}
+
+fn how_many(count: Int) -> Text {
+  if count == 0 { "none" } else { "{count}" }
+}
+
+pub fn bad_line(number: Int, fault: Fault) -> Text {
+  what: Text = match fault {
+    :missing_field => "Give a name, minutes to patch and minutes to roll back."
+    :extra_field => "It has more than three fields. A new name can’t hold a comma or a tab."
+    :no_name => "It needs a name."
+    :long_name => "That’s too long for a name."
+    :bad_patch => "Give whole minutes to patch, from 1 to 1440."
+    :bad_rollback => "Give whole minutes to roll back, from 1 to 1440."
+    :repeated(name) => "{name} is listed twice."
+  }
+
+  "Line {number}: {what}"
+}
+
+pub fn left_out(plan: Plan) -> Text {
+  "{plan.name} has been tapped, so it stays in tonight’s batch. Put back “{line_of(plan)}”."
 }

@@ -2,6 +2,7 @@
 import json { Json }
 import time { TimeOfDay }
 import ./clock { Instant, Speed }
+import ./listing { Listing }
 import ./night { Night }
 import ./server { Outcome, Plan }
 import ./tally { Tally }
@@ -123,8 +124,10 @@ pub type Answer =
   | revise(id: Int, plan: Plan)
   | remove(id: Int)
   | replace_batch(List<Plan>)
+  | relist(typed: Text)
 
-// `seen` is the book as it was when she was asked. Returns false if the answer is out of date.
+// `seen` is the book as it was when she was asked. Returns false if the answer is out of date, or
+// is a list that can't be saved.
 pub fn Book.accept(edit self, answer: Answer, seen: Book) -> Bool {
   // No night, tap or plan is lost or overwritten unless it's the one that she saw.
   claim @night == old @night or old @night == seen.night
@@ -154,6 +157,7 @@ pub fn Book.accept(edit self, answer: Answer, seen: Book) -> Bool {
     :revise(id, _) => @tally.get(id)?.plan == seen.tally.get(id)?.plan
     :remove(id) => @tally.get(id) == seen.tally.get(id)
     :replace_batch(_) => @night is none and @tally == seen.tally
+    :relist(_) => plans_by_id(@tally) == plans_by_id(seen.tally)
   }
 
   if not is_current { return false }
@@ -166,7 +170,16 @@ pub fn Book.accept(edit self, answer: Answer, seen: Book) -> Bool {
     :revise(id, plan) => @tally.revise(id, plan)
     :remove(id) => @tally.remove(id)
     :replace_batch(plans) => @tally = Tally(plans)
+    :relist(typed) => {
+      :plans(plans) = Listing(typed, @tally) else return false
+      return @tally.relist(plans)
+    }
   }
 
   true
+}
+
+// All that a list would overwrite.
+fn plans_by_id(tally: Tally) -> List<(Int, Plan)> {
+  tally.servers.map(server => (server.id, server.plan))
 }

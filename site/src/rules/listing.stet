@@ -17,7 +17,7 @@ pub type Listing = plans(List<Plan>) | bad_line(number: Int, fault: Fault) | emp
 
 pub fn line_of(plan: Plan) -> Text { "{plan.name}, {plan.patch}, {plan.rollback}" }
 
-pub fn text_of(tally: Tally) -> Text {
+pub fn as_list(tally: Tally) -> Text {
   tally.servers.map(server => line_of(server.plan)).join("\n")
 }
 

@@ -82,7 +82,7 @@ test "any batch reads back from its own list, and saving that changes nothing" (
   }
 
   plans = tally.servers.map(server => server.plan)
-  expect Listing(text_of(tally), tally) == if plans.is_empty() { :empty } else { :plans(plans) }
+  expect Listing(as_list(tally), tally) == if plans.is_empty() { :empty } else { :plans(plans) }
   var saved = copy tally
   expect saved.relist(plans) and saved == tally
 }

@@ -184,7 +184,11 @@ pub fn Model.back_by(self) -> Int {
 }
 
 pub fn Model.got_back_at(self) -> Int? {
-  if @is_turning_back() and @progress.held.is_empty() { @progress.last_rolled_back_at } else { none }
+  if @is_turning_back() and @progress.held.is_empty() {
+    @progress.last_rolled_back_at
+  } else {
+    none
+  }
 }
 
 fn Model.time_in_hand(self) -> Int { @turn_back_at() - @now }

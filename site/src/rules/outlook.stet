@@ -28,7 +28,7 @@ pub data Outlook {
   fitting: List<Server>,  // The waiting servers that should still get their turn, in order.
   // The minute by which everything should be rolled back, if she goes straight there.
   back_by: Int,
-  margin: Margin?,  // How that compares with closing, while she's on her way.
+  margin: Margin?,        // How that compares with closing, while she's on her way.
   got_back_at: Instant?,  // The time of the last Rolled back tap, once all is rolled back.
 }
 

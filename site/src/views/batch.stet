@@ -6,10 +6,12 @@ import ../book
 import ../rules/sample
 import ../rules/server { Plan, Server }
 import ../words
+import ./list_form { ListDialog }
 import ./server_forms { AddDialog, EditDialog }
 
 pub view Batch() {
   var is_adding = false
+  var is_listing = false
   var edited: Server? = none  // An id won't do, since a new batch uses the same ones.
   live servers = book.tally.servers
   live patching = words.length(@servers.sum(server => server.plan.patch))
@@ -46,6 +48,7 @@ pub view Batch() {
     }
     <div class="buttons">
       <button on.click={@is_adding = true}><Icon name={icons.plus}/>"Add servers"</button>
+      <button on.click={@is_listing = true}><Icon name={icons.list}/>"Edit as a list"</button>
       if book.tonight is none {
         <button
           class="ghost"
@@ -61,6 +64,7 @@ pub view Batch() {
     </div>
   </div>
   if @is_adding { <AddDialog on.close={@is_adding = false}/> }
+  if @is_listing { <ListDialog on.close={@is_listing = false}/> }
   if @edited is some(server) {
     <EditDialog key={server.id} server={server} on.close={@edited = none}/>
   }

@@ -73,7 +73,9 @@ pub view BeginRollbackButton(server: Server, is_leading: Bool = false, on.done) 
 // Both ways to roll a server back, for its row in a list. The card has its own Begin rollback.
 pub view RollbackButtons(server: Server, is_on_card: Bool = false) {
   <div class="rollback-buttons">
-    if server.stage.can_begin_rollback() and not is_on_card { <BeginRollbackButton server={server}/> }
+    if server.stage.can_begin_rollback() and not is_on_card {
+      <BeginRollbackButton server={server}/>
+    }
     <ResultButton server={server} outcome={:rolled_back}/>
   </div>
 }
