@@ -1,6 +1,6 @@
 import json
 import test_tabs { css, open_tab, wait }
-import ./helpers { changed_notice, figures, open_until, patch, text_of }
+import ./helpers { changed_notice, figures, list_box, open_until, patch, text_of }
 
 with test_tabs
 
@@ -45,6 +45,17 @@ test "its taps keep their times, and are saved again and undone along with new o
     tab.click("Undo")
     expect text_of(tab, ".undo-bar p") == shown
   }
+}
+
+test "its two names that now count as one aren't merged by a list, and she can leave one out" {
+  tab = open_tab("/")
+  tab.store(:unsent, "book", earlier_save)
+  tab.reload()
+  for button in ["Pause", "Plan", "Edit as a list"] { tab.click(button) }
+  expect text_of(tab, ".upshot") == "Line 3: ZÜRICH is listed twice." and tab.is_disabled("Save")
+  tab.type(list_box, "ash, 10, 5\nzürich, 10, 5")
+  tab.click("Save")
+  expect text_of(tab, ".slip h3, .batch .name") == "zürich | ash | zürich"
 }
 
 // Each of these is well-formed, and is one edit away from a save that the page really made.

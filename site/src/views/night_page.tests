@@ -1,6 +1,6 @@
 import random
 import test_tabs { BrowserTab, css, open_tab, role, wait }
-import ../helpers { figures, text_of }
+import ../helpers { figures, list_box, text_of }
 import ../rules/model { Entry, Host, Model, Step, Turn, steps_of }
 import ../rules/server { Outcome }
 
@@ -62,7 +62,12 @@ fn take_step(tab: BrowserTab, step: Step) {
       tab.click(if tab.is_visible("Remove") { "Remove" } else { "Cancel" })
     }
     :move(..) => panic("reordering needs a real layout")
-    :relist(_) => panic("the page has no list yet")
+    :relist(entries) => {
+      tab.click("Edit as a list")
+      lines = entries.map(entry => "{entry.host.name}\t{entry.patch}\t{entry.rollback}")
+      tab.type(list_box, lines.join("\n"))
+      tab.click(if tab.is_enabled("Save") { "Save" } else { "Cancel" })
+    }
     :move_closing(minutes) => {
       tab.type("Closes at", time_shown(60 * minutes))
       if tab.is_enabled("Change") { tab.click("Change") }
@@ -196,6 +201,25 @@ test "and so does one in which she keeps turning back and rolling servers back" 
       8 => :step(:undo)
       else => :roll_back(host, rng.below(600))
     })
+  }
+
+  tap_out(first_batch, turns)
+}
+
+// The list's box needs Chromium, where waiting is slow, so these nights are short.
+test "and one in which she keeps pasting lists" {
+  set_time_limit(120s)
+  var rng = random.new(each(1, 2)), turns = List<Turn>()
+  for _ in 0..4 {
+    entries = List.filled_by(6, _ => Entry {
+      host: Host.all[rng.below(5)],
+      patch: 1 + rng.below(9),
+      rollback: 1 + rng.below(9),
+    })
+
+    turns.push(:patch(Host.all[rng.below(3)], rng.below(60), Outcome.all[rng.below(3)]))
+    turns.push(:proper_list(entries))
+    if rng.below(2) == 0 { turns.push(:step(:undo)) }
   }
 
   tap_out(first_batch, turns)
