@@ -4,6 +4,7 @@ import time { TimeOfDay }
 import ./clock { Instant, Speed }
 import ./listing { Listing }
 import ./night { Night }
+import ./revision { is_listed }
 import ./server { Outcome, Plan }
 import ./tally { Tally }
 import ./tap { Tap }
@@ -146,9 +147,22 @@ pub fn Book.accept(edit self, answer: Answer, seen: Book) -> Bool {
 
   claim result or identical(self, old self)
 
-  // If the book is as she saw it, all that's refused is a new batch during a night.
+  // If the book is as she saw it, all that's refused is a new batch during a night, or a list that
+  // can't be read or leaves out a server that has been tapped.
   claim if old self == seen {
-    result == (answer is not :replace_batch(_) or seen.night is none)
+    result == match answer {
+      :replace_batch(_) => seen.night is none
+      :relist(typed) => Listing(typed, seen.tally) is :plans(plans)
+        and every server in seen.tally.servers {
+          server.stage == :waiting or is_listed(seen.tally.servers, server, plans)
+        }
+      else => true
+    }
+  }
+
+  // A list is taken whole or not at all.
+  claim if answer is :relist(typed) and result {
+    Listing(typed, old @tally) == :plans(@tally.servers.map(server => server.plan))
   }
 
   is_current = match answer {

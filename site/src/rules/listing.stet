@@ -1,5 +1,6 @@
 // The batch as text, with one server to a line.
 import unicode
+import ./revision { has_no_repeats }
 import ./server { Minutes, Name, Plan }
 import ./tally { Tally }
 
@@ -22,11 +23,33 @@ pub fn as_list(tally: Tally) -> Text {
 }
 
 pub fn Listing.new(typed: Str, tally: Tally) -> Listing {
+  spec all = typed.split('\n').list()
+  claim match result {
+    :plans(plans) =>
+      plans == plans_on(all, tally) and not plans.is_empty() and has_no_repeats(plans)
+    :bad_line(number, _) => 1 <= number <= all.size and is_bad(all, number - 1, tally)
+    :empty => every line in all { is_blank(line) }
+  }
+
+  // No bad line is passed over.
+  claim every i in 0..all.size {
+    not is_bad(all, i, tally) or (result is :bad_line(number, _) and number <= i + 1)
+  }
+
   var plans = List<Plan>(), keys = Set<Text>()
 
   // `lines` would take a byte order mark off the first name, which an early save may have.
-  for i, line in typed.split('\n').list() {
-    if unicode.trim(line).is_empty() { continue }
+  lines = typed.split('\n').list()
+  for i, line in lines {
+    invariant plans == plans_on(lines[..i], tally) and has_no_repeats(plans)
+    invariant every key: Text {
+      keys.has(key) == any plan in plans { unicode.name_key(plan.name) == key }
+    }
+
+    invariant every earlier in 0..i { not is_bad(lines, earlier, tally) }
+    invariant not plans.is_empty() or every earlier in lines[..i] { is_blank(earlier) }
+
+    if is_blank(line) { continue }
     plan = plan_in(line, tally) catch fault { return :bad_line(i + 1, fault) }
     if not keys.add(unicode.name_key(plan.name)) { return :bad_line(i + 1, :repeated(plan.name)) }
     plans.push(plan)
@@ -34,6 +57,8 @@ pub fn Listing.new(typed: Str, tally: Tally) -> Listing {
 
   if plans.is_empty() { :empty } else { :plans(plans) }
 }
+
+fn is_blank(line: Str) -> Bool { unicode.trim(line).is_empty() }
 
 // A line is read from its end, since a name that's in the batch may hold a separator.
 fn plan_in(line: Str, tally: Tally) -> Plan {
@@ -72,3 +97,20 @@ fn name_in(field: Str, tally: Tally) -> Name {
 }
 
 fn minutes_in(field: Str) -> Minutes? { Minutes.of(try unicode.trim(field).to_int()) }
+
+spec fn plans_on(lines: [Str], tally: Tally) -> [Plan] {
+  last = lines.last() else return []
+  earlier = plans_on(lines[..lines.size - 1], tally)
+  if not is_blank(last) and plan_in(last, tally) returns plan { earlier + [plan] } else { earlier }
+}
+
+spec fn is_bad(lines: [Str], i: Int, tally: Tally) -> Bool {
+  if is_blank(lines[i]) { return false }
+  if plan_in(lines[i], tally) returns plan {
+    any earlier in plans_on(lines[..i], tally) {
+      unicode.name_key(earlier.name) == unicode.name_key(plan.name)
+    }
+  } else {
+    true
+  }
+}

@@ -6,6 +6,24 @@ pub data Revision { servers: List<Server>, added: Int, changed: Int, dropped: Li
 
 // New servers are numbered from `next_id`.
 pub fn Revision.new(batch: [Server], plans: [Plan], next_id: Int) -> Revision {
+  proved require has_no_repeats(plans) and has_sound_ids(batch, next_id)
+
+  claim result.servers.size == plans.size and every i, now in result.servers {
+    if namesake(batch, plans[i].name) is some(was) {
+      now == Server { ..was, plan: plans[i] }
+    } else {
+      now.plan == plans[i] and now.stage == :waiting and now.id >= next_id
+    }
+  }
+
+  claim has_sound_ids(result.servers, next_id + result.added)
+
+  // What the form says before she saves.
+  claim result.added == plans.count(plan => namesake(batch, plan.name) is none)
+  claim result.changed
+    == plans.count(plan => namesake(batch, plan.name) is some(was) and was.plan != plan)
+  claim result.dropped == batch.filter(was => not is_listed(batch, was, plans))
+
   keys = batch.map(server => unicode.name_key(server.plan.name))
   var servers = List<Server>(), added = 0, changed = 0
   for plan in plans {
@@ -38,4 +56,20 @@ pub spec fn has_no_repeats(plans: [Plan]) -> Bool {
       unicode.name_key(plans[earlier].name) != unicode.name_key(plans[later].name)
     }
   }
+}
+
+spec fn has_sound_ids(servers: [Server], next_id: Int) -> Bool {
+  every later, server in servers {
+    server.id < next_id and every earlier in 0..later { servers[earlier].id != server.id }
+  }
+}
+
+// The server that a listed name means, if it's in the batch.
+pub spec fn namesake(batch: [Server], name: Str) -> Server? {
+  if batch.first_where(server => server.plan.name == name) is some(server) { return server }
+  batch.first_where(server => unicode.name_key(server.plan.name) == unicode.name_key(name))
+}
+
+pub spec fn is_listed(batch: [Server], server: Server, plans: [Plan]) -> Bool {
+  any plan in plans { namesake(batch, plan.name) == server }
 }

@@ -5,7 +5,7 @@ import unicode
 import ./clock { Instant }
 import ./need { Need }
 import ./pace { Pace, estimate }
-import ./revision { Revision, has_no_repeats }
+import ./revision { Revision, has_no_repeats, is_listed, namesake }
 import ./rollback_pace { RollbackPace, no_slower_no_longer, rollback_estimate, scaled_plan }
 import ./server { Minutes, Outcome, Plan, Server, Stage }
 import ./tap { Mark, Tap }
@@ -497,11 +497,50 @@ pub fn Tally.move(edit self, id: Int, ahead_of: Int?) {
   proof same_plans_same_timings(old self, self, @taps)
 }
 
-pub fn Tally.revision(self, plans: [Plan]) -> Revision { Revision(@servers, plans, @next_id) }
+pub fn Tally.revision(self, plans: [Plan]) -> Revision {
+  proved require has_no_repeats(plans)
+
+  Revision(@servers, plans, @next_id)
+}
 
 // Makes the batch this list. Returns false if that would drop a server that has been tapped.
 pub fn Tally.relist(edit self, plans: [Plan]) -> Bool {
   proved require has_no_repeats(plans)
+
+  claim result == every server in old @servers {
+    server.stage == :waiting or is_listed(old @servers, server, plans)
+  }
+
+  claim if result {
+    @servers.map(server => server.plan) == plans
+  } else {
+    identical(self, old self)
+  }
+
+  claim if result {
+    every now in @servers {
+      if namesake(old @servers, now.plan.name) is some(was) {
+        now.id == was.id and now.stage == was.stage
+      } else {
+        old @get(now.id) is none and now.stage == :waiting
+      }
+    }
+  }
+
+  claim @taps == old @taps
+
+  // No server's taps pass to a host of another name.
+  claim every was in old @servers {
+    if was.stage != :waiting and unicode.name_key(was.plan.name) returns name {
+      any now in @servers { now.id == was.id and unicode.name_key(now.plan.name) == name }
+    }
+  }
+
+  claim if plans == old @servers.map(server => server.plan) { result and self == old self }
+
+  prove if plans == @servers.map(server => server.plan) {
+    every i, server in @servers { namesake(@servers, plans[i].name) == server }
+  }
 
   revised = @revision(plans)
   if revised.tapped_but_dropped() is not none { return false }
