@@ -81,6 +81,7 @@ Where [the brief](SPEC.md) is silent, the page decides as follows.
 - An estimate can still fall when she taps Failed or Rolled back, if that takes time out of the pace: a pass that no longer counts, or the planned rollback of a patch that was running slow.
 - A running, abandoned or untimed rollback doesn't count in the rollback pace. So one that hangs lengthens no other estimate until it's tapped as rolled back, and one without a Begin rollback tap never does.
 - The time between one rollback and the next isn't allowed for, so with nothing to spare, a pause of a second makes her late.
+- In the list's box, Tab types a tab, and Escape doesn't close the form. Escape and then Tab moves on to the buttons.
 - Earlier saves are read, but an earlier version of the page can't read a night that this one has saved.
 
 ## What's proved
@@ -96,6 +97,13 @@ The rules are in site/src/rules. These claims hold for every batch and every tim
 - Begin rollback is taken exactly for a started, passed or failed server, and changes no other server, nor the reserve. Turn back is taken exactly when there's a reserve and she isn't turning back already. It changes no server, and lasts until she carries on or starts one. The rules above for a start and a result hold either way.
 - An undo straight after a tap gives back exactly the tally from before it. Undoing any number of taps puts every server back where it stood before them, and keeps any edits that were made to the batch meanwhile.
 - Adding, revising, removing or moving a server does just that, and leaves the other servers and all the taps alone. An edit is refused only if the name is taken, the server has gone, or the one to remove has been tapped. Of these edits, only revising can change the reserve.
+
+**The list**
+
+- A list is read exactly when it has a line that isn't blank, and no bad line or repeated name. Otherwise the first such line's number is given, counting blank ones, and saving it changes nothing. Splitting a line into its name and minutes, and so whether it's a bad one, is only tested.
+- Saving makes the batch exactly the plans that were read, in order, and leaves the taps alone. A name that's in the batch keeps its server and its stage, and a new one is waiting. The counts of added, changed and dropped are exact.
+- A list that has been read is refused, changing nothing, exactly when it leaves out a server that has been tapped, or is out of date. No server's taps pass to a host of another name.
+- Saving the batch's own plans changes nothing. That the untouched box reads back as those plans is only tested.
 
 **The pace**
 
@@ -119,7 +127,7 @@ The rules are in site/src/rules. These claims hold for every batch and every tim
 **The page**
 
 - Undo takes back the tap that's shown or nothing, and leaves the clock and the closing time alone.
-- Only a form or a question can end a night, move its closing time, or change or remove a server's plan, and nothing else but Undo loses a tap. It can only do so to the night, taps or plan that it says she saw. If nothing has changed since, it's accepted, unless it would replace the batch during a night.
+- Only a form or a question can end a night, move its closing time, or change or remove a server's plan, and nothing else but Undo loses a tap. It can only do so to the night, taps or plan that it says she saw. If nothing has changed since, it's accepted, unless it's Clear or Use sample during a night, or a list that can't be saved.
 - The practice clock doesn't jump when its speed changes, and never runs backward unless the phone's own clock does.
 - The book is only closed, and a window only made longer than 12 hours, after a yes to a question. These rest on Stet's experimental model of a page.
 
@@ -131,7 +139,8 @@ Each time that a save is read, it's checked against the first rule of the tally 
 
 ## What's only tested
 
-- That the page hands each tap, edit and new closing time to the rules, and that an accepted form or question does what it says. Ten random nights are tapped out on the page and compared with a plain model. The rules themselves are compared with that model on hundreds of generated nights.
+- That the page hands each tap, edit and new closing time to the rules, and that an accepted form or question does what it says. Twelve random nights are tapped out on the page and compared with a plain model. The rules themselves are compared with that model on hundreds of generated nights.
+- That each line of a list gives the name and minutes that it shows, or the right complaint. Hundreds of generated batches, with commas, tabs and odd spaces in their names, are read back from their own lists.
 - That with one patch running, the servers that are promised after it still fit if it ends at that moment.
 - That a press on Start starts the server that it named, or none, and that time passing never changes which that is.
 - That the card leads her down the way back and never offers Start meanwhile, and that no row of the way back is marked late while she keeps to it.
@@ -139,12 +148,12 @@ Each time that a save is read, it's checked against the first rule of the tally 
 - That going straight to rolled back gives the pace that Failed and then Rolled back would, if the rollback took as long as planned.
 - That the yes to a long window is to a question that gave its length, that a shorter window isn't asked about, and that a no changes nothing.
 - That the page gives the rules the right time and closing time, including across midnight and when the clocks go forward or back.
-- All that's shown: the figures, the sentences, the ribbon, the strokes and the log.
+- All that's shown: the figures, including Back at, the sentences, the ribbon, the strokes and the log.
 - The forms, saving and reloading, reading an earlier version's save, double taps, two tabs at once, damaged or full storage, and a 320-pixel screen.
 - When the page asks to keep the screen on and to let it sleep, and that it opens offline after a first visit. These tests use stand-ins, so the browser's real wake lock and service worker were only checked by hand, in Chromium.
 
 ## The code
 
-site/src/rules/book.stet has what's saved and every change to it, and tap.stet beside it upgrades the taps of earlier saves. In site/src, book.stet keeps that in the browser, long_window.stet asks about a long window, words.stet has the main sentences, and views/ has the views, with their styles and tests beside them. The plain model is rules/model.tests.
+site/src/rules/book.stet has what's saved and every change to it, and tap.stet beside it upgrades the taps of earlier saves. There too, listing.stet writes and reads the list, and revision.stet works out what it makes of the batch. In site/src, book.stet keeps that in the browser, long_window.stet asks about a long window, words.stet has the main sentences, and views/ has the views, with their styles and tests beside them. The plain model is rules/model.tests.
 
-It uses Stet's look, icons, dialog, toasts, tabs, sortable and data_table. It leaves out extra/undo, because the taps are already a saved log, and undoing from that works after a reload and keeps later edits to the batch. Menus, tooltips and shortcuts are left out because it's meant for a thumb, and a sheet has room for the sum. The serif is the device's own.
+It uses Stet's look, icons, dialog, toasts, tabs, sortable, data_table, and code_view's field for the list, since it numbers the lines. It leaves out extra/undo, because the taps are already a saved log, and undoing from that works after a reload and keeps later edits to the batch. Menus, tooltips and shortcuts are left out because it's meant for a thumb, and a sheet has room for the sum. The serif is the device's own.
