@@ -102,7 +102,7 @@ The rules are in site/src/rules. These claims hold for every batch and every tim
 
 - A list is read exactly when it has a line that isn't blank, and no bad line or repeated name. Otherwise the first such line's number is given, counting blank ones, and saving it changes nothing. Splitting a line into its name and minutes, and so whether it's a bad one, is only tested.
 - Saving makes the batch exactly the plans that were read, in order, and leaves the taps alone. A name that's in the batch keeps its server and its stage, and a new one is waiting. The counts of added, changed and dropped are exact.
-- A list that has been read is refused, changing nothing, exactly when it leaves out a server that has been tapped, or is out of date. No server's taps pass to a host of another name.
+- If nothing has changed since the form opened, a list that has been read is refused exactly when it leaves out a server that has been tapped. A refusal changes nothing. No server's taps pass to a host of another name.
 - Saving the batch's own plans changes nothing. That the untouched box reads back as those plans is only tested.
 
 **The pace**
