@@ -78,7 +78,7 @@ Where [the brief](SPEC.md) is silent, the page decides as follows.
 ## Its limits
 
 - After three passes, a late tap or a corrected plan can still make the pace too quick.
-- An estimate can still fall when she taps Failed or Rolled back, if that takes time out of the pace: a pass that no longer counts, or the planned rollback of a patch that was running slow.
+- An estimate can still fall when she taps Failed, Begin rollback or Rolled back, if that takes time out of the pace: a pass that no longer counts, a patch that was running slow but hadn't overrun its estimate, or the planned rollback of a slow patch.
 - A running, abandoned or untimed rollback doesn't count in the rollback pace. So one that hangs lengthens no other estimate until it's tapped as rolled back, and one without a Begin rollback tap never does.
 - The time between one rollback and the next isn't allowed for, so with nothing to spare, a pause of a second makes her late.
 - In the list's box, Tab types a tab, and Escape doesn't close the form. Escape and then Tab moves on to the buttons.
@@ -92,46 +92,56 @@ The rules are in site/src/rules. These claims hold for every batch and every tim
 
 - The taps and the stages agree. Each server stands where its last tap left it, each tap's server is in the batch, and each follows from that server's tap before it. Between nights there are no taps.
 - A waiting or rolled back server starts exactly when the sum fits, by tonight's clock and closing time, and a refusal changes nothing in the tally. After a start, there's time for that server's estimated patch and then the whole reserve. That leaves out any other patch that's still running.
-- A result is always taken, and changes no other server. No result but a rollback shrinks the reserve. An untimed one does so by just its own server's share, and a timed one that kept within its estimate by at least that.
+- A result is always taken, and changes no other server. Of the results, only Rolled back shrinks the reserve. An untimed rollback gives back just its own server's share, and a timed one that kept within its estimate gives back at least that.
 - The reserve adds up a share for every server that's touched and not rolled back, and no share is less than its planned rollback.
-- Begin rollback is taken exactly for a started, passed or failed server, and changes no other server, nor the reserve. Turn back is taken exactly when there's a reserve and she isn't turning back already. It changes no server, and lasts until she carries on or starts one. The rules above for a start and a result hold either way.
+- Begin rollback is taken exactly for a started, passed or failed server, and changes no other server, nor the reserve.
+- Turn back is taken exactly when there's a reserve and she isn't turning back already. It changes no server, and lasts until she carries on or starts one. The rules above for a start and a result hold either way.
 - An undo straight after a tap gives back exactly the tally from before it. Undoing any number of taps puts every server back where it stood before them, and keeps any edits that were made to the batch meanwhile.
-- Adding, revising, removing or moving a server does just that, and leaves the other servers and all the taps alone. An edit is refused only if the name is taken, the server has gone, or the one to remove has been tapped. Of these edits, only revising can change the reserve.
+- Adding, revising, removing or moving a server does just that, and leaves the other servers and all the taps alone. Unless its form is out of date, an edit is refused only if the name is taken, the server has gone, or the one to remove has been tapped. Of these edits, only revising can change the reserve.
 
 **The list**
 
-- A list is read exactly when it has a line that isn't blank, and no bad line or repeated name. Otherwise the first such line's number is given, counting blank ones, and saving it changes nothing. Splitting a line into its name and minutes, and so whether it's a bad one, is only tested.
+- A list is read exactly when it has a line that isn't blank, and no bad line or repeated name. Otherwise the first such line's number is given, counting blank ones, and saving it changes nothing. Reading a single line is only tested: whether it's blank or bad, and what name and minutes it gives.
 - Saving makes the batch exactly the plans that were read, in order, and leaves the taps alone. A name that's in the batch keeps its server and its stage, and a new one is waiting. The counts of added, changed and dropped are exact.
 - If nothing has changed since the form opened, a list that has been read is refused exactly when it leaves out a server that has been tapped. A refusal changes nothing. No server's taps pass to a host of another name.
 - Saving the batch's own plans changes nothing. That the untouched box reads back as those plans is only tested.
 
 **The pace**
 
-- It adds up exactly the patches that the rules above say count, each timed from its start to its result or to Begin rollback, less its planned rollback if it went straight to rolled back, beside its planned minutes as they now stand. For the servers that are yet to start, it adds exactly those running patches that would slow it if they passed now.
+- The pace comes from exactly the patches that the rules above say count, against their planned minutes as those now stand. Each is timed from its start to its result or to Begin rollback, less its planned rollback if it went straight to rolled back.
+- For the servers that are yet to start, it also counts exactly those running patches that would slow it if they passed now.
 - An estimate is the plan scaled by the pace and rounded up, but it's never shorter than the plan until three passes count. Until then, a start leaves time for that server's planned patch and then the whole reserve.
-- The pace is never quicker than the plan unless a patch passed early, and she hasn't changed that to a failure. Adding a failure or a rollback to the patches that ended before it never shortens an estimate.
+- Only an early pass that she hasn't changed to a failure can make the pace quicker than the plan.
+- A patch that ends in a failure or a rollback leaves no estimate shorter than the earlier patches alone would give. The estimate on the page can still fall at that tap, as the limits above say.
 - The rollback pace is the one that the rules above give, from exactly the rollbacks that they say count. A rollback's estimate is its plan at that pace, to the nearest minute with halves up, and never less than the plan. One that kept within its estimate lengthens no other.
 
 **The forecast**
 
 - The moment to turn back is the closing time less the reserve, plus the time spent on each running rollback, up to its estimate. The way back has each server in the reserve once, running rollbacks first and then newest first, and their estimates run without a gap up to closing.
 - The time allowed for what's under way is what remains of each running patch's estimate, at the pace of those that have ended, added together. One that has overrun adds nothing.
-- If she isn't turning back, then up to the moment to turn back, the verdict is that a patch may run too long exactly when that time reaches past it. Otherwise, one more fits exactly when a waiting server does after that time, and no more will fit exactly when some are waiting and none does. After that moment it's too late, and from closing time the window is closed.
-- The servers that should fit are chosen down the batch, passing over only those that are too long. If each takes its estimate, one after another, there's still time to roll everything back, counting only what remains of any running rollback.
+- Unless she's turning back, the verdict is the first of these that's true:
+  1. The window has closed.
+  2. The moment to turn back has passed.
+  3. What's under way is due to end after that moment.
+  4. A waiting server fits after what's under way.
+  5. Some are waiting, and none fits.
+  6. None is waiting.
+- The servers that should fit are chosen down the batch, passing over only those that are too long. If they follow what's under way, one after another, and each takes its present estimate, there's still time to roll everything back. That counts only what remains of any running rollback. It doesn't promise that each will be allowed to start, since the pace may change.
 
 **Turning back**
 
 - Back by, and the minutes to spare or late, are worked out and rounded as the rules above say. There's no last call. All is rolled back exactly when the reserve is empty, and she's then never late.
-- Say that no rollback is running, and there's time for the whole reserve. If she begins one at once, she isn't late or past turning back at any moment within its estimate. If she ends it at any such moment, there's again time for the whole reserve, so the same goes for the next.
+- If there's time for the whole reserve, and she rolls servers back one at a time, with no gap and each within its estimate, she's never late or past turning back. That means each one's estimate as it begins, which may be shorter than the way back first showed. This isn't proved for rollbacks that overlap, or if she edits the plan on the way.
 
 **The page**
 
 - Undo takes back the tap that's shown or nothing, and leaves the clock and the closing time alone.
-- Only a form or a question can end a night, move its closing time, or change or remove a server's plan, and nothing else but Undo loses a tap. It can only do so to the night, taps or plan that it says she saw. If nothing has changed since, it's accepted, unless it's Clear or Use sample during a night, or a list that can't be saved.
+- Only a form or a question can end a night, move its closing time, or change or remove a server's plan. Only Undo and closing the book take taps away.
+- A form or question never overwrites or discards a night, tap or plan that has changed since she was asked. If nothing has changed, it's accepted, unless it's Clear or Use sample during a night, or a list that can't be saved.
 - The practice clock doesn't jump when its speed changes, and never runs backward unless the phone's own clock does.
 - The book is only closed, and a window only made longer than 12 hours, after a yes to a question. These rest on Stet's experimental model of a page.
 
-**Where the proofs stop.** They cover calls that return, so they don't rule out an overflow. They take the phone's time, the closing time, the server that was tapped and what a form says she saw as given, and say nothing of what's drawn.
+**Where the proofs stop.** They cover calls that return, so they don't rule out an overflow. They take as given the phone's time, the closing time, which server was tapped, and the page's record of what she saw when a form opened. They say nothing of what's drawn, or of saving, which is only tested. If the phone's storage is full, she's warned, and a reload then loses the taps that weren't saved.
 
 ## What's checked at run time
 
