@@ -211,3 +211,23 @@ test "a patch that runs beside a rollback is still the last one" {
   tap_in_list(tab, last, "Begin rollback")
   expect text_of(tab, ".verdict h2") == rolling_back
 }
+
+test "she's told what a hung rollback would cost before she ends it, and the figures stay" {
+  set_time_limit(120s)
+  tab = patch_three("10:20", last_result: "Failed")
+  tab.click("Begin rollback: web-03")
+  wait(3m)
+  expect text_of(tab, ".verdict:not(.alarming) h2") == "One more after this."
+  wait(1s)
+  expect text_of(tab, ".verdict.alarming:not(.late) > *")
+    == "A rollback is running long. | If it ended now, you’d have 52 min to spare."
+  wait(27m - 1s)
+  expect text_of(tab, ".verdict.late > *")
+    == "A rollback is running long. | If it ended now, you’d be back 28 min late."
+  expect figures(tab) == "32 min | 10:14 | 9 min"
+  expect sheet(tab, "api-01")
+    == "8 patching + 4 rollback + 9 reserve = 21 needed ≤ 32 min left | Start api-01"
+  tab.click("Rolled back: web-03")
+  expect verdict(tab) == "Past turning back. | A full rollback from now would end 28 min late."
+  expect figures(tab) == "32 min | 09:20 | 1 h"
+}

@@ -81,6 +81,15 @@ test "a rollback that runs on makes her late, and she's still led after closing"
   expect tab.is_enabled("Begin rollback: web-02") and not tab.is_visible("And so to bed.")
 }
 
+test "she isn't told that she's on time while a hung rollback is making her late" {
+  set_time_limit(120s)
+  tab = patch_three("10:20", last_result: "Failed")
+  for button in ["Turn back", "Begin rollback: web-03"] { tab.click(button) }
+  wait(30m)
+  expect verdict(tab) == "Turning back. | If it ended now, you’d be back 28 min late."
+  expect text_of(tab, ".turn-back > *") == "Back by | 09:54"
+}
+
 test "turning back outlasts a reload, and ends with a start or with Carry on patching" {
   tab = patch_three("10:00")
   tab.click("Turn back")
