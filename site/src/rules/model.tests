@@ -62,6 +62,7 @@ data Progress {
   stages: Map<Int, Stage> = Map(),
   since: Map<Int, Int> = Map(),
   rolling_since: Map<Int, Int> = Map(),
+  rollbacks_begun: List<Int> = [],  // Each server is here once, by its latest rollback.
   ended: List<Ended> = [],
   timed_rollbacks: List<(Int, Int)> = [],  // Each has its server and its seconds.
   held: List<Int> = [],                    // The servers in the reserve, newest first.
@@ -193,6 +194,16 @@ pub fn Model.got_back_at(self) -> Int? {
 
 fn Model.time_in_hand(self) -> Int { @turn_back_at() - @now }
 
+// The rollbacks that have run longer than their estimates, oldest first.
+pub fn Model.overdue(self) -> List<Host> {
+  @progress.rollbacks_begun
+    .filter(
+      id => @progress.rolling_since.get(id) is some(since)
+        and @now - since > 60 * @rollback_estimate(@entry(id).rollback)
+    )
+    .map(id => @entry(id).host)
+}
+
 pub fn Model.can_start(self, row: Row) -> Bool {
   not @progress.held.has(row.id) and @seconds_for(row) + 60 * @reserve() <= @closes_at - @now
 }
@@ -322,6 +333,7 @@ fn Model.begin_rollback(edit self, row: Row) {
   @earlier.push(@progress)
   @progress.stages[row.id] = :rolling_back
   @progress.rolling_since[row.id] = @now
+  @progress.rollbacks_begun = @progress.rollbacks_begun.filter(id => id != row.id) + [row.id]
   if @progress.since.swap_remove(row.id) is some(since) {
     @progress.ended.push(Ended { id: row.id, outcome: :failed, took: @now - since })
   }

@@ -1,3 +1,4 @@
+import ../words
 import ./model { Entry, Host, Model, Pause, Step, Turn, is_proper_list, steps_of }
 import ./outlook { Outlook }
 import ./server { Outcome }
@@ -139,4 +140,40 @@ test "if she turns back at the last moment of any night, and keeps to each estim
 
   afterward = Outlook(tally, closes_at + 60, closes_at)
   expect tally.reserve() == 0 and not afterward.is_late()
+}
+
+test "while any rollbacks are overdue, she's told what ending them would do, and offered no more" (
+  batch: List<Entry>,
+  turns: List<Turn>,
+  left_running: List<(Host, Pause)>,
+) {
+  var plain = Model(batch)
+  var tally = Tally(plain.rows.map(row => row.entry.plan()))
+  var steps = steps_of(turns)
+  for (host, pause) in left_running {
+    steps.extend([:record(host, :failed), :begin_rollback(host), :wait(pause)])
+  }
+
+  for step in steps {
+    take_step(edit tally, plain, step)
+    plain.take_step(step)
+
+    outlook = Outlook(tally, plain.now, plain.closes_at)
+    sentence = words.explanation(outlook, tally, plain.now)
+    if plain.overdue().is_empty() {
+      expect not sentence.starts_with("If it ended now")
+      continue
+    }
+
+    expect not words.headline(outlook.verdict, plain.is_patching(), true).starts_with("One more")
+    var ended = copy plain
+    for host in plain.overdue() { ended.take_step(:record(host, :rolled_back)) }
+    late_by = (ended.back_by() - plain.closes_at) / 60
+    expect sentence
+      == if late_by > 0 {
+        "If it ended now, you’d be back {words.length(late_by)} late."
+      } else {
+        "If it ended now, you’d have {words.length(-late_by)} to spare."
+      }
+  }
 }

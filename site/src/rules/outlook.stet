@@ -4,7 +4,7 @@ import ./pace { Pace, estimate }
 import ./rollback_pace { RollbackPace, rollback_estimate }
 import ./server { Server }
 import ./tally { Tally }
-import ./way_back { all_spent, seconds_spent }
+import ./way_back { all_spent, any_overdue, seconds_spent }
 
 const last_call_seconds = 5 * 60
 
@@ -111,6 +111,10 @@ pub fn Outlook.new(tally: Tally, now: Instant, closes_at: Instant) -> Outlook {
         <= closes_at + all_spent(tally, rollbacks, now)
     }
   }
+
+  // Nor is it calm about a rollback that's overdue, and it never offers one more meanwhile.
+  spec is_overdue = any_overdue(tally, rollbacks, now)
+  claim if is_overdue { result.verdict is not :fits | :full | :none_waiting }
 
   reserve = tally.reserve()
   has_turned = tally.is_turning_back()

@@ -86,6 +86,14 @@ pub fn seconds_spent(tally: Tally, now: Instant) -> Int {
   seconds
 }
 
+// A rollback is running, and has run longer than its estimate.
+pub spec fn any_overdue(tally: Tally, pace: RollbackPace, now: Instant) -> Bool {
+  any server in tally.servers {
+    tally.rolling_back_since(server.id) is some(since)
+      and now > since + 60 * rollback_estimate(pace, server.plan.rollback)
+  }
+}
+
 // The time that has been spent on a server's running rollback, up to its estimate.
 spec fn spent(tally: Tally, server: Server, pace: RollbackPace, now: Instant) -> Int {
   since = tally.rolling_back_since(server.id) else return 0
