@@ -26,6 +26,7 @@ It's written in Stet, whose pages are experimental. It has only been tried in Ch
 - Both of those hold whether or not she's turning back.
 - The reserve is the rollback estimate of every server that has started, passed or failed, or is rolling back. Each holds at least its planned rollback until it's rolled back.
 - If she turns back in time, and each rollback follows at once and keeps within its estimate, she's never told that she's late.
+- The headline never offers one more while a rollback is overdue.
 - Undo restores the tally, and leaves the clock alone. It doesn't undo edits to the plan.
 - Opening the batch as a list and saving it untouched changes nothing. Nor does a list with a bad line.
 
@@ -63,6 +64,7 @@ Where [the brief](SPEC.md) is silent, the page decides as follows.
 - **The rollback pace** begins at the plan. When a timed rollback finishes, it becomes the time that all such took, divided by their planned minutes as those now stand. But one that kept within its estimate never makes it slower, though its time stays in the total. That goes by its estimate as it finished, worked out from the plans as they now stand. One under 30 seconds doesn't count.
 - **A rollback's estimate** is its plan at that pace, to the nearest minute with halves up, and never less than its plan. It's used in the reserve, the sum, the ribbon, the forecast and the way back. The note on the pace says when rollbacks are over plan, to the nearest percent.
 - **While a rollback runs,** its whole estimate stays in the reserve and in every sum. The time spent on it, up to its estimate, moves the moment to turn back later. The verdict, the forecast and the ribbon's tip follow that moment, so a server may be forecast that can't start until the rollback ends.
+- **A rollback is overdue once it has run longer than its estimate.** While one is, the headline is "A rollback is running long.", in place of any that says whether more will fit or that none is waiting. Under any headline, and in place of the last call, the sentence says how late she'd be back if it ended now, or how much she'd have to spare. That's worked out and rounded as Back by would be after Rolled back. Several are all taken as ending now, in the order of their Begin rollback taps. The figures, the sums and the starting rule take no notice.
 - The way back lists running rollbacks first, with when they began. The rest follow, newest first, ending at closing. A server whose rollback is abandoned goes back to its old place.
 
 ### Turning back

@@ -65,7 +65,7 @@ test "a rollback that runs on makes her late, and she's still led after closing"
   wait(3m)
   expect verdict(tab) == "Turning back. | On time, with 0 min to spare."
   wait(1s)
-  expect text_of(tab, ".verdict.late p") == "You’ll be back 1 min late."
+  expect text_of(tab, ".verdict.late p") == "If it ended now, you’d be back 1 min late."
   expect figures(tab) == "5 min | 09:41 | 9 min"
   wait(3m - 1s)
   tab.click("Rolled back: web-03")

@@ -22,6 +22,7 @@ pub table headline(verdict: Verdict, is_patching: Bool, is_rolling_back: Bool) -
   :full            | true  | _     => "Make this the last."
   :none_waiting    | false | _     => "That’s the batch."
   :none_waiting    | true  | _     => "This is the last one."
+  :running_long    | _     | _     => "A rollback is running long."
   :overrunning     | _     | _     => "This may run too long."
   :too_late        | _     | _     => "Past turning back."
   :closed          | _     | _     => "The window has closed."
@@ -30,6 +31,7 @@ pub table headline(verdict: Verdict, is_patching: Bool, is_rolling_back: Bool) -
 }
 
 pub fn explanation(outlook: Outlook, tally: Tally, now: Int) -> Text {
+  if outlook.if_ended_now is some(margin) { return if_it_ended(margin) }
   if outlook.is_last_call { return last_call((outlook.turn_back_at - now) / 60) }
   waiting = tally.count(:waiting)
   fitting = outlook.fitting.size
@@ -39,6 +41,7 @@ pub fn explanation(outlook: Outlook, tally: Tally, now: Int) -> Text {
     :fits if fitting == waiting => "At this pace, there’s time for all {waiting} waiting."
     :fits => "At this pace, there’s time for {fitting} of the {waiting} waiting."
     :full => "That leaves {waiting.with_noun("server", "servers")} for another night."
+    :running_long => panic("an overdue rollback has its sentence above")
     :overrunning => "It’s likely to end too late to turn back."
     :too_late =>
       "A full rollback from now would end {length((now - outlook.turn_back_at).ceil_div(60))} late."
@@ -51,6 +54,13 @@ fn against_closing(margin: Margin) -> Text {
   match margin {
     :to_spare(minutes) => "On time, with {length(minutes)} to spare."
     :late(minutes) => "You’ll be back {length(minutes)} late."
+  }
+}
+
+fn if_it_ended(margin: Margin) -> Text {
+  match margin {
+    :to_spare(minutes) => "If it ended now, you’d have {length(minutes)} to spare."
+    :late(minutes) => "If it ended now, you’d be back {length(minutes)} late."
   }
 }
 

@@ -233,9 +233,10 @@ pub fn Model.verdict(self) -> Verdict {
   if @is_turning_back() and @progress.held.is_empty() { return :all_rolled_back }
   if @now >= @closes_at { return :closed }
   if @is_turning_back() { return :turning_back }
-  if not @fitting().is_empty() { return :fits }
   if @time_in_hand() < 0 { return :too_late }
   if @time_in_hand() < @busy_seconds() { return :overrunning }
+  if not @overdue().is_empty() { return :running_long }
+  if not @fitting().is_empty() { return :fits }
   if @rows.any(row => @stage(row) == :waiting) { :full } else { :none_waiting }
 }
 

@@ -4,7 +4,7 @@ import ./pace { Pace, estimate }
 import ./rollback_pace { RollbackPace, rollback_estimate }
 import ./server { Server }
 import ./tally { Tally }
-import ./way_back { all_spent, any_overdue, seconds_spent }
+import ./way_back { all_spent, any_overdue, overdue, seconds_spent }
 
 const last_call_seconds = 5 * 60
 
@@ -12,8 +12,9 @@ pub type Verdict =
   | fits  // At least one more server fits, after whatever is under way.
   | full  // Some are waiting, and none of them fits.
   | none_waiting
-  | overrunning  // What's under way should end after the last moment to turn back.
-  | too_late     // That moment has gone.
+  | running_long  // It would be one of those three, but a rollback is overdue.
+  | overrunning   // What's under way should end after the last moment to turn back.
+  | too_late      // That moment has gone.
   | closed
   | turning_back
   | all_rolled_back  // She has turned back, and the reserve is empty.
@@ -29,6 +30,7 @@ pub data Outlook {
   // The minute by which everything should be rolled back, if she goes straight there.
   back_by: Int,
   margin: Margin?,        // How that compares with closing, while she's on her way.
+  if_ended_now: Margin?,  // What that would be if the overdue rollbacks ended now, if any are.
   got_back_at: Instant?,  // The time of the last Rolled back tap, once all is rolled back.
 }
 
@@ -38,6 +40,7 @@ pub fn Outlook.new(tally: Tally, now: Instant, closes_at: Instant) -> Outlook {
   spec rollbacks = tally.rollback_pace()
   spec is_turning_back = tally.is_turning_back()
   spec is_going_on = now < closes_at and not is_turning_back
+  spec is_overdue = any_overdue(tally, rollbacks, now)
   claim result.turn_back_at + 60 * tally.reserve() == closes_at + all_spent(tally, rollbacks, now)
   claim closes_at - 60 * tally.reserve() <= result.turn_back_at <= closes_at
   claim result.is_last_call
@@ -56,8 +59,10 @@ pub fn Outlook.new(tally: Tally, now: Instant, closes_at: Instant) -> Outlook {
   claim (result.verdict == :too_late) == (is_going_on and result.turn_back_at < now)
   claim (result.verdict == :overrunning)
     == (is_going_on and now <= result.turn_back_at < now + result.busy_seconds)
+  claim (result.verdict == :running_long)
+    == (is_going_on and is_overdue and now + result.busy_seconds <= result.turn_back_at)
   claim (result.verdict == :fits)
-    == (is_going_on and any server in tally.servers {
+    == (is_going_on and not is_overdue and any server in tally.servers {
       server.stage == :waiting
         and now + result.busy_seconds + 60 * (
           estimate(tonight, server.plan.patch) + rollback_estimate(rollbacks, server.plan.rollback)
@@ -66,11 +71,13 @@ pub fn Outlook.new(tally: Tally, now: Instant, closes_at: Instant) -> Outlook {
 
   claim (result.verdict == :full)
     == (is_going_on
+      and not is_overdue
       and now + result.busy_seconds <= result.turn_back_at
       and result.verdict != :fits
       and any server in tally.servers { server.stage == :waiting })
   claim (result.verdict == :none_waiting)
     == (is_going_on
+      and not is_overdue
       and now + result.busy_seconds <= result.turn_back_at
       and every server in tally.servers { server.stage != :waiting })
 
@@ -106,19 +113,20 @@ pub fn Outlook.new(tally: Tally, now: Instant, closes_at: Instant) -> Outlook {
   // It's never calm about a patch that's due to end too late to turn back.
   claim every server in tally.servers {
     if tally.started_at(server.id) is some(start)
-        and result.verdict is :fits | :full | :none_waiting {
+        and result.verdict is :fits | :full | :none_waiting | :running_long {
       start + 60 * (estimate(ended, server.plan.patch) + tally.reserve())
         <= closes_at + all_spent(tally, rollbacks, now)
     }
   }
 
   // Nor is it calm about a rollback that's overdue, and it never offers one more meanwhile.
-  spec is_overdue = any_overdue(tally, rollbacks, now)
   claim if is_overdue { result.verdict is not :fits | :full | :none_waiting }
+  claim (result.if_ended_now is not none) == is_overdue
 
   reserve = tally.reserve()
   has_turned = tally.is_turning_back()
-  turn_back_at = closes_at - 60 * reserve + seconds_spent(tally, now)
+  turn_back_at = moment_to_turn_back(tally, now, closes_at)
+  if_ended_now = margin_if_ended(tally, now, closes_at)
   busy_seconds = seconds_to_finish(tally, tally.pace(), now)
   spare_seconds = turn_back_at - now - busy_seconds
   fitting = fit_in(spare_seconds, tally.servers, tally.pace_at(now), tally.rollback_pace())
@@ -132,6 +140,8 @@ pub fn Outlook.new(tally: Tally, now: Instant, closes_at: Instant) -> Outlook {
     :too_late
   } else if spare_seconds < 0 {
     :overrunning
+  } else if if_ended_now is not none {
+    :running_long
   } else if not fitting.is_empty() {
     :fits
   } else if tally.count(:waiting) > 0 {
@@ -151,6 +161,7 @@ pub fn Outlook.new(tally: Tally, now: Instant, closes_at: Instant) -> Outlook {
     fitting,
     back_by: 60 * (closes_at - in_hand).ceil_div(60),
     margin: if has_turned and reserve > 0 { margin_of(in_hand) } else { none },
+    if_ended_now,
     got_back_at: if verdict == :all_rolled_back {
       tally.taps.last_where(tap => tap.became() == :rolled_back)?.at
     } else {
@@ -160,6 +171,21 @@ pub fn Outlook.new(tally: Tally, now: Instant, closes_at: Instant) -> Outlook {
 }
 
 pub fn Outlook.is_late(self) -> Bool { @margin is some(:late(_)) }
+
+fn moment_to_turn_back(tally: Tally, now: Instant, closes_at: Instant) -> Int {
+  closes_at - 60 * tally.reserve() + seconds_spent(tally, now)
+}
+
+// An overdue rollback changes no estimate until it ends, so this tries Rolled back on a copy.
+fn margin_if_ended(tally: Tally, now: Instant, closes_at: Instant) -> Margin? {
+  claim (result is not none) == any_overdue(tally, tally.rollback_pace(), now)
+
+  servers = overdue(tally, now)
+  if servers.is_empty() { return none }
+  var ended = copy tally
+  for server in servers { ended.record(server.id, :rolled_back, now) }
+  margin_of(moment_to_turn_back(ended, now, closes_at) - now)
+}
 
 fn margin_of(seconds: Int) -> Margin {
   if seconds >= 0 { :to_spare(seconds / 60) } else { :late((-seconds).ceil_div(60)) }

@@ -65,3 +65,23 @@ test "a running rollback moves the moment to turn back no further than closing, 
 }
 
 expect Outlook(Tally([]), 0, closing).verdict == :none_waiting
+
+test "rollbacks that are overdue together end oldest first, and one that isn't goes on" {
+  var tally = four_servers()
+  for id in 0..4 { tally.record(id, :failed, 0) }
+  tally.begin_rollback(3, 0)
+  tally.begin_rollback(0, 4 * 60)
+  tally.begin_rollback(2, 9 * 60)
+
+  // Damson takes 5 times its plan, and ash is within that, so the pace is 16 minutes for 6. Birch
+  // then holds 19 minutes, and cedar 13, of which one is spent.
+  expect Outlook(tally, 10 * 60, closing).if_ended_now == :to_spare(19)
+}
+
+test "an overdue rollback that's all of the reserve is late only once the window has closed" {
+  var tally = four_servers()
+  tally.record(0, :failed, 0)
+  tally.begin_rollback(0, 0)
+  expect Outlook(tally, closing, closing).if_ended_now == :to_spare(0)
+  expect Outlook(tally, closing + 1, closing).if_ended_now == :late(1)
+}

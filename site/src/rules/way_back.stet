@@ -86,6 +86,20 @@ pub fn seconds_spent(tally: Tally, now: Instant) -> Int {
   seconds
 }
 
+// The servers whose rollbacks have run longer than their estimates, oldest first.
+pub fn overdue(tally: Tally, now: Instant) -> List<Server> {
+  claim result.is_empty() == not any_overdue(tally, tally.rollback_pace(), now)
+
+  pace = tally.rollback_pace()
+  tally.at(:rolling_back)
+    .filter(server => tally.rolling_back_since(server.id) is some(since)
+      and now - since > 60 * pace.expected(server.plan.rollback))
+    .sorted_by(server => {
+      tally.taps.find_last_where(tap => tap.server() == server.id)
+        else panic("a running rollback has a tap for it")
+    })
+}
+
 // A rollback is running, and has run longer than its estimate.
 pub spec fn any_overdue(tally: Tally, pace: RollbackPace, now: Instant) -> Bool {
   any server in tally.servers {

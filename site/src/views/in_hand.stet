@@ -58,7 +58,7 @@ pub view InHand() {
         if not book.is_turning_back {
           <button class="homeward" on.click={book.turn_back()}>"Turn back"</button>
         }
-        if not @is_over and book.outlook.verdict != :fits {
+        if not @is_over and (book.is_turning_back or book.outlook.fitting.is_empty()) {
           <button on.click={chapters.turn_to(:way_back)}>"See the way back"</button>
         }
         // This never takes the place of Turn back, so a stray second tap can't cancel the first.

@@ -34,10 +34,17 @@ view RunningHead() {
 }
 
 view Verdict() {
+  live is_alarming = book.outlook.is_last_call
+    or book.outlook.if_ended_now is not none
+    or book.outlook.verdict is :overrunning | :too_late
+
+  // The band goes by the margin that the sentence gives.
+  live is_late = book.outlook.if_ended_now.map(margin => margin is :late(_)) else book.outlook.is_late()
+
   <div
     class="verdict"
-    class.alarming={book.outlook.is_last_call or book.outlook.verdict is :overrunning | :too_late}
-    class.late={book.outlook.is_late()}
+    class.alarming={@is_alarming}
+    class.late={@is_late}
   >
     <h2 aria-live="polite">
       {words.headline(book.outlook.verdict, book.is_patching, book.is_rolling_back)}
