@@ -7,6 +7,7 @@ import ./server { Outcome, Plan, Stage }
 pub type Host = ash | birch | cedar | damson | elm
 pub type Length = Int where 1 <= it <= 20
 pub type Pause = Int where 0 <= it <= 1500
+pub type Few = Int where 1 <= it <= 3
 pub type WindowMinutes = Int where 1 <= it <= 120
 pub data Entry { host: Host, patch: Length, rollback: Length }
 
@@ -21,6 +22,7 @@ pub type Step =
   | turn_back
   | carry_on
   | undo
+  | redo
   | wait(Pause)
   | add(Entry)
   | revise(Host, Entry)
@@ -31,11 +33,13 @@ pub type Step =
   | move_on
 
 // A start, a wait and a result seldom line up by chance, so whole patches are generated too, and
-// whole rollbacks. Nor is a list often free of repeats, so some have them taken out.
+// whole rollbacks and second thoughts. Nor is a list often free of repeats, so some have them
+// taken out.
 pub type Turn =
   | step(Step)
   | patch(Host, Pause, Outcome)
   | roll_back(Host, Pause)
+  | undo_too_many(Few, meanwhile: Step)
   | proper_list(List<Entry>)
 
 pub fn steps_of(turns: [Turn]) -> List<Step> {
@@ -47,6 +51,8 @@ pub fn steps_of(turns: [Turn]) -> List<Step> {
         steps.extend([:start(host), :wait(took), :record(host, outcome)])
       :roll_back(host, took) =>
         steps.extend([:begin_rollback(host), :wait(took), :record(host, :rolled_back)])
+      :undo_too_many(count, meanwhile) =>
+        steps.extend(List.filled(count, Step.undo) + [meanwhile] + List.filled(count, Step.redo))
       :proper_list(entries) =>
         steps.push(:relist(Map.of(entries, entry => (entry.host.name, entry)).values()))
     }
@@ -79,6 +85,7 @@ pub type Model {
   chosen: Row? = none,
   progress: Progress = Progress {},
   earlier: List<Progress> = [],
+  later: List<Progress> = [],
 }
 
 pub fn Model.new(batch: [Entry]) -> Model {
@@ -103,6 +110,7 @@ pub fn Model.way_back(self) -> List<Entry> {
 pub fn Model.reserve(self) -> Int { @way_back().sum(entry => @rollback_estimate(entry.rollback)) }
 pub fn Model.is_turning_back(self) -> Bool { @progress.is_turning_back }
 pub fn Model.can_undo(self) -> Bool { not @earlier.is_empty() }
+pub fn Model.can_redo(self) -> Bool { not @later.is_empty() }
 
 fn scaled(patch: Int, took: Int, planned: Int, passes: Int) -> Int {
   if planned == 0 { return patch }
@@ -252,7 +260,9 @@ pub fn Model.card(self) -> Row? {
 pub fn Model.take_step(edit self, step: Step) {
   was = (@rows, @earlier.size, @closes_at)
   @apply(step)
-  if step == :move_on or was != (@rows, @earlier.size, @closes_at) { @chosen = @fitting().first() }
+  has_changed = was != (@rows, @earlier.size, @closes_at)
+  if has_changed and step is not :undo | :redo { @later.clear() }
+  if has_changed or step == :move_on { @chosen = @fitting().first() }
 }
 
 fn Model.apply(edit self, step: Step) {
@@ -262,7 +272,8 @@ fn Model.apply(edit self, step: Step) {
     :begin_rollback(host) => @begin_rollback(@row(host) else return)
     :turn_back => if @reserve() > 0 { @set_turning_back(true) }
     :carry_on => @set_turning_back(false)
-    :undo => @progress = @earlier.pop() else Progress {}
+    :undo => if @earlier.pop() is some(was) { @later.push(replace(edit @progress, was)) }
+    :redo => if @later.pop() is some(was) { @earlier.push(replace(edit @progress, was)) }
     :wait(seconds) => @now += seconds
     :add(entry) => if @row(entry.host) is none {
       @rows.push(Row { id: @added, entry })

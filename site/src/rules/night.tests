@@ -1,36 +1,45 @@
 import ../words
+import ./book { Book, opened }
+import ./listing { line_of }
 import ./model { Entry, Host, Model, Pause, Step, Turn, is_proper_list, steps_of }
 import ./outlook { Outlook }
 import ./server { Outcome }
-import ./tally { Tally }
 import ./way_back { seconds_spent, timetable }
 
 // A stale tab can name a server that has gone, so that's tried too.
 fn id_of(plain: Model, host: Host) -> Int { plain.row(host)?.id else -1 }
 
-fn take_step(edit tally: Tally, plain: Model, step: Step) {
+fn book_of(plain: Model) -> Book {
+  opened(plain.rows.map(row => row.entry.plan()), plain.closes_at)
+}
+
+fn take_step(edit book: Book, plain: Model, step: Step) {
+  tapped = Moment.from_seconds(plain.now)
+  seen = book
   match step {
     :start(host) => {
       is_allowed = plain.row(host) is some(row) and plain.can_start(row)
-      expect tally.start(id_of(plain, host), plain.now, plain.closes_at) == is_allowed
+      expect book.start(id_of(plain, host), tapped) == is_allowed
     }
-    :record(host, outcome) => tally.record(id_of(plain, host), outcome, plain.now)
-    :begin_rollback(host) => tally.begin_rollback(id_of(plain, host), plain.now)
-    :turn_back => tally.turn_back(plain.now)
-    :carry_on => tally.carry_on(plain.now)
-    :undo => tally.undo()
-    :add(entry) => tally.add(entry.plan())
-    :revise(host, entry) => tally.revise(id_of(plain, host), entry.plan())
-    :remove(host) => tally.remove(id_of(plain, host))
-    :move(host, ahead_of) =>
-      tally.move(id_of(plain, host), ahead_of.map(next => id_of(plain, next)))
+    :record(host, outcome) => book.record(id_of(plain, host), outcome, tapped)
+    :begin_rollback(host) => book.begin_rollback(id_of(plain, host), tapped)
+    :turn_back => book.turn_back(tapped)
+    :carry_on => book.carry_on(tapped)
+    :undo => book.undo(seen.tally.taps.last() else return)
+    :redo => {}
+    :add(entry) => book.add(entry.plan())
+    :revise(host, entry) => expect book.accept(:revise(id_of(plain, host), entry.plan()), seen)
+    :remove(host) => expect book.accept(:remove(id_of(plain, host)), seen)
+    :move(host, ahead_of) => book.move(id_of(plain, host), ahead_of.map(next => id_of(plain, next)))
     :relist(entries) => if is_proper_list(entries) {
       plans = entries.map(entry => entry.plan())
-      revised = tally.revision(plans)
+      revised = book.tally.revision(plans)
       expect (revised.added, revised.changed, revised.dropped.size) == plain.counts(entries)
-      expect tally.relist(plans) == plain.can_relist(entries)
+      typed = plans.map(line_of).join("\n")
+      expect book.accept(:relist(typed), seen) == plain.can_relist(entries)
     }
-    :wait(_) | :move_closing(_) | :move_on => {}
+    :move_closing(minutes) => expect book.accept(:move_closing(60 * minutes), seen)
+    :wait(_) | :move_on => {}
   }
 }
 
@@ -39,11 +48,12 @@ test "any night agrees with a plain model, and can be read back from its save" (
   turns: List<Turn>,
 ) {
   var plain = Model(batch)
-  var tally = Tally(plain.rows.map(row => row.entry.plan()))
+  var book = book_of(plain)
   for step in steps_of(turns) {
-    take_step(edit tally, plain, step)
+    take_step(edit book, plain, step)
     plain.take_step(step)
 
+    tally = book.tally
     expect tally.servers.map(server => (server.plan, server.stage))
       == plain.rows.map(row => (row.entry.plan(), plain.stage(row)))
     expect tally.is_turning_back() == plain.is_turning_back()
@@ -59,7 +69,7 @@ test "any night agrees with a plain model, and can be read back from its save" (
     expect outlook.fitting.map(server => server.id) == plain.fitting().map(row => row.id)
     expect timetable(tally, plain.closes_at).map(rollback => rollback.server.plan)
       == plain.way_back().map(entry => entry.plan())
-    expect json.try_decode<Tally>(json.encode(tally)) == tally
+    expect json.try_decode<Book>(json.encode(book)) == book
   }
 }
 
@@ -68,11 +78,12 @@ test "what's promised after the patch in hand still fits if that patch ends now,
   turns: List<Turn>,
 ) {
   var plain = Model(batch)
-  var tally = Tally(plain.rows.map(row => row.entry.plan()))
+  var book = book_of(plain)
   for step in steps_of(turns) {
-    take_step(edit tally, plain, step)
+    take_step(edit book, plain, step)
     plain.take_step(step)
 
+    tally = book.tally
     [in_hand] = tally.at(:started) else continue
     promised = Outlook(tally, plain.now, plain.closes_at).fitting
     if promised.is_empty() { continue }
@@ -94,11 +105,12 @@ test "a patch that's given up slows the night alike, whether or not she taps Fai
   turns: List<Turn>,
 ) {
   var plain = Model(batch)
-  var tally = Tally(plain.rows.map(row => row.entry.plan()))
+  var book = book_of(plain)
   for step in steps_of(turns) {
-    take_step(edit tally, plain, step)
+    take_step(edit book, plain, step)
     plain.take_step(step)
 
+    tally = book.tally
     for in_hand in tally.at(:started) {
       var failed_first = copy tally, straight = copy tally
       rolled_back_at = plain.now + 60 * in_hand.plan.rollback
@@ -117,14 +129,14 @@ test "if she turns back at the last moment of any night, and keeps to each estim
   early_by: List<Pause>,
 ) {
   var plain = Model(batch)
-  var tally = Tally(plain.rows.map(row => row.entry.plan()))
+  var book = book_of(plain)
   for step in steps_of(turns) {
-    take_step(edit tally, plain, step)
+    take_step(edit book, plain, step)
     plain.take_step(step)
   }
 
   // A rollback that's running may have overrun already, so she begins it again.
-  var now = plain.now
+  var tally = book.tally, now = plain.now
   for server in tally.at(:rolling_back) { tally.record(server.id, :failed, now) }
   closes_at = now + 60 * tally.reserve()
   tally.turn_back(now)
@@ -148,16 +160,17 @@ test "while any rollbacks are overdue, she's told what ending them would do, and
   left_running: List<(Host, Pause)>,
 ) {
   var plain = Model(batch)
-  var tally = Tally(plain.rows.map(row => row.entry.plan()))
+  var book = book_of(plain)
   var steps = steps_of(turns)
   for (host, pause) in left_running {
     steps.extend([:record(host, :failed), :begin_rollback(host), :wait(pause)])
   }
 
   for step in steps {
-    take_step(edit tally, plain, step)
+    take_step(edit book, plain, step)
     plain.take_step(step)
 
+    tally = book.tally
     outlook = Outlook(tally, plain.now, plain.closes_at)
     sentence = words.explanation(outlook, tally, plain.now)
     if plain.overdue().is_empty() {

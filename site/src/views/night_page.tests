@@ -55,6 +55,7 @@ fn take_step(tab: BrowserTab, step: Step) {
     :turn_back => if tab.is_visible(role(:button, "Turn back")) { tab.click("Turn back") }
     :carry_on => if tab.is_visible("Carry on patching") { tab.click("Carry on patching") }
     :undo => if tab.is_enabled("Undo") { tab.click("Undo") }
+    :redo => if tab.is_visible("Redo") { tab.click("Redo") }
     :wait(seconds) => wait(1s * seconds)
     :add(entry) => add(tab, entry)
     :revise(host, entry) => if open_form(tab, host) { send_form(tab, "Name", entry, "Save") }
@@ -106,6 +107,7 @@ fn expect_shown(tab: BrowserTab, plain: Model) {
   expect text_of(tab, ".verdict h2")
     == words.headline(plain.verdict(), plain.is_patching(), plain.is_rolling_back())
   expect_card(tab, plain)
+  expect tab.is_visible("Redo") == plain.can_redo()
   tab.click("Servers")
   expect tab.texts(css(".servers .name")) == plain.rows.map(row => Text(row.entry.host.name))
   expect tab.texts(css(".servers .aside")) == plain.rows.map(row => {
@@ -201,6 +203,23 @@ test "and so does one in which she keeps turning back and rolling servers back" 
       8 => :step(:undo)
       else => :roll_back(host, rng.below(600))
     })
+  }
+
+  tap_out(first_batch, turns)
+}
+
+test "and one in which she keeps undoing too much" {
+  set_time_limit(120s)
+  var rng = random.new(each(1, 2)), turns = List<Turn>()
+  for _ in 0..6 {
+    host = Host.all[rng.below(3)]
+    turns.push(:patch(host, rng.below(300), Outcome.all[rng.below(3)]))
+    turns.push(:undo_too_many(1 + rng.below(3), match rng.below(6) {
+      0 => :record(host, :failed)
+      1 => :revise(host, first_batch[rng.below(3)])
+      2 => :move_closing(50 + rng.below(10))
+      else => :wait(rng.below(300))
+    }))
   }
 
   tap_out(first_batch, turns)
