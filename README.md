@@ -17,7 +17,7 @@ It's written in Stet, whose pages are experimental. It has only been tried in Ch
 4. Watch the moon move forward and the red ribbon creep back. Where they meet is the last moment to turn back.
 5. If it all has to come off, tap **Turn back**. The card leads you through **Begin rollback** and **Rolled back** for each server, and the page says when you'll be back.
 
-**Servers** lets you tap any server out of turn. **Way back** is the timetable for rolling everything back. **Log** lists the taps, which you can copy for a ticket. **Plan** changes the batch or the closing time. **Undo** takes back taps, one at a time.
+**Servers** lets you tap any server out of turn. **Way back** is the timetable for rolling everything back. **Log** lists the taps, which you can copy for a ticket. **Plan** changes the batch or the closing time. **Undo** takes back taps, one at a time, and **Redo** puts them back.
 
 ## Its rules
 
@@ -28,6 +28,7 @@ It's written in Stet, whose pages are experimental. It has only been tried in Ch
 - If she turns back in time, and each rollback follows at once and keeps within its estimate, she's never told that she's late.
 - The headline never offers one more while a rollback is overdue.
 - Undo restores the tally, and leaves the clock alone. It doesn't undo edits to the plan.
+- Redo straight after Undo gives back exactly the tally from before it, and leaves the clock alone.
 - Opening the batch as a list and saving it untouched changes nothing. Nor does a list with a bad line.
 
 Where [the brief](SPEC.md) is silent, the page decides as follows.
@@ -38,8 +39,9 @@ Where [the brief](SPEC.md) is silent, the page decides as follows.
 - **A server that goes straight from started to rolled back** is a failure to the pace, after the time between the two taps less its planned rollback. So it counts only if that had overrun. The log shows the whole time.
 - A server that's in the reserve can't be started again until it's rolled back, but its result can be changed.
 - The forecast goes down the batch, and passes over a server that's too long. It leaves out those that were rolled back.
-- **Time passing never changes which server a Start button would start,** and neither does skipping ahead in practice. When the card's server stops fitting, the card keeps it, with Start disabled and saying how short it is. **Move on**, below the card, names the next server that fits, and only puts it on the card. After a tap on the tally, an undo, a change to the batch or the closing time, or a reload, the card takes the first waiting server that fits. When none fits, it shows the shortest. The Servers list starts any server that fits.
+- **Time passing never changes which server a Start button would start,** and neither does skipping ahead in practice. When the card's server stops fitting, the card keeps it, with Start disabled and saying how short it is. **Move on**, below the card, names the next server that fits, and only puts it on the card. After a tap on the tally, an undo or redo, a change to the batch or the closing time, or a reload, the card takes the first waiting server that fits. When none fits, it shows the shortest. The Servers list starts any server that fits.
 - A server that has been tapped can't be removed. Correcting its minutes does change the reserve and both paces.
+- **Redo** is offered after an Undo, in a row above it that names the tap. It puts that tap back with its original time. It isn't a new start, so it needn't fit. Several Undos are redone in turn, also after a reload, and a double tap redoes one. Any other tap on the tally, a change to the batch or the closing time, or closing the book ends the offer. A refused start, an edit that changes nothing and the practice clock's controls don't. If another tab has changed the offer, Redo does nothing.
 - A form or question is refused, with a message, if another tab has changed what it was about.
 - A save that disagrees with itself is kept aside, and not repaired.
 - The window closes the first time that the clocks show the closing time after it was opened. If they jump forward over that time, it closes as they jump.

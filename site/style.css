@@ -57,7 +57,7 @@ button.danger { background: var(--ribbon) }
 button.large { width: 100%; min-height: 3.25rem; font-size: 1.2rem }
 
 /* On a phone the book is one long page. On a desk it lies open, with two. */
-.book { max-width: 34rem; margin-inline: auto; padding: 0 0 4rem }
+.book { max-width: 34rem; margin-inline: auto; padding: 0 0 7rem }
 
 .leaf {
   position: relative;

@@ -20,6 +20,7 @@ live saved = storage.slot("book", first_book, area: :unsent)
 pub live is_unreadable = @saved.is_unreadable
 pub live whole = @saved.value
 pub live tally = @saved.value.tally
+pub live to_redo: Tap? = @saved.value.undone.first()
 pub live closing = @saved.value.closing
 pub live tonight = @saved.value.night
 pub live is_practice = @tonight?.practice is not none
@@ -132,6 +133,7 @@ pub fn carry_on() {
 }
 
 pub fn undo(shown: Tap) { @saved.change(it => it.undo(shown)) }
+pub fn redo(offered: Tap) { @saved.change(it => it.redo(offered)) }
 
 pub fn add(plans: List<Plan>) {
   @saved.change(it => for plan in plans { it.add(plan) })

@@ -1,5 +1,5 @@
 // Whole nights with the sample batch, in which she undoes too much.
-import test_tabs { wait }
+import test_tabs { BrowserTab, css, open_tab, wait }
 import ./helpers { card, copied_log, figures, open_until, patch, patch_three, text_of }
 
 with test_tabs
@@ -24,6 +24,7 @@ test "Redo puts a running patch back in the reserve, although it no longer fits"
 }
 
 test "several Undos are redone in turn after a reload, until she taps or moves the closing time" {
+  set_time_limit(120s)
   tab = patch_three("10:00")
   log = copied_log(tab)
   wait(2m)
@@ -41,4 +42,94 @@ test "several Undos are redone in turn after a reload, until she taps or moves t
   expect tab.is_visible("Redo")
   tab.click("Change")
   expect not tab.is_visible("Redo")
+}
+
+// It's then 02:00, and stays so. web-01 has started, and its pass and web-02's start are undone.
+fn two_undone() -> BrowserTab {
+  tab = open_tab("/")
+  for button in ["Practice on a fast clock", "Pause"] { tab.click(button) }
+  for button in ["Start web-01", "Passed: web-01", "Start web-02", "Undo", "Undo"] {
+    wait(1s)
+    tab.click(button)
+  }
+
+  tab
+}
+
+// The tap that Redo would put back, and the one that Undo would take back.
+fn bar(tab: BrowserTab) -> Text { text_of(tab, ".to-redo, .undo-bar p") }
+
+test "the offer ends with a change to the batch or with the night, and not if nothing changes" {
+  set_time_limit(120s)
+  (steps, is_offered) = each(
+    ("Plan, Edit mail-01, Remove", false),
+    ("End practice, Clear the tally, Practice on a fast clock", false),
+    ("Plan, Edit mail-01, Save", true),
+    ("Plan, Edit as a list, Save", true),
+    ("+5 min, 15×, End practice, Keep it open", true),
+  )
+  tab = two_undone()
+  for step in steps.split_text(", ") { tab.click(step) }
+  expect tab.is_visible("Redo") == is_offered
+}
+
+test "a double tap redoes one, and Redo and Undo never take each other's place" {
+  tab = two_undone()
+  tab.resize(320, 568)
+  undo = tab.bounding_box("Undo")
+  expect not tab.bounding_box("Redo").overlaps(undo)
+  for shown in [
+    "Undone: web-02 started at 02:00 | web-01 passed at 02:00",
+    "web-02 started at 02:00",
+  ] {
+    wait(1s)
+    tab.double_click("Redo")
+    expect bar(tab) == shown and tab.bounding_box("Undo") == undo
+  }
+
+  wait(1s)
+  tab.double_click("Undo")
+  expect bar(tab) == "Undone: web-02 started at 02:00 | web-01 passed at 02:00"
+  tab.press_in("Redo", "enter")
+  tab.press("enter")
+  expect bar(tab) == "web-02 started at 02:00"
+}
+
+test "a tab that has missed another's change puts back the tap that it offered, or nothing" {
+  other_tap = each("Undo", "Redo", "Failed: web-01", "+5 min")
+  tab = two_undone()
+  before = tab.stored(:unsent, "book")
+  tab.click(other_tap)
+  elsewhere = tab.stored(:unsent, "book")
+  tab.store(:unsent, "book", before)
+  tab.store(:unsent, "book", elsewhere, is_heard: false)
+  expect bar(tab) == "Undone: web-01 passed at 02:00 | web-01 started at 02:00"
+  tab.click("Redo")
+  if other_tap == "+5 min" {
+    expect text_of(tab, ".clock, .undo-bar p") == "02:05 | web-01 passed at 02:00"
+  } else {
+    expect tab.stored(:unsent, "book") == elsewhere
+  }
+}
+
+test "nor does it put back a tap that another tab offers in the middle of her press" {
+  other = two_undone()
+  tab = open_tab("/")
+  tab.finger_down("Redo", 10.0, 10.0)
+  other.click("Redo")
+  tab.finger_up()
+  expect bar(tab) == "Undone: web-02 started at 02:00 | web-01 passed at 02:00"
+  wait(1s)
+  tab.tap("Redo")
+  expect bar(other) == "web-02 started at 02:00"
+}
+
+test "a save whose undone taps don't follow from the rest is owned up to" {
+  (sound, damaged) = each((`"server":1`, `"server":99`), (`"was":"started"`, `"was":"failed"`))
+  tab = two_undone()
+  saved_text = tab.stored(:unsent, "book") else panic("the book is saved")
+  expect saved_text.contains(sound)
+  tab.store(:unsent, "book", saved_text.replace(sound, damaged))
+  tab.reload()
+  expect tab.has_text(css("main"), "couldn’t be read")
 }

@@ -13,9 +13,20 @@ pub type Book {
   pub readonly tally: Tally,
   pub readonly closing: TimeOfDay,
   pub readonly night: Night? = none,
+  pub readonly undone: List<Tap> = [],  // What Redo can put back, in turn.
 }
   // Between nights there are no taps, so each begins with no reserve and at the planned pace.
   claim @night is not none or @tally.taps.is_empty()
+  // Whatever is on offer can be put back. A save in which it can't be isn't read.
+  claim @undone.is_empty() or (@night is not none and @tally.can_replay(@undone))
+  // The offer ends exactly when something else changes the tally or the closing time.
+  claim every method except [undo, redo] {
+    if @tally == old @tally and @night?.closes_at == old @night?.closes_at {
+      @undone == old @undone
+    } else {
+      @undone.is_empty()
+    }
+  }
   // Nothing but an answer ends a night, moves its closing time or changes a server's plan, and
   // nothing else but Undo loses a tap.
   claim every method except [accept] {
@@ -69,7 +80,9 @@ pub fn Book.start(edit self, id: Int, tapped: Moment) -> Bool {
         .fits(tonight.time_at(tapped), tonight.closes_at))
 
   night = @night else return false
-  @tally.start(id, night.time_at(tapped), night.closes_at)
+  is_started = @tally.start(id, night.time_at(tapped), night.closes_at)
+  if is_started { @undone.clear() }
+  is_started
 }
 
 pub fn Book.record(edit self, id: Int, outcome: Outcome, tapped: Moment) {
@@ -78,7 +91,9 @@ pub fn Book.record(edit self, id: Int, outcome: Outcome, tapped: Moment) {
   }
 
   night = @night else return
+  size = @tally.taps.size
   @tally.record(id, outcome, night.time_at(tapped))
+  if @tally.taps.size != size { @undone.clear() }
 }
 
 pub fn Book.begin_rollback(edit self, id: Int, tapped: Moment) {
@@ -89,17 +104,23 @@ pub fn Book.begin_rollback(edit self, id: Int, tapped: Moment) {
   }
 
   night = @night else return
+  size = @tally.taps.size
   @tally.begin_rollback(id, night.time_at(tapped))
+  if @tally.taps.size != size { @undone.clear() }
 }
 
 pub fn Book.turn_back(edit self, tapped: Moment) {
   night = @night else return
+  size = @tally.taps.size
   @tally.turn_back(night.time_at(tapped))
+  if @tally.taps.size != size { @undone.clear() }
 }
 
 pub fn Book.carry_on(edit self, tapped: Moment) {
   night = @night else return
+  size = @tally.taps.size
   @tally.carry_on(night.time_at(tapped))
+  if @tally.taps.size != size { @undone.clear() }
 }
 
 // If another tab has tapped since this one was drawn, that tap isn't the one that she meant.
@@ -111,11 +132,44 @@ pub fn Book.undo(edit self, shown: Tap) {
     identical(self, old self)
   }
 
-  if @tally.taps.last() == shown { @tally.undo() }
+  // Redo takes back all that this does, so any number of Undos can be redone in turn.
+  claim if old @tally.taps.last() == shown { redone(self, shown) == old self }
+
+  if @tally.taps.last() != shown { return }
+  @tally.undo()
+  @undone.insert(0, shown)
 }
 
-pub fn Book.add(edit self, plan: Plan) { @tally.add(plan) }
-pub fn Book.move(edit self, id: Int, ahead_of: Int?) { @tally.move(id, ahead_of) }
+// As with Undo, another tab may have changed what's on offer.
+pub fn Book.redo(edit self, offered: Tap) {
+  claim @night == old @night
+  claim if old @undone.first() == offered {
+    @tally.taps == old @tally.taps + [offered] and [offered] + @undone == old @undone
+  } else {
+    identical(self, old self)
+  }
+
+  if @undone.first() != offered { return }
+  @tally.redo(@undone.remove(0))
+}
+
+spec fn redone(book: Book, offered: Tap) -> Book {
+  var later = book
+  later.redo(offered)
+  later
+}
+
+pub fn Book.add(edit self, plan: Plan) {
+  size = @tally.servers.size
+  @tally.add(plan)
+  if @tally.servers.size != size { @undone.clear() }
+}
+
+pub fn Book.move(edit self, id: Int, ahead_of: Int?) {
+  was = @tally
+  @tally.move(id, ahead_of)
+  if @tally != was { @undone.clear() }
+}
 
 // These overwrite or discard something for good. Each comes from a form or a question, which may
 // have been left open for hours while she worked in another tab.
@@ -175,6 +229,7 @@ pub fn Book.accept(edit self, answer: Answer, seen: Book) -> Bool {
   }
 
   if not is_current { return false }
+  was = (@tally, @night)
   match answer {
     :close => {
       @night = none
@@ -186,10 +241,11 @@ pub fn Book.accept(edit self, answer: Answer, seen: Book) -> Bool {
     :replace_batch(plans) => @tally = Tally(plans)
     :relist(typed) => {
       :plans(plans) = Listing(typed, @tally) else return false
-      return @tally.relist(plans)
+      if not @tally.relist(plans) { return false }
     }
   }
 
+  if (@tally, @night) != was { @undone.clear() }
   true
 }
 

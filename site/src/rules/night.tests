@@ -26,7 +26,7 @@ fn take_step(edit book: Book, plain: Model, step: Step) {
     :turn_back => book.turn_back(tapped)
     :carry_on => book.carry_on(tapped)
     :undo => book.undo(seen.tally.taps.last() else return)
-    :redo => {}
+    :redo => book.redo(seen.undone.first() else return)
     :add(entry) => book.add(entry.plan())
     :revise(host, entry) => expect book.accept(:revise(id_of(plain, host), entry.plan()), seen)
     :remove(host) => expect book.accept(:remove(id_of(plain, host)), seen)

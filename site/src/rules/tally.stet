@@ -27,8 +27,8 @@ pub type Tally { pub readonly servers: List<Server>, pub readonly taps: List<Tap
   }
   // allow(slow-guard): As above.
   claim every i, tap in @taps { can_follow(@taps[..i], tap) }
-  // Only a result, an undo or a new night can take a server out of the reserve.
-  claim every method except [record, begin_rollback, mark, undo, clear] {
+  // Only a result, an undo, a redo or a new night can take a server out of the reserve.
+  claim every method except [record, begin_rollback, mark, undo, redo, clear] {
     every was in old @servers {
       not was.stage.is_held or any now in @servers { now.id == was.id and now.stage == was.stage }
     }
@@ -419,6 +419,31 @@ pub fn Tally.undo(edit self) {
   }
 
   _ = @taps.pop()
+}
+
+// Whether the log could go on with these taps, as it could with any that were undone from it.
+pub fn Tally.can_replay(self, later: [Tap]) -> Bool {
+  log = @taps + later
+  for i, tap in later {
+    if tap.server() is some(id) and @get(id) is none { return false }
+    if not can_follow(log[..@taps.size + i], tap) { return false }
+  }
+
+  true
+}
+
+// Puts back a tap that was undone, with its own time. It isn't a new start, so it needn't fit.
+pub fn Tally.redo(edit self, tap: Tap) {
+  proved require @can_replay([tap])
+
+  claim @taps == old @taps + [tap] and undone(self) == old self
+
+  if tap.deed is :mark(mark) {
+    place = @place_of(mark.server) else panic("every tap's server is in the batch")
+    @servers[place].stage = mark.became
+  }
+
+  @taps.push(tap)
 }
 
 // Two servers with one name would be tapped in mistake for each other.

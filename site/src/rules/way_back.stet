@@ -92,8 +92,10 @@ pub fn overdue(tally: Tally, now: Instant) -> List<Server> {
 
   pace = tally.rollback_pace()
   tally.at(:rolling_back)
-    .filter(server => tally.rolling_back_since(server.id) is some(since)
-      and now - since > 60 * pace.expected(server.plan.rollback))
+    .filter(
+      server => tally.rolling_back_since(server.id) is some(since)
+        and now - since > 60 * pace.expected(server.plan.rollback)
+    )
     .sorted_by(server => {
       tally.taps.find_last_where(tap => tap.server() == server.id)
         else panic("a running rollback has a tap for it")

@@ -39,13 +39,10 @@ view Verdict() {
     or book.outlook.verdict is :overrunning | :too_late
 
   // The band goes by the margin that the sentence gives.
-  live is_late = book.outlook.if_ended_now.map(margin => margin is :late(_)) else book.outlook.is_late()
+  live is_late =
+    book.outlook.if_ended_now.map(margin => margin is :late(_)) else book.outlook.is_late()
 
-  <div
-    class="verdict"
-    class.alarming={@is_alarming}
-    class.late={@is_late}
-  >
+  <div class="verdict" class.alarming={@is_alarming} class.late={@is_late}>
     <h2 aria-live="polite">
       {words.headline(book.outlook.verdict, book.is_patching, book.is_rolling_back)}
     </h2>

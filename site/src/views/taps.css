@@ -16,16 +16,15 @@
   position: fixed;
   inset: auto 0 0;
   z-index: 5;
-  display: flex;
+  display: grid;
+  grid-template-columns: minmax(0, 1fr) auto;
   align-items: center;
-  justify-content: space-between;
   gap: 0.5rem;
   padding: 0.2rem max(1.1rem, 50% - 16rem) max(0.2rem, env(safe-area-inset-bottom));
   border-top: 1px solid var(--rule);
   background: var(--paper-shade);
+  outline: none;
 }
-
-.undo-bar button { flex: none }
 
 @media screen and (min-width: 56rem) {
   .undo-bar { position: sticky; margin-top: auto; padding-inline: 0; background: var(--paper) }

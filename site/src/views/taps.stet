@@ -4,6 +4,7 @@ import ../book
 import ../local_time { hour_and_minute }
 import ../rules/need { Need }
 import ../rules/server { Outcome, Server }
+import ../rules/tap { Tap }
 import ../words
 
 pub view StartButton(server: Server, on.done) {
@@ -99,18 +100,14 @@ view Term(minutes: Int, name: Str) {
   <span>"{minutes} " <small>{name}</small></span>
 }
 
-// A double tap undoes one tap, since a start that's undone by mistake loses its time for good.
+// A double tap undoes or redoes one tap. Redo has a row of its own above Undo, which stays put.
 pub view UndoBar() {
   live latest = book.tally.taps.last()
 
-  <footer class="undo-bar">
+  <footer class="undo-bar" tabindex="-1">
+    if book.to_redo is some(tap) { <RedoRow offered={tap}/> }
     <p class="aside one-line" role="status">
-      if @latest is some(tap) {
-        if tap.server() is some(id) and book.tally.get(id) is some(server) { "{server.plan.name} " }
-        "{words.deed(tap)} at {hour_and_minute(tap.at)}"
-      } else {
-        "Nothing tapped yet"
-      }
+      if @latest is some(tap) { {described(tap)} } else { "Nothing tapped yet" }
     </p>
     <button
       class="ghost"
@@ -121,4 +118,31 @@ pub view UndoBar() {
       "Undo"
     </button>
   </footer>
+}
+
+view RedoRow(offered: Tap) {
+  // As with Start, another tab can change the offer in the middle of a press.
+  var pressed: Tap? = none
+
+  fn redo(click_count: Int) {
+    meant = @pressed.take() else offered
+    if click_count <= 1 { book.redo(meant) }
+  }
+
+  <div class="aside one-line to-redo">"Undone: {described(offered)}"</div>
+  <button
+    class="ghost"
+    on.pointerdown={@pressed = offered}
+    on.keydown={if not event.repeat { @pressed = offered }}
+    on.click={redo(event.click_count)}
+  >
+    <Icon name={icons.redo_2}/>
+    "Redo"
+  </button>
+}
+
+fn described(tap: Tap) -> Text {
+  deed = "{words.deed(tap)} at {hour_and_minute(tap.at)}"
+  server = book.tally.get(tap.server() else return deed) else return deed
+  "{server.plan.name} {deed}"
 }
