@@ -1,7 +1,7 @@
 // Whole nights with the sample batch, in which she times her rollbacks.
 import test_tabs { BrowserTab, css, wait }
 import ./helpers {
-  card, copied_log, figures, open_until, patch_three, sheet, tap_in_list, text_of, verdict,
+  card, copied_log, figures, open_until, patch, patch_three, sheet, tap_in_list, text_of, verdict,
 }
 import ./rules/sample
 
@@ -230,4 +230,31 @@ test "she's told what a hung rollback would cost before she ends it, and the fig
   tab.click("Rolled back: web-03")
   expect verdict(tab) == "Past turning back. | A full rollback from now would end 28 min late."
   expect figures(tab) == "32 min | 09:20 | 1 h"
+}
+
+test "a rollback that she says ended earlier is untimed, and doesn't cost her the night" {
+  set_time_limit(120s)
+  tab = patch_three("11:00", last_result: "Failed")
+  tab.click("Begin rollback: web-03")
+  wait(3m)
+  for name in ["api-01", "api-02"] {
+    tab.click("{name}, should fit")
+    patch(tab, name, 8m)
+  }
+
+  tab.click("It ended earlier: web-03")
+  for _ in 0..2 {
+    expect text_of(tab, ".verdict h2") == "One more fits."
+    expect figures(tab) == "1 h 23 min | 10:46 | 14 min"
+    expect text_of(tab, ".pace") == "Tonight’s pace: as planned, from 4 patches."
+    expect copied_log(tab).ends_with("\n09:37 web-03 rolled back")
+    tab.reload()
+  }
+
+  tab.click("Undo")
+  expect card(tab) == "Rolling back | since 09:18 | web-03 | 19 min gone, of about 3"
+  tab.click("Redo")
+  expect figures(tab) == "1 h 23 min | 10:46 | 14 min"
+  for button in ["Undo", "Rolled back: web-03"] { tab.click(button) }
+  expect figures(tab) == "1 h 23 min | 09:32 | 1 h 28 min"
 }
