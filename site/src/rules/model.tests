@@ -19,6 +19,7 @@ pub type Step =
   | start(Host)
   | record(Host, Outcome)
   | begin_rollback(Host)
+  | ended_earlier(Host)
   | turn_back
   | carry_on
   | undo
@@ -39,6 +40,7 @@ pub type Turn =
   | step(Step)
   | patch(Host, Pause, Outcome)
   | roll_back(Host, Pause)
+  | forget_to_tap(Host, Pause)
   | undo_too_many(Few, meanwhile: Step)
   | proper_list(List<Entry>)
 
@@ -51,6 +53,8 @@ pub fn steps_of(turns: [Turn]) -> List<Step> {
         steps.extend([:start(host), :wait(took), :record(host, outcome)])
       :roll_back(host, took) =>
         steps.extend([:begin_rollback(host), :wait(took), :record(host, :rolled_back)])
+      :forget_to_tap(host, pause) =>
+        steps.extend([:begin_rollback(host), :wait(pause), :ended_earlier(host)])
       :undo_too_many(count, meanwhile) =>
         steps.extend(List.filled(count, Step.undo) + [meanwhile] + List.filled(count, Step.redo))
       :proper_list(entries) =>
@@ -270,6 +274,7 @@ fn Model.apply(edit self, step: Step) {
     :start(host) => @start(@row(host) else return)
     :record(host, outcome) => @record(@row(host) else return, outcome)
     :begin_rollback(host) => @begin_rollback(@row(host) else return)
+    :ended_earlier(host) => @end_earlier(@row(host) else return)
     :turn_back => if @reserve() > 0 { @set_turning_back(true) }
     :carry_on => @set_turning_back(false)
     :undo => if @earlier.pop() is some(was) { @later.push(replace(edit @progress, was)) }
@@ -349,6 +354,13 @@ fn Model.begin_rollback(edit self, row: Row) {
   if @progress.since.swap_remove(row.id) is some(since) {
     @progress.ended.push(Ended { id: row.id, outcome: :failed, took: @now - since })
   }
+}
+
+// Only a running rollback's card offers this.
+fn Model.end_earlier(edit self, row: Row) {
+  if not @progress.rolling_since.has(row.id) { return }
+  @record(row, :rolled_back)
+  _ = @progress.timed_rollbacks.pop()
 }
 
 fn Model.record(edit self, row: Row, outcome: Outcome) {

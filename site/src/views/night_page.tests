@@ -52,6 +52,9 @@ fn take_step(tab: BrowserTab, step: Step) {
     :start(host) => tap_in_sheet(tab, host, ".primary")
     :record(host, outcome) => tap_in_sheet(tab, host, ".result.{outcome.name}")
     :begin_rollback(host) => tap_in_sheet(tab, host, ".begin-rollback")
+    :ended_earlier(host) => if tab.is_visible("It ended earlier: {host.name}") {
+      tab.click("It ended earlier: {host.name}")
+    }
     :turn_back => if tab.is_visible(role(:button, "Turn back")) { tab.click("Turn back") }
     :carry_on => if tab.is_visible("Carry on patching") { tab.click("Carry on patching") }
     :undo => if tab.is_enabled("Undo") { tab.click("Undo") }
@@ -220,6 +223,23 @@ test "and one in which she keeps undoing too much" {
       2 => :move_closing(50 + rng.below(10))
       else => :wait(rng.below(300))
     }))
+  }
+
+  tap_out(first_batch, turns)
+}
+
+test "and one in which she keeps forgetting to tap Rolled back" {
+  set_time_limit(120s)
+  var rng = random.new(each(1, 2)), turns = List<Turn>()
+  for _ in 0..8 {
+    host = Host.all[rng.below(3)]
+    turns.push(:step(:record(host, Outcome.all[rng.below(2)])))
+    turns.push(match rng.below(5) {
+      0 => :roll_back(host, rng.below(600))
+      1 => :step(:begin_rollback(host))
+      2 => :step(:turn_back)
+      else => :forget_to_tap(host, rng.below(600))
+    })
   }
 
   tap_out(first_batch, turns)
