@@ -61,7 +61,8 @@ Where [the brief](SPEC.md) is silent, the page decides as follows.
 ### Rolling back
 
 - **Begin rollback** is offered for a started, passed or failed server, at any hour, wherever Rolled back is. The server is then rolling back, and has no stroke. It takes the card as a running patch does, and Start in the list warns of it. Several may run at once. On a running patch, the tap counts in the patching pace as Failed would.
-- Rolled back ends a rollback, and the log gives its time. Passed or Failed abandons it, and changes neither pace, so a pass still counts after Failed has abandoned its rollback. The card has Rolled back and Failed. Passed is only in the list, since on the card it could be taken to mean that the rollback had worked.
+- Rolled back ends a rollback, and the log gives its time. Passed or Failed abandons it, and changes neither pace, so a pass still counts after Failed has abandoned its rollback. The card has Rolled back, Failed and It ended earlier. Passed is only in the list, since on the card it could be taken to mean that the rollback had worked.
+- **It ended earlier** is for a Rolled back tap that she knows is late. It's Rolled back, but untimed: it's logged at the time of the tap with no length, and doesn't count in the rollback pace. It's saved, undone and redone like any other tap. If another tab has ended that rollback meanwhile, it's just Rolled back.
 - With only rollbacks running, the headline is "No more will fit." or "That's the batch.", where a running patch has "Make this the last." or "This is the last one."
 - **The rollback pace** begins at the plan. When a timed rollback finishes, it becomes the time that all such took, divided by their planned minutes as those now stand. But one that kept within its estimate never makes it slower, though its time stays in the total. That goes by its estimate as it finished, worked out from the plans as they now stand. One under 30 seconds doesn't count.
 - **A rollback's estimate** is its plan at that pace, to the nearest minute with halves up, and never less than its plan. It's used in the reserve, the sum, the ribbon, the forecast and the way back. The note on the pace says when rollbacks are over plan, to the nearest percent.

@@ -112,9 +112,9 @@ pub fn refuse_start() {
   toasts.show("That server can’t be started now.", kind: :warning)
 }
 
-pub fn record(id: Int, outcome: Outcome) {
+pub fn record(id: Int, outcome: Outcome, ended_earlier: Bool = false) {
   tapped = read_clock()
-  @saved.change(it => it.record(id, outcome, tapped))
+  @saved.change(it => it.record(id, outcome, tapped, ended_earlier: ended_earlier))
 }
 
 pub fn begin_rollback(id: Int) {

@@ -262,3 +262,14 @@ test "a double tap on Begin rollback in a server's sheet doesn't reach what's un
   tab.double_click("Begin rollback: web-01")
   expect taps_saved(tab) == 4 and not tab.is_visible(role(:dialog))
 }
+
+test "a double tap on It ended earlier ends one rollback, and doesn't reach the next card" {
+  tab = paused_practice()
+  tab.resize(320, 568)
+  for name in ["web-01", "web-02"] { tap_in_list(tab, name, "Begin rollback") }
+  for i, name in ["web-01", "web-02"] {
+    wait(1s)
+    tab.double_click("It ended earlier: {name}")
+    expect taps_saved(tab) == 6 + i
+  }
+}

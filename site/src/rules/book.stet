@@ -85,14 +85,14 @@ pub fn Book.start(edit self, id: Int, tapped: Moment) -> Bool {
   is_started
 }
 
-pub fn Book.record(edit self, id: Int, outcome: Outcome, tapped: Moment) {
+pub fn Book.record(edit self, id: Int, outcome: Outcome, tapped: Moment, ended_earlier: Bool = false) {
   claim if @night is not none and old @tally.get(id) is not none {
     @tally.get(id)?.stage == outcome.stage
   }
 
   night = @night else return
   size = @tally.taps.size
-  @tally.record(id, outcome, night.time_at(tapped))
+  @tally.record(id, outcome, night.time_at(tapped), ended_earlier: ended_earlier)
   if @tally.taps.size != size { @undone.clear() }
 }
 

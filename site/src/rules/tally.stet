@@ -44,11 +44,12 @@ fn stage_after(taps: [Tap], id: Int) -> Stage {
 }
 
 // A mark takes its server on from where the earlier ones left it, and is timed if it ends a patch
-// or finishes a rollback.
+// or finishes a rollback, unless she said that the rollback had ended earlier.
 fn can_follow(earlier: [Tap], tap: Tap) -> Bool {
   mark = tap.mark() else return true
   since = earlier.last_where(other => other.server() == mark.server)?.at else tap.at
-  is_timed = mark.was == :started or (mark.was == :rolling_back and mark.became == :rolled_back)
+  is_finishing = mark.was == :rolling_back and mark.became == :rolled_back
+  is_timed = mark.was == :started or (is_finishing and mark.took_seconds is not none)
   mark.was == stage_after(earlier, mark.server)
     and mark.became != mark.was
     and mark.became != :waiting
@@ -263,14 +264,21 @@ pub fn Tally.start(edit self, id: Int, now: Instant, closes_at: Instant) -> Bool
 }
 
 // A result is a fact, so it's taken at any hour and from any stage, even if Start was never tapped.
-pub fn Tally.record(edit self, id: Int, outcome: Outcome, now: Instant) {
+// A rollback that `ended_earlier` than this tap isn't timed.
+pub fn Tally.record(
+  edit self,
+  id: Int,
+  outcome: Outcome,
+  now: Instant,
+  ended_earlier: Bool = false,
+) {
   claim if old @get(id) is not none { is_marked(old self, self, id, outcome.stage) }
   claim self == old self or (undone(self) == old self and @taps.last()?.at == now)
 
   // Only a rollback gives time back, and unless it was timed, only that server's share.
   claim if outcome != :rolled_back { @reserve() >= old @reserve() }
   claim if old @get(id) is some(server)
-      and (server.stage != :rolling_back or outcome != :rolled_back) {
+      and (server.stage != :rolling_back or outcome != :rolled_back or ended_earlier) {
     pace = old @rollback_pace()
     @rollback_pace() == pace
       and @reserve()
@@ -283,6 +291,12 @@ pub fn Tally.record(edit self, id: Int, outcome: Outcome, now: Instant) {
           })
   }
 
+  // A running rollback's length is logged exactly when she doesn't say that it ended earlier.
+  claim if outcome == :rolled_back and old @rolling_back_since(id) is some(since) {
+    @taps.last()?.mark() is some(mark)
+      and if ended_earlier { mark.took_seconds is none } else { mark.took_seconds == now - since }
+  }
+
   // A timed rollback that kept within its estimate gives back at least that much.
   claim if outcome == :rolled_back
       and old @get(id) is some(server)
@@ -293,8 +307,9 @@ pub fn Tally.record(edit self, id: Int, outcome: Outcome, now: Instant) {
 
   place = @place_of(id) else return
   if @servers[place].stage == outcome.stage { return }
-  is_finishing = @servers[place].stage == :rolling_back and outcome == :rolled_back
-  began_at = if is_finishing { @rolling_back_since(id) } else { @started_at(id) }
+  is_timed_rollback =
+    @servers[place].stage == :rolling_back and outcome == :rolled_back and not ended_earlier
+  began_at = if is_timed_rollback { @rolling_back_since(id) } else { @started_at(id) }
   @mark(place, outcome.stage, now, began_at.map(start => now - start))
 
   // The reserve changes by this server's share at the old pace, and then by any change of pace.
@@ -304,7 +319,7 @@ pub fn Tally.record(edit self, id: Int, outcome: Outcome, now: Instant) {
     == all_shares(old @servers, was) - share(old @servers[place], was) + share(@servers[place], was)
   spec timed = rollback_timings(self, @taps)
   proof no_slower_no_larger(@servers, timed, was)
-  prove if is_finishing
+  prove if is_timed_rollback
       and began_at is some(since)
       and now - since <= 60 * share(old @servers[place], was) {
     timed.took_seconds * was.planned_minutes <= was.took_seconds * timed.planned_minutes

@@ -150,3 +150,14 @@ test "of two names with one key in an early save, a list keeps the one that it s
   expect tally.relist([twins[tapped]])
   expect tally.servers == [Server { id: tapped, plan: twins[tapped], stage: :passed }]
 }
+
+test "It ended earlier is just Rolled back, from a tab that missed the end of the rollback" {
+  var tally = three_servers()
+  expect tally.start(0, 0, closing)
+  tally.begin_rollback(0, 60)
+  if each(true, false) { tally.undo() } else { tally.record(0, Outcome.all[each(0..3)], 120) }
+  var plain = copy tally
+  plain.record(0, :rolled_back, 900)
+  tally.record(0, :rolled_back, 900, ended_earlier: true)
+  expect tally == plain
+}

@@ -8,7 +8,7 @@ pub data Mark is Json {
   server: Int,
   was: Stage,
   became: Stage,
-  took_seconds: Int? = none,  // How long it had run, if this ended a patch or finished a rollback.
+  took_seconds: Int? = none,  // How long it had run, if this ended a patch or a timed rollback.
 }
 
 pub type Deed = mark(Mark) | turn_back | carry_on

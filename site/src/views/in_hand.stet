@@ -144,6 +144,13 @@ view RollingBack(server: Server) {
       <ResultButton server={server} outcome={:failed}/>
     </div>
     <Elapsed since={@began_at} expected={server.reserved(book.rollback_pace)}/>
+    <button
+      class="ended-earlier"
+      aria-label="It ended earlier: {server.plan.name}"
+      on.click={book.record(server.id, :rolled_back, ended_earlier: true)}
+    >
+      "It ended earlier"
+    </button>
   </Slip>
 }
 
