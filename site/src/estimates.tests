@@ -1,6 +1,6 @@
 // Whole nights with the sample batch, and the estimates that the page gives in them.
-import test_tabs { BrowserTab, wait }
-import ./helpers { open_until, patch, sheet, text_of }
+import test_tabs { BrowserTab, css, wait }
+import ./helpers { open_until, patch, patch_three, sheet, text_of }
 
 with test_tabs
 
@@ -82,4 +82,33 @@ test "a rolled back patch counts only if it had overrun, less its planned rollba
   roll_back_after(tab, "web-01", took)
   expect estimate(tab, "web-02") == minutes
   expect text_of(tab, ".pace") == note
+}
+
+fn start_from_list(tab: BrowserTab, name: Str) {
+  tab.click(css(".servers [aria-label^='{name},']"))
+  tab.click("Start {name}")
+}
+
+test "a second late patch doesn't make the night look quicker" {
+  set_time_limit(120s)
+  tab = open_until("10:20")
+  tab.click("Start web-01")
+  wait(5m)
+  start_from_list(tab, "db-primary")
+  wait(17m)
+  expect sheet(tab, "db-replica")
+    == "48 patching + 7 rollback + 13 reserve = 68 needed > 58 min left | Can’t start: 10 min short"
+  wait(2m)
+  expect sheet(tab, "db-replica")
+    == "52 patching + 7 rollback + 13 reserve = 72 needed > 56 min left | Can’t start: 16 min short"
+}
+
+test "two late patches both count if together they're slower" {
+  set_time_limit(120s)
+  tab = patch_three("11:00")
+  tab.click("Start api-01")
+  start_from_list(tab, "api-02")
+  wait(16m)
+  expect sheet(tab, "db-replica").starts_with("20 patching + 7 rollback + 17 reserve = 44 needed")
+  expect text_of(tab, ".pace") == "Tonight’s pace: 47% over plan, from 5 patches."
 }

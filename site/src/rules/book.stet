@@ -85,7 +85,13 @@ pub fn Book.start(edit self, id: Int, tapped: Moment) -> Bool {
   is_started
 }
 
-pub fn Book.record(edit self, id: Int, outcome: Outcome, tapped: Moment, ended_earlier: Bool = false) {
+pub fn Book.record(
+  edit self,
+  id: Int,
+  outcome: Outcome,
+  tapped: Moment,
+  ended_earlier: Bool = false,
+) {
   claim if @night is not none and old @tally.get(id) is not none {
     @tally.get(id)?.stage == outcome.stage
   }
