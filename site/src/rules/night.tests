@@ -193,3 +193,28 @@ test "while any rollbacks are overdue, she's told what ending them would do, and
       }
   }
 }
+
+test "however many patches are running, no estimate falls while she waits" (
+  batch: List<Entry>,
+  turns: List<Turn>,
+  left_running: List<(Entry, Pause)>,
+) {
+  var plain = Model(batch)
+  var book = book_of(plain)
+  var steps = steps_of(turns) + [:move_closing(120)]
+  for (entry, pause) in left_running {
+    steps.extend([:add(entry), :start(entry.host), :wait(pause / 5)])
+  }
+
+  for step in steps {
+    take_step(edit book, plain, step)
+    plain.take_step(step)
+  }
+
+  for _ in 0..30 {
+    was = book.tally.pace_at(plain.now).expected(1440)
+    expect was == plain.estimate(1440)
+    plain.take_step(:wait(60))
+    expect book.tally.pace_at(plain.now).expected(1440) >= was
+  }
+}

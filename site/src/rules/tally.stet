@@ -195,6 +195,18 @@ pub fn Tally.pace_at(self, now: Instant) -> Pace {
   pace
 }
 
+// While nothing is tapped or edited, time passing never shortens an estimate.
+pub proof fn waiting_shortens_nothing(
+  tally: Tally,
+  planned: Minutes,
+  earlier: Instant,
+  later: Instant,
+) {
+  require earlier <= later
+
+  claim estimate(tally.pace_at(earlier), planned) <= estimate(tally.pace_at(later), planned)
+}
+
 // How many seconds this server's patch has been under way, which is 0 if it isn't.
 fn Tally.run_time(self, id: Int, now: Instant) -> Int {
   claim if @started_at(id) is some(start) { start + result == now } else { result == 0 }
