@@ -26,6 +26,7 @@ It's written in Stet, whose pages are experimental. It has only been tried in Ch
 - Both of those hold whether or not she's turning back.
 - The reserve is the rollback estimate of every server that has started, passed or failed, or is rolling back. Each holds at least its planned rollback until it's rolled back.
 - If she turns back in time, and each rollback follows at once and keeps within its estimate, she's never told that she's late.
+- While nothing is tapped or edited, time passing never shortens an estimate.
 - The headline never offers one more while a rollback is overdue.
 - Undo restores the tally, and leaves the clock alone. It doesn't undo edits to the plan.
 - Redo straight after Undo gives back exactly the tally from before it, and leaves the clock alone.
@@ -34,7 +35,7 @@ It's written in Stet, whose pages are experimental. It has only been tried in Ch
 Where [the brief](SPEC.md) is silent, the page decides as follows.
 
 - **One at a time is an assumption, and not a lock.** The brief says "exactly when", so a second server that fits can be started from the list, with a warning. Its sum leaves out the rest of the first patch, and each is timed from its own tap. The forecast adds up what remains of each running patch.
-- **The pace** is the time that patches took, divided by the time planned for them. An estimate is a server's plan at that pace, rounded up to a minute. A result less than 30 seconds after its start doesn't count. A failure counts only if it had overrun, and so does a pass that she changes to a failure. A patch that's still running counts, for the servers after it, once it has been slower than the pace.
+- **The pace** is the time that patches took, divided by the time planned for them. An estimate is a server's plan at that pace, rounded up to a minute. A result less than 30 seconds after its start doesn't count. A failure counts only if it had overrun, and so does a pass that she changes to a failure. A patch that's still running counts, for the servers after it, once it has been slower than the pace. If several have, just the one or several that together give the slowest pace count, along with any that leaves it the same.
 - **Until three passes count in the pace, no estimate is shorter than its server's plan.** That includes a running patch's, and the one that says whether a failure had overrun. Failures and running patches aren't among the three, and neither is a pass that she undoes or changes to a failure. A slow pace counts at once, and the note on the pace says when a quick one is being held back.
 - **A server that goes straight from started to rolled back** is a failure to the pace, after the time between the two taps less its planned rollback. So it counts only if that had overrun. The log shows the whole time.
 - A server that's in the reserve can't be started again until it's rolled back, but its result can be changed.

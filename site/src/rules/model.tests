@@ -141,19 +141,20 @@ fn Model.timings(self) -> (Int, Int, Int) {
   (took, planned, passes)
 }
 
+// It tries every choice of the running patches that count, and takes the longest estimate.
 pub fn Model.estimate(self, patch: Int) -> Int {
   (ended_took, ended_planned, passes) = @timings()
-  var took = ended_took, planned = ended_planned
+  var choices: List<(Int, Int)> = [(ended_took, ended_planned)]
   for id, since in @progress.since {
     plan = 60 * @entry(id).patch
     on_pace = if ended_planned == 0 { plan } else { plan * ended_took / ended_planned }
     if @now - since >= 30 and @now - since > on_pace {
-      took += @now - since
-      planned += plan
+      choices += choices.map(((took, planned)) => (took + @now - since, planned + plan))
     }
   }
 
-  scaled(patch, took, planned, passes)
+  choices.map(((took, planned)) => scaled(patch, took, planned, passes)).max()
+    else panic("she can always choose none")
 }
 
 fn nearest(rollback: Int, took: Int, planned: Int) -> Int {

@@ -105,6 +105,118 @@ pub fn Pace.is_slowed_by(self, planned: Minutes, seconds: Int) -> Bool {
   seconds >= shortest_patch_seconds and seconds * @planned_minutes > planned * @took_seconds
 }
 
+// A patch that's under way.
+pub data Run { planned: Minutes, seconds: Int }
+
+// Of the running patches that would slow the pace, counts those that together slow it most. One
+// that's quicker than the pace so far only waters it down, so each round leaves those out, and the
+// pace gets slower until a round changes nothing.
+pub fn Pace.slowest_with(self, runs: [Run]) -> Pace {
+  claim is_slowest(self, runs, result)
+
+  var pace = self
+  loop {
+    next = @with_slow_runs(runs, pace)
+    if next == pace { return pace }
+    pace = next
+  }
+}
+
+fn Pace.with_slow_runs(self, runs: [Run], least: Pace) -> Pace {
+  claim adds_up(self, runs.filter(run => counts(self, run, least)), result)
+
+  var pace = self
+  for done, run in runs {
+    invariant adds_up(self, runs[..done].filter(earlier => counts(self, earlier, least)), pace)
+
+    if @is_slowed_by(run.planned, run.seconds)
+        and run.seconds * least.planned_minutes >= run.planned * least.took_seconds {
+      pace = pace.with_patch(run.planned, run.seconds)
+    }
+  }
+
+  pace
+}
+
+// It counts just the patches that are at least as slow as itself, so no other choice is slower.
+pub spec fn is_slowest(ended: Pace, runs: [Run], pace: Pace) -> Bool {
+  adds_up(ended, runs.filter(run => counts(ended, run, pace)), pace)
+}
+
+spec fn counts(ended: Pace, run: Run, pace: Pace) -> Bool {
+  is_slow = if ended.patches == 0 { run.seconds > 60 * run.planned } else { lag(run, ended) > 0 }
+  run.seconds >= 30 and is_slow and lag(run, pace) >= 0
+}
+
+// How far a patch is behind a pace, in seconds times that pace's planned minutes.
+spec fn lag(run: Run, pace: Pace) -> Int {
+  run.seconds * pace.planned_minutes - run.planned * pace.took_seconds
+}
+
+spec fn adds_up(ended: Pace, runs: [Run], pace: Pace) -> Bool {
+  pace.patches == ended.patches + runs.size
+    and pace.passes == ended.passes
+    and pace.took_seconds == ended.took_seconds + runs.sum(run => run.seconds)
+    and pace.planned_minutes == ended.planned_minutes + runs.sum(run => run.planned)
+}
+
+pub proof fn longer_runs_shorten_nothing(
+  ended: Pace,
+  were: [Run],
+  was: Pace,
+  runs: [Run],
+  pace: Pace,
+  planned: Minutes,
+) {
+  require is_slowest(ended, were, was) and is_slowest(ended, runs, pace) and have_run_on(were, runs)
+
+  claim estimate(was, planned) <= estimate(pace, planned)
+
+  // The patches that counted before lag the new pace no more than those that make it up.
+  before = were.filter(run => counts(ended, run, was))
+  now = runs.filter(run => counts(ended, run, pace))
+  no_choice_lags_more(ended, were, was, runs, pace)
+  lags_add_up(before, pace)
+  lags_add_up(now, pace)
+  prove was.took_seconds * pace.planned_minutes <= pace.took_seconds * was.planned_minutes
+
+  if was.patches == 0 {
+    prove now.sum(run => run.seconds) >= 60 * now.sum(run => run.planned)
+  } else {
+    prove pace.patches > 0
+    minutes = (planned * pace.took_seconds).ceil_div(60 * pace.planned_minutes)
+    prove planned * was.took_seconds <= 60 * minutes * was.planned_minutes
+  }
+}
+
+spec fn have_run_on(were: [Run], runs: [Run]) -> Bool {
+  were.size == runs.size and every i, run in runs {
+    were[i].planned == run.planned and were[i].seconds <= run.seconds
+  }
+}
+
+proof fn no_choice_lags_more(ended: Pace, were: [Run], was: Pace, runs: [Run], pace: Pace) {
+  require have_run_on(were, runs)
+
+  claim were.filter(run => counts(ended, run, was)).sum(run => lag(run, pace))
+    <= runs.filter(run => counts(ended, run, pace)).sum(run => lag(run, pace))
+
+  if runs.size > 0 {
+    last = runs.size - 1
+    no_choice_lags_more(ended, were[..last], was, runs[..last], pace)
+    prove lag(were[last], pace) <= lag(runs[last], pace)
+    prove lag(were[last], ended) <= lag(runs[last], ended)
+  }
+}
+
+proof fn lags_add_up(runs: [Run], pace: Pace) {
+  claim runs.sum(run => lag(run, pace))
+    == runs.sum(run => run.seconds) * pace.planned_minutes
+      - runs.sum(run => run.planned) * pace.took_seconds
+
+  if runs.size > 0 { lags_add_up(runs[..runs.size - 1], pace) }
+}
+
 // The time that was taken, as a percentage of the plan, to the nearest one.
 pub fn Pace.percent(self) -> Int {
   if @patches == 0 { return 100 }

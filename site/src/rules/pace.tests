@@ -36,3 +36,14 @@ test "until three have passed, a failure has only overrun once it's past its pla
   expect two.after_failure(10, 10 * 60 + 1).patches == 3
   expect two.after_pass(10, 5 * 60).after_failure(10, 5 * 60 + 1).patches == 4
 }
+
+test "a running patch that's just as slow as the others counts with them, and a quicker one doesn't" {
+  runs = [
+    Run { planned: 10, seconds: 11 * 60 },
+    Run { planned: 5, seconds: 15 * 60 },
+    Run { planned: 10, seconds: 25 * 60 },
+    Run { planned: 2, seconds: 6 * 60 },
+  ]
+  expect Pace {}.slowest_with(runs)
+    == Pace { patches: 2, took_seconds: 21 * 60, planned_minutes: 7 }
+}

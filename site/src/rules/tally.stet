@@ -4,7 +4,7 @@ import json { Json }
 import unicode
 import ./clock { Instant }
 import ./need { Need }
-import ./pace { Pace, estimate }
+import ./pace { Pace, Run, estimate, is_slowest, longer_runs_shorten_nothing }
 import ./revision { Revision, has_no_repeats, is_listed, namesake }
 import ./rollback_pace { RollbackPace, no_slower_no_longer, rollback_estimate, scaled_plan }
 import ./server { Minutes, Outcome, Plan, Server, Stage }
@@ -171,28 +171,10 @@ fn failed_later(later: [Tap], id: Int) -> Bool {
 // The pace for a server that's yet to start. A patch that's running slow counts before it ends, or
 // its result would take back what the page had promised.
 pub fn Tally.pace_at(self, now: Instant) -> Pace {
-  claim if @pace() returns so_far {
-    slow =
-      @servers.filter(server => so_far.is_slowed_by(server.plan.patch, @run_time(server.id, now)))
-    result.patches == so_far.patches + slow.size
-      and result.passes == so_far.passes
-      and result.took_seconds == so_far.took_seconds + slow.sum(server => @run_time(server.id, now))
-      and result.planned_minutes == so_far.planned_minutes + slow.sum(server => server.plan.patch)
-  }
-
+  claim if @pace() returns so_far { is_slowest(so_far, @runs(now), result) }
   claim standing_passes(@taps, @taps.size) >= 3 or shortens_no_plan(result)
 
-  ended = @pace()
-  var pace = ended
-  for server in @servers {
-    if server.stage != :started { continue }
-    seconds = @run_time(server.id, now)
-    if ended.is_slowed_by(server.plan.patch, seconds) {
-      pace = pace.with_patch(server.plan.patch, seconds)
-    }
-  }
-
-  pace
+  @pace().slowest_with(@runs(now))
 }
 
 // While nothing is tapped or edited, time passing never shortens an estimate.
@@ -205,13 +187,32 @@ pub proof fn waiting_shortens_nothing(
   require earlier <= later
 
   claim estimate(tally.pace_at(earlier), planned) <= estimate(tally.pace_at(later), planned)
+
+  longer_runs_shorten_nothing(
+    tally.pace(),
+    tally.runs(earlier),
+    tally.pace_at(earlier),
+    tally.runs(later),
+    tally.pace_at(later),
+    planned,
+  )
 }
 
-// How many seconds this server's patch has been under way, which is 0 if it isn't.
-fn Tally.run_time(self, id: Int, now: Instant) -> Int {
-  claim if @started_at(id) is some(start) { start + result == now } else { result == 0 }
+// How long each server's patch has been under way, which is 0 if it isn't.
+fn Tally.runs(self, now: Instant) -> List<Run> {
+  claim result.size == @servers.size and every i, server in @servers {
+    result[i].planned == server.plan.patch
+      and if @started_at(server.id) is some(start) {
+        start + result[i].seconds == now
+      } else {
+        result[i].seconds == 0
+      }
+  }
 
-  now - (@started_at(id) else now)
+  @servers.map(server => Run {
+    planned: server.plan.patch,
+    seconds: if server.stage == :started { now - (@started_at(server.id) else now) } else { 0 },
+  })
 }
 
 // The pace of the rollbacks that were timed to their end.
