@@ -45,3 +45,37 @@ test "a full host name hides neither the tap beside Undo nor the server on Move 
   tab.click("Undo")
   expect_whole(tab, ".to-redo + button", width)
 }
+
+// Only Start may cut a name short, since the card has the whole of it just above.
+fn expect_all_whole(tab: BrowserTab, width: Int) {
+  expect not tab.overflows_horizontally(css("html"))
+  for part in [".verdict", ".figures", ".in-hand", ".undo-bar"] {
+    selector = css("{part}, {part} :not(svg, svg *, .primary:enabled .one-line)")
+    expect not tab.overflows_horizontally(selector)
+    expect tab.bounding_boxes(selector).all(box => box.x >= 0.0 and box.x + box.width <= F64(width))
+  }
+}
+
+test "whatever the card holds, with any name and the longest figures, nothing is cut off" {
+  set_time_limit(120s)
+  width = each(360, width_at_150_percent)
+  stem = each("W".repeat(59), "ab-c.".repeat(11) + "ab-c", "x".repeat(252))
+  tab = open_with(["{stem}1, 100, 135", "{stem}2, 339, 135", "{stem}3, 100, 1"], "19:10")
+  tab.resize(width, 740)
+  undo = tab.bounding_box("Undo")
+  for selector in [
+    ".slip .primary",
+    ".slip .failed",
+    ".move-on",
+    ".homeward",
+    ".slip .begin-rollback",
+    ".undo-bar p + button",
+    ".to-redo + button",
+    ".slip .ended-earlier",
+  ] {
+    tab.click(css(selector))
+    wait(if selector == ".slip .failed" { 1m } else { 1s })
+    expect_all_whole(tab, width)
+    expect tab.bounding_box("Undo") == undo
+  }
+}
