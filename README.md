@@ -43,6 +43,7 @@ Where [the brief](SPEC.md) is silent, the page decides as follows.
 - **Time passing never changes which server a Start button would start,** and neither does skipping ahead in practice. When the card's server stops fitting, the card keeps it, with Start disabled and saying how short it is. **Move on**, below the card, names the next server that fits, and only puts it on the card. After a tap on the tally, an undo or redo, a change to the batch or the closing time, or a reload, the card takes the first waiting server that fits. When none fits, it shows the shortest. The Servers list starts any server that fits.
 - A server that has been tapped can't be removed. Correcting its minutes does change the reserve and both paces.
 - **Redo** is offered after an Undo, in a row above it that names the tap. It puts that tap back with its original time. It isn't a new start, so it needn't fit. Several Undos are redone in turn, also after a reload, and a double tap redoes one. Any other tap on the tally, a change to the batch or the closing time, or closing the book ends the offer. A refused start, an edit that changes nothing and the practice clock's controls don't. If another tab has changed the offer, Redo does nothing.
+- **Long names and large text wrap.** Undo and Redo always have their tap and its time beside them, with the whole of a name of up to 60 characters, or the start of a longer one. Move on has the whole name. On a 360-pixel screen with text up to 150%, the headline, figures, card, Undo and Redo need no sideways scrolling.
 - A form or question is refused, with a message, if another tab has changed what it was about.
 - A save that disagrees with itself is kept aside, and not repaired.
 - The window closes the first time that the clocks show the closing time after it was opened. If they jump forward over that time, it closes as they jump.

@@ -57,7 +57,11 @@ button.danger { background: var(--ribbon) }
 button.large { width: 100%; min-height: 3.25rem; font-size: 1.2rem }
 
 /* On a phone the book is one long page. On a desk it lies open, with two. */
-.book { max-width: 34rem; margin-inline: auto; padding: 0 0 7rem }
+.book { max-width: 34rem; margin-inline: auto; padding: 0 0 4rem }
+
+@media (width < 56rem) {
+  .book:has(.undo-bar) { display: flex; flex-direction: column; min-height: 100dvh; padding: 0 }
+}
 
 .leaf {
   position: relative;
@@ -73,7 +77,7 @@ button.large { width: 100%; min-height: 3.25rem; font-size: 1.2rem }
 
   .book {
     display: grid;
-    grid-template: minmax(0, 1fr) / 1fr 1fr;
+    grid-template: minmax(0, 1fr) auto / 1fr 1fr;
     width: min(100% - 4rem, 64rem);
     max-width: none;
     height: min(100dvh - 2.5rem, 54rem);
@@ -86,6 +90,7 @@ button.large { width: 100%; min-height: 3.25rem; font-size: 1.2rem }
 
   .leaf { padding: 1.2rem 2.6rem 0; overflow-y: auto; scrollbar-width: thin }
   .leaf > * { flex-shrink: 0 }
+  #second-page { grid-row: span 2 }
 }
 
 .caption { font-size: 0.72rem; letter-spacing: 0.12em; text-transform: uppercase; color: var(--faded) }

@@ -38,7 +38,7 @@ test "a full host name hides neither the tap beside Undo nor the server on Move 
   wait(80s)
   tab.resize(width, 740)
   expect text_of(tab, ".move-on, .undo-bar p") == "Move on to {host(3)} | {host(1)} passed at 09:00"
-  for part in [".sum", ".figures", ".move-on", ".move-on span", ".undo-bar p", ".undo-bar button"] {
+  for part in [".sum", ".figures", ".move-on", ".undo-bar p", ".undo-bar button"] {
     expect_whole(tab, part, width)
   }
 
@@ -78,4 +78,10 @@ test "whatever the card holds, with any name and the longest figures, nothing is
     expect_all_whole(tab, width)
     expect tab.bounding_box("Undo") == undo
   }
+
+  // The bar is now at its tallest, and still leaves the end of the page in reach.
+  tab.click("Undo")
+  tab.scroll_by(css("html"), 0.0, 10000.0)
+  last = tab.bounding_box(css("#second-page footer"))
+  expect last.y + last.height <= tab.bounding_box(css(".undo-bar")).y
 }

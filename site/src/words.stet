@@ -15,6 +15,17 @@ pub fn length(minutes: Int) -> Text {
 
 expect [59, 60, 61].map(length) == ["59 min", "1 h", "1 h 1 min"]
 
+const longest_name_shown = 60
+
+// For the bar that stays on the screen, which a name of 253 letters would fill.
+pub fn shortened(name: Str) -> Text {
+  if name.char_count() <= longest_name_shown { return name }
+  "{name.first_chars(longest_name_shown - 1)}…"
+}
+
+expect shortened("é".repeat(60)) == "é".repeat(60)
+expect shortened("é".repeat(61)) == "é".repeat(59) + "…"
+
 pub table headline(verdict: Verdict, is_patching: Bool, is_rolling_back: Bool) -> Str {
   :fits            | false | false => "One more fits."
   :fits            | _     | _     => "One more after this."

@@ -69,9 +69,7 @@ pub view InHand() {
     }
     // This comes and goes with the clock, so it's below the other buttons, which stay put.
     if @first_fitting is some(next) and @chosen is some(kept) and not fits(kept) {
-      <button class="move-on" on.click={@chosen = next}>
-        <span class="one-line">"Move on to {next.plan.name}"</span>
-      </button>
+      <button class="move-on" on.click={@chosen = next}>"Move on to {next.plan.name}"</button>
     } else if @is_over {
       <Ending/>
     }

@@ -16,7 +16,8 @@
 .late { background: var(--ribbon); box-shadow: 0 0 0 0.35rem var(--ribbon) }
 .late h2, .late p { color: var(--card) }
 
-.figures { display: grid; grid-template-columns: 1fr auto 1fr; margin: 0; text-align: center }
+.figures { display: flex; flex-wrap: wrap; margin: 0; text-align: center }
+.figures div:not(.turn-back) { flex: 1 1 5.5rem }
 .figures dd { margin: 0; font-size: 1.15rem; line-height: 2.6rem; white-space: nowrap }
 .turn-back dt { color: var(--ribbon) }
 .turn-back dd { font-size: 2.6rem; color: var(--ribbon) }

@@ -18,8 +18,8 @@ pub view NightPage(night: Night) {
     <Timeline night={night}/>
     <InHand/>
     <Strokes/>
-    <UndoBar/>
   </section>
+  <UndoBar/>
   <Chapters night={night}/>
 }
 

@@ -27,13 +27,11 @@ pub view StartButton(server: Server, on.done) {
     on.keydown={if not event.repeat { @pressed = server.id }}
     on.click={start()}
   >
-    <span class="one-line">
-      if @fits {
-        "Start {server.plan.name}"
-      } else {
-        "Can’t start: {@need.total() - book.minutes_left} min short"
-      }
-    </span>
+    if @fits {
+      <span class="one-line">"Start {server.plan.name}"</span>
+    } else {
+      "Can’t start: {@need.total() - book.minutes_left} min short"
+    }
   </button>
 }
 
@@ -90,9 +88,11 @@ pub view Sum(need: Need) {
     " + "
     <Term minutes={need.reserve} name="reserve"/>
     " = "
-    <Term minutes={need.total()} name="needed"/>
-    if need.fits(book.now, book.closes_at) { " ≤ " } else { " > " }
-    <Term minutes={book.minutes_left} name="min left"/>
+    <span class="comparison">
+      <Term minutes={need.total()} name="needed"/>
+      if need.fits(book.now, book.closes_at) { " ≤ " } else { " > " }
+      <Term minutes={book.minutes_left} name="min left"/>
+    </span>
   </p>
 }
 
@@ -106,7 +106,7 @@ pub view UndoBar() {
 
   <footer class="undo-bar" tabindex="-1">
     if book.to_redo is some(tap) { <RedoRow offered={tap}/> }
-    <p class="aside one-line" role="status">
+    <p class="aside" role="status">
       if @latest is some(tap) { {described(tap)} } else { "Nothing tapped yet" }
     </p>
     <button
@@ -129,7 +129,7 @@ view RedoRow(offered: Tap) {
     if click_count <= 1 { book.redo(meant) }
   }
 
-  <div class="aside one-line to-redo">"Undone: {described(offered)}"</div>
+  <div class="aside to-redo">"Undone: {described(offered)}"</div>
   <button
     class="ghost"
     on.pointerdown={@pressed = offered}
@@ -144,5 +144,5 @@ view RedoRow(offered: Tap) {
 fn described(tap: Tap) -> Text {
   deed = "{words.deed(tap)} at {hour_and_minute(tap.at)}"
   server = book.tally.get(tap.server() else return deed) else return deed
-  "{server.plan.name} {deed}"
+  "{words.shortened(server.plan.name)} {deed}"
 }
