@@ -58,6 +58,26 @@ test "its two names that now count as one aren't merged by a list, and she can l
   expect text_of(tab, ".slip h3, .batch .name") == "zürich | ash | zürich"
 }
 
+// A save as the page wrote them when every finished rollback had a length, and there was no Redo.
+const save_with_a_rollback = `{"tally":{"servers":[`
+  + `{"id":0,"plan":{"name":"a","patch":6,"rollback":3},"stage":"rolled_back"},`
+  + `{"id":1,"plan":{"name":"b","patch":6,"rollback":3},"stage":"waiting"}],"taps":[`
+  + `{"stet_version":2,"at":1803891600,"deed":{"mark":{"server":0,"was":"waiting","became":"failed"}}},`
+  + `{"stet_version":2,"at":1803891600,"deed":{"mark":{"server":0,"was":"failed","became":"rolling_back"}}},`
+  + `{"stet_version":2,"at":1803891840,"deed":{"mark":{"server":0,"was":"rolling_back","became":"rolled_back","took_seconds":240}}}`
+  + `],"next_id":2},"closing":"10:20:00","night":{"opened_at":1803891600,"closes_at":1803896400}}`
+
+test "an earlier version's timed rollback still counts, and one with the wrong length isn't read" {
+  tab = open_tab("/")
+  wait(4m)
+  tab.store(:unsent, "book", save_with_a_rollback)
+  tab.reload()
+  expect text_of(tab, ".sum") == "6 patching + 4 rollback + 0 reserve = 10 needed ≤ 76 min left"
+  tab.store(:unsent, "book", save_with_a_rollback.replace(":240", ":31"))
+  tab.reload()
+  expect tab.is_visible(unreadable_notice)
+}
+
 // Each of these is well-formed, and is one edit away from a save that the page really made.
 test "a save whose taps and stages disagree is owned up to, and kept aside" {
   (sound, damaged) = each(
