@@ -315,5 +315,7 @@ spec fn is_in_time(tally: Tally, reserve: Int, now: Instant, closes_at: Instant)
 }
 
 spec fn says_nothing_late(outlook: Outlook) -> Bool {
-  outlook.margin is not some(:late(_)) and outlook.verdict != :too_late
+  outlook.margin is not some(:late(_))
+    and outlook.verdict != :too_late
+    and outlook.if_ended_now is none
 }
