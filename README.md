@@ -84,12 +84,34 @@ Where [the brief](SPEC.md) is silent, the page decides as follows.
 
 ## Its limits
 
-- After three passes, a late tap or a corrected plan can still make the pace too quick.
-- An estimate can still fall when she taps Failed, Begin rollback or Rolled back, if that takes time out of the pace: a pass that no longer counts, a patch that was running slow but hadn't overrun its estimate, or the planned rollback of a slow patch.
-- A running, abandoned or untimed rollback doesn't count in the rollback pace. So one that hangs lengthens no other estimate until it's tapped as rolled back, and one without a Begin rollback tap never does.
-- The time between one rollback and the next isn't allowed for, so with nothing to spare, a pause of a second makes her late.
+**The estimates**
+
+- After three passes, nothing limits how quick the pace gets. Taps made to catch up, or a mistyped plan, can make it far too quick.
+- An estimate can still fall when she taps Failed, Begin rollback or Rolled back, if that takes time out of the pace: a pass that no longer counts, a patch that was running slow but hadn't overrun its estimate, or the planned rollback of a slow patch. So giving up a slow patch with Rolled back alone can forget that it was slow.
+- A running, abandoned or untimed rollback doesn't count in the rollback pace. So one that hangs lengthens no other estimate until it's tapped as rolled back, and one without a Begin rollback tap never does. She's warned meanwhile, but can still start a server from the list.
+- A late Rolled back tap counts in full. She has to use It ended earlier, and can't give the time that it really ended.
+- Rounding can hide slow rollbacks. At 16% over plan, a 3-minute rollback is still given 3, however many are in the reserve.
+- A second start can promise the same minutes twice, since its sum leaves out the rest of the first patch.
+
+**The way back**
+
+- Turn back by allows for no pause, before the first rollback or between one and the next. With nothing to spare, a pause of a second makes her late.
+- Back by allows nothing for a running patch, so she may have less to spare if it can't be interrupted.
+- A quick rollback can shorten the estimates of the rest after she has turned back. So she can keep to the timetable that she was first shown, and still be told that she's late.
+- Mending a mistaken Rolled back with Passed, and not with Undo, makes that server the newest on the way back.
+
+**Saving**
+
+- A list that's saved in practice, like any other edit, changes the real batch for good. The form doesn't say so.
+- With the phone's storage full, she's warned as she taps. A reload then loses the taps that weren't saved, and the warning with them.
+- Earlier saves are read, but an earlier version of the page may not be able to read a night that this one has saved. A tab that's left open from that version can then overwrite the night, and neither tab says so. The night is kept in the browser's storage as "book.unread".
+
+**The screen**
+
+- In the hour that's repeated when the clocks go back, a time doesn't say which of the two it means.
+- It needs HTTPS, or localhost, to keep the screen on and to open offline. Over plain HTTP it does neither, and doesn't say so.
+- With text larger than 150%, a small screen may need sideways scrolling.
 - In the list's box, Tab types a tab, and Escape doesn't close the form. Escape and then Tab moves on to the buttons.
-- Earlier saves are read, but an earlier version of the page can't read a night that this one has saved.
 
 ## What's proved
 
@@ -100,10 +122,12 @@ The rules are in site/src/rules. These claims hold for every batch and every tim
 - The taps and the stages agree. Each server stands where its last tap left it, each tap's server is in the batch, and each follows from that server's tap before it. Between nights there are no taps.
 - A waiting or rolled back server starts exactly when the sum fits, by tonight's clock and closing time, and a refusal changes nothing in the tally. After a start, there's time for that server's estimated patch and then the whole reserve. That leaves out any other patch that's still running.
 - A result is always taken, and changes no other server. Of the results, only Rolled back shrinks the reserve. An untimed rollback gives back just its own server's share, and a timed one that kept within its estimate gives back at least that.
+- A running rollback that she says ended earlier is logged with no length, and leaves the rollback pace alone. Otherwise Rolled back logs its whole time.
 - The reserve adds up a share for every server that's touched and not rolled back, and no share is less than its planned rollback.
 - Begin rollback is taken exactly for a started, passed or failed server, and changes no other server, nor the reserve.
 - Turn back is taken exactly when there's a reserve and she isn't turning back already. It changes no server, and lasts until she carries on or starts one. The rules above for a start and a result hold either way.
 - An undo straight after a tap gives back exactly the tally from before it. Undoing any number of taps puts every server back where it stood before them, and keeps any edits that were made to the batch meanwhile.
+- Redo straight after Undo gives back exactly the tally from before it, with whatever was then left to redo, so several are redone in turn. The offer ends exactly when something else changes the tally or the closing time.
 - Adding, revising, removing or moving a server does just that, and leaves the other servers and all the taps alone. Unless its form is out of date, an edit is refused only if the name is taken, the server has gone, or the one to remove has been tapped. Of these edits, only revising can change the reserve.
 
 **The list**
@@ -116,7 +140,8 @@ The rules are in site/src/rules. These claims hold for every batch and every tim
 **The pace**
 
 - The pace comes from exactly the patches that the rules above say count, against their planned minutes as those now stand. Each is timed from its start to its result or to Begin rollback, less its planned rollback if it went straight to rolled back.
-- For the servers that are yet to start, it also counts exactly those running patches that would slow it if they passed now.
+- For the servers that are yet to start, it also counts running patches. Of those that would slow it if they passed now, it counts exactly the ones that are at least as slow as the pace that results. That no other choice of them is slower is only tested.
+- While nothing is tapped or edited, time passing never shortens the estimate of a server that's yet to start. No other estimate goes by the time.
 - An estimate is the plan scaled by the pace and rounded up, but it's never shorter than the plan until three passes count. Until then, a start leaves time for that server's planned patch and then the whole reserve.
 - Only an early pass that she hasn't changed to a failure can make the pace quicker than the plan.
 - A patch that ends in a failure or a rollback leaves no estimate shorter than the earlier patches alone would give. The estimate on the page can still fall at that tap, as the limits above say.
@@ -130,35 +155,38 @@ The rules are in site/src/rules. These claims hold for every batch and every tim
   1. The window has closed.
   2. The moment to turn back has passed.
   3. What's under way is due to end after that moment.
-  4. A waiting server fits after what's under way.
-  5. Some are waiting, and none fits.
-  6. None is waiting.
+  4. A rollback is overdue.
+  5. A waiting server fits after what's under way.
+  6. Some are waiting, and none fits.
+  7. None is waiting.
+- So the verdict never offers one more while a rollback is overdue. Under any verdict, there's a figure for ending it now exactly when one is overdue. That figure's minutes, and the headline's words, are only tested.
 - The servers that should fit are chosen down the batch, passing over only those that are too long. If they follow what's under way, one after another, and each takes its present estimate, there's still time to roll everything back. That counts only what remains of any running rollback. It doesn't promise that each will be allowed to start, since the pace may change.
 
 **Turning back**
 
 - Back by, and the minutes to spare or late, are worked out and rounded as the rules above say. There's no last call. All is rolled back exactly when the reserve is empty, and she's then never late.
-- If there's time for the whole reserve, and she rolls servers back one at a time, with no gap and each within its estimate, she's never late or past turning back. That means each one's estimate as it begins, which may be shorter than the way back first showed. This isn't proved for rollbacks that overlap, or if she edits the plan on the way.
+- If there's time for the whole reserve, and she rolls servers back one at a time, with no gap and each within its estimate, she's never late or past turning back, and no rollback is called overdue. That means each one's estimate as it begins, which may be shorter than the way back first showed. This isn't proved for rollbacks that overlap, or if she edits the plan on the way.
 
 **The page**
 
-- Undo takes back the tap that's shown or nothing, and leaves the clock and the closing time alone.
+- Undo takes back the tap that's shown or nothing, and Redo puts back the tap that was offered or nothing. Both leave the clock and the closing time alone.
 - Only a form or a question can end a night, move its closing time, or change or remove a server's plan. Only Undo and closing the book take taps away.
 - A form or question never overwrites or discards a night, tap or plan that has changed since she was asked. If nothing has changed, it's accepted, unless it's Clear or Use sample during a night, or a list that can't be saved.
 - The practice clock doesn't jump when its speed changes, and never runs backward unless the phone's own clock does.
 - The book is only closed, and a window only made longer than 12 hours, after a yes to a question. These rest on Stet's experimental model of a page.
 
-**Where the proofs stop.** They cover calls that return, so they don't rule out an overflow. They take as given the phone's time, the closing time, which server was tapped, and the page's record of what she saw when a form opened. They say nothing of what's drawn, or of saving, which is only tested. If the phone's storage is full, she's warned, and a reload then loses the taps that weren't saved.
+**Where the proofs stop.** They cover calls that return, so they don't rule out an overflow. They take as given the phone's time, the closing time, which server was tapped, and the page's record of what she saw when a form opened. They say nothing of what's drawn, or of saving, which is only tested.
 
 ## What's checked at run time
 
-Each time that a save is read, it's checked against the first rule of the tally above. One that fails isn't repaired. The page says that it couldn't be read, and shows the sample batch. At the next save, the old text is kept in the browser's storage as "book.unread".
+Each time that a save is read, it's checked against the first rule of the tally above, and so are any taps that are left to redo. One that fails isn't repaired. The page says that it couldn't be read, and shows the sample batch. At the next save, the old text is kept in the browser's storage as "book.unread".
 
 ## What's only tested
 
-- That the page hands each tap, edit and new closing time to the rules, and that an accepted form or question does what it says. Twelve random nights are tapped out on the page and compared with a plain model. The rules themselves are compared with that model on hundreds of generated nights.
+- That the page hands each tap, edit and new closing time to the rules, and that an accepted form or question does what it says. Sixteen random nights are tapped out on the page and compared with a plain model. The rules themselves are compared with that model on hundreds of generated nights.
 - That each line of a list gives the name and minutes that it shows, or the right complaint. Hundreds of generated batches, with commas, tabs and odd spaces in their names, are read back from their own lists.
 - That with one patch running, the servers that are promised after it still fit if it ends at that moment.
+- That what she's told of overdue rollbacks is what Back by would say after Rolled back on each, oldest first.
 - That a press on Start starts the server that it named, or none, and that time passing never changes which that is.
 - That the card leads her down the way back and never offers Start meanwhile, and that no row of the way back is marked late while she keeps to it.
 - That abandoning a rollback leaves the patching pace alone.
@@ -167,10 +195,11 @@ Each time that a save is read, it's checked against the first rule of the tally 
 - That the page gives the rules the right time and closing time, including across midnight and when the clocks go forward or back.
 - All that's shown: the figures, including Back at, the sentences, the ribbon, the strokes and the log.
 - The forms, saving and reloading, reading an earlier version's save, double taps, two tabs at once, damaged or full storage, and a 320-pixel screen.
+- Long names and large text. The tests stand a narrower screen in for text at 150%, so the browser's own setting was only checked by hand, in Chromium.
 - When the page asks to keep the screen on and to let it sleep, and that it opens offline after a first visit. These tests use stand-ins, so the browser's real wake lock and service worker were only checked by hand, in Chromium.
 
 ## The code
 
 site/src/rules/book.stet has what's saved and every change to it, and tap.stet beside it upgrades the taps of earlier saves. There too, listing.stet writes and reads the list, and revision.stet works out what it makes of the batch. In site/src, book.stet keeps that in the browser, long_window.stet asks about a long window, words.stet has the main sentences, and views/ has the views, with their styles and tests beside them. The plain model is rules/model.tests.
 
-It uses Stet's look, icons, dialog, toasts, tabs, sortable, data_table, and code_view's field for the list, since it numbers the lines. It leaves out extra/undo, because the taps are already a saved log, and undoing from that works after a reload and keeps later edits to the batch. Menus, tooltips and shortcuts are left out because it's meant for a thumb, and a sheet has room for the sum. The serif is the device's own.
+It uses Stet's look, icons, dialog, toasts, tabs, sortable, data_table, and code_view's field for the list, since it numbers the lines. It leaves out extra/undo, because the taps are already a saved log, and undoing and redoing from that works after a reload and keeps later edits to the batch. Menus, tooltips and shortcuts are left out because it's meant for a thumb, and a sheet has room for the sum. The serif is the device's own.

@@ -1,5 +1,7 @@
 # Reviews
 
+The owner has since decided the cases below. 1, 10, 12 and 17 were mended. The rest stay as they are, and are among README.md's limits.
+
 ## 2027-01-08, at 5c7aa57
 
 **No bug found.** I read the rules and the views, and drove the built page in Chromium at phone sizes, with touches and the clipboard, and through page tests that aren't committed. I tried:
