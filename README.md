@@ -88,7 +88,8 @@ Where [the brief](SPEC.md) is silent, the page decides as follows.
 
 - After three passes, nothing limits how quick the pace gets. Taps made to catch up, or a mistyped plan, can make it far too quick.
 - An estimate can still fall when she taps Failed, Begin rollback or Rolled back, if that takes time out of the pace: a pass that no longer counts, a patch that was running slow but hadn't overrun its estimate, or the planned rollback of a slow patch. So giving up a slow patch with Rolled back alone can forget that it was slow.
-- A running, abandoned or untimed rollback doesn't count in the rollback pace. So one that hangs lengthens no other estimate until it's tapped as rolled back, and one without a Begin rollback tap never does. She's warned meanwhile, but can still start a server from the list.
+- A running, abandoned or untimed rollback doesn't count in the rollback pace. So one that hangs lengthens no other estimate until it's tapped as rolled back, and one without a Begin rollback tap never does.
+- While a rollback is overdue, the list and the ribbon go on showing what should fit, and Start in the list works.
 - A late Rolled back tap counts in full. She has to use It ended earlier, and can't give the time that it really ended.
 - Rounding can hide slow rollbacks. At 16% over plan, a 3-minute rollback is still given 3, however many are in the reserve.
 - A second start can promise the same minutes twice, since its sum leaves out the rest of the first patch.
