@@ -1,6 +1,6 @@
 // Whole nights with the sample batch, in which she undoes too much.
 import test_tabs { BrowserTab, css, open_tab, wait }
-import ./helpers { card, copied_log, figures, open_until, patch, patch_three, text_of }
+import ./helpers { card, copied_log, figures, open_until, patch, patch_three, text_of, verdict }
 
 with test_tabs
 
@@ -132,4 +132,37 @@ test "a save whose undone taps don't follow from the rest is owned up to" {
   tab.store(:unsent, "book", saved_text.replace(sound, damaged))
   tab.reload()
   expect tab.has_text(css("main"), "couldn’t be read")
+}
+
+test "Turn back is undone and redone with its own time, and the way back says which stands" {
+  set_time_limit(120s)
+  tab = patch_three("10:00")
+  tab.click("Way back")
+  expect text_of(tab, ".chapter > p") == "If you have to turn back: newest first, one at a time."
+  tab.click("Turn back")
+  wait(2m)
+  tab.click("Undo")
+  expect text_of(tab, ".verdict h2, .to-redo") == "One more fits. | Undone: Turned back at 09:18"
+  wait(1m)
+  tab.click("Redo")
+  expect verdict(tab) == "Turning back. | On time, with 30 min to spare."
+  expect text_of(tab, ".turn-back > *") == "Back by | 09:30"
+  expect text_of(tab, ".chapter > p") == "Newest first, one at a time."
+  expect copied_log(tab).ends_with("\n09:18 Turned back")
+}
+
+test "adding servers ends Redo's offer, and a name that's refused doesn't" {
+  tab = open_until("10:00")
+  patch(tab, "web-01", 6m)
+  for button in ["Undo", "Plan", "Add servers"] { tab.click(button) }
+  tab.type("Names, one to a line", "WEB-02")
+  expect text_of(tab, ".problem") == "WEB-02 is already in the batch."
+  tab.click("Cancel")
+  expect tab.is_visible("Redo")
+  tab.click("Add servers")
+  tab.type("Names, one to a line", "dns-01, dns-02")
+  tab.click("Add 2 servers")
+  expect not tab.is_visible("Redo")
+  expect card(tab) == "Patching | since 09:00 | web-01 | 6 min gone, of about 6"
+  expect text_of(tab, ".totals") == "In all, 2 h 1 min to patch and 1 h to roll back."
 }

@@ -258,3 +258,16 @@ test "a rollback that she says ended earlier is untimed, and doesn't cost her th
   for button in ["Undo", "Rolled back: web-03"] { tab.click(button) }
   expect figures(tab) == "1 h 23 min | 09:32 | 1 h 28 min"
 }
+
+test "an overdue rollback takes the place of the last call, and keeps its sentence after closing" {
+  set_time_limit(120s)
+  tab = patch_three("09:29", last_result: "Failed")
+  tab.click("Begin rollback: web-03")
+  wait(3m)
+  expect verdict(tab) == "No more will fit. | 2 min left to decide whether to turn back."
+  wait(1s)
+  expect verdict(tab) == "A rollback is running long. | If it ended now, you’d have 1 min to spare."
+  wait(8m - 1s)
+  expect verdict(tab) == "The window has closed. | If it ended now, you’d be back 22 min late."
+  expect figures(tab) == "0 min | 09:23 | 9 min"
+}

@@ -104,3 +104,14 @@ test "a night can't begin with no servers" {
   expect text_of(tab, ".prospect") == "Add a server to begin."
   expect tab.is_disabled("Begin tonight’s tally") and tab.is_disabled("Practice on a fast clock")
 }
+
+test "the title page says what's missing, and the sample fills a blank batch with no question" {
+  tab = open_tab("/")
+  tab.type("The window closes at", "")
+  expect text_of(tab, ".prospect") == "Give a closing time to begin."
+  for button in ["Clear", "Discard this batch"] { tab.click(button) }
+  expect text_of(tab, ".totals") == "A blank page. Add your own servers, or bring back the sample."
+  tab.click("Use sample")
+  expect not tab.is_visible("Discard this batch")
+  expect text_of(tab, ".totals") == "In all, 1 h 41 min to patch and 50 min to roll back."
+}

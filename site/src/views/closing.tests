@@ -1,5 +1,5 @@
 import test_tabs { css, wait }
-import ../helpers { open_until, patch, verdict }
+import ../helpers { figures, open_until, patch, patch_three, tap_in_list, text_of, verdict }
 import ../rules/sample
 
 with test_tabs
@@ -27,4 +27,16 @@ test "a window that has closed offers to close the book" {
   tab.click(css(".ending button", text: "Close the book"))
   tab.click("Clear the tally")
   expect tab.value("The window closes at") == "09:01"
+}
+
+test "the question before closing the book says how the night stands, and a no changes nothing" {
+  tab = patch_three("10:00", last_result: "Failed")
+  tab.click("Start api-01")
+  tap_in_list(tab, "web-01", "Begin rollback")
+  tab.click("Close the book")
+  expect text_of(tab, "dialog p")
+    == "1 of 12 passed. 1 failed, not rolled back. 1 under way. 1 rolling back."
+      + " Closing clears the tally and keeps the batch."
+  tab.click("Keep it open")
+  expect figures(tab) == "42 min | 09:47 | 13 min"
 }

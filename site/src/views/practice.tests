@@ -1,5 +1,5 @@
 import test_tabs { open_tab, wait }
-import ../helpers { figures, patch, text_of }
+import ../helpers { copied_log, figures, patch, text_of }
 
 with test_tabs
 
@@ -57,4 +57,17 @@ test "an old question about a practice can't close the real night" {
 
   forgotten.click("Clear the tally")
   expect tab.is_visible("Passed: web-01")
+}
+
+test "a patch is timed by the paused practice clock, and the copied log says that it's practice" {
+  tab = open_tab("/")
+  for button in ["Practice on a fast clock", "Pause", "Start web-01", "+5 min", "Passed: web-01"] {
+    tab.click(button)
+  }
+
+  expect figures(tab) == "1 h 55 min | 03:57 | 3 min"
+  log = copied_log(tab)
+  heading = log.lines()[0]
+  expect heading.starts_with("Practice window,") and heading.ends_with("02:00 to 04:00")
+  expect log.ends_with("\n02:05 web-01 passed after 5 min")
 }

@@ -1,5 +1,5 @@
 import test_tabs { BrowserTab, open_tab, wait }
-import ../helpers { open_until, text_of }
+import ../helpers { copied_log, open_until, text_of }
 
 with test_tabs
 
@@ -62,4 +62,15 @@ test "however time passes, Start is for the server that it was for, or for none"
   }
 
   expect text_of(tab, ".verdict h2") == "The window has closed."
+}
+
+test "a name of over 60 characters is shortened beside Undo, and whole on the card and in the log" {
+  name = "a".repeat(60) + "1"
+  tab = open_until("10:00")
+  for button in ["Plan", "Edit web-01"] { tab.click(button) }
+  tab.type("Name", name)
+  for button in ["Save", "Start {name}"] { tab.click(button) }
+  expect text_of(tab, ".undo-bar p") == "{"a".repeat(59)}… started at 09:00"
+  expect text_of(tab, ".slip h3") == name
+  expect copied_log(tab).ends_with("\n09:00 {name} started")
 }
