@@ -3,6 +3,7 @@ import ./book { Book, opened }
 import ./listing { line_of }
 import ./model { Entry, Host, Model, Pause, Step, Turn, is_proper_list, steps_of }
 import ./outlook { Outlook }
+import ./pace { Pace }
 import ./server { Outcome }
 import ./way_back { seconds_spent, timetable }
 
@@ -61,7 +62,7 @@ test "any night agrees with a plain model, and can be read back from its save" (
       == plain.rows.map(row => (row.entry.plan(), plain.stage(row)))
     expect tally.is_turning_back() == plain.is_turning_back()
     expect tally.reserve() == plain.reserve()
-    expect tally.pace_at(plain.now).expected(1440) == plain.estimate(1440)
+    expect Pace.at(tally, plain.now).expected(1440) == plain.estimate(1440)
     expect tally.rollback_pace().expected(1440) == plain.rollback_estimate(1440)
     outlook = Outlook(tally, plain.now, plain.closes_at)
     expect outlook.verdict == plain.verdict()
@@ -94,7 +95,7 @@ test "what's promised after the patch in hand still fits if that patch ends now,
       var ended = copy tally
       ended.record(in_hand.id, outcome, plain.now)
       minutes = promised.sum(
-        next => ended.pace().expected(next.plan.patch)
+        next => Pace(ended).expected(next.plan.patch)
           + ended.rollback_pace().expected(next.plan.rollback)
       )
       expect plain.now + 60 * (minutes + ended.reserve()) - seconds_spent(ended, plain.now)
@@ -120,8 +121,8 @@ test "a patch that's given up slows the night alike, whether or not she taps Fai
       failed_first.record(in_hand.id, :failed, plain.now)
       failed_first.record(in_hand.id, :rolled_back, rolled_back_at)
       straight.record(in_hand.id, :rolled_back, rolled_back_at)
-      expect straight.pace() == failed_first.pace()
-      expect straight.pace().expected(1440) >= tally.pace().expected(1440)
+      expect Pace(straight) == Pace(failed_first)
+      expect Pace(straight).expected(1440) >= Pace(tally).expected(1440)
     }
   }
 }
@@ -212,9 +213,9 @@ test "however many patches are running, no estimate falls while she waits" (
   }
 
   for _ in 0..30 {
-    was = book.tally.pace_at(plain.now).expected(1440)
+    was = Pace.at(book.tally, plain.now).expected(1440)
     expect was == plain.estimate(1440)
     plain.take_step(:wait(60))
-    expect book.tally.pace_at(plain.now).expected(1440) >= was
+    expect Pace.at(book.tally, plain.now).expected(1440) >= was
   }
 }

@@ -35,8 +35,8 @@ pub data Outlook {
 }
 
 pub fn Outlook.new(tally: Tally, now: Instant, closes_at: Instant) -> Outlook {
-  spec ended = tally.pace()
-  spec tonight = tally.pace_at(now)
+  spec ended = Pace(tally)
+  spec tonight = Pace.at(tally, now)
   spec rollbacks = tally.rollback_pace()
   spec is_turning_back = tally.is_turning_back()
   spec is_going_on = now < closes_at and not is_turning_back
@@ -127,9 +127,9 @@ pub fn Outlook.new(tally: Tally, now: Instant, closes_at: Instant) -> Outlook {
   has_turned = tally.is_turning_back()
   turn_back_at = moment_to_turn_back(tally, now, closes_at)
   if_ended_now = margin_if_ended(tally, now, closes_at)
-  busy_seconds = seconds_to_finish(tally, tally.pace(), now)
+  busy_seconds = seconds_to_finish(tally, Pace(tally), now)
   spare_seconds = turn_back_at - now - busy_seconds
-  fitting = fit_in(spare_seconds, tally.servers, tally.pace_at(now), tally.rollback_pace())
+  fitting = fit_in(spare_seconds, tally.servers, Pace.at(tally, now), tally.rollback_pace())
   verdict: Verdict = if has_turned and reserve == 0 {
     :all_rolled_back
   } else if now >= closes_at {

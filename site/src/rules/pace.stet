@@ -1,5 +1,8 @@
 // Tonight's pace, which is how long the patches really took beside how long they were planned to.
+import ./clock { Instant }
 import ./server { Minutes }
+import ./tally { Tally }
+import ./tap { Mark, Tap }
 
 // A result that comes sooner than this after its start is someone catching up on her taps. Taking
 // it for a real patch would make every other server look as if it took no time.
@@ -46,8 +49,14 @@ pub spec fn estimate(pace: Pace, planned: Minutes) -> Int {
   if pace.passes < 3 { max(planned, scaled) } else { scaled }
 }
 
+// The time that was taken, as a percentage of the plan, to the nearest one.
+pub fn Pace.percent(self) -> Int {
+  if @patches == 0 { return 100 }
+  (100 * @took_seconds + 30 * @planned_minutes) / (60 * @planned_minutes)
+}
+
 // Counts a patch's time, without counting it as a pass.
-pub fn Pace.with_patch(self, planned: Minutes, seconds: Int) -> Pace {
+fn Pace.with_patch(self, planned: Minutes, seconds: Int) -> Pace {
   Pace {
     patches: @patches + 1,
     passes: @passes,
@@ -56,7 +65,7 @@ pub fn Pace.with_patch(self, planned: Minutes, seconds: Int) -> Pace {
   }
 }
 
-pub fn Pace.after_pass(self, planned: Minutes, seconds: Int) -> Pace {
+fn Pace.after_pass(self, planned: Minutes, seconds: Int) -> Pace {
   claim if seconds < 30 {
     result == self
   } else {
@@ -71,7 +80,7 @@ pub fn Pace.after_pass(self, planned: Minutes, seconds: Int) -> Pace {
 }
 
 // A patch that was given up may have stopped halfway, so it only counts if it had already overrun.
-pub fn Pace.after_failure(self, planned: Minutes, seconds: Int) -> Pace {
+fn Pace.after_failure(self, planned: Minutes, seconds: Int) -> Pace {
   claim if seconds <= 60 * @expected(planned) {
     result == self
   } else {
@@ -91,27 +100,165 @@ pub fn Pace.after_failure(self, planned: Minutes, seconds: Int) -> Pace {
   if seconds > 60 * @expected(planned) { @with_patch(planned, seconds) } else { self }
 }
 
-// Whether a patch that has run this long would slow the pace, even if it passed this second.
-pub fn Pace.is_slowed_by(self, planned: Minutes, seconds: Int) -> Bool {
-  claim result
-    == (seconds >= 30
-      and if @patches == 0 {
-        seconds > 60 * planned
-      } else {
-        (@took_seconds + seconds) * @planned_minutes > @took_seconds * (@planned_minutes + planned)
-      })
+// The pace of the patches that have ended. One that's under way is measured against this.
+pub fn Pace.new(tally: Tally) -> Pace {
+  claim result.patches == timings(tally, tally.taps).patches
+  claim result.passes == standing_passes(tally.taps, tally.taps.size)
+  claim result.took_seconds == timings(tally, tally.taps).took_seconds
+  claim result.planned_minutes == timings(tally, tally.taps).planned_minutes
 
-  if @patches == 0 { return seconds > 60 * planned }
-  seconds >= shortest_patch_seconds and seconds * @planned_minutes > planned * @took_seconds
+  // She's never promised a quicker night than she planned, unless a patch passed early, and
+  // she hasn't changed that to a failure.
+  claim result.took_seconds >= 60 * result.planned_minutes or any i, tap in tally.taps {
+    tap.deed is :mark(mark)
+      and passed_early(tally, mark)
+      and not failed_later(tally.taps[i + 1..], mark.server)
+  }
+
+  // Nor is she before three have passed.
+  claim standing_passes(tally.taps, tally.taps.size) >= 3 or shortens_no_plan(result)
+
+  var pace = Pace {}
+  for done, tap in tally.taps {
+    invariant pace.passes == standing_passes(tally.taps, done)
+    invariant timings(tally, tally.taps[..done]) == Timings {
+      patches: pace.patches,
+      took_seconds: pace.took_seconds,
+      planned_minutes: pace.planned_minutes,
+    }
+
+    mark = tap.mark() else continue
+    if mark.was != :started { continue }
+    seconds = mark.took_seconds else panic("a tap that ends a patch is timed")
+    prove tally.get(mark.server) is not none  // So the panic below is never reached.
+    plan = tally.get(mark.server)?.plan else panic("every tap's server is in the batch")
+    pace = if mark.became == :rolled_back {
+      // With no Failed tap, the time includes the rollback.
+      pace.after_failure(plan.patch, seconds - 60 * plan.rollback)
+    } else if mark.became != :passed or failed_later(tally.taps[done + 1..], mark.server) {
+      pace.after_failure(plan.patch, seconds)
+    } else {
+      pace.after_pass(plan.patch, seconds)
+    }
+  }
+
+  pace
+}
+
+// She changed this server's pass to a failure before it was rolled back. A Failed that
+// abandons a rollback isn't such a change.
+fn failed_later(later: [Tap], id: Int) -> Bool {
+  claim result == any i, next in later {
+    next.server() == id
+      and next.was() == :passed
+      and next.became() == :failed
+      and every between in 0..i {
+        later[between].server() != id or later[between].became() != :rolled_back
+      }
+  }
+
+  last_word = later.first_where(
+    other => other.server() == id
+      and (other.became() == :rolled_back or (other.was() == :passed and other.became() == :failed))
+  )
+  last_word?.became() == :failed
+}
+
+spec data Timings { patches: Int = 0, took_seconds: Int = 0, planned_minutes: Int = 0 }
+
+// The patches that count toward the pace, added up. Each runs from a start to its server's next
+// tap, less its planned rollback if that tap was Rolled back.
+spec fn timings(tally: Tally, taps: [Tap]) -> Timings {
+  last = taps.last() else return Timings {}
+  earlier = taps[..taps.size - 1]
+  so_far = timings(tally, earlier)
+  end = last.mark() else return so_far
+  start = earlier.last_where(tap => tap.server() == end.server) else return so_far
+  plan = tally.get(end.server)?.plan else return so_far
+  planned = plan.patch
+  took = last.at - start.at - (if end.became == :rolled_back { 60 * plan.rollback } else { 0 })
+  scaled = if so_far.planned_minutes <= 0 {
+    planned
+  } else {
+    (planned * so_far.took_seconds).ceil_div(60 * so_far.planned_minutes)
+  }
+
+  is_trusted = standing_passes(tally.taps, earlier.size) >= 3
+  expected = if is_trusted { scaled } else { max(planned, scaled) }
+  later = tally.taps[min(taps.size, tally.taps.size)..]
+  counts = match end.became {
+    :passed if not failed_later(later, end.server) => took >= 30
+    :passed | :failed | :rolling_back | :rolled_back => took > 60 * expected
+    else => false
+  }
+
+  if start.became() != :started or not counts { return so_far }
+  Timings {
+    patches: so_far.patches + 1,
+    took_seconds: so_far.took_seconds + took,
+    planned_minutes: so_far.planned_minutes + planned,
+  }
+}
+
+// How many of the first `size` taps are timed passes that she hasn't changed to failures.
+pub spec fn standing_passes(taps: [Tap], size: Int) -> Int {
+  if not (0 < size <= taps.size) { return 0 }
+  stands = taps[size - 1].deed is :mark(mark)
+    and mark.became == :passed
+    and mark.took_seconds is some(took)
+    and took >= 30
+    and not failed_later(taps[size..], mark.server)
+  standing_passes(taps, size - 1) + (if stands { 1 } else { 0 })
+}
+
+spec fn shortens_no_plan(pace: Pace) -> Bool {
+  every planned: Minutes { estimate(pace, planned) >= planned }
+}
+
+spec fn passed_early(tally: Tally, mark: Mark) -> Bool {
+  mark.became == :passed
+    and mark.took_seconds is some(took)
+    and tally.get(mark.server) is some(server)
+    and took < 60 * server.plan.patch
+}
+
+// The pace for a server that's yet to start. A patch that's running slow counts before it ends, or
+// its result would take back what the page had promised.
+pub fn Pace.at(tally: Tally, now: Instant) -> Pace {
+  claim if Pace(tally) returns so_far { is_slowest(so_far, runs_at(tally, now), result) }
+  claim standing_passes(tally.taps, tally.taps.size) >= 3 or shortens_no_plan(result)
+
+  Pace(tally).slowest_with(runs_at(tally, now))
 }
 
 // A patch that's under way.
-pub data Run { planned: Minutes, seconds: Int }
+data Run { planned: Minutes, seconds: Int }
+
+// How long each server's patch has been under way, which is 0 if it isn't.
+fn runs_at(tally: Tally, now: Instant) -> List<Run> {
+  claim result.size == tally.servers.size and every i, server in tally.servers {
+    result[i].planned == server.plan.patch
+      and if tally.started_at(server.id) is some(start) {
+        start + result[i].seconds == now
+      } else {
+        result[i].seconds == 0
+      }
+  }
+
+  tally.servers.map(server => Run {
+    planned: server.plan.patch,
+    seconds: if server.stage == :started {
+      now - (tally.started_at(server.id) else now)
+    } else {
+      0
+    },
+  })
+}
 
 // Of the running patches that would slow the pace, counts those that together slow it most. One
 // that's quicker than the pace so far only waters it down, so each round leaves those out, and the
 // pace gets slower until a round changes nothing.
-pub fn Pace.slowest_with(self, runs: [Run]) -> Pace {
+fn Pace.slowest_with(self, runs: [Run]) -> Pace {
   claim is_slowest(self, runs, result)
 
   var pace = self
@@ -138,8 +285,22 @@ fn Pace.with_slow_runs(self, runs: [Run], least: Pace) -> Pace {
   pace
 }
 
+// Whether a patch that has run this long would slow the pace, even if it passed this second.
+fn Pace.is_slowed_by(self, planned: Minutes, seconds: Int) -> Bool {
+  claim result
+    == (seconds >= 30
+      and if @patches == 0 {
+        seconds > 60 * planned
+      } else {
+        (@took_seconds + seconds) * @planned_minutes > @took_seconds * (@planned_minutes + planned)
+      })
+
+  if @patches == 0 { return seconds > 60 * planned }
+  seconds >= shortest_patch_seconds and seconds * @planned_minutes > planned * @took_seconds
+}
+
 // It counts just the patches that are at least as slow as itself, so no other choice is slower.
-pub spec fn is_slowest(ended: Pace, runs: [Run], pace: Pace) -> Bool {
+spec fn is_slowest(ended: Pace, runs: [Run], pace: Pace) -> Bool {
   adds_up(ended, runs.filter(run => counts(ended, run, pace)), pace)
 }
 
@@ -160,7 +321,28 @@ spec fn adds_up(ended: Pace, runs: [Run], pace: Pace) -> Bool {
     and pace.planned_minutes == ended.planned_minutes + runs.sum(run => run.planned)
 }
 
-pub proof fn longer_runs_shorten_nothing(
+// While nothing is tapped or edited, time passing never shortens an estimate.
+pub proof fn waiting_shortens_nothing(
+  tally: Tally,
+  planned: Minutes,
+  earlier: Instant,
+  later: Instant,
+) {
+  require earlier <= later
+
+  claim estimate(Pace.at(tally, earlier), planned) <= estimate(Pace.at(tally, later), planned)
+
+  longer_runs_shorten_nothing(
+    Pace(tally),
+    runs_at(tally, earlier),
+    Pace.at(tally, earlier),
+    runs_at(tally, later),
+    Pace.at(tally, later),
+    planned,
+  )
+}
+
+proof fn longer_runs_shorten_nothing(
   ended: Pace,
   were: [Run],
   was: Pace,
@@ -215,10 +397,4 @@ proof fn lags_add_up(runs: [Run], pace: Pace) {
       - runs.sum(run => run.planned) * pace.took_seconds
 
   if runs.size > 0 { lags_add_up(runs[..runs.size - 1], pace) }
-}
-
-// The time that was taken, as a percentage of the plan, to the nearest one.
-pub fn Pace.percent(self) -> Int {
-  if @patches == 0 { return 100 }
-  (100 * @took_seconds + 30 * @planned_minutes) / (60 * @planned_minutes)
 }

@@ -4,7 +4,7 @@ import json { Json }
 import unicode
 import ./clock { Instant }
 import ./need { Need }
-import ./pace { Pace, Run, estimate, is_slowest, longer_runs_shorten_nothing }
+import ./pace { Pace, standing_passes }
 import ./revision { Revision, has_no_repeats, is_listed, namesake }
 import ./rollback_pace { RollbackPace, no_slower_no_longer, rollback_estimate, scaled_plan }
 import ./server { Minutes, Outcome, Plan, Server, Stage }
@@ -104,117 +104,6 @@ pub fn Tally.at(self, stage: Stage) -> List<Server> {
   @servers.filter(server => server.stage == stage)
 }
 
-// The pace of the patches that have ended. One that's under way is measured against this.
-pub fn Tally.pace(self) -> Pace {
-  claim result.patches == timings(self, @taps).patches
-  claim result.passes == standing_passes(@taps, @taps.size)
-  claim result.took_seconds == timings(self, @taps).took_seconds
-  claim result.planned_minutes == timings(self, @taps).planned_minutes
-
-  // She's never promised a quicker night than she planned, unless a patch passed early, and
-  // she hasn't changed that to a failure.
-  claim result.took_seconds >= 60 * result.planned_minutes or any i, tap in @taps {
-    tap.deed is :mark(mark)
-      and passed_early(self, mark)
-      and not failed_later(@taps[i + 1..], mark.server)
-  }
-
-  // Nor is she before three have passed.
-  claim standing_passes(@taps, @taps.size) >= 3 or shortens_no_plan(result)
-
-  var pace = Pace {}
-  for done, tap in @taps {
-    invariant pace.passes == standing_passes(@taps, done)
-    invariant timings(self, @taps[..done]) == Timings {
-      patches: pace.patches,
-      took_seconds: pace.took_seconds,
-      planned_minutes: pace.planned_minutes,
-    }
-
-    mark = tap.mark() else continue
-    if mark.was != :started { continue }
-    seconds = mark.took_seconds else panic("a tap that ends a patch is timed")
-    prove @get(mark.server) is not none  // So the panic below is never reached.
-    plan = @get(mark.server)?.plan else panic("every tap's server is in the batch")
-    pace = if mark.became == :rolled_back {
-      // With no Failed tap, the time includes the rollback.
-      pace.after_failure(plan.patch, seconds - 60 * plan.rollback)
-    } else if mark.became != :passed or failed_later(@taps[done + 1..], mark.server) {
-      pace.after_failure(plan.patch, seconds)
-    } else {
-      pace.after_pass(plan.patch, seconds)
-    }
-  }
-
-  pace
-}
-
-// She changed this server's pass to a failure before it was rolled back. A Failed that
-// abandons a rollback isn't such a change.
-fn failed_later(later: [Tap], id: Int) -> Bool {
-  claim result == any i, next in later {
-    next.server() == id
-      and next.was() == :passed
-      and next.became() == :failed
-      and every between in 0..i {
-        later[between].server() != id or later[between].became() != :rolled_back
-      }
-  }
-
-  last_word = later.first_where(
-    other => other.server() == id
-      and (other.became() == :rolled_back or (other.was() == :passed and other.became() == :failed))
-  )
-  last_word?.became() == :failed
-}
-
-// The pace for a server that's yet to start. A patch that's running slow counts before it ends, or
-// its result would take back what the page had promised.
-pub fn Tally.pace_at(self, now: Instant) -> Pace {
-  claim if @pace() returns so_far { is_slowest(so_far, @runs(now), result) }
-  claim standing_passes(@taps, @taps.size) >= 3 or shortens_no_plan(result)
-
-  @pace().slowest_with(@runs(now))
-}
-
-// While nothing is tapped or edited, time passing never shortens an estimate.
-pub proof fn waiting_shortens_nothing(
-  tally: Tally,
-  planned: Minutes,
-  earlier: Instant,
-  later: Instant,
-) {
-  require earlier <= later
-
-  claim estimate(tally.pace_at(earlier), planned) <= estimate(tally.pace_at(later), planned)
-
-  longer_runs_shorten_nothing(
-    tally.pace(),
-    tally.runs(earlier),
-    tally.pace_at(earlier),
-    tally.runs(later),
-    tally.pace_at(later),
-    planned,
-  )
-}
-
-// How long each server's patch has been under way, which is 0 if it isn't.
-fn Tally.runs(self, now: Instant) -> List<Run> {
-  claim result.size == @servers.size and every i, server in @servers {
-    result[i].planned == server.plan.patch
-      and if @started_at(server.id) is some(start) {
-        start + result[i].seconds == now
-      } else {
-        result[i].seconds == 0
-      }
-  }
-
-  @servers.map(server => Run {
-    planned: server.plan.patch,
-    seconds: if server.stage == :started { now - (@started_at(server.id) else now) } else { 0 },
-  })
-}
-
 // The pace of the rollbacks that were timed to their end.
 pub fn Tally.rollback_pace(self) -> RollbackPace {
   claim timings_of(result) == rollback_timings(self, @taps)
@@ -235,12 +124,12 @@ pub fn Tally.rollback_pace(self) -> RollbackPace {
 }
 
 pub fn Tally.need(self, plan: Plan, now: Instant) -> Need {
-  claim result.patch == @pace_at(now).expected(plan.patch)
+  claim result.patch == Pace.at(self, now).expected(plan.patch)
   claim result.rollback == @rollback_pace().expected(plan.rollback)
   claim result.reserve == @reserve()
 
   Need {
-    patch: @pace_at(now).expected(plan.patch),
+    patch: Pace.at(self, now).expected(plan.patch),
     rollback: @rollback_pace().expected(plan.rollback),
     reserve: @reserve(),
   }
@@ -252,7 +141,7 @@ pub fn Tally.start(edit self, id: Int, now: Instant, closes_at: Instant) -> Bool
     == (old @get(id) is some(server)
       and server.stage is :waiting | :rolled_back
       and 60 * (
-        old @pace_at(now).expected(server.plan.patch)
+        Pace.at(old self, now).expected(server.plan.patch)
           + old @rollback_pace().expected(server.plan.rollback) + old @reserve()
       ) <= closes_at - now)
   claim if result { is_marked(old self, self, id, :started) } else { identical(self, old self) }
@@ -261,7 +150,7 @@ pub fn Tally.start(edit self, id: Int, now: Instant, closes_at: Instant) -> Bool
 
   // If the patch takes as long as expected, there's then still time to roll everything back.
   claim if result and @get(id) is some(server) {
-    now + 60 * (old @pace_at(now)).expected(server.plan.patch) + 60 * @reserve() <= closes_at
+    now + 60 * Pace.at(old self, now).expected(server.plan.patch) + 60 * @reserve() <= closes_at
   }
 
   // Until three passes count, there's also time for that if it takes as long as she planned.
@@ -617,64 +506,6 @@ spec fn is_marked(was: Tally, now: Tally, id: Int, stage: Stage) -> Bool {
   now.servers.size == was.servers.size and every i, server in was.servers {
     now.servers[i] == if i == place { Server { ..server, stage } } else { server }
   }
-}
-
-spec data Timings { patches: Int = 0, took_seconds: Int = 0, planned_minutes: Int = 0 }
-
-// The patches that count toward the pace, added up. Each runs from a start to its server's next
-// tap, less its planned rollback if that tap was Rolled back.
-spec fn timings(tally: Tally, taps: [Tap]) -> Timings {
-  last = taps.last() else return Timings {}
-  earlier = taps[..taps.size - 1]
-  so_far = timings(tally, earlier)
-  end = last.mark() else return so_far
-  start = earlier.last_where(tap => tap.server() == end.server) else return so_far
-  plan = tally.get(end.server)?.plan else return so_far
-  planned = plan.patch
-  took = last.at - start.at - (if end.became == :rolled_back { 60 * plan.rollback } else { 0 })
-  scaled = if so_far.planned_minutes <= 0 {
-    planned
-  } else {
-    (planned * so_far.took_seconds).ceil_div(60 * so_far.planned_minutes)
-  }
-
-  is_trusted = standing_passes(tally.taps, earlier.size) >= 3
-  expected = if is_trusted { scaled } else { max(planned, scaled) }
-  later = tally.taps[min(taps.size, tally.taps.size)..]
-  counts = match end.became {
-    :passed if not failed_later(later, end.server) => took >= 30
-    :passed | :failed | :rolling_back | :rolled_back => took > 60 * expected
-    else => false
-  }
-
-  if start.became() != :started or not counts { return so_far }
-  Timings {
-    patches: so_far.patches + 1,
-    took_seconds: so_far.took_seconds + took,
-    planned_minutes: so_far.planned_minutes + planned,
-  }
-}
-
-// How many of the first `size` taps are timed passes that she hasn't changed to failures.
-spec fn standing_passes(taps: [Tap], size: Int) -> Int {
-  if not (0 < size <= taps.size) { return 0 }
-  stands = taps[size - 1].deed is :mark(mark)
-    and mark.became == :passed
-    and mark.took_seconds is some(took)
-    and took >= 30
-    and not failed_later(taps[size..], mark.server)
-  standing_passes(taps, size - 1) + (if stands { 1 } else { 0 })
-}
-
-spec fn shortens_no_plan(pace: Pace) -> Bool {
-  every planned: Minutes { estimate(pace, planned) >= planned }
-}
-
-spec fn passed_early(tally: Tally, mark: Mark) -> Bool {
-  mark.became == :passed
-    and mark.took_seconds is some(took)
-    and tally.get(mark.server) is some(server)
-    and took < 60 * server.plan.patch
 }
 
 spec data RollbackTimings {

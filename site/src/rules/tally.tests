@@ -34,7 +34,7 @@ test "a result is taken after closing, for a server that was never started" {
   var tally = three_servers()
   tally.record(2, :passed, closing + 1)
   expect tally.reserve() == 2
-  expect tally.pace().patches == 0
+  expect Pace(tally).patches == 0
 }
 
 test "the same result twice is one tap" {
@@ -51,7 +51,7 @@ test "a result that's undone leaves the patch running from its first start" {
   tally.record(0, :passed, 60)
   tally.undo()
   tally.record(0, :passed, 12 * 60)
-  expect tally.pace() == Pace { patches: 1, passes: 1, took_seconds: 720, planned_minutes: 10 }
+  expect Pace(tally) == Pace { patches: 1, passes: 1, took_seconds: 720, planned_minutes: 10 }
 }
 
 test "only a patch's own failure takes its pass out of the pace, and a late pass doesn't restore it" {
@@ -65,7 +65,7 @@ test "only a patch's own failure takes its pass out of the pace, and a late pass
   // If she mends it by hand, that first minute still wasn't the whole patch.
   for outcome in [Outcome.failed, Outcome.passed] {
     tally.record(0, outcome, 30 * 60)
-    expect tally.pace() == Pace { patches: 1, passes: 1, took_seconds: 300, planned_minutes: 10 }
+    expect Pace(tally) == Pace { patches: 1, passes: 1, took_seconds: 300, planned_minutes: 10 }
   }
 }
 
@@ -76,11 +76,11 @@ test "abandoning a rollback leaves a pass in the pace, and changing that pass to
   for outcome in [Outcome.failed, Outcome.passed] {
     tally.begin_rollback(0, 5 * 60)
     tally.record(0, outcome, 30 * 60)
-    expect tally.pace() == Pace { patches: 1, passes: 1, took_seconds: 300, planned_minutes: 10 }
+    expect Pace(tally) == Pace { patches: 1, passes: 1, took_seconds: 300, planned_minutes: 10 }
   }
 
   tally.record(0, :failed, 30 * 60)
-  expect tally.pace() == Pace {}
+  expect Pace(tally) == Pace {}
 }
 
 fn names(tally: Tally) -> Text { tally.servers.map(server => server.plan.name).join(" ") }

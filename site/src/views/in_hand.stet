@@ -1,6 +1,7 @@
 // The card for the server that she's working on, or should take next.
 import ../book
 import ../local_time { hour_and_minute }
+import ../rules/pace { Pace }
 import ../rules/server { Server }
 import ../rules/way_back { Rollback, timetable }
 import ../words
@@ -121,7 +122,7 @@ view NextBack(step: Rollback) {
 // The results take the place of the sum, and not of Start, so a stray second tap lands on nothing.
 view UnderWay(server: Server) {
   live started_at = book.tally.started_at(server.id) else book.now
-  live expected = book.tally.pace().expected(server.plan.patch)
+  live expected = Pace(book.tally).expected(server.plan.patch)
 
   <Slip server={server} caption="Patching" note="since {hour_and_minute(@started_at)}">
     <div class="results">
