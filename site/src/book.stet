@@ -10,6 +10,7 @@ import ./rules/clock { Instant, PracticeClock, Speed }
 import ./rules/night { Night }
 import ./rules/outlook { Outlook }
 import ./rules/pace { Pace }
+import ./rules/rollback_pace { RollbackPace }
 import ./rules/sample
 import ./rules/server { Outcome, Plan }
 import ./rules/tap { Tap }
@@ -39,7 +40,7 @@ pub live now: Instant = @tonight?.time_at(@device_time) else @device_time.second
 pub live closes_at: Instant = @tonight?.closes_at else @now
 pub live minutes_left = max(0, @closes_at - @now) / 60
 pub live pace = Pace.at(@tally, @now)
-pub live rollback_pace = @tally.rollback_pace()
+pub live rollback_pace = RollbackPace(@tally)
 pub live reserve = @tally.reserve()
 pub live outlook = Outlook(@tally, @now, @closes_at)
 

@@ -4,6 +4,7 @@ import ./listing { line_of }
 import ./model { Entry, Host, Model, Pause, Step, Turn, is_proper_list, steps_of }
 import ./outlook { Outlook }
 import ./pace { Pace }
+import ./rollback_pace { RollbackPace }
 import ./server { Outcome }
 import ./way_back { seconds_spent, timetable }
 
@@ -63,7 +64,7 @@ test "any night agrees with a plain model, and can be read back from its save" (
     expect tally.is_turning_back() == plain.is_turning_back()
     expect tally.reserve() == plain.reserve()
     expect Pace.at(tally, plain.now).expected(1440) == plain.estimate(1440)
-    expect tally.rollback_pace().expected(1440) == plain.rollback_estimate(1440)
+    expect RollbackPace(tally).expected(1440) == plain.rollback_estimate(1440)
     outlook = Outlook(tally, plain.now, plain.closes_at)
     expect outlook.verdict == plain.verdict()
     expect outlook.turn_back_at == plain.turn_back_at()
@@ -96,7 +97,7 @@ test "what's promised after the patch in hand still fits if that patch ends now,
       ended.record(in_hand.id, outcome, plain.now)
       minutes = promised.sum(
         next => Pace(ended).expected(next.plan.patch)
-          + ended.rollback_pace().expected(next.plan.rollback)
+          + RollbackPace(ended).expected(next.plan.rollback)
       )
       expect plain.now + 60 * (minutes + ended.reserve()) - seconds_spent(ended, plain.now)
         <= plain.closes_at

@@ -37,7 +37,7 @@ pub data Outlook {
 pub fn Outlook.new(tally: Tally, now: Instant, closes_at: Instant) -> Outlook {
   spec ended = Pace(tally)
   spec tonight = Pace.at(tally, now)
-  spec rollbacks = tally.rollback_pace()
+  spec rollbacks = RollbackPace(tally)
   spec is_turning_back = tally.is_turning_back()
   spec is_going_on = now < closes_at and not is_turning_back
   spec is_overdue = any_overdue(tally, rollbacks, now)
@@ -129,7 +129,7 @@ pub fn Outlook.new(tally: Tally, now: Instant, closes_at: Instant) -> Outlook {
   if_ended_now = margin_if_ended(tally, now, closes_at)
   busy_seconds = seconds_to_finish(tally, Pace(tally), now)
   spare_seconds = turn_back_at - now - busy_seconds
-  fitting = fit_in(spare_seconds, tally.servers, Pace.at(tally, now), tally.rollback_pace())
+  fitting = fit_in(spare_seconds, tally.servers, Pace.at(tally, now), RollbackPace(tally))
   verdict: Verdict = if has_turned and reserve == 0 {
     :all_rolled_back
   } else if now >= closes_at {
@@ -178,7 +178,7 @@ fn moment_to_turn_back(tally: Tally, now: Instant, closes_at: Instant) -> Int {
 
 // An overdue rollback changes no estimate until it ends, so this tries Rolled back on a copy.
 fn margin_if_ended(tally: Tally, now: Instant, closes_at: Instant) -> Margin? {
-  claim (result is not none) == any_overdue(tally, tally.rollback_pace(), now)
+  claim (result is not none) == any_overdue(tally, RollbackPace(tally), now)
 
   servers = overdue(tally, now)
   if servers.is_empty() { return none }
@@ -280,21 +280,21 @@ pub fn roll_back_at_once(
     and server.stage.is_held
     and began_at
       <= now
-      <= began_at + 60 * rollback_estimate(tally.rollback_pace(), server.plan.rollback)
+      <= began_at + 60 * rollback_estimate(RollbackPace(tally), server.plan.rollback)
 
   // She isn't told that she's late while it runs, or if she ends it now.
   claim says_nothing_late(result.0) and says_nothing_late(result.2)
   claim is_in_time(result.1, result.1.reserve(), now, closes_at)
 
   reserve = tally.reserve()
-  pace = tally.rollback_pace()
+  pace = RollbackPace(tally)
   chosen = tally.get(id) else panic("it's in the batch")
   minutes = pace.expected(chosen.plan.rollback)
   prove now - began_at <= 60 * minutes and began_at + 60 * reserve <= closes_at
 
   var after = tally
   after.begin_rollback(id, began_at)
-  (running_reserve, running_pace) = (after.reserve(), after.rollback_pace())
+  (running_reserve, running_pace) = (after.reserve(), RollbackPace(after))
   prove running_reserve == reserve and running_pace == pace
   prove after.get(id) == Server { ..chosen, stage: :rolling_back }
   prove after.rolling_back_since(id) == began_at

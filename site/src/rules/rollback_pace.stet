@@ -1,5 +1,7 @@
 // How long tonight's timed rollbacks really took, beside how long they were planned to.
 import ./server { Minutes }
+import ./tally { Tally }
+import ./tap { Tap }
 
 // Anything quicker is someone catching up on her taps.
 const shortest_rollback_seconds = 30
@@ -43,7 +45,12 @@ pub spec fn scaled_plan(planned: Minutes, seconds: Int, for_minutes: Int) -> Int
   max(planned, (planned * seconds + 30 * for_minutes) / (60 * for_minutes))
 }
 
-pub fn RollbackPace.after_rollback(self, planned: Minutes, seconds: Int) -> RollbackPace {
+// The pace as a percentage of the plan, to the nearest one.
+pub fn RollbackPace.percent(self) -> Int {
+  (100 * @took_seconds + 30 * @planned_minutes) / (60 * @planned_minutes)
+}
+
+fn RollbackPace.after_rollback(self, planned: Minutes, seconds: Int) -> RollbackPace {
   // One that kept within its estimate lengthens no other.
   claim if seconds <= 60 * rollback_estimate(self, planned) {
     every other: Minutes {
@@ -73,6 +80,77 @@ pub fn RollbackPace.after_rollback(self, planned: Minutes, seconds: Int) -> Roll
   }
 }
 
+// The pace of the rollbacks that were timed to their end.
+pub fn RollbackPace.new(tally: Tally) -> RollbackPace {
+  claim timings_of(result) == rollback_timings(tally, tally.taps)
+
+  var pace = RollbackPace {}
+  for done, tap in tally.taps {
+    invariant timings_of(pace) == rollback_timings(tally, tally.taps[..done])
+
+    mark = tap.mark() else continue
+    if mark.was != :rolling_back { continue }
+    seconds = mark.took_seconds else continue
+    prove tally.get(mark.server) is not none  // So the panic below is never reached.
+    plan = tally.get(mark.server)?.plan else panic("every tap's server is in the batch")
+    pace = pace.after_rollback(plan.rollback, seconds)
+  }
+
+  pace
+}
+
+pub spec data RollbackTimings {
+  took_seconds: Int = 60,
+  planned_minutes: Int = 1,
+  total_seconds: Int = 0,
+  total_minutes: Int = 0,
+}
+
+spec fn timings_of(pace: RollbackPace) -> RollbackTimings {
+  RollbackTimings {
+    took_seconds: pace.took_seconds,
+    planned_minutes: pace.planned_minutes,
+    total_seconds: pace.total_seconds,
+    total_minutes: pace.total_minutes,
+  }
+}
+
+// The rollbacks that count toward their pace, added up, and the pace that they leave.
+pub spec fn rollback_timings(tally: Tally, taps: [Tap]) -> RollbackTimings {
+  claim result.took_seconds > 0 and result.planned_minutes > 0
+  claim result.total_seconds >= 0 and result.total_minutes >= 0
+
+  last = taps.last() else return RollbackTimings {}
+  so_far = rollback_timings(tally, taps[..taps.size - 1])
+  end = last.mark() else return so_far
+  took = end.took_seconds else return so_far
+  if end.was != :rolling_back or end.became != :rolled_back or took < 30 { return so_far }
+  plan = tally.get(end.server)?.plan else return so_far
+  total_seconds = so_far.total_seconds + took
+  total_minutes = so_far.total_minutes + plan.rollback
+  overran = took > 60 * scaled_plan(plan.rollback, so_far.took_seconds, so_far.planned_minutes)
+  if overran or total_seconds * so_far.planned_minutes <= so_far.took_seconds * total_minutes {
+    RollbackTimings {
+      took_seconds: total_seconds,
+      planned_minutes: total_minutes,
+      total_seconds,
+      total_minutes,
+    }
+  } else {
+    RollbackTimings { ..so_far, total_seconds, total_minutes }
+  }
+}
+
+pub proof fn same_plans_same_timings(one: Tally, other: Tally, taps: [Tap]) {
+  require every tap in taps {
+    if tap.deed is :mark(mark) { one.get(mark.server)?.plan == other.get(mark.server)?.plan }
+  }
+
+  claim rollback_timings(one, taps) == rollback_timings(other, taps)
+
+  if taps.size > 0 { same_plans_same_timings(one, other, taps[..taps.size - 1]) }
+}
+
 pub proof fn no_slower_no_longer(
   planned: Minutes,
   seconds: Int,
@@ -90,9 +168,4 @@ pub proof fn no_slower_no_longer(
     limit = 60 * scaled_plan(planned, was_seconds, was_minutes) + 30
     prove planned * seconds < limit * minutes
   }
-}
-
-// The pace as a percentage of the plan, to the nearest one.
-pub fn RollbackPace.percent(self) -> Int {
-  (100 * @took_seconds + 30 * @planned_minutes) / (60 * @planned_minutes)
 }

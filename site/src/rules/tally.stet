@@ -6,7 +6,10 @@ import ./clock { Instant }
 import ./need { Need }
 import ./pace { Pace, standing_passes }
 import ./revision { Revision, has_no_repeats, is_listed, namesake }
-import ./rollback_pace { RollbackPace, no_slower_no_longer, rollback_estimate, scaled_plan }
+import ./rollback_pace {
+  RollbackPace, RollbackTimings, no_slower_no_longer, rollback_estimate, rollback_timings,
+  same_plans_same_timings, scaled_plan,
+}
 import ./server { Minutes, Outcome, Plan, Server, Stage }
 import ./tap { Mark, Tap }
 
@@ -81,7 +84,7 @@ pub fn Tally.get(self, id: Int) -> Server? {
 pub fn Tally.reserve(self) -> Int {
   claim result == all_shares(@servers, rollback_timings(self, @taps))
 
-  claim if @rollback_pace() returns tonight {
+  claim if RollbackPace(self) returns tonight {
     result == @servers
       .filter(server => server.stage.is_held)
       .sum(server => rollback_estimate(tonight, server.plan.rollback))
@@ -94,7 +97,7 @@ pub fn Tally.reserve(self) -> Int {
     server.plan.rollback
   })
 
-  pace = @rollback_pace()
+  pace = RollbackPace(self)
   @servers.sum(server => server.reserved(pace))
 }
 
@@ -104,33 +107,14 @@ pub fn Tally.at(self, stage: Stage) -> List<Server> {
   @servers.filter(server => server.stage == stage)
 }
 
-// The pace of the rollbacks that were timed to their end.
-pub fn Tally.rollback_pace(self) -> RollbackPace {
-  claim timings_of(result) == rollback_timings(self, @taps)
-
-  var pace = RollbackPace {}
-  for done, tap in @taps {
-    invariant timings_of(pace) == rollback_timings(self, @taps[..done])
-
-    mark = tap.mark() else continue
-    if mark.was != :rolling_back { continue }
-    seconds = mark.took_seconds else continue
-    prove @get(mark.server) is not none  // So the panic below is never reached.
-    plan = @get(mark.server)?.plan else panic("every tap's server is in the batch")
-    pace = pace.after_rollback(plan.rollback, seconds)
-  }
-
-  pace
-}
-
 pub fn Tally.need(self, plan: Plan, now: Instant) -> Need {
   claim result.patch == Pace.at(self, now).expected(plan.patch)
-  claim result.rollback == @rollback_pace().expected(plan.rollback)
+  claim result.rollback == RollbackPace(self).expected(plan.rollback)
   claim result.reserve == @reserve()
 
   Need {
     patch: Pace.at(self, now).expected(plan.patch),
-    rollback: @rollback_pace().expected(plan.rollback),
+    rollback: RollbackPace(self).expected(plan.rollback),
     reserve: @reserve(),
   }
 }
@@ -142,7 +126,7 @@ pub fn Tally.start(edit self, id: Int, now: Instant, closes_at: Instant) -> Bool
       and server.stage is :waiting | :rolled_back
       and 60 * (
         Pace.at(old self, now).expected(server.plan.patch)
-          + old @rollback_pace().expected(server.plan.rollback) + old @reserve()
+          + RollbackPace(old self).expected(server.plan.rollback) + old @reserve()
       ) <= closes_at - now)
   claim if result { is_marked(old self, self, id, :started) } else { identical(self, old self) }
   claim if result { undone(self) == old self and @taps.last()?.at == now }
@@ -181,8 +165,8 @@ pub fn Tally.record(
   claim if outcome != :rolled_back { @reserve() >= old @reserve() }
   claim if old @get(id) is some(server)
       and (server.stage != :rolling_back or outcome != :rolled_back or ended_earlier) {
-    pace = old @rollback_pace()
-    @rollback_pace() == pace
+    pace = RollbackPace(old self)
+    RollbackPace(self) == pace
       and @reserve()
         == old @reserve()
           - server.reserved(pace)
@@ -203,7 +187,7 @@ pub fn Tally.record(
   claim if outcome == :rolled_back
       and old @get(id) is some(server)
       and old @rolling_back_since(id) is some(since) {
-    minutes = rollback_estimate(old @rollback_pace(), server.plan.rollback)
+    minutes = rollback_estimate(RollbackPace(old self), server.plan.rollback)
     if now - since <= 60 * minutes { @reserve() <= old @reserve() - minutes }
   }
 
@@ -240,7 +224,7 @@ pub fn Tally.begin_rollback(edit self, id: Int, now: Instant) {
     identical(self, old self)
   }
 
-  claim @reserve() == old @reserve() and @rollback_pace() == old @rollback_pace()
+  claim @reserve() == old @reserve() and RollbackPace(self) == RollbackPace(old self)
 
   place = @place_of(id) else return
   if not @servers[place].stage.can_begin_rollback() { return }
@@ -506,58 +490,6 @@ spec fn is_marked(was: Tally, now: Tally, id: Int, stage: Stage) -> Bool {
   now.servers.size == was.servers.size and every i, server in was.servers {
     now.servers[i] == if i == place { Server { ..server, stage } } else { server }
   }
-}
-
-spec data RollbackTimings {
-  took_seconds: Int = 60,
-  planned_minutes: Int = 1,
-  total_seconds: Int = 0,
-  total_minutes: Int = 0,
-}
-
-spec fn timings_of(pace: RollbackPace) -> RollbackTimings {
-  RollbackTimings {
-    took_seconds: pace.took_seconds,
-    planned_minutes: pace.planned_minutes,
-    total_seconds: pace.total_seconds,
-    total_minutes: pace.total_minutes,
-  }
-}
-
-// The rollbacks that count toward their pace, added up, and the pace that they leave.
-spec fn rollback_timings(tally: Tally, taps: [Tap]) -> RollbackTimings {
-  claim result.took_seconds > 0 and result.planned_minutes > 0
-  claim result.total_seconds >= 0 and result.total_minutes >= 0
-
-  last = taps.last() else return RollbackTimings {}
-  so_far = rollback_timings(tally, taps[..taps.size - 1])
-  end = last.mark() else return so_far
-  took = end.took_seconds else return so_far
-  if end.was != :rolling_back or end.became != :rolled_back or took < 30 { return so_far }
-  plan = tally.get(end.server)?.plan else return so_far
-  total_seconds = so_far.total_seconds + took
-  total_minutes = so_far.total_minutes + plan.rollback
-  overran = took > 60 * scaled_plan(plan.rollback, so_far.took_seconds, so_far.planned_minutes)
-  if overran or total_seconds * so_far.planned_minutes <= so_far.took_seconds * total_minutes {
-    RollbackTimings {
-      took_seconds: total_seconds,
-      planned_minutes: total_minutes,
-      total_seconds,
-      total_minutes,
-    }
-  } else {
-    RollbackTimings { ..so_far, total_seconds, total_minutes }
-  }
-}
-
-proof fn same_plans_same_timings(one: Tally, other: Tally, taps: [Tap]) {
-  require every tap in taps {
-    if tap.deed is :mark(mark) { one.get(mark.server)?.plan == other.get(mark.server)?.plan }
-  }
-
-  claim rollback_timings(one, taps) == rollback_timings(other, taps)
-
-  if taps.size > 0 { same_plans_same_timings(one, other, taps[..taps.size - 1]) }
 }
 
 spec fn share(server: Server, timed: RollbackTimings) -> Int {

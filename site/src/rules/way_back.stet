@@ -15,7 +15,7 @@ pub fn timetable(tally: Tally, closes_at: Instant) -> List<Rollback> {
     tally.servers.filter(server => server.stage.is_held),
   )
 
-  spec rollbacks = tally.rollback_pace()
+  spec rollbacks = RollbackPace(tally)
   claim every step in result {
     step.minutes == rollback_estimate(rollbacks, step.server.plan.rollback)
       and step.began_at == tally.rolling_back_since(step.server.id)
@@ -30,7 +30,7 @@ pub fn timetable(tally: Tally, closes_at: Instant) -> List<Rollback> {
   claim every i in 1..result.size { is_ahead(tally, result[i - 1].server, result[i].server) }
 
   var steps = List<Rollback>(), begin_by = closes_at - 60 * tally.reserve()
-  pace = tally.rollback_pace()
+  pace = RollbackPace(tally)
   held = in_order(tally)
   for done, server in held {
     invariant steps.map(step => step.server) == held[..done]
@@ -69,13 +69,13 @@ fn in_order(tally: Tally) -> List<Server> {
 
 // How much of the reserve the running rollbacks have already got through.
 pub fn seconds_spent(tally: Tally, now: Instant) -> Int {
-  claim result == all_spent(tally, tally.rollback_pace(), now)
+  claim result == all_spent(tally, RollbackPace(tally), now)
   claim 0 <= result <= 60 * tally.reserve()
   claim result == 0 or any server in tally.servers { server.stage == :rolling_back }
-  spec tonight = tally.rollback_pace()
+  spec tonight = RollbackPace(tally)
   claim every server in tally.servers { spent(tally, server, tonight, now) <= result }
 
-  pace = tally.rollback_pace()
+  pace = RollbackPace(tally)
   var seconds = 0
   for server in tally.servers {
     if server.stage != :rolling_back { continue }
@@ -88,9 +88,9 @@ pub fn seconds_spent(tally: Tally, now: Instant) -> Int {
 
 // The servers whose rollbacks have run longer than their estimates, oldest first.
 pub fn overdue(tally: Tally, now: Instant) -> List<Server> {
-  claim result.is_empty() == not any_overdue(tally, tally.rollback_pace(), now)
+  claim result.is_empty() == not any_overdue(tally, RollbackPace(tally), now)
 
-  pace = tally.rollback_pace()
+  pace = RollbackPace(tally)
   tally.at(:rolling_back)
     .filter(
       server => tally.rolling_back_since(server.id) is some(since)
