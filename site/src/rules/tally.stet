@@ -13,6 +13,8 @@ import ./rollback_pace {
 import ./server { Minutes, Outcome, Plan, Server, Stage }
 import ./tap { Mark, Tap }
 
+part tally/edits, tally/reserve, tally/undo
+
 pub type Tally { pub readonly servers: List<Server>, pub readonly taps: List<Tap>, next_id: Int }
   // A tap can only ever mean one server.
   claim every server in @servers { server.id < @next_id }
@@ -80,43 +82,30 @@ pub fn Tally.get(self, id: Int) -> Server? {
   @servers[try @place_of(id)]
 }
 
-// The minutes that it would take to roll back every server that has been touched.
-pub fn Tally.reserve(self) -> Int {
-  claim result == all_shares(@servers, rollback_timings(self, @taps))
-
-  claim if RollbackPace(self) returns tonight {
-    result == @servers
-      .filter(server => server.stage.is_held)
-      .sum(server => rollback_estimate(tonight, server.plan.rollback))
-  }
-
-  // However quick the rollbacks have been, it never holds less than she planned.
-  claim result >= @servers.sum(server => if server.stage is :waiting | :rolled_back {
-    0
-  } else {
-    server.plan.rollback
-  })
-
-  pace = RollbackPace(self)
-  @servers.sum(server => server.reserved(pace))
-}
-
 pub fn Tally.count(self, stage: Stage) -> Int { @servers.count(server => server.stage == stage) }
 
 pub fn Tally.at(self, stage: Stage) -> List<Server> {
   @servers.filter(server => server.stage == stage)
 }
 
-pub fn Tally.need(self, plan: Plan, now: Instant) -> Need {
-  claim result.patch == Pace.at(self, now).expected(plan.patch)
-  claim result.rollback == RollbackPace(self).expected(plan.rollback)
-  claim result.reserve == @reserve()
+// When this server's patch began, if it's still under way.
+pub fn Tally.started_at(self, id: Int) -> Instant? {
+  claim (result is not none) == (@get(id)?.stage == :started)
+  claim result is none
+    or result == @taps.last_where(tap => tap.server() == id and tap.became() == :started)?.at
 
-  Need {
-    patch: Pace.at(self, now).expected(plan.patch),
-    rollback: RollbackPace(self).expected(plan.rollback),
-    reserve: @reserve(),
-  }
+  tap = try @taps.last_where(tap => tap.server() == id)
+  if tap.became() == :started { tap.at } else { none }
+}
+
+// When this server's rollback began, if it's still running.
+pub fn Tally.rolling_back_since(self, id: Int) -> Instant? {
+  claim (result is not none) == (@get(id)?.stage == :rolling_back)
+  claim result is none
+    or result == @taps.last_where(tap => tap.server() == id and tap.became() == :rolling_back)?.at
+
+  tap = try @taps.last_where(tap => tap.server() == id)
+  if tap.became() == :rolling_back { tap.at } else { none }
 }
 
 // Returns false if the server doesn't fit, or is already in the reserve.
@@ -232,26 +221,6 @@ pub fn Tally.begin_rollback(edit self, id: Int, now: Instant) {
   proof same_plans_same_timings(old self, self, old @taps)
 }
 
-// When this server's patch began, if it's still under way.
-pub fn Tally.started_at(self, id: Int) -> Instant? {
-  claim (result is not none) == (@get(id)?.stage == :started)
-  claim result is none
-    or result == @taps.last_where(tap => tap.server() == id and tap.became() == :started)?.at
-
-  tap = try @taps.last_where(tap => tap.server() == id)
-  if tap.became() == :started { tap.at } else { none }
-}
-
-// When this server's rollback began, if it's still running.
-pub fn Tally.rolling_back_since(self, id: Int) -> Instant? {
-  claim (result is not none) == (@get(id)?.stage == :rolling_back)
-  claim result is none
-    or result == @taps.last_where(tap => tap.server() == id and tap.became() == :rolling_back)?.at
-
-  tap = try @taps.last_where(tap => tap.server() == id)
-  if tap.became() == :rolling_back { tap.at } else { none }
-}
-
 fn Tally.mark(edit self, place: Size, stage: Stage, now: Instant, took_seconds: Int?) {
   proved require @servers.get(place) is some(marked) and can_follow(@taps, Tap {
     at: now,
@@ -262,6 +231,14 @@ fn Tally.mark(edit self, place: Size, stage: Stage, now: Instant, took_seconds: 
   mark = Mark { server: server.id, was: server.stage, became: stage, took_seconds }
   @taps.push(Tap { at: now, deed: :mark(mark) })
   server.stage = stage
+}
+
+// This server is now at this stage, and nothing else about the batch has changed.
+spec fn is_marked(was: Tally, now: Tally, id: Int, stage: Stage) -> Bool {
+  place = was.place_of(id) else return false
+  now.servers.size == was.servers.size and every i, server in was.servers {
+    now.servers[i] == if i == place { Server { ..server, stage } } else { server }
+  }
 }
 
 pub fn Tally.is_turning_back(self) -> Bool {
@@ -299,182 +276,6 @@ pub fn Tally.carry_on(edit self, now: Instant) {
   if @is_turning_back() { @taps.push(Tap { at: now, deed: :carry_on }) }
 }
 
-// Takes back the latest tap, if there is one.
-pub fn Tally.undo(edit self) {
-  claim never panics
-  claim if old @taps.last() is some(last) {
-    @taps + [last] == old @taps
-      and if last.deed is :mark(mark) {
-        is_marked(old self, self, mark.server, mark.was)
-      } else {
-        @servers == old @servers
-      }
-  } else {
-    identical(self, old self)
-  }
-
-  tap = @taps.last() else return
-  if tap.deed is :mark(mark) {
-    place = @place_of(mark.server) else panic("every tap's server is in the batch")
-    @servers[place].stage = mark.was
-  }
-
-  _ = @taps.pop()
-}
-
-// Whether the log could go on with these taps, as it could with any that were undone from it.
-pub fn Tally.can_replay(self, later: [Tap]) -> Bool {
-  log = @taps + later
-  for i, tap in later {
-    if tap.server() is some(id) and @get(id) is none { return false }
-    if not can_follow(log[..@taps.size + i], tap) { return false }
-  }
-
-  true
-}
-
-// Puts back a tap that was undone, with its own time. It isn't a new start, so it needn't fit.
-pub fn Tally.redo(edit self, tap: Tap) {
-  proved require @can_replay([tap])
-
-  claim @taps == old @taps + [tap] and undone(self) == old self
-
-  if tap.deed is :mark(mark) {
-    place = @place_of(mark.server) else panic("every tap's server is in the batch")
-    @servers[place].stage = mark.became
-  }
-
-  @taps.push(tap)
-}
-
-// Two servers with one name would be tapped in mistake for each other.
-pub fn Tally.is_name_taken(self, name: Str, except_by: Int? = none) -> Bool {
-  claim result == any server in @servers {
-    server.id != except_by and unicode.name_key(server.plan.name) == unicode.name_key(name)
-  }
-
-  wanted = unicode.name_key(name)
-  @servers.any(server => server.id != except_by and unicode.name_key(server.plan.name) == wanted)
-}
-
-pub fn Tally.add(edit self, plan: Plan) {
-  claim if old @is_name_taken(plan.name) {
-    identical(self, old self)
-  } else {
-    @servers == old @servers + [Server { id: old @next_id, plan, stage: :waiting }]
-  }
-
-  claim @taps == old @taps
-  claim @reserve() == old @reserve()
-
-  if @is_name_taken(plan.name) { return }
-  @servers.push(Server { id: @next_id, plan })
-  @next_id += 1
-}
-
-pub fn Tally.revise(edit self, id: Int, plan: Plan) {
-  claim @servers.map(server => server.stage) == old @servers.map(server => server.stage)
-  spec is_refused = old @is_name_taken(plan.name, except_by: id)
-  claim every i, server in old @servers {
-    @servers[i]
-      == if server.id == id and not is_refused { Server { ..server, plan } } else { server }
-  }
-
-  claim @taps == old @taps
-
-  if @is_name_taken(plan.name, except_by: id) { return }
-  place = @place_of(id) else return
-  @servers[place].plan = plan
-}
-
-// Once a server has been tapped it stays, or the reserve could be shrunk by deleting it.
-pub fn Tally.remove(edit self, id: Int) {
-  claim @servers == (old @servers).filter(server => server.id != id or server.stage != :waiting)
-  claim (@get(id) is not none) == any tap in @taps { tap.server() == id }
-  claim @taps == old @taps
-  claim @reserve() == old @reserve()
-
-  place = @place_of(id) else return
-  if @servers[place].stage == :waiting { _ = @servers.remove(place) }
-  proof same_plans_same_timings(old self, self, @taps)
-}
-
-// Puts a server just ahead of another, or at the end.
-pub fn Tally.move(edit self, id: Int, ahead_of: Int?) {
-  claim is_permutation(@servers, old @servers)
-  claim @servers.filter(server => server.id != id)
-    == (old @servers).filter(server => server.id != id)
-  claim every i, server in @servers {
-    if server.id == id and ahead_of != id {
-      @servers.get(i + 1) == (old @servers).first_where(other => other.id == ahead_of)
-    }
-  }
-
-  claim @taps == old @taps
-  claim @reserve() == old @reserve()
-
-  place = @place_of(id) else return
-  moved = @servers.remove(place)
-  spec others = @servers.filter(server => server.id != id)
-  prove others == (old @servers).filter(server => server.id != id)
-  new_place = @servers.find_where(server => server.id == ahead_of) else @servers.size
-  @servers.insert(new_place, moved)
-  prove others == @servers.filter(server => server.id != id)
-  proof same_plans_same_timings(old self, self, @taps)
-}
-
-pub fn Tally.revision(self, plans: [Plan]) -> Revision {
-  proved require has_no_repeats(plans)
-
-  Revision(@servers, plans, @next_id)
-}
-
-// Makes the batch this list. Returns false if that would drop a server that has been tapped.
-pub fn Tally.relist(edit self, plans: [Plan]) -> Bool {
-  proved require has_no_repeats(plans)
-
-  claim result == every server in old @servers {
-    server.stage == :waiting or is_listed(old @servers, server, plans)
-  }
-
-  claim if result {
-    @servers.map(server => server.plan) == plans
-  } else {
-    identical(self, old self)
-  }
-
-  claim if result {
-    every now in @servers {
-      if namesake(old @servers, now.plan.name) is some(was) {
-        now.id == was.id and now.stage == was.stage
-      } else {
-        old @get(now.id) is none and now.stage == :waiting
-      }
-    }
-  }
-
-  claim @taps == old @taps
-
-  // No server's taps pass to a host of another name.
-  claim every was in old @servers {
-    if was.stage != :waiting and unicode.name_key(was.plan.name) returns name {
-      any now in @servers { now.id == was.id and unicode.name_key(now.plan.name) == name }
-    }
-  }
-
-  claim if plans == old @servers.map(server => server.plan) { result and self == old self }
-
-  prove if plans == @servers.map(server => server.plan) {
-    every i, server in @servers { namesake(@servers, plans[i].name) == server }
-  }
-
-  revised = @revision(plans)
-  if revised.tapped_but_dropped() is not none { return false }
-  @servers = revised.servers
-  @next_id += revised.added
-  true
-}
-
 // Readies the same batch for another night.
 pub fn Tally.clear(edit self) {
   claim @reserve() == 0 and @taps.is_empty()
@@ -482,70 +283,4 @@ pub fn Tally.clear(edit self) {
 
   @taps.clear()
   @servers = @servers.map(server => Server { ..server, stage: :waiting })
-}
-
-// This server is now at this stage, and nothing else about the batch has changed.
-spec fn is_marked(was: Tally, now: Tally, id: Int, stage: Stage) -> Bool {
-  place = was.place_of(id) else return false
-  now.servers.size == was.servers.size and every i, server in was.servers {
-    now.servers[i] == if i == place { Server { ..server, stage } } else { server }
-  }
-}
-
-spec fn share(server: Server, timed: RollbackTimings) -> Int {
-  if server.stage is :waiting | :rolled_back { return 0 }
-  scaled_plan(server.plan.rollback, timed.took_seconds, timed.planned_minutes)
-}
-
-spec fn all_shares(servers: [Server], timed: RollbackTimings) -> Int {
-  servers.sum(server => share(server, timed))
-}
-
-proof fn no_slower_no_larger(servers: [Server], now: RollbackTimings, was: RollbackTimings) {
-  require now.took_seconds > 0
-    and now.planned_minutes > 0
-    and was.took_seconds > 0
-    and was.planned_minutes > 0
-
-  claim if now.took_seconds * was.planned_minutes <= was.took_seconds * now.planned_minutes {
-    all_shares(servers, now) <= all_shares(servers, was)
-  }
-
-  if now.took_seconds * was.planned_minutes <= was.took_seconds * now.planned_minutes {
-    prove every server in servers { share(server, now) <= share(server, was) } by {
-      no_slower_no_longer(
-        server.plan.rollback, now.took_seconds, now.planned_minutes, was.took_seconds,
-        was.planned_minutes,
-      )
-    }
-  }
-}
-
-spec fn undone(tally: Tally) -> Tally {
-  var earlier = tally
-  earlier.undo()
-  earlier
-}
-
-// The page never calls this. It's here for its claims, which are about undoing any number of taps,
-// whatever edits came between or after them.
-pub fn undo_back_to(earlier: Tally, later: Tally) -> Tally {
-  // Tally claims that this is so after any taps and edits.
-  proved require later.taps.starts_with(earlier.taps)
-
-  claim result.taps == earlier.taps
-
-  // The edits stay, and each server is back where it stood, or waiting if it's new.
-  claim result.servers.size == later.servers.size and every i, server in later.servers {
-    result.servers[i] == Server { ..server, stage: earlier.get(server.id)?.stage else :waiting }
-  }
-
-  // No server that had been touched by then is missing.
-  claim every server in earlier.servers {
-    server.stage == :waiting or result.get(server.id)?.stage == server.stage
-  }
-
-  var tally = later
-  for _ in earlier.taps.size..later.taps.size { tally.undo() }
-  tally
 }
