@@ -5,8 +5,9 @@ import ./model { Entry, Host, Model, Pause, Step, Turn, is_proper_list, steps_of
 import ./outlook { Outlook }
 import ./pace { Pace }
 import ./rollback_pace { RollbackPace }
+import ./running_rollbacks { seconds_spent }
 import ./server { Outcome }
-import ./way_back { seconds_spent, timetable }
+import ./way_back { timetable }
 
 // A stale tab can name a server that has gone, so that's tried too.
 fn id_of(plain: Model, host: Host) -> Int { plain.row(host)?.id else -1 }

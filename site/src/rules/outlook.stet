@@ -2,9 +2,9 @@
 import ./clock { Instant }
 import ./pace { Pace, estimate }
 import ./rollback_pace { RollbackPace, rollback_estimate }
+import ./running_rollbacks { all_spent, any_overdue, overdue, seconds_spent }
 import ./server { Server }
 import ./tally { Tally }
-import ./way_back { all_spent, any_overdue, overdue, seconds_spent }
 
 const last_call_seconds = 5 * 60
 
