@@ -114,9 +114,14 @@ pub fn refuse_start() {
   toasts.show("That server can’t be started now.", kind: :warning)
 }
 
-pub fn record(id: Int, outcome: Outcome, ended_earlier: Bool = false) {
+pub fn record(id: Int, outcome: Outcome) {
   tapped = read_clock()
-  @saved.change(it => it.record(id, outcome, tapped, ended_earlier: ended_earlier))
+  @saved.change(it => it.record(id, outcome, tapped))
+}
+
+pub fn record_ended_earlier(id: Int) {
+  tapped = read_clock()
+  @saved.change(it => it.record_ended_earlier(id, tapped))
 }
 
 pub fn begin_rollback(id: Int) {

@@ -85,20 +85,25 @@ pub fn Book.start(edit self, id: Int, tapped: Moment) -> Bool {
   is_started
 }
 
-pub fn Book.record(
-  edit self,
-  id: Int,
-  outcome: Outcome,
-  tapped: Moment,
-  ended_earlier: Bool = false,
-) {
+pub fn Book.record(edit self, id: Int, outcome: Outcome, tapped: Moment) {
   claim if @night is not none and old @tally.get(id) is not none {
     @tally.get(id)?.stage == outcome.stage
   }
 
   night = @night else return
   size = @tally.taps.size
-  @tally.record(id, outcome, night.time_at(tapped), ended_earlier: ended_earlier)
+  @tally.record(id, outcome, night.time_at(tapped))
+  if @tally.taps.size != size { @undone.clear() }
+}
+
+pub fn Book.record_ended_earlier(edit self, id: Int, tapped: Moment) {
+  claim if @night is not none and old @tally.get(id) is not none {
+    @tally.get(id)?.stage == :rolled_back
+  }
+
+  night = @night else return
+  size = @tally.taps.size
+  @tally.record_ended_earlier(id, night.time_at(tapped))
   if @tally.taps.size != size { @undone.clear() }
 }
 

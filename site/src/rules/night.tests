@@ -27,7 +27,7 @@ fn take_step(edit book: Book, plain: Model, step: Step) {
     :record(host, outcome) => book.record(id_of(plain, host), outcome, tapped)
     :begin_rollback(host) => book.begin_rollback(id_of(plain, host), tapped)
     :ended_earlier(host) => if plain.row(host) is some(row) and plain.stage(row) == :rolling_back {
-      book.record(row.id, :rolled_back, tapped, ended_earlier: true)
+      book.record_ended_earlier(row.id, tapped)
     }
     :turn_back => book.turn_back(tapped)
     :carry_on => book.carry_on(tapped)

@@ -33,7 +33,15 @@ pub type Tally { pub readonly servers: List<Server>, pub readonly taps: List<Tap
   // allow(slow-guard): As above.
   claim every i, tap in @taps { can_follow(@taps[..i], tap) }
   // Only a result, an undo, a redo or a new night can take a server out of the reserve.
-  claim every method except [record, begin_rollback, mark, undo, redo, clear] {
+  claim every method except [
+    record,
+    record_ended_earlier,
+    begin_rollback,
+    mark,
+    undo,
+    redo,
+    clear,
+  ] {
     every was in old @servers {
       not was.stage.is_held or any now in @servers { now.id == was.id and now.stage == was.stage }
     }
@@ -139,21 +147,14 @@ pub fn Tally.start(edit self, id: Int, now: Instant, closes_at: Instant) -> Bool
 }
 
 // A result is a fact, so it's taken at any hour and from any stage, even if Start was never tapped.
-// A rollback that `ended_earlier` than this tap isn't timed.
-pub fn Tally.record(
-  edit self,
-  id: Int,
-  outcome: Outcome,
-  now: Instant,
-  ended_earlier: Bool = false,
-) {
+pub fn Tally.record(edit self, id: Int, outcome: Outcome, now: Instant) {
   claim if old @get(id) is not none { is_marked(old self, self, id, outcome.stage) }
   claim self == old self or (undone(self) == old self and @taps.last()?.at == now)
 
   // Only a rollback gives time back, and unless it was timed, only that server's share.
   claim if outcome != :rolled_back { @reserve() >= old @reserve() }
   claim if old @get(id) is some(server)
-      and (server.stage != :rolling_back or outcome != :rolled_back or ended_earlier) {
+      and (server.stage != :rolling_back or outcome != :rolled_back) {
     pace = RollbackPace(old self)
     RollbackPace(self) == pace
       and @reserve()
@@ -166,10 +167,9 @@ pub fn Tally.record(
           })
   }
 
-  // A running rollback's length is logged exactly when she doesn't say that it ended earlier.
+  // A running rollback is logged with its whole length.
   claim if outcome == :rolled_back and old @rolling_back_since(id) is some(since) {
-    @taps.last()?.mark() is some(mark)
-      and if ended_earlier { mark.took_seconds is none } else { mark.took_seconds == now - since }
+    @taps.last()?.mark() is some(mark) and mark.took_seconds == now - since
   }
 
   // A timed rollback that kept within its estimate gives back at least that much.
@@ -182,8 +182,7 @@ pub fn Tally.record(
 
   place = @place_of(id) else return
   if @servers[place].stage == outcome.stage { return }
-  is_timed_rollback =
-    @servers[place].stage == :rolling_back and outcome == :rolled_back and not ended_earlier
+  is_timed_rollback = @servers[place].stage == :rolling_back and outcome == :rolled_back
   began_at = if is_timed_rollback { @rolling_back_since(id) } else { @started_at(id) }
   @mark(place, outcome.stage, now, began_at.map(start => now - start))
 
@@ -200,6 +199,31 @@ pub fn Tally.record(
     timed.took_seconds * was.planned_minutes <= was.took_seconds * timed.planned_minutes
       and all_shares(@servers, timed)
         <= all_shares(old @servers, was) - share(old @servers[place], was)
+  }
+}
+
+// Rolled back, for a tap that she knows is late, so the rollback isn't timed.
+pub fn Tally.record_ended_earlier(edit self, id: Int, now: Instant) {
+  claim if old @get(id) is not none { is_marked(old self, self, id, :rolled_back) }
+  claim self == old self or (undone(self) == old self and @taps.last()?.at == now)
+
+  // It gives back just this server's share, and leaves the rollback pace alone.
+  claim if old @get(id) is some(server) {
+    pace = RollbackPace(old self)
+    RollbackPace(self) == pace and @reserve() == old @reserve() - server.reserved(pace)
+  }
+
+  claim if old @rolling_back_since(id) is not none {
+    @taps.last()?.mark() is some(mark) and mark.took_seconds is none
+  }
+
+  place = @place_of(id) else return
+  if @servers[place].stage == :rolling_back {
+    @mark(place, :rolled_back, now, none)
+    proof same_plans_same_timings(old self, self, old @taps)
+  } else {
+    // Another tab has ended the rollback meanwhile.
+    @record(id, :rolled_back, now)
   }
 }
 

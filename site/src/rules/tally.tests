@@ -90,6 +90,6 @@ test "It ended earlier is just Rolled back, from a tab that missed the end of th
   if each(true, false) { tally.undo() } else { tally.record(0, Outcome.all[each(0..3)], 120) }
   var plain = copy tally
   plain.record(0, :rolled_back, 900)
-  tally.record(0, :rolled_back, 900, ended_earlier: true)
+  tally.record_ended_earlier(0, 900)
   expect tally == plain
 }

@@ -146,7 +146,7 @@ view RollingBack(server: Server) {
     <button
       class="ended-earlier"
       aria-label="It ended earlier: {server.plan.name}"
-      on.click={book.record(server.id, :rolled_back, ended_earlier: true)}
+      on.click={book.record_ended_earlier(server.id)}
     >
       "It ended earlier"
     </button>
