@@ -70,6 +70,24 @@ pub fn Book.skip_ahead(edit self, minutes: u8) {
   if edit @night is some(night) and edit night.practice is some(clock) { clock.skip(minutes) }
 }
 
+// Every tap and edit, other than Undo and Redo, is made through here. If it changes anything, that
+// ends Redo's offer.
+fn change<T>(edit book: Book, make: fn(edit Tally, edit Night?) -> T) -> T {
+  // With no offer to end, the tally needn't be copied and compared.
+  if book.undone.is_empty() { return make(edit book.tally, edit book.night) }
+  was = (book.tally, book.night)
+  made = make(edit book.tally, edit book.night)
+  if (book.tally, book.night) != was { book.undone.clear() }
+  made
+}
+
+// Makes a tap at the time on tonight's own clock. Between nights it does nothing.
+fn Book.tap(edit self, tapped: Moment, make: fn(edit Tally, Instant)) {
+  change(edit self, (edit tally, night) => {
+    if night is some(tonight) { make(edit tally, tonight.time_at(tapped)) }
+  })
+}
+
 pub fn Book.start(edit self, id: Int, tapped: Moment) -> Bool {
   // It goes by tonight's own clock and closing time.
   claim result
@@ -79,10 +97,9 @@ pub fn Book.start(edit self, id: Int, tapped: Moment) -> Bool {
       and (old @tally).need(server.plan, tonight.time_at(tapped))
         .fits(tonight.time_at(tapped), tonight.closes_at))
 
-  night = @night else return false
-  is_started = @tally.start(id, night.time_at(tapped), night.closes_at)
-  if is_started { @undone.clear() }
-  is_started
+  change(edit self, (edit tally, night) => {
+    night is some(tonight) and tally.start(id, tonight.time_at(tapped), tonight.closes_at)
+  })
 }
 
 pub fn Book.record(edit self, id: Int, outcome: Outcome, tapped: Moment) {
@@ -90,10 +107,7 @@ pub fn Book.record(edit self, id: Int, outcome: Outcome, tapped: Moment) {
     @tally.get(id)?.stage == outcome.stage
   }
 
-  night = @night else return
-  size = @tally.taps.size
-  @tally.record(id, outcome, night.time_at(tapped))
-  if @tally.taps.size != size { @undone.clear() }
+  @tap(tapped, (edit tally, now) => tally.record(id, outcome, now))
 }
 
 pub fn Book.record_ended_earlier(edit self, id: Int, tapped: Moment) {
@@ -101,10 +115,7 @@ pub fn Book.record_ended_earlier(edit self, id: Int, tapped: Moment) {
     @tally.get(id)?.stage == :rolled_back
   }
 
-  night = @night else return
-  size = @tally.taps.size
-  @tally.record_ended_earlier(id, night.time_at(tapped))
-  if @tally.taps.size != size { @undone.clear() }
+  @tap(tapped, (edit tally, now) => tally.record_ended_earlier(id, now))
 }
 
 pub fn Book.begin_rollback(edit self, id: Int, tapped: Moment) {
@@ -114,24 +125,15 @@ pub fn Book.begin_rollback(edit self, id: Int, tapped: Moment) {
     @tally.rolling_back_since(id) == tonight.time_at(tapped)
   }
 
-  night = @night else return
-  size = @tally.taps.size
-  @tally.begin_rollback(id, night.time_at(tapped))
-  if @tally.taps.size != size { @undone.clear() }
+  @tap(tapped, (edit tally, now) => tally.begin_rollback(id, now))
 }
 
 pub fn Book.turn_back(edit self, tapped: Moment) {
-  night = @night else return
-  size = @tally.taps.size
-  @tally.turn_back(night.time_at(tapped))
-  if @tally.taps.size != size { @undone.clear() }
+  @tap(tapped, (edit tally, now) => tally.turn_back(now))
 }
 
 pub fn Book.carry_on(edit self, tapped: Moment) {
-  night = @night else return
-  size = @tally.taps.size
-  @tally.carry_on(night.time_at(tapped))
-  if @tally.taps.size != size { @undone.clear() }
+  @tap(tapped, (edit tally, now) => tally.carry_on(now))
 }
 
 // If another tab has tapped since this one was drawn, that tap isn't the one that she meant.
@@ -170,16 +172,10 @@ spec fn redone(book: Book, offered: Tap) -> Book {
   later
 }
 
-pub fn Book.add(edit self, plan: Plan) {
-  size = @tally.servers.size
-  @tally.add(plan)
-  if @tally.servers.size != size { @undone.clear() }
-}
+pub fn Book.add(edit self, plan: Plan) { change(edit self, (edit tally, _) => tally.add(plan)) }
 
 pub fn Book.move(edit self, id: Int, ahead_of: Int?) {
-  was = @tally
-  @tally.move(id, ahead_of)
-  if @tally != was { @undone.clear() }
+  change(edit self, (edit tally, _) => tally.move(id, ahead_of))
 }
 
 // These overwrite or discard something for good. Each comes from a form or a question, which may
@@ -239,24 +235,27 @@ pub fn Book.accept(edit self, answer: Answer, seen: Book) -> Bool {
     :relist(_) => plans_by_id(@tally) == plans_by_id(seen.tally)
   }
 
-  if not is_current { return false }
-  was = (@tally, @night)
+  is_current
+    and change(edit self, (edit tally, edit night) => carry_out(answer, edit tally, edit night))
+}
+
+// Returns false for a list that can't be saved.
+fn carry_out(answer: Answer, edit tally: Tally, edit night: Night?) -> Bool {
   match answer {
     :close => {
-      @night = none
-      @tally.clear()
+      night = none
+      tally.clear()
     }
-    :move_closing(closes_at) => if edit @night is some(night) { night.closes_at = closes_at }
-    :revise(id, plan) => @tally.revise(id, plan)
-    :remove(id) => @tally.remove(id)
-    :replace_batch(plans) => @tally = Tally(plans)
+    :move_closing(closes_at) => if edit night is some(open) { open.closes_at = closes_at }
+    :revise(id, plan) => tally.revise(id, plan)
+    :remove(id) => tally.remove(id)
+    :replace_batch(plans) => tally = Tally(plans)
     :relist(typed) => {
-      :plans(plans) = Listing(typed, @tally) else return false
-      if not @tally.relist(plans) { return false }
+      :plans(plans) = Listing(typed, tally) else return false
+      return tally.relist(plans)
     }
   }
 
-  if (@tally, @night) != was { @undone.clear() }
   true
 }
 
