@@ -1,6 +1,6 @@
 // The page's sentences.
 import ./rules/listing { Fault, line_of }
-import ./rules/outlook { Margin, Outlook, Verdict }
+import ./rules/outlook { Sentence, Verdict }
 import ./rules/pace { Pace }
 import ./rules/revision { Revision }
 import ./rules/rollback_pace { RollbackPace }
@@ -41,43 +41,30 @@ pub table headline(verdict: Verdict, is_patching: Bool, is_rolling_back: Bool) -
   :all_rolled_back | _     | _     => "All rolled back."
 }
 
-pub fn explanation(outlook: Outlook, tally: Tally, now: Int) -> Text {
-  if outlook.if_ended_now is some(margin) { return if_it_ended(margin) }
-  if outlook.is_last_call { return last_call((outlook.turn_back_at - now) / 60) }
-  waiting = tally.count(:waiting)
-  fitting = outlook.fitting.size
-  match outlook.verdict {
-    :fits if waiting == 1 => "There’s time for the one that’s waiting."
-    :fits if fitting == 2 and waiting == 2 => "At this pace, there’s time for the last two."
-    :fits if fitting == waiting => "At this pace, there’s time for all {waiting} waiting."
-    :fits => "At this pace, there’s time for {fitting} of the {waiting} waiting."
-    :full => "That leaves {waiting.with_noun("server", "servers")} for another night."
-    :running_long => panic("an overdue rollback has its sentence above")
-    :overrunning => "It’s likely to end too late to turn back."
-    :too_late =>
-      "A full rollback from now would end {length((now - outlook.turn_back_at).ceil_div(60))} late."
-    :turning_back | :closed => outlook.margin.map(against_closing) else standing(tally)
-    :none_waiting | :all_rolled_back => standing(tally)
+pub fn explanation(sentence: Sentence, tally: Tally) -> Text {
+  match sentence {
+    :time_for(fitting, waiting) => time_for(fitting, waiting)
+    :left_over(waiting) => "That leaves {waiting.with_noun("server", "servers")} for another night."
+    :standing => standing(tally)
+    :ending_too_late => "It’s likely to end too late to turn back."
+    :full_rollback_late(minutes) => "A full rollback from now would end {length(minutes)} late."
+    :against_closing(:to_spare(minutes)) => "On time, with {length(minutes)} to spare."
+    :against_closing(:late(minutes)) => "You’ll be back {length(minutes)} late."
+    :last_call(0) => "If you’re turning back, turn back now."
+    :last_call(minutes) => "{minutes} min left to decide whether to turn back."
+    :if_ended_now(:to_spare(minutes)) => "If it ended now, you’d have {length(minutes)} to spare."
+    :if_ended_now(:late(minutes)) => "If it ended now, you’d be back {length(minutes)} late."
   }
 }
 
-fn against_closing(margin: Margin) -> Text {
-  match margin {
-    :to_spare(minutes) => "On time, with {length(minutes)} to spare."
-    :late(minutes) => "You’ll be back {length(minutes)} late."
+fn time_for(fitting: Int, waiting: Int) -> Text {
+  if waiting == 1 { return "There’s time for the one that’s waiting." }
+  if fitting < waiting {
+    return "At this pace, there’s time for {fitting} of the {waiting} waiting."
   }
-}
 
-fn if_it_ended(margin: Margin) -> Text {
-  match margin {
-    :to_spare(minutes) => "If it ended now, you’d have {length(minutes)} to spare."
-    :late(minutes) => "If it ended now, you’d be back {length(minutes)} late."
-  }
-}
-
-fn last_call(minutes: Int) -> Text {
-  if minutes == 0 { return "If you’re turning back, turn back now." }
-  "{minutes} min left to decide whether to turn back."
+  if waiting == 2 { return "At this pace, there’s time for the last two." }
+  "At this pace, there’s time for all {waiting} waiting."
 }
 
 pub fn standing(tally: Tally) -> Text {

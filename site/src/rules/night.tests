@@ -148,16 +148,16 @@ test "if she turns back at the last moment of any night, and keeps to each estim
   tally.turn_back(now)
   for i in 0..plain.way_back().size {
     next = timetable(tally, closes_at)[0]
-    expect not Outlook(tally, now, closes_at).is_late() and not next.is_late(now)
+    expect not Outlook(tally, now, closes_at).is_back_by_late() and not next.is_late(now)
     tally.begin_rollback(next.server.id, now)
     now += max(0, 60 * next.minutes - (early_by.get(i) else 0))
-    expect not Outlook(tally, now, closes_at).is_late()
+    expect not Outlook(tally, now, closes_at).is_back_by_late()
     expect not timetable(tally, closes_at).any(step => step.is_late(now))
     tally.record(next.server.id, :rolled_back, now)
   }
 
   afterward = Outlook(tally, closes_at + 60, closes_at)
-  expect tally.reserve() == 0 and not afterward.is_late()
+  expect tally.reserve() == 0 and not afterward.is_back_by_late()
 }
 
 test "while any rollbacks are overdue, she's told what ending them would do, and offered no more" (
@@ -178,7 +178,7 @@ test "while any rollbacks are overdue, she's told what ending them would do, and
 
     tally = book.tally
     outlook = Outlook(tally, plain.now, plain.closes_at)
-    sentence = words.explanation(outlook, tally, plain.now)
+    sentence = words.explanation(outlook.sentence, tally)
     if plain.overdue().is_empty() {
       expect not sentence.starts_with("If it ended now")
       continue

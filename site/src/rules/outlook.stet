@@ -1,4 +1,5 @@
-// What the rest of the night looks like, if the servers are patched one at a time.
+// What the rest of the night looks like, if the servers are patched one at a time. What the
+// top of the page says is all decided here.
 import ./clock { Instant }
 import ./pace { Pace, estimate }
 import ./rollback_pace { RollbackPace, rollback_estimate }
@@ -21,8 +22,30 @@ pub type Verdict =
 
 pub type Margin = to_spare(minutes: Int) | late(minutes: Int)
 
+// What's said below the verdict. words.stet has the wording.
+pub type Sentence =
+  | time_for(fitting: Int, waiting: Int)
+  | left_over(waiting: Int)
+  | standing  // How many have passed, failed and so on.
+  | ending_too_late
+  | full_rollback_late(minutes: Int)
+  | against_closing(Margin)
+  | last_call(minutes: Int)
+  | if_ended_now(Margin)
+
+// The verdict and its sentence are then in red.
+pub fn Sentence.is_alarming(self) -> Bool {
+  self is :ending_too_late | :full_rollback_late(_) | :last_call(_) | :if_ended_now(_)
+}
+
+// They're then on a red band.
+pub fn Sentence.needs_band(self) -> Bool {
+  self is :against_closing(:late(_)) | :if_ended_now(:late(_))
+}
+
 pub data Outlook {
   verdict: Verdict,
+  sentence: Sentence,
   turn_back_at: Int,
   is_last_call: Bool,  // There's something to roll back, and that moment is nearly here.
   busy_seconds: Int,
@@ -126,51 +149,67 @@ pub fn Outlook.new(tally: Tally, now: Instant, closes_at: Instant) -> Outlook {
   reserve = tally.reserve()
   has_turned = tally.is_turning_back()
   turn_back_at = moment_to_turn_back(tally, now, closes_at)
-  if_ended_now = margin_if_ended(tally, now, closes_at)
+  seconds_to_turn_back = turn_back_at - now
   busy_seconds = seconds_to_finish(tally, Pace(tally), now)
-  spare_seconds = turn_back_at - now - busy_seconds
+  spare_seconds = seconds_to_turn_back - busy_seconds
   fitting = fit_in(spare_seconds, tally.servers, Pace.at(tally, now), RollbackPace(tally))
-  verdict: Verdict = if has_turned and reserve == 0 {
-    :all_rolled_back
+  waiting = tally.count(:waiting)
+  margin = margin_of(seconds_to_turn_back)
+  usual: (Verdict, Sentence) = if has_turned and reserve == 0 {
+    (:all_rolled_back, :standing)
   } else if now >= closes_at {
-    :closed
+    (:closed, if has_turned { :against_closing(margin) } else { :standing })
   } else if has_turned {
-    :turning_back
-  } else if now > turn_back_at {
-    :too_late
+    (:turning_back, :against_closing(margin))
+  } else if seconds_to_turn_back < 0 {
+    (:too_late, :full_rollback_late((-seconds_to_turn_back).ceil_div(60)))
   } else if spare_seconds < 0 {
-    :overrunning
-  } else if if_ended_now is not none {
-    :running_long
+    (:overrunning, :ending_too_late)
   } else if not fitting.is_empty() {
-    :fits
-  } else if tally.count(:waiting) > 0 {
-    :full
+    (:fits, :time_for(fitting.size, waiting))
+  } else if waiting > 0 {
+    (:full, :left_over(waiting))
   } else {
-    :none_waiting
+    (:none_waiting, :standing)
   }
 
-  in_hand = turn_back_at - now
-  is_last_call =
-    reserve > 0 and not has_turned and now < closes_at and 0 <= in_hand <= last_call_seconds
   Outlook {
-    verdict,
+    verdict: usual.0,
+    sentence: usual.1,
     turn_back_at,
-    is_last_call,
+    is_last_call: reserve > 0
+      and not has_turned
+      and now < closes_at
+      and 0 <= seconds_to_turn_back <= last_call_seconds,
     busy_seconds,
     fitting,
-    back_by: 60 * (closes_at - in_hand).ceil_div(60),
-    margin: if has_turned and reserve > 0 { margin_of(in_hand) } else { none },
-    if_ended_now,
-    got_back_at: if verdict == :all_rolled_back {
+    back_by: 60 * (closes_at - seconds_to_turn_back).ceil_div(60),
+    margin: if has_turned and reserve > 0 { margin } else { none },
+    if_ended_now: margin_if_ended(tally, now, closes_at),
+    got_back_at: if usual.0 == :all_rolled_back {
       tally.taps.last_where(tap => tap.became() == :rolled_back)?.at
     } else {
       none
     },
-  }
+  }.with_warning(now)
 }
 
-pub fn Outlook.is_late(self) -> Bool { @margin is some(:late(_)) }
+// An overdue rollback takes the place of any sentence, even the last call, and of a verdict on
+// whether more will fit. The last call takes the place of the sentence alone.
+fn Outlook.with_warning(take self, now: Instant) -> Outlook {
+  if @if_ended_now is some(margin) {
+    if @verdict is :fits | :full | :none_waiting { @verdict = :running_long }
+    @sentence = :if_ended_now(margin)
+  } else if @is_last_call {
+    @sentence = :last_call((@turn_back_at - now) / 60)
+  }
+
+  self
+}
+
+// The figure's color goes by the time that it shows, which takes no notice of an overdue rollback.
+// The band goes by the sentence, which does, so the band can be red above a green figure.
+pub fn Outlook.is_back_by_late(self) -> Bool { @margin is some(:late(_)) }
 
 fn moment_to_turn_back(tally: Tally, now: Instant, closes_at: Instant) -> Int {
   closes_at - 60 * tally.reserve() + seconds_spent(tally, now)

@@ -13,7 +13,7 @@ pub view NightPage(night: Night) {
   <section class="leaf">
     <RunningHead/>
     if night.practice is some(clock) { <PracticeControls clock={clock}/> }
-    <Verdict/>
+    <Headline/>
     <Figures/>
     <Timeline night={night}/>
     <InHand/>
@@ -33,27 +33,21 @@ view RunningHead() {
   </header>
 }
 
-view Verdict() {
-  live is_alarming = book.outlook.is_last_call
-    or book.outlook.if_ended_now is not none
-    or book.outlook.verdict is :overrunning | :too_late
+view Headline() {
+  live sentence = book.outlook.sentence
 
-  // The band goes by the margin that the sentence gives.
-  live is_late =
-    book.outlook.if_ended_now.map(margin => margin is :late(_)) else book.outlook.is_late()
-
-  <div class="verdict" class.alarming={@is_alarming} class.late={@is_late}>
+  <div class="verdict" class.alarming={@sentence.is_alarming()} class.late={@sentence.needs_band()}>
     <h2 aria-live="polite">
       {words.headline(book.outlook.verdict, book.is_patching, book.is_rolling_back)}
     </h2>
-    <p class="aside">{words.explanation(book.outlook, book.tally, book.now)}</p>
+    <p class="aside">{words.explanation(@sentence, book.tally)}</p>
   </div>
 }
 
 view Figures() {
   <dl class="figures">
     <div><dt class="caption">"Time left"</dt><dd>{words.length(book.minutes_left)}</dd></div>
-    <div class="turn-back" class.calm={book.is_turning_back and not book.outlook.is_late()}>
+    <div class="turn-back" class.calm={book.is_turning_back and not book.outlook.is_back_by_late()}>
       if book.outlook.got_back_at is some(moment) {
         <dt class="caption">"Back at"</dt>
         <dd>{hour_and_minute(moment)}</dd>
