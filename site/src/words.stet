@@ -113,9 +113,9 @@ pub fn deed(tap: Tap) -> Text {
   }
 }
 
-pub fn mark(tap: Tap) -> Text {
+pub fn log_entry(tap: Tap) -> Text {
   of_what = if tap.became() == :rolling_back { " of patching" } else { "" }
-  match tap.mark()?.took_seconds {
+  match tap.as_mark()?.took_seconds {
     some(seconds) if seconds >= 60 => "{deed(tap)} after {length((seconds + 30) / 60)}{of_what}"
     some(seconds) if seconds >= 0 => "{deed(tap)} after {seconds} s{of_what}"
     else => deed(tap)

@@ -146,7 +146,7 @@ pub fn Book.undo(edit self, shown: Tap) {
   }
 
   // Redo takes back all that this does, so any number of Undos can be redone in turn.
-  claim if old @tally.taps.last() == shown { redone(self, shown) == old self }
+  claim if old @tally.taps.last() == shown { after_redo(self, shown) == old self }
 
   if @tally.taps.last() != shown { return }
   @tally.undo()
@@ -166,7 +166,7 @@ pub fn Book.redo(edit self, offered: Tap) {
   @tally.redo(@undone.remove(0))
 }
 
-spec fn redone(book: Book, offered: Tap) -> Book {
+spec fn after_redo(book: Book, offered: Tap) -> Book {
   var later = book
   later.redo(offered)
   later

@@ -59,17 +59,17 @@ test "a name may hold a comma or a tab only if it's in the batch" {
 }
 
 // Names that are made of these look like lines, and some have ends that only an early save can.
-table Piece | text: Str {
-  letter    | "a"
-  capital   | "A"
-  accent    | "é"
-  number    | "12"
-  comma     | ","
-  tab       | "\t"
-  space     | " "
-  no_break  | "\u{a0}"
-  mark      | "\u{feff}"
-  separator | "\u{2028}"
+table Piece       | text: Str {
+  letter          | "a"
+  capital         | "A"
+  accent          | "é"
+  number          | "12"
+  comma           | ","
+  tab             | "\t"
+  space           | " "
+  no_break        | "\u{a0}"
+  byte_order_mark | "\u{feff}"
+  separator       | "\u{2028}"
 }
 
 test "any batch reads back from its own list, and saving that changes nothing" (

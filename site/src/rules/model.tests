@@ -205,7 +205,7 @@ pub fn Model.got_back_at(self) -> Int? {
   }
 }
 
-fn Model.time_in_hand(self) -> Int { @turn_back_at() - @now }
+fn Model.seconds_to_turn_back(self) -> Int { @turn_back_at() - @now }
 
 // The rollbacks that have run longer than their estimates, oldest first.
 pub fn Model.overdue(self) -> List<Host> {
@@ -234,7 +234,7 @@ pub fn Model.busy_seconds(self) -> Int {
 pub fn Model.fitting(self) -> List<Row> {
   var fitting = List<Row>(), used = @busy_seconds()
   for row in @rows {
-    if @stage(row) != :waiting or used + @seconds_for(row) > @time_in_hand() { continue }
+    if @stage(row) != :waiting or used + @seconds_for(row) > @seconds_to_turn_back() { continue }
     used += @seconds_for(row)
     fitting.push(row)
   }
@@ -246,8 +246,8 @@ pub fn Model.verdict(self) -> Verdict {
   if @is_turning_back() and @progress.held.is_empty() { return :all_rolled_back }
   if @now >= @closes_at { return :closed }
   if @is_turning_back() { return :turning_back }
-  if @time_in_hand() < 0 { return :too_late }
-  if @time_in_hand() < @busy_seconds() { return :overrunning }
+  if @seconds_to_turn_back() < 0 { return :too_late }
+  if @seconds_to_turn_back() < @busy_seconds() { return :overrunning }
   if not @overdue().is_empty() { return :running_long }
   if not @fitting().is_empty() { return :fits }
   if @rows.any(row => @stage(row) == :waiting) { :full } else { :none_waiting }

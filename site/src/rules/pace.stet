@@ -127,7 +127,7 @@ pub fn Pace.new(tally: Tally) -> Pace {
       planned_minutes: pace.planned_minutes,
     }
 
-    mark = tap.mark() else continue
+    mark = tap.as_mark() else continue
     if mark.was != :started { continue }
     seconds = mark.took_seconds else panic("a tap that ends a patch is timed")
     prove tally.get(mark.server) is not none  // So the panic below is never reached.
@@ -172,7 +172,7 @@ spec fn timings(tally: Tally, taps: [Tap]) -> Timings {
   last = taps.last() else return Timings {}
   earlier = taps[..taps.size - 1]
   so_far = timings(tally, earlier)
-  end = last.mark() else return so_far
+  end = last.as_mark() else return so_far
   start = earlier.last_where(tap => tap.server() == end.server) else return so_far
   plan = tally.get(end.server)?.plan else return so_far
   planned = plan.patch

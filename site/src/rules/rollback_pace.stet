@@ -88,7 +88,7 @@ pub fn RollbackPace.new(tally: Tally) -> RollbackPace {
   for done, tap in tally.taps {
     invariant timings_of(pace) == rollback_timings(tally, tally.taps[..done])
 
-    mark = tap.mark() else continue
+    mark = tap.as_mark() else continue
     if mark.was != :rolling_back { continue }
     seconds = mark.took_seconds else continue
     prove tally.get(mark.server) is not none  // So the panic below is never reached.
@@ -122,7 +122,7 @@ pub spec fn rollback_timings(tally: Tally, taps: [Tap]) -> RollbackTimings {
 
   last = taps.last() else return RollbackTimings {}
   so_far = rollback_timings(tally, taps[..taps.size - 1])
-  end = last.mark() else return so_far
+  end = last.as_mark() else return so_far
   took = end.took_seconds else return so_far
   if end.was != :rolling_back or end.became != :rolled_back or took < 30 { return so_far }
   plan = tally.get(end.server)?.plan else return so_far

@@ -37,7 +37,7 @@ pub type Tally { pub readonly servers: List<Server>, pub readonly taps: List<Tap
     record,
     record_ended_earlier,
     begin_rollback,
-    mark,
+    set_stage,
     undo,
     redo,
     clear,
@@ -59,7 +59,7 @@ fn stage_after(taps: [Tap], id: Int) -> Stage {
 // A mark takes its server on from where the earlier ones left it, and is timed if it ends a patch
 // or finishes a rollback, unless she said that the rollback had ended earlier.
 fn can_follow(earlier: [Tap], tap: Tap) -> Bool {
-  mark = tap.mark() else return true
+  mark = tap.as_mark() else return true
   since = earlier.last_where(other => other.server() == mark.server)?.at else tap.at
   is_finishing = mark.was == :rolling_back and mark.became == :rolled_back
   is_timed = mark.was == :started or (is_finishing and mark.took_seconds is not none)
@@ -125,8 +125,8 @@ pub fn Tally.start(edit self, id: Int, now: Instant, closes_at: Instant) -> Bool
         Pace.at(old self, now).expected(server.plan.patch)
           + RollbackPace(old self).expected(server.plan.rollback) + old @reserve()
       ) <= closes_at - now)
-  claim if result { is_marked(old self, self, id, :started) } else { identical(self, old self) }
-  claim if result { undone(self) == old self and @taps.last()?.at == now }
+  claim if result { sets_stage(old self, self, id, :started) } else { identical(self, old self) }
+  claim if result { after_undo(self) == old self and @taps.last()?.at == now }
   claim if result { not @is_turning_back() }
 
   // If the patch takes as long as expected, there's then still time to roll everything back.
@@ -142,14 +142,14 @@ pub fn Tally.start(edit self, id: Int, now: Instant, closes_at: Instant) -> Bool
   place = @place_of(id) else return false
   server = @servers[place]
   if server.stage.is_held or not @need(server.plan, now).fits(now, closes_at) { return false }
-  @mark(place, :started, now, none)
+  @set_stage(place, :started, now, none)
   true
 }
 
 // A result is a fact, so it's taken at any hour and from any stage, even if Start was never tapped.
 pub fn Tally.record(edit self, id: Int, outcome: Outcome, now: Instant) {
-  claim if old @get(id) is not none { is_marked(old self, self, id, outcome.stage) }
-  claim self == old self or (undone(self) == old self and @taps.last()?.at == now)
+  claim if old @get(id) is not none { sets_stage(old self, self, id, outcome.stage) }
+  claim self == old self or (after_undo(self) == old self and @taps.last()?.at == now)
 
   // Only a rollback gives time back, and unless it was timed, only that server's share.
   claim if outcome != :rolled_back { @reserve() >= old @reserve() }
@@ -169,7 +169,7 @@ pub fn Tally.record(edit self, id: Int, outcome: Outcome, now: Instant) {
 
   // A running rollback is logged with its whole length.
   claim if outcome == :rolled_back and old @rolling_back_since(id) is some(since) {
-    @taps.last()?.mark() is some(mark) and mark.took_seconds == now - since
+    @taps.last()?.as_mark() is some(mark) and mark.took_seconds == now - since
   }
 
   // A timed rollback that kept within its estimate gives back at least that much.
@@ -184,7 +184,7 @@ pub fn Tally.record(edit self, id: Int, outcome: Outcome, now: Instant) {
   if @servers[place].stage == outcome.stage { return }
   is_timed_rollback = @servers[place].stage == :rolling_back and outcome == :rolled_back
   began_at = if is_timed_rollback { @rolling_back_since(id) } else { @started_at(id) }
-  @mark(place, outcome.stage, now, began_at.map(start => now - start))
+  @set_stage(place, outcome.stage, now, began_at.map(start => now - start))
 
   // The reserve changes by this server's share at the old pace, and then by any change of pace.
   spec was = rollback_timings(old self, old @taps)
@@ -204,8 +204,8 @@ pub fn Tally.record(edit self, id: Int, outcome: Outcome, now: Instant) {
 
 // Rolled back, for a tap that she knows is late, so the rollback isn't timed.
 pub fn Tally.record_ended_earlier(edit self, id: Int, now: Instant) {
-  claim if old @get(id) is not none { is_marked(old self, self, id, :rolled_back) }
-  claim self == old self or (undone(self) == old self and @taps.last()?.at == now)
+  claim if old @get(id) is not none { sets_stage(old self, self, id, :rolled_back) }
+  claim self == old self or (after_undo(self) == old self and @taps.last()?.at == now)
 
   // It gives back just this server's share, and leaves the rollback pace alone.
   claim if old @get(id) is some(server) {
@@ -214,12 +214,12 @@ pub fn Tally.record_ended_earlier(edit self, id: Int, now: Instant) {
   }
 
   claim if old @rolling_back_since(id) is not none {
-    @taps.last()?.mark() is some(mark) and mark.took_seconds is none
+    @taps.last()?.as_mark() is some(mark) and mark.took_seconds is none
   }
 
   place = @place_of(id) else return
   if @servers[place].stage == :rolling_back {
-    @mark(place, :rolled_back, now, none)
+    @set_stage(place, :rolled_back, now, none)
     proof same_plans_same_timings(old self, self, old @taps)
   } else {
     // Another tab has ended the rollback meanwhile.
@@ -230,9 +230,9 @@ pub fn Tally.record_ended_earlier(edit self, id: Int, now: Instant) {
 // Like a result, this is taken at any hour.
 pub fn Tally.begin_rollback(edit self, id: Int, now: Instant) {
   claim if old @get(id) is some(server) and server.stage is :started | :passed | :failed {
-    is_marked(old self, self, id, :rolling_back)
+    sets_stage(old self, self, id, :rolling_back)
       and @rolling_back_since(id) == now
-      and undone(self) == old self
+      and after_undo(self) == old self
   } else {
     identical(self, old self)
   }
@@ -241,14 +241,15 @@ pub fn Tally.begin_rollback(edit self, id: Int, now: Instant) {
 
   place = @place_of(id) else return
   if not @servers[place].stage.can_begin_rollback() { return }
-  @mark(place, :rolling_back, now, @started_at(id).map(start => now - start))
+  @set_stage(place, :rolling_back, now, @started_at(id).map(start => now - start))
   proof same_plans_same_timings(old self, self, old @taps)
 }
 
-fn Tally.mark(edit self, place: Size, stage: Stage, now: Instant, took_seconds: Int?) {
-  proved require @servers.get(place) is some(marked) and can_follow(@taps, Tap {
+// Logs the tap as well, so that the two agree.
+fn Tally.set_stage(edit self, place: Size, stage: Stage, now: Instant, took_seconds: Int?) {
+  proved require @servers.get(place) is some(tapped) and can_follow(@taps, Tap {
     at: now,
-    deed: :mark(Mark { server: marked.id, was: marked.stage, became: stage, took_seconds }),
+    deed: :mark(Mark { server: tapped.id, was: tapped.stage, became: stage, took_seconds }),
   })
 
   edit server = @servers[place]
@@ -258,7 +259,7 @@ fn Tally.mark(edit self, place: Size, stage: Stage, now: Instant, took_seconds: 
 }
 
 // This server is now at this stage, and nothing else about the batch has changed.
-spec fn is_marked(was: Tally, now: Tally, id: Int, stage: Stage) -> Bool {
+spec fn sets_stage(was: Tally, now: Tally, id: Int, stage: Stage) -> Bool {
   place = was.place_of(id) else return false
   now.servers.size == was.servers.size and every i, server in was.servers {
     now.servers[i] == if i == place { Server { ..server, stage } } else { server }
@@ -281,7 +282,7 @@ pub fn Tally.turn_back(edit self, now: Instant) {
   claim if old @is_turning_back() or old @reserve() == 0 {
     identical(self, old self)
   } else {
-    @is_turning_back() and undone(self) == old self and @taps.last()?.at == now
+    @is_turning_back() and after_undo(self) == old self and @taps.last()?.at == now
   }
 
   claim @reserve() == old @reserve()
@@ -292,7 +293,7 @@ pub fn Tally.turn_back(edit self, now: Instant) {
 pub fn Tally.carry_on(edit self, now: Instant) {
   claim @servers == old @servers and not @is_turning_back()
   claim if old @is_turning_back() {
-    undone(self) == old self and @taps.last()?.at == now
+    after_undo(self) == old self and @taps.last()?.at == now
   } else {
     identical(self, old self)
   }

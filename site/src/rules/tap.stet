@@ -37,7 +37,7 @@ data TapV1 { server: Int, was: Stage, became: Stage, at: Instant, took_seconds: 
 pub TapV1 is Json
 
 // Each of these is none for a tap that changed no server.
-pub fn Tap.mark(self) -> Mark? {
+pub fn Tap.as_mark(self) -> Mark? {
   if @deed is :mark(mark) { mark } else { none }
 }
 

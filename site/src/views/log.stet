@@ -11,7 +11,7 @@ import ../rules/server { Stage }
 import ../rules/tally { Tally }
 import ../words
 
-data Line { number: Int, time: Text, server: Text, mark: Text }
+data Line { number: Int, time: Text, server: Text, entry: Text }
 pub Line is fields.Fields
 
 fn lines_of(tally: Tally) -> List<Line> {
@@ -23,7 +23,7 @@ fn lines_of(tally: Tally) -> List<Line> {
       number,
       time: hour_and_minute(tap.at),
       server: server?.plan.name else "",
-      mark: words.mark(tap),
+      entry: words.log_entry(tap),
     }
   })
 }
@@ -33,7 +33,7 @@ pub view NightLog() {
   live columns = [
     data_table.column("time", "Time", sortable: false, width: 64),
     data_table.column("server", "Server"),
-    data_table.column("mark", "Tap"),
+    data_table.column("entry", "Tap"),
   ]
   live table = data_table.table(@lines, line => "{line.number}", @columns, is_paged: false)
 
@@ -71,7 +71,7 @@ fn report(night: Night, tally: Tally) -> Text {
 
   for line in lines_of(tally) {
     text.add(
-      "\n" + [line.time, line.server, line.mark].filter(part => not part.is_empty()).join(" ")
+      "\n" + [line.time, line.server, line.entry].filter(part => not part.is_empty()).join(" ")
     )
   }
 

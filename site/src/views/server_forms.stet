@@ -51,7 +51,7 @@ pub view AddDialog(on.close) {
         "Names, one to a line"
         <textarea autocapitalize="none" spellcheck="false" rows="3" value={edit @typed}></textarea>
       </label>
-      <Timings patch={edit @patch} rollback={edit @rollback} problem={@problem}/>
+      <MinutesFields patch={edit @patch} rollback={edit @rollback} problem={@problem}/>
       <footer>
         <button type="button" class="ghost" on.click={on.close()}>"Cancel"</button>
         <button class="primary" disabled={@plans.is_empty() or @problem is not none}>
@@ -90,7 +90,7 @@ pub view EditDialog(server: Server, on.close) {
     <form on.submit={save()}>
       <h2>"Edit a server"</h2>
       <label>"Name" <input autocapitalize="none" spellcheck="false" value={edit @name}/></label>
-      <Timings patch={edit @patch} rollback={edit @rollback} problem={@problem}/>
+      <MinutesFields patch={edit @patch} rollback={edit @rollback} problem={@problem}/>
       if server.stage != :waiting {
         <p class="aside">"It has been tapped, so it stays in tonight’s batch."</p>
       }
@@ -105,7 +105,7 @@ pub view EditDialog(server: Server, on.close) {
   </dialog.AlertDialog>
 }
 
-view Timings(edit patch: Minutes?, edit rollback: Minutes?, problem: Text?) {
+view MinutesFields(edit patch: Minutes?, edit rollback: Minutes?, problem: Text?) {
   <div class="timings">
     <label>"Minutes to patch" <input inputmode="numeric" value={edit @patch}/></label>
     <label>"Minutes to roll back" <input inputmode="numeric" value={edit @rollback}/></label>

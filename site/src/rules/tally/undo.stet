@@ -7,7 +7,7 @@ pub fn Tally.undo(edit self) {
   claim if old @taps.last() is some(last) {
     @taps + [last] == old @taps
       and if last.deed is :mark(mark) {
-        is_marked(old self, self, mark.server, mark.was)
+        sets_stage(old self, self, mark.server, mark.was)
       } else {
         @servers == old @servers
       }
@@ -24,7 +24,7 @@ pub fn Tally.undo(edit self) {
   _ = @taps.pop()
 }
 
-spec fn undone(tally: Tally) -> Tally {
+spec fn after_undo(tally: Tally) -> Tally {
   var earlier = tally
   earlier.undo()
   earlier
@@ -45,7 +45,7 @@ pub fn Tally.can_replay(self, later: [Tap]) -> Bool {
 pub fn Tally.redo(edit self, tap: Tap) {
   proved require @can_replay([tap])
 
-  claim @taps == old @taps + [tap] and undone(self) == old self
+  claim @taps == old @taps + [tap] and after_undo(self) == old self
 
   if tap.deed is :mark(mark) {
     place = @place_of(mark.server) else panic("every tap's server is in the batch")
