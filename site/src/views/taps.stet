@@ -7,32 +7,47 @@ import ../rules/server { Outcome, Server }
 import ../rules/tap { Tap }
 import ../words
 
+// What a button stood for as its press began, and how many clicks in a row that press makes.
+data Press<T> { meant: T, click_count: Int }
+
+// Another tab can change what a button stands for in the middle of a press, so this remembers.
+view GuardedButton<T: Copy>(stands_for: T, children: view(), on.press: Press<T>, ...button) {
+  var pressed: T? = none
+
+  <button
+    on.pointerdown={@pressed = stands_for}
+    on.keydown={if not event.repeat { @pressed = stands_for }}
+    on.click={on.press(Press {
+      meant: @pressed.take() else stands_for,
+      click_count: event.click_count,
+    })}
+    ...
+  >
+    children()
+  </button>
+}
+
 pub view StartButton(server: Server, on.done) {
   live need = book.tally.need(server.plan, book.now)
   live fits = @need.fits(book.now, book.closes_at)
 
-  // A change in another tab can put another server on this button in the middle of a press.
-  var pressed: Int? = none
-
-  fn start() {
-    meant = @pressed.take() else server.id
+  fn start(meant: Int) {
     if meant == server.id { book.start(server.id) } else { book.refuse_start() }
     on.done()
   }
 
-  <button
+  <GuardedButton
     class="primary large"
     disabled={not @fits}
-    on.pointerdown={@pressed = server.id}
-    on.keydown={if not event.repeat { @pressed = server.id }}
-    on.click={start()}
+    stands_for={server.id}
+    on.press={start(value.meant)}
   >
     if @fits {
       <span class="one-line">"Start {server.plan.name}"</span>
     } else {
       "Can’t start: {@need.total() - book.minutes_left} min short"
     }
-  </button>
+  </GuardedButton>
 }
 
 pub view ResultButton(server: Server, outcome: Outcome, on.done) {
@@ -121,24 +136,15 @@ pub view UndoBar() {
 }
 
 view RedoRow(offered: Tap) {
-  // As with Start, another tab can change the offer in the middle of a press.
-  var pressed: Tap? = none
-
-  fn redo(click_count: Int) {
-    meant = @pressed.take() else offered
-    if click_count <= 1 { book.redo(meant) }
-  }
-
   <div class="aside to-redo">"Undone: {described(offered)}"</div>
-  <button
+  <GuardedButton
     class="ghost"
-    on.pointerdown={@pressed = offered}
-    on.keydown={if not event.repeat { @pressed = offered }}
-    on.click={redo(event.click_count)}
+    stands_for={offered}
+    on.press={if value.click_count <= 1 { book.redo(value.meant) }}
   >
     <Icon name={icons.redo_2}/>
     "Redo"
-  </button>
+  </GuardedButton>
 }
 
 fn described(tap: Tap) -> Text {
