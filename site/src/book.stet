@@ -7,12 +7,13 @@ import ./local_time
 import ./long_window
 import ./rules/book { Answer, Book }
 import ./rules/clock { Instant, PracticeClock, Speed }
+import ./rules/need { Need }
 import ./rules/night { Night }
 import ./rules/outlook { Outlook }
 import ./rules/pace { Pace }
 import ./rules/rollback_pace { RollbackPace }
 import ./rules/sample
-import ./rules/server { Outcome, Plan }
+import ./rules/server { Outcome, Plan, Server }
 import ./rules/tap { Tap }
 
 const first_book = Book(sample.plans, TimeOfDay { hour: 4, minute: 0, second: 0, ms: 0 })
@@ -43,6 +44,10 @@ pub live pace = Pace.at(@tally, @now)
 pub live rollback_pace = RollbackPace(@tally)
 pub live reserve = @tally.reserve()
 pub live outlook = Outlook(@tally, @now, @closes_at)
+
+// What it would take to start this server now, and whether there's that much left.
+pub fn need(server: Server) -> Need { @tally.need(server.plan, @now) }
+pub fn has_time_for(needed: Need) -> Bool { needed.fits(@now, @closes_at) }
 
 task follow_the_clock {
   restart on @is_practice

@@ -1,4 +1,4 @@
-// The card for the server that she's working on, or should take next.
+// The card for the server that she's working on, or should take next, and what goes below it.
 import ../book
 import ../local_time { hour_and_minute }
 import ../rules/pace { Pace }
@@ -9,23 +9,25 @@ import ./chapters
 import ./closing { Ending }
 import ./taps { BeginRollbackButton, ResultButton, RollbackButtons, StartButton, Sum }
 
+live may_offer_start = not book.is_busy and not book.is_turning_back
+live first_fitting: Server? = if @may_offer_start { book.outlook.fitting.first() } else { none }
+live has_next = @first_fitting is not none
+
+live next_back: Rollback? = if book.is_turning_back and not book.is_rolling_back {
+  timetable(book.tally, book.closes_at).first()
+} else {
+  none
+}
+
+live is_settled = not book.is_busy and book.tally.count(:failed) == 0
+
+live is_over = if book.is_turning_back {
+  book.reserve == 0
+} else {
+  @is_settled and book.outlook.verdict is :none_waiting | :closed
+}
+
 pub view InHand() {
-  live is_settled = not book.is_busy and book.tally.count(:failed) == 0
-  live is_over = if book.is_turning_back {
-    book.reserve == 0
-  } else {
-    @is_settled and book.outlook.verdict is :none_waiting | :closed
-  }
-
-  live may_offer_start = not book.is_busy and not book.is_turning_back
-  live first_fitting: Server? = if @may_offer_start { book.outlook.fitting.first() } else { none }
-  live has_next = @first_fitting is not none
-  live next_back: Rollback? = if book.is_turning_back and not book.is_rolling_back {
-    timetable(book.tally, book.closes_at).first()
-  } else {
-    none
-  }
-
   // She may read Start, look away, and then tap it. So the card keeps its server as time passes.
   var chosen = @first_fitting
 
@@ -36,62 +38,76 @@ pub view InHand() {
   }
 
   <div class="in-hand" tabindex="-1">
-    for server in book.tally.at(:started) { <UnderWay server={server}/> }
-    for server in book.tally.at(:rolling_back) { <RollingBack server={server}/> }
-    if @next_back is some(step) { <NextBack key={step.server.id} step={step}/> }
-    if @may_offer_start {
-      if @chosen is some(server) {
-        <Next server={server}/>
-      } else if book.outlook.verdict == :full {
-        <NearestMiss/>
-      }
-    }
-    for server in book.tally.at(:failed) {
-      <div class="failure">
-        <p>
-          "{server.plan.name} failed, and still holds {server.reserved(book.rollback_pace)} min of the reserve."
-        </p>
-        <RollbackButtons server={server} is_on_card={@next_back?.server.id == server.id}/>
-      </div>
-    }
-    if book.is_turning_back or book.reserve > 0 {
-      <div class="course">
-        if not book.is_turning_back {
-          <button class="homeward" on.click={book.turn_back()}>"Turn back"</button>
-        }
-        if not @is_over and (book.is_turning_back or book.outlook.fitting.is_empty()) {
-          <button on.click={chapters.turn_to(:way_back)}>"See the way back"</button>
-        }
-        // This never takes the place of Turn back, so a stray second tap can't cancel the first.
-        if book.is_turning_back {
-          <button class="onward" on.click={book.carry_on()}>"Carry on patching"</button>
-        }
-      </div>
-    }
-    // This comes and goes with the clock, so it's below the other buttons, which stay put.
-    if @first_fitting is some(next) and @chosen is some(kept) and not fits(kept) {
-      <button class="move-on" on.click={@chosen = next}>"Move on to {next.plan.name}"</button>
-    } else if @is_over {
-      <Ending/>
-    }
+    <Cards chosen={@chosen}/>
+    <Failures/>
+    <CourseButtons/>
+    // These come and go with the clock, so they're below the other buttons, which stay put.
+    <MoveOnButton chosen={edit @chosen}/>
+    if @is_over { <Ending/> }
   </div>
 }
 
-fn fits(server: Server) -> Bool {
-  book.tally.need(server.plan, book.now).fits(book.now, book.closes_at)
+// One for each patch or rollback that's running, and then one for what comes next, if it can.
+view Cards(chosen: Server?) {
+  for server in book.tally.at(:started) { <UnderWay server={server}/> }
+  for server in book.tally.at(:rolling_back) { <RollingBack server={server}/> }
+  if @next_back is some(step) { <NextBack key={step.server.id} step={step}/> }
+  if @may_offer_start {
+    if chosen is some(server) {
+      <Next server={server}/>
+    } else if book.outlook.verdict == :full {
+      <NearestMiss/>
+    }
+  }
+}
+
+view Failures() {
+  for server in book.tally.at(:failed) {
+    <div class="failure">
+      <p>
+        "{server.plan.name} failed, and still holds {server.reserved(book.rollback_pace)} min of the reserve."
+      </p>
+      <RollbackButtons server={server} is_on_card={@next_back?.server.id == server.id}/>
+    </div>
+  }
+}
+
+view CourseButtons() {
+  if book.is_turning_back or book.reserve > 0 {
+    <div class="course">
+      if not book.is_turning_back {
+        <button class="homeward" on.click={book.turn_back()}>"Turn back"</button>
+      }
+      if not @is_over and (book.is_turning_back or book.outlook.fitting.is_empty()) {
+        <button on.click={chapters.turn_to(:way_back)}>"See the way back"</button>
+      }
+      // This never takes the place of Turn back, so a stray second tap can't cancel the first.
+      if book.is_turning_back {
+        <button class="onward" on.click={book.carry_on()}>"Carry on patching"</button>
+      }
+    </div>
+  }
+}
+
+// It's offered once the card's server has stopped fitting, if another still fits.
+view MoveOnButton(edit chosen: Server?) {
+  if @first_fitting is some(next)
+      and @chosen is some(kept)
+      and not book.has_time_for(book.need(kept)) {
+    <button class="move-on" on.click={@chosen = next}>"Move on to {next.plan.name}"</button>
+  }
 }
 
 view Next(server: Server) {
-  live need = book.tally.need(server.plan, book.now)
+  live need = book.need(server)
+  live fits = book.has_time_for(@need)
   live is_in_turn = book.tally.at(:waiting).first() == server
   live start_by = hour_and_minute(@need.latest_start(book.closes_at))
 
   <Slip
     server={server}
-    caption={
-      if not fits(server) { "Was next" } else if @is_in_turn { "Next" } else { "Next that fits" }
-    }
-    note={if fits(server) { "start by {@start_by}" } else { "no longer fits" }}
+    caption={if not @fits { "Was next" } else if @is_in_turn { "Next" } else { "Next that fits" }}
+    note={if @fits { "start by {@start_by}" } else { "no longer fits" }}
   >
     <Sum need={@need}/>
     <StartButton server={server}/>
@@ -106,7 +122,7 @@ view NearestMiss() {
 
   if @shortest is some(server) {
     <Slip server={server} caption="The shortest left" note="doesn’t fit">
-      <Sum need={book.tally.need(server.plan, book.now)}/>
+      <Sum need={book.need(server)}/>
       <StartButton server={server}/>
     </Slip>
   }

@@ -56,7 +56,7 @@ view ServerSheet(server: Server, on.close) {
           <BeginRollbackButton server={server} on.done={on.close()}/>
         }
       } else {
-        <Sum need={book.tally.need(server.plan, book.now)}/>
+        <Sum need={book.need(server)}/>
         if book.is_patching {
           <p class="aside caution">
             "Another patch is still under way, and this sum doesn’t count the rest of it."

@@ -28,8 +28,8 @@ view GuardedButton<T: Copy>(stands_for: T, children: view(), on.press: Press<T>,
 }
 
 pub view StartButton(server: Server, on.done) {
-  live need = book.tally.need(server.plan, book.now)
-  live fits = @need.fits(book.now, book.closes_at)
+  live need = book.need(server)
+  live fits = book.has_time_for(@need)
 
   fn start(meant: Int) {
     if meant == server.id { book.start(server.id) } else { book.refuse_start() }
@@ -105,7 +105,7 @@ pub view Sum(need: Need) {
     " = "
     <span class="comparison">
       <Term minutes={need.total()} name="needed"/>
-      if need.fits(book.now, book.closes_at) { " ≤ " } else { " > " }
+      if book.has_time_for(need) { " ≤ " } else { " > " }
       <Term minutes={book.minutes_left} name="min left"/>
     </span>
   </p>
