@@ -131,15 +131,20 @@ fn how_many(count: Int) -> Text {
   if count == 0 { "none" } else { "{count}" }
 }
 
+pub const no_name = "It needs a name."
+pub const long_name = "That’s too long for a name."
+
+pub fn listed_twice(name: Str) -> Text { "{name} is listed twice." }
+
 pub fn bad_line(number: Int, fault: Fault) -> Text {
   what: Text = match fault {
     :missing_field => "Give a name, minutes to patch and minutes to roll back."
     :extra_field => "It has more than three fields. A new name can’t hold a comma or a tab."
-    :no_name => "It needs a name."
-    :long_name => "That’s too long for a name."
+    :no_name => no_name
+    :long_name => long_name
     :bad_patch => "Give whole minutes to patch, from 1 to 1440."
     :bad_rollback => "Give whole minutes to roll back, from 1 to 1440."
-    :repeated(name) => "{name} is listed twice."
+    :repeated(name) => listed_twice(name)
   }
 
   "Line {number}: {what}"

@@ -14,6 +14,11 @@ fn place(night: Night, at: Int) -> F64 {
   (width * F64(at - night.opened_at) / F64(night.closes_at - night.opened_at)).clamp(0.0, width)
 }
 
+// Stars are scattered over the 13 heights from 32 to 44, which are well inside the window's band.
+// Stepping by 5 visits them all, so results that come close together don't hide each other, and
+// each star is in the same place every time that it's drawn.
+fn star_y(tap_number: Int) -> Int { 32 + tap_number * 5 % 13 }
+
 pub view Timeline(night: Night) {
   live free_at = book.now + book.outlook.busy_seconds
   live turn_back_at = book.outlook.turn_back_at
@@ -29,7 +34,7 @@ pub view Timeline(night: Night) {
     <Span night={night} from={book.now} to={@free_at} class="busy"/>
     for i, tap in book.tally.taps key i {
       if tap.became() is some(stage) and stage is :passed | :failed {
-        <circle class="star {stage.name}" cx={place(night, tap.at)} cy={32 + i * 5 % 13} r="1.7"/>
+        <circle class="star {stage.name}" cx={place(night, tap.at)} cy={star_y(i)} r="1.7"/>
       }
     }
     if book.outlook.fitting.first() is some(next) {
@@ -71,8 +76,8 @@ view Ribbon(night: Night) {
 
   <svg class="slot" width={width} height="74">
     <g class="ribbon" transform="translate({@tip})">
-      <path class="silk" d="M0 23H360V53H0L7 38Z"/>
-      <path class="stitch" d="M6 26.5H360M6 49.5H360"/>
+      <path class="silk" d="M0 23H{width}V53H0L7 38Z"/>
+      <path class="stitch" d="M6 26.5H{width}M6 49.5H{width}"/>
       if width - @tip >= room_for_name { <text x="16" y="42">"reserve"</text> }
     </g>
   </svg>

@@ -21,6 +21,8 @@ test "the drawing is to scale, at six units to a minute in a window of an hour" 
   expect drawn(tab, ".ribbon", "transform") == "translate(324)"
   expect drawn(tab, ".now", "transform") == "translate(66)"
   expect drawn(tab, ".star.passed", "cx") == "54"
+  expect drawn(tab, ".star.passed", "cy") == "37"
+  expect drawn(tab, ".silk", "d") == "M0 23H360V53H0L7 38Z"
   expect span(tab, ".gone") == "0+66"
   expect span(tab, ".busy") == "66+42"
   expect span(tab, ".next-patch") == "108+54"

@@ -2,6 +2,7 @@ import unicode
 import widgets/dialog
 import ../book
 import ../rules/server { Minutes, Name, Plan, Server }
+import ../words
 
 // Reads a pasted list of hosts.
 fn names_in(typed: Str) -> List<Text> {
@@ -16,12 +17,12 @@ expect names_in(" a,b \r\n\n c d,") == ["a", "b", "c d"]
 fn problem_with(names: [Text], renamed: Int? = none) -> Text? {
   var seen = Set<Text>()
   for name in names {
-    if Name.of(name) is none { return "That’s too long for a name." }
+    if Name.of(name) is none { return words.long_name }
     if book.tally.is_name_taken(name, except_by: renamed) {
       return "{name} is already in the batch."
     }
 
-    if not seen.add(unicode.name_key(name)) { return "{name} is listed twice." }
+    if not seen.add(unicode.name_key(name)) { return words.listed_twice(name) }
   }
 
   none
@@ -69,7 +70,7 @@ pub view EditDialog(server: Server, on.close) {
   var rollback: Minutes? = server.plan.rollback
   live trimmed = Text(unicode.trim(@name))
   live problem: Text? = if @trimmed.is_empty() {
-    "It needs a name."
+    words.no_name
   } else {
     problem_with([@trimmed], renamed: server.id)
   }
