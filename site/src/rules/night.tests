@@ -12,10 +12,6 @@ import ./way_back { timetable }
 // A stale tab can name a server that has gone, so that's tried too.
 fn id_of(plain: Model, host: Host) -> Int { plain.row(host)?.id else -1 }
 
-fn book_of(plain: Model) -> Book {
-  opened(plain.rows.map(row => row.entry.plan()), plain.closes_at)
-}
-
 fn take_step(edit book: Book, plain: Model, step: Step) {
   tapped = Moment.from_seconds(plain.now)
   seen = book
@@ -49,16 +45,28 @@ fn take_step(edit book: Book, plain: Model, step: Step) {
   }
 }
 
+// Takes each step in the book and in the plain model, and returns both as they end up.
+fn replay(batch: [Entry], steps: [Step], after_each: fn(Book, Model)) -> (Book, Model) {
+  var plain = Model(batch)
+  var book = opened(plain.rows.map(row => row.entry.plan()), plain.closes_at)
+  for step in steps {
+    take_step(edit book, plain, step)
+    plain.take_step(step)
+    after_each(book, plain)
+  }
+
+  (book, plain)
+}
+
+fn played(batch: [Entry], steps: [Step]) -> (Book, Model) {
+  replay(batch, steps, (_, _) => {})
+}
+
 test "any night agrees with a plain model, and can be read back from its save" (
   batch: List<Entry>,
   turns: List<Turn>,
 ) {
-  var plain = Model(batch)
-  var book = book_of(plain)
-  for step in steps_of(turns) {
-    take_step(edit book, plain, step)
-    plain.take_step(step)
-
+  _ = replay(batch, steps_of(turns), (book, plain) => {
     tally = book.tally
     expect tally.servers.map(server => (server.plan, server.stage))
       == plain.rows.map(row => (row.entry.plan(), plain.stage(row)))
@@ -76,23 +84,18 @@ test "any night agrees with a plain model, and can be read back from its save" (
     expect timetable(tally, plain.closes_at).map(rollback => rollback.server.plan)
       == plain.way_back().map(entry => entry.plan())
     expect json.try_decode<Book>(json.encode(book)) == book
-  }
+  })
 }
 
 test "what's promised after the patch in hand still fits if that patch ends now, however it ends" (
   batch: List<Entry>,
   turns: List<Turn>,
 ) {
-  var plain = Model(batch)
-  var book = book_of(plain)
-  for step in steps_of(turns) {
-    take_step(edit book, plain, step)
-    plain.take_step(step)
-
+  _ = replay(batch, steps_of(turns), (book, plain) => {
     tally = book.tally
-    [in_hand] = tally.at(:started) else continue
+    [in_hand] = tally.at(:started) else return
     promised = Outlook(tally, plain.now, plain.closes_at).fitting
-    if promised.is_empty() { continue }
+    if promised.is_empty() { return }
     for outcome in Outcome.all {
       var ended = copy tally
       ended.record(in_hand.id, outcome, plain.now)
@@ -103,19 +106,14 @@ test "what's promised after the patch in hand still fits if that patch ends now,
       expect plain.now + 60 * (minutes + ended.reserve()) - seconds_spent(ended, plain.now)
         <= plain.closes_at
     }
-  }
+  })
 }
 
 test "a patch that's given up slows the night alike, whether or not she taps Failed first" (
   batch: List<Entry>,
   turns: List<Turn>,
 ) {
-  var plain = Model(batch)
-  var book = book_of(plain)
-  for step in steps_of(turns) {
-    take_step(edit book, plain, step)
-    plain.take_step(step)
-
+  _ = replay(batch, steps_of(turns), (book, plain) => {
     tally = book.tally
     for in_hand in tally.at(:started) {
       var failed_first = copy tally, straight = copy tally
@@ -126,7 +124,7 @@ test "a patch that's given up slows the night alike, whether or not she taps Fai
       expect Pace(straight) == Pace(failed_first)
       expect Pace(straight).expected(1440) >= Pace(tally).expected(1440)
     }
-  }
+  })
 }
 
 test "if she turns back at the last moment of any night, and keeps to each estimate, she's never late" (
@@ -134,12 +132,7 @@ test "if she turns back at the last moment of any night, and keeps to each estim
   turns: List<Turn>,
   early_by: List<Pause>,
 ) {
-  var plain = Model(batch)
-  var book = book_of(plain)
-  for step in steps_of(turns) {
-    take_step(edit book, plain, step)
-    plain.take_step(step)
-  }
+  (book, plain) = played(batch, steps_of(turns))
 
   // A rollback that's running may have overrun already, so she begins it again.
   var tally = book.tally, now = plain.now
@@ -165,23 +158,18 @@ test "while any rollbacks are overdue, she's told what ending them would do, and
   turns: List<Turn>,
   left_running: List<(Host, Pause)>,
 ) {
-  var plain = Model(batch)
-  var book = book_of(plain)
   var steps = steps_of(turns)
   for (host, pause) in left_running {
     steps.extend([:record(host, :failed), :begin_rollback(host), :wait(pause)])
   }
 
-  for step in steps {
-    take_step(edit book, plain, step)
-    plain.take_step(step)
-
+  _ = replay(batch, steps, (book, plain) => {
     tally = book.tally
     outlook = Outlook(tally, plain.now, plain.closes_at)
     sentence = words.explanation(outlook.sentence, tally)
     if plain.overdue().is_empty() {
       expect not sentence.starts_with("If it ended now")
-      continue
+      return
     }
 
     expect not words.headline(outlook.verdict, plain.is_patching(), true).starts_with("One more")
@@ -194,7 +182,7 @@ test "while any rollbacks are overdue, she's told what ending them would do, and
       } else {
         "If it ended now, you’d have {words.length(-late_by)} to spare."
       }
-  }
+  })
 }
 
 test "however many patches are running, no estimate falls while she waits" (
@@ -202,18 +190,12 @@ test "however many patches are running, no estimate falls while she waits" (
   turns: List<Turn>,
   left_running: List<(Entry, Pause)>,
 ) {
-  var plain = Model(batch)
-  var book = book_of(plain)
   var steps = steps_of(turns) + [:move_closing(120)]
   for (entry, pause) in left_running {
     steps.extend([:add(entry), :start(entry.host), :wait(pause / 5)])
   }
 
-  for step in steps {
-    take_step(edit book, plain, step)
-    plain.take_step(step)
-  }
-
+  var (book, plain) = played(batch, steps)
   for _ in 0..30 {
     was = Pace.at(book.tally, plain.now).expected(1440)
     expect was == plain.estimate(1440)
