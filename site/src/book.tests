@@ -1,6 +1,6 @@
 import json
 import test_tabs { css, open_tab, wait }
-import ./helpers { changed_notice, figures, list_box, open_until, patch, text_of }
+import ./helpers { changed_notice, figures, list_box, open_until, patch, saved_book, text_of }
 
 with test_tabs
 
@@ -90,7 +90,7 @@ test "a save whose taps and stages disagree is owned up to, and kept aside" {
   )
   tab = open_until("10:00")
   patch(tab, "web-01", 2m)
-  saved_text = tab.stored(:unsent, "book") else panic("the book is saved")
+  saved_text = saved_book(tab)
   expect saved_text.contains(sound)
   tab.store(:unsent, "book", saved_text.replace(sound, damaged))
   tab.reload()
@@ -104,7 +104,7 @@ test "a save that has taps but no night can't carry them into the next one" {
   has_taps = each(false, true)
   tab = open_until("10:00")
   if has_taps { tab.click("Start web-01") }
-  saved_text = tab.stored(:unsent, "book") else panic("the book is saved")
+  saved_text = saved_book(tab)
   tab.store(:unsent, "book", saved_text.cut_text(`,"night":`).0 + "}")
   tab.reload()
   expect tab.is_visible(unreadable_notice) == has_taps
@@ -112,7 +112,7 @@ test "a save that has taps but no night can't carry them into the next one" {
 
 test "a stale title page can't put a practice clock on a real night" {
   tab = open_until("10:00")
-  real_night = tab.stored(:unsent, "book") else panic("the book is saved")
+  real_night = saved_book(tab)
   tab.click("Close the book")
   tab.click("Clear the tally")
   tab.store(:unsent, "book", real_night, is_heard: false)
@@ -191,7 +191,7 @@ test "an old form or question can't touch a batch that she has put in since" {
 
 test "a stale practice can't give its closing time to a real night" {
   tab = open_until("10:00")
-  real_night = tab.stored(:unsent, "book") else panic("the book is saved")
+  real_night = saved_book(tab)
   for button in ["Close the book", "Clear the tally", "Practice on a fast clock", "Plan"] {
     tab.click(button)
   }

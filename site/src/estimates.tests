@@ -1,6 +1,6 @@
 // Whole nights with the sample batch, and the estimates that the page gives in them.
 import test_tabs { BrowserTab, css, wait }
-import ./helpers { open_until, patch, patch_three, sheet, text_of }
+import ./helpers { open_until, patch, patch_three, row_of, sheet, text_of }
 
 with test_tabs
 
@@ -85,7 +85,7 @@ test "a rolled back patch counts only if it had overrun, less its planned rollba
 }
 
 fn start_from_list(tab: BrowserTab, name: Str) {
-  tab.click(css(".servers [aria-label^='{name},']"))
+  tab.click(row_of(name))
   tab.click("Start {name}")
 }
 

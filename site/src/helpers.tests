@@ -11,6 +11,13 @@ pub fn open_until(closing: Str) -> BrowserTab {
   tab
 }
 
+// It's then 02:00, and stays so.
+pub fn paused_practice() -> BrowserTab {
+  tab = open_tab("/")
+  for button in ["Practice on a fast clock", "Pause"] { tab.click(button) }
+  tab
+}
+
 pub fn text_of(tab: BrowserTab, selector: Str) -> Text { tab.texts(css(selector)).join(" | ") }
 
 pub fn verdict(tab: BrowserTab) -> Text { text_of(tab, ".verdict > *") }
@@ -32,16 +39,19 @@ pub fn patch_three(closing: Str, last_result: Str = "Passed") -> BrowserTab {
   tab
 }
 
+// A server's row in the Servers list, which opens its sheet.
+pub fn row_of(name: Str) -> Text { css(".servers [aria-label^='{name},']") }
+
 // The sum and the Start button on a server's sheet.
 pub fn sheet(tab: BrowserTab, name: Str) -> Text {
-  tab.click(css(".servers [aria-label^='{name},']"))
+  tab.click(row_of(name))
   shown = text_of(tab, "dialog .sum, dialog .primary")
   tab.click("Close")
   shown
 }
 
 pub fn tap_in_list(tab: BrowserTab, name: Str, button: Str) {
-  tab.click(css(".servers [aria-label^='{name},']"))
+  tab.click(row_of(name))
   tab.click(css("dialog [aria-label='{button}: {name}']"))
 }
 
@@ -50,4 +60,8 @@ pub fn card(tab: BrowserTab) -> Text { text_of(tab, ".slip header > *, .elapsed"
 pub fn copied_log(tab: BrowserTab) -> Text {
   tab.click(css("#second-page button", text: "Copy the log"))
   tab.copied() else panic("the log is copied")
+}
+
+pub fn saved_book(tab: BrowserTab) -> Text {
+  tab.stored(:unsent, "book") else panic("the book is saved")
 }

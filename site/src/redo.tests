@@ -1,6 +1,9 @@
 // Whole nights with the sample batch, in which she undoes too much.
 import test_tabs { BrowserTab, css, open_tab, wait }
-import ./helpers { card, copied_log, figures, open_until, patch, patch_three, text_of, verdict }
+import ./helpers {
+  card, copied_log, figures, open_until, patch, patch_three, paused_practice, saved_book, text_of,
+  verdict,
+}
 
 with test_tabs
 
@@ -46,8 +49,7 @@ test "several Undos are redone in turn after a reload, until she taps or moves t
 
 // It's then 02:00, and stays so. web-01 has started, and its pass and web-02's start are undone.
 fn two_undone() -> BrowserTab {
-  tab = open_tab("/")
-  for button in ["Practice on a fast clock", "Pause"] { tab.click(button) }
+  tab = paused_practice()
   for button in ["Start web-01", "Passed: web-01", "Start web-02", "Undo", "Undo"] {
     wait(1s)
     tab.click(button)
@@ -98,9 +100,9 @@ test "a double tap redoes one, and Redo and Undo never take each other's place" 
 test "a tab that has missed another's change puts back the tap that it offered, or nothing" {
   other_tap = each("Undo", "Redo", "Failed: web-01", "+5 min")
   tab = two_undone()
-  before = tab.stored(:unsent, "book")
+  before = saved_book(tab)
   tab.click(other_tap)
-  elsewhere = tab.stored(:unsent, "book")
+  elsewhere = saved_book(tab)
   tab.store(:unsent, "book", before)
   tab.store(:unsent, "book", elsewhere, is_heard: false)
   expect bar(tab) == "Undone: web-01 passed at 02:00 | web-01 started at 02:00"
@@ -108,7 +110,7 @@ test "a tab that has missed another's change puts back the tap that it offered, 
   if other_tap == "+5 min" {
     expect text_of(tab, ".clock, .undo-bar p") == "02:05 | web-01 passed at 02:00"
   } else {
-    expect tab.stored(:unsent, "book") == elsewhere
+    expect saved_book(tab) == elsewhere
   }
 }
 
@@ -127,7 +129,7 @@ test "nor does it put back a tap that another tab offers in the middle of her pr
 test "a save whose undone taps don't follow from the rest is owned up to" {
   (sound, damaged) = each((`"server":1`, `"server":99`), (`"was":"started"`, `"was":"failed"`))
   tab = two_undone()
-  saved_text = tab.stored(:unsent, "book") else panic("the book is saved")
+  saved_text = saved_book(tab)
   expect saved_text.contains(sound)
   tab.store(:unsent, "book", saved_text.replace(sound, damaged))
   tab.reload()

@@ -1,7 +1,8 @@
 // Whole nights with the sample batch, in which she turns back.
 import test_tabs { BrowserTab, css, open_tab, role, wait }
 import ./helpers {
-  card, copied_log, figures, open_until, patch, patch_three, tap_in_list, text_of, verdict,
+  card, copied_log, figures, open_until, patch, patch_three, paused_practice, saved_book,
+  tap_in_list, text_of, verdict,
 }
 
 with test_tabs
@@ -162,16 +163,15 @@ test "a failed server that's next to roll back has one Begin rollback, and any o
 }
 
 // It's then 02:00, and stays so. web-01 and web-02 have passed, and web-03 has failed.
-fn paused_practice() -> BrowserTab {
-  tab = open_tab("/")
-  for button in ["Practice on a fast clock", "Pause"] { tab.click(button) }
+fn two_passed_one_failed() -> BrowserTab {
+  tab = paused_practice()
   for name in ["web-01", "web-02"] { tap_in_list(tab, name, "Passed") }
   tap_in_list(tab, "web-03", "Failed")
   tab
 }
 
 test "the new taps go by the practice clock" {
-  tab = paused_practice()
+  tab = two_passed_one_failed()
   for button in ["Begin rollback: web-03", "+5 min", "Turn back", "Rolled back: web-03"] {
     tab.click(button)
   }
@@ -192,28 +192,25 @@ test "the new taps go by the practice clock" {
 }
 
 test "a tab that has missed one of the new taps doesn't make it again" {
-  tab = paused_practice()
+  tab = two_passed_one_failed()
   for button in ["Begin rollback: web-03", "Turn back", "Carry on patching"] {
     tab.click(button)
-    elsewhere = tab.stored(:unsent, "book") else panic("the book is saved")
+    elsewhere = saved_book(tab)
     tab.click("Undo")
     tab.store(:unsent, "book", elsewhere, is_heard: false)
     tab.click(button)
-    expect tab.stored(:unsent, "book") == elsewhere
+    expect saved_book(tab) == elsewhere
   }
 }
 
-fn taps_saved(tab: BrowserTab) -> Int {
-  saved_text = tab.stored(:unsent, "book") else panic("the book is saved")
-  saved_text.split_text(`"deed"`).list().size - 1
-}
+fn taps_saved(tab: BrowserTab) -> Int { saved_book(tab).split_text(`"deed"`).list().size - 1 }
 
 type Means = mouse | keyboard
 
 test "on a small phone, no double tap on the way back makes two taps, and nothing overflows" {
   set_time_limit(120s)
   means = each(Means.mouse, Means.keyboard)
-  tab = paused_practice()
+  tab = two_passed_one_failed()
   tab.resize(320, 568)
   tab.click("Way back")
   for i, selector in [
@@ -245,7 +242,7 @@ test "on a small phone, no double tap on the way back makes two taps, and nothin
 }
 
 test "Turn back is clear of Start, and Carry on patching doesn't take its place" {
-  tab = paused_practice()
+  tab = two_passed_one_failed()
   tab.resize(320, 568)
   tab.click("Rolled back: web-03")
   (start, turn_back) = (tab.bounding_box("Start api-01"), tab.bounding_box(css(".homeward")))
@@ -255,7 +252,7 @@ test "Turn back is clear of Start, and Carry on patching doesn't take its place"
 }
 
 test "a double tap on Begin rollback in a server's sheet doesn't reach what's under it" {
-  tab = paused_practice()
+  tab = two_passed_one_failed()
   tab.resize(320, 568)
   tab.click("web-01, passed")
   wait(1s)
@@ -264,7 +261,7 @@ test "a double tap on Begin rollback in a server's sheet doesn't reach what's un
 }
 
 test "a double tap on It ended earlier ends one rollback, and doesn't reach the next card" {
-  tab = paused_practice()
+  tab = two_passed_one_failed()
   tab.resize(320, 568)
   for name in ["web-01", "web-02"] { tap_in_list(tab, name, "Begin rollback") }
   for i, name in ["web-01", "web-02"] {

@@ -1,5 +1,5 @@
 import test_tabs { css, open_tab, wait }
-import ../helpers { figures, open_until, patch, text_of, verdict }
+import ../helpers { figures, open_until, patch, saved_book, text_of, verdict }
 
 with test_tabs
 
@@ -207,12 +207,12 @@ test "a tab that has missed another's tap neither repeats nor undoes it" {
   tab = open_until("10:00")
   patch(tab, "web-01", 1m)
   tab.click("Start web-02")
-  elsewhere = tab.stored(:unsent, "book") else panic("the book is saved")
+  elsewhere = saved_book(tab)
   for stale_button in ["Start web-02", "Undo"] {
     tab.click("Undo")
     tab.store(:unsent, "book", elsewhere, is_heard: false)
     tab.click(stale_button)
-    expect tab.stored(:unsent, "book") == elsewhere
+    expect saved_book(tab) == elsewhere
     expect text_of(tab, ".undo-bar p") == "web-02 started at 09:01"
   }
 

@@ -1,6 +1,7 @@
 import test_tabs { BrowserTab, css, open_tab, role, wait }
 import ../helpers {
-  changed_notice, copied_log, figures, list_box, open_until, patch_three, tap_in_list, text_of,
+  changed_notice, copied_log, figures, list_box, open_until, patch_three, saved_book, tap_in_list,
+  text_of,
 }
 
 with test_tabs
@@ -18,8 +19,6 @@ fn put(tab: BrowserTab, typed: Str) -> Text {
   tab.type(list_box, typed)
   text_of(tab, ".upshot")
 }
-
-fn saved(tab: BrowserTab) -> Text? { tab.stored(:unsent, "book") }
 
 test "a pasted list becomes the batch" {
   pasted = each(
@@ -83,11 +82,11 @@ test "a name that holds a comma is listed, and is still the same server" {
   tab.click("Edit web-01")
   tab.type("Name", "web-01, rack 4")
   tab.click("Save")
-  was = saved(tab)
+  was = saved_book(tab)
   listed = open_list(tab)
   expect listed.starts_with("web-01, rack 4, 6, 3\n") and text_of(tab, ".upshot") == nothing_changes
   tab.click("Save")
-  expect saved(tab) == was and not tab.is_visible(changed_notice)
+  expect saved_book(tab) == was and not tab.is_visible(changed_notice)
 
   _ = open_list(tab)
   expect put(tab, listed.replace("rack 4, 6", "rack 4, 7"))
@@ -150,10 +149,10 @@ test "saving the list untouched changes nothing, and leaves the card on its serv
   tab = open_until("09:13")
   tap_in_list(tab, "mail-01", "Passed")
   wait(2m)
-  was = saved(tab)
+  was = saved_book(tab)
   _ = open_list(tab)
   tab.click("Save")
-  expect saved(tab) == was and not tab.is_visible(changed_notice)
+  expect saved_book(tab) == was and not tab.is_visible(changed_notice)
   expect text_of(tab, ".slip .caption, .slip h3") == "Was next | web-01"
 }
 
@@ -179,16 +178,16 @@ test "an old list can't undo what another tab has done to the batch" {
   })
 
   tab.click("Save")
-  was = saved(tab)
+  was = saved_book(tab)
   forgotten.click("Save")
-  expect saved(tab) == was and forgotten.is_visible(changed_notice)
+  expect saved_book(tab) == was and forgotten.is_visible(changed_notice)
 }
 
 test "a tap in another tab only stops a list that would drop its server" {
   (tapped, is_saved) = each(("web-01", true), ("web-02", false))
   tab = open_until("10:00")
   tap_in_list(tab, tapped, "Passed")
-  elsewhere = saved(tab) else panic("the book is saved")
+  elsewhere = saved_book(tab)
   tab.click("Undo")
   _ = open_list(tab)
   tab.type(list_box, "web-01, 6, 30")

@@ -1,6 +1,6 @@
 import random
 import test_tabs { BrowserTab, css, open_tab, role, wait }
-import ../helpers { figures, list_box, text_of }
+import ../helpers { figures, list_box, row_of, text_of }
 import ../rules/model { Entry, Host, Model, Step, Turn, steps_of }
 import ../rules/server { Outcome }
 
@@ -27,7 +27,7 @@ fn add(tab: BrowserTab, entry: Entry) {
 
 fn tap_in_sheet(tab: BrowserTab, host: Host, button: Str) {
   tab.click("Servers")
-  row = css(".servers [aria-label^='{host.name},']")
+  row = row_of(host.name)
   if not tab.is_visible(row) { return }
   tab.click(row)
   target = css(".sheet-body {button}")

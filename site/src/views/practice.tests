@@ -1,5 +1,5 @@
 import test_tabs { open_tab, wait }
-import ../helpers { copied_log, figures, patch, text_of }
+import ../helpers { copied_log, figures, patch, paused_practice, text_of }
 
 with test_tabs
 
@@ -60,11 +60,8 @@ test "an old question about a practice can't close the real night" {
 }
 
 test "a patch is timed by the paused practice clock, and the copied log says that it's practice" {
-  tab = open_tab("/")
-  for button in ["Practice on a fast clock", "Pause", "Start web-01", "+5 min", "Passed: web-01"] {
-    tab.click(button)
-  }
-
+  tab = paused_practice()
+  for button in ["Start web-01", "+5 min", "Passed: web-01"] { tab.click(button) }
   expect figures(tab) == "1 h 55 min | 03:57 | 3 min"
   log = copied_log(tab)
   heading = log.lines()[0]
