@@ -1,4 +1,4 @@
-import random
+import random { Rng }
 import test_tabs { BrowserTab, css, open_tab, role, wait }
 import ../helpers { figures, list_box, row_of, text_of }
 import ../rules/model { Entry, Host, Model, Step, Turn, steps_of }
@@ -119,34 +119,6 @@ fn expect_shown(tab: BrowserTab, plain: Model) {
   })
 }
 
-// A night on the page takes seconds, so a few long ones are drawn here, and not hundreds by Stet.
-// The simulated browser has no layout to reorder in, so batch.tests does that in Chromium.
-fn draw_night(seed: u8) -> List<Turn> {
-  var rng = random.new(seed), turns = List<Turn>()
-  for _ in 0..24 {
-    host = Host.all[rng.below(4)]
-    outcome = Outcome.all[rng.below(3)]
-    entry = Entry {
-      host: Host.all[rng.below(5)],
-      patch: 1 + rng.below(9),
-      rollback: 1 + rng.below(9),
-    }
-
-    turns.push(match rng.below(10) {
-      0 => :step(:start(host))
-      1 => :step(:record(host, outcome))
-      2 | 3 => :step(:undo)
-      4 => :step(:add(entry))
-      5 => :step(:revise(host, entry))
-      6 => :step(:remove(host))
-      7 => :step(:move_closing(1 + rng.below(60)))
-      else => :patch(host, rng.below(400), outcome)
-    })
-  }
-
-  turns
-}
-
 fn tap_out(batch: [Entry], turns: [Turn]) {
   tab = open_tab("/")
   tab.click("Clear")
@@ -167,99 +139,127 @@ fn tap_out(batch: [Entry], turns: [Turn]) {
   expect_shown(tab, plain)
 }
 
-test "a random night that's tapped out on the page shows what a plain model says" {
-  set_time_limit(120s)
-  tap_out(first_batch, draw_night(each(1, 2, 3, 4)))
+// A night on the page takes seconds, so a few long ones are drawn here, and not hundreds by Stet.
+// The simulated browser has no layout to reorder in, so batch.tests does that in Chromium.
+fn draw_night(seed: u8, rounds: Int, draw_round: fn(edit Rng) -> List<Turn>) -> List<Turn> {
+  var rng = random.new(seed), turns = List<Turn>()
+  for _ in 0..rounds { turns += draw_round(edit rng) }
+  turns
 }
 
-test "so does one in which she mostly waits, while one server after another stops fitting" {
+fn draw_entry(edit rng: Rng) -> Entry {
+  Entry { host: Host.all[rng.below(5)], patch: 1 + rng.below(9), rollback: 1 + rng.below(9) }
+}
+
+test "the page agrees with a plain model on a night of random taps and edits" {
   set_time_limit(120s)
-  var rng = random.new(each(1, 2, 3)), turns: List<Turn> = [:step(:move_closing(22))]
+  turns = draw_night(each(1, 2, 3, 4), 24, (edit rng) => {
+    host = Host.all[rng.below(4)]
+    outcome = Outcome.all[rng.below(3)]
+    entry = draw_entry(edit rng)
+    [
+      match rng.below(10) {
+        0 => :step(:start(host))
+        1 => :step(:record(host, outcome))
+        2 | 3 => :step(:undo)
+        4 => :step(:add(entry))
+        5 => :step(:revise(host, entry))
+        6 => :step(:remove(host))
+        7 => :step(:move_closing(1 + rng.below(60)))
+        else => :patch(host, rng.below(400), outcome)
+      },
+    ]
+  })
+
+  tap_out(first_batch, turns)
+}
+
+test "the page agrees with a plain model while she waits, and server after server stops fitting" {
+  set_time_limit(120s)
   batch = List.filled_by(5, i => Entry { host: Host.all[i], patch: 18 - 4 * i, rollback: 1 })
-  for _ in 0..12 {
+  turns = draw_night(each(1, 2, 3), 12, (edit rng) => {
     entry = batch[rng.below(5)]
-    turns.push(:step(:wait(rng.below(180))))
-    turns.push(:step(match rng.below(10) {
+    pause = rng.below(180)
+    step: Step = match rng.below(10) {
       0 => :record(entry.host, Outcome.all[rng.below(3)])
       1 => :undo
       2 => :revise(entry.host, Entry { ..entry, rollback: 1 + rng.below(3) })
       3 => :move_closing(20 + rng.below(5))
       4 | 5 => :move_on
       else => :wait(1)
-    }))
-  }
+    }
 
-  tap_out(batch, turns)
+    [:step(:wait(pause)), :step(step)]
+  })
+
+  tap_out(batch, [Turn.step(:move_closing(22))] + turns)
 }
 
-test "and so does one in which she keeps turning back and rolling servers back" {
+test "the page agrees with a plain model while she keeps turning back and rolling servers back" {
   set_time_limit(120s)
-  var rng = random.new(each(1, 2, 3)), turns = List<Turn>()
-  for _ in 0..24 {
+  turns = draw_night(each(1, 2, 3), 24, (edit rng) => {
     host = Host.all[rng.below(3)]
-    turns.push(match rng.below(12) {
-      0 => :step(:start(host))
-      1..=3 => :step(:record(host, Outcome.all[rng.below(2)]))
-      4 => :step(:begin_rollback(host))
-      5 | 6 => :step(:turn_back)
-      7 => :step(:carry_on)
-      8 => :step(:undo)
-      else => :roll_back(host, rng.below(600))
-    })
-  }
+    [
+      match rng.below(12) {
+        0 => :step(:start(host))
+        1..=3 => :step(:record(host, Outcome.all[rng.below(2)]))
+        4 => :step(:begin_rollback(host))
+        5 | 6 => :step(:turn_back)
+        7 => :step(:carry_on)
+        8 => :step(:undo)
+        else => :roll_back(host, rng.below(600))
+      },
+    ]
+  })
 
   tap_out(first_batch, turns)
 }
 
-test "and one in which she keeps undoing too much" {
+test "the page agrees with a plain model while she keeps undoing too much and redoing it" {
   set_time_limit(120s)
-  var rng = random.new(each(1, 2)), turns = List<Turn>()
-  for _ in 0..6 {
+  turns = draw_night(each(1, 2), 6, (edit rng) => {
     host = Host.all[rng.below(3)]
-    turns.push(:patch(host, rng.below(300), Outcome.all[rng.below(3)]))
-    turns.push(:undo_too_many(1 + rng.below(3), match rng.below(6) {
+    patch = Turn.patch(host, rng.below(300), Outcome.all[rng.below(3)])
+    count = 1 + rng.below(3)
+    meanwhile: Step = match rng.below(6) {
       0 => :record(host, :failed)
       1 => :revise(host, first_batch[rng.below(3)])
       2 => :move_closing(50 + rng.below(10))
       else => :wait(rng.below(300))
-    }))
-  }
+    }
+
+    [patch, :undo_too_many(count, meanwhile)]
+  })
 
   tap_out(first_batch, turns)
 }
 
-test "and one in which she keeps forgetting to tap Rolled back" {
+test "the page agrees with a plain model while she keeps forgetting to tap Rolled back" {
   set_time_limit(120s)
-  var rng = random.new(each(1, 2)), turns = List<Turn>()
-  for _ in 0..8 {
+  turns = draw_night(each(1, 2), 8, (edit rng) => {
     host = Host.all[rng.below(3)]
-    turns.push(:step(:record(host, Outcome.all[rng.below(2)])))
-    turns.push(match rng.below(5) {
+    outcome = Outcome.all[rng.below(2)]
+    next: Turn = match rng.below(5) {
       0 => :roll_back(host, rng.below(600))
       1 => :step(:begin_rollback(host))
       2 => :step(:turn_back)
       else => :forget_to_tap(host, rng.below(600))
-    })
-  }
+    }
+
+    [:step(:record(host, outcome)), next]
+  })
 
   tap_out(first_batch, turns)
 }
 
 // The list's box needs Chromium, where waiting is slow, so these nights are short.
-test "and one in which she keeps pasting lists" {
+test "the page agrees with a plain model while she keeps pasting lists" {
   set_time_limit(120s)
-  var rng = random.new(each(1, 2)), turns = List<Turn>()
-  for _ in 0..4 {
-    entries = List.filled_by(6, _ => Entry {
-      host: Host.all[rng.below(5)],
-      patch: 1 + rng.below(9),
-      rollback: 1 + rng.below(9),
-    })
-
-    turns.push(:patch(Host.all[rng.below(3)], rng.below(60), Outcome.all[rng.below(3)]))
-    turns.push(:proper_list(entries))
-    if rng.below(2) == 0 { turns.push(:step(:undo)) }
-  }
+  turns = draw_night(each(1, 2), 4, (edit rng) => {
+    list = Turn.proper_list(List.filled_by(6, _ => draw_entry(edit rng)))
+    patch = Turn.patch(Host.all[rng.below(3)], rng.below(60), Outcome.all[rng.below(3)])
+    if rng.below(2) == 0 { [patch, list, :step(:undo)] } else { [patch, list] }
+  })
 
   tap_out(first_batch, turns)
 }
