@@ -1,5 +1,5 @@
 import tasks
-import test_tabs { BrowserTab, css, open_blank_tab, open_tab, wait }
+import test_tabs { BrowserTab, open_blank_tab, open_tab, wait }
 import time
 import ./helpers { figures, open_until, patch, text_of, verdict }
 
@@ -96,25 +96,4 @@ test "after a first visit, a night can be opened, kept and reloaded with no netw
   patch(tab, "web-01", 1m)
   tab.reload()
   expect figures(tab) == "59 min | 09:57 | 3 min"
-}
-
-test "every page fits a small phone, even with a long host name" {
-  name = "postgresreplica02.frankfurt.production.internal.example.com"
-  tab = open_tab("/")
-  tab.resize(320, 568)
-  tab.click("Edit web-01")
-  expect not tab.overflows_horizontally(css("dialog"))
-  tab.type("Name", name)
-  tab.click("Save")
-  expect not tab.overflows_horizontally(css("html"))
-  tab.click("Practice on a fast clock")
-  expect tab.bounding_box(css(".clock")).y >= 0.0
-  expect not tab.overflows_horizontally(css(".slip"))
-  tab.click("{name}, should fit")
-  expect not tab.overflows_horizontally(css("dialog"))
-  tab.click("Failed: {name}")
-  for chapter in ["Servers", "Way back", "Log", "Plan"] {
-    tab.click(chapter)
-    expect not tab.overflows_horizontally(css("html"))
-  }
 }

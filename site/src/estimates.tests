@@ -1,5 +1,5 @@
 // Whole nights with the sample batch, and the estimates that the page gives in them.
-import test_tabs { BrowserTab, css, wait }
+import test_tabs { BrowserTab, wait }
 import ./helpers { open_until, patch, patch_three, row_of, sheet, text_of }
 
 with test_tabs

@@ -18,6 +18,25 @@ pub fn paused_practice() -> BrowserTab {
   tab
 }
 
+// In a paused practice, web-01 and web-02 have passed, and web-03 has failed.
+pub fn two_passed_one_failed() -> BrowserTab {
+  tab = paused_practice()
+  for name in ["web-01", "web-02"] { tap_in_list(tab, name, "Passed") }
+  tap_in_list(tab, "web-03", "Failed")
+  tab
+}
+
+// In a paused practice, web-01 has started, and its pass and web-02's start are undone.
+pub fn two_undone() -> BrowserTab {
+  tab = paused_practice()
+  for button in ["Start web-01", "Passed: web-01", "Start web-02", "Undo", "Undo"] {
+    wait(1s)
+    tab.click(button)
+  }
+
+  tab
+}
+
 pub fn text_of(tab: BrowserTab, selector: Str) -> Text { tab.texts(css(selector)).join(" | ") }
 
 pub fn verdict(tab: BrowserTab) -> Text { text_of(tab, ".verdict > *") }
@@ -56,6 +75,9 @@ pub fn tap_in_list(tab: BrowserTab, name: Str, button: Str) {
 }
 
 pub fn card(tab: BrowserTab) -> Text { text_of(tab, ".slip header > *, .elapsed") }
+
+// The tap that Redo would put back, and the one that Undo would take back.
+pub fn undo_bar(tab: BrowserTab) -> Text { text_of(tab, ".to-redo, .undo-bar p") }
 
 pub fn copied_log(tab: BrowserTab) -> Text {
   tab.click(css("#second-page button", text: "Copy the log"))

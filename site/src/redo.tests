@@ -1,8 +1,8 @@
 // Whole nights with the sample batch, in which she undoes too much.
-import test_tabs { BrowserTab, css, open_tab, wait }
+import test_tabs { css, open_tab, wait }
 import ./helpers {
-  card, copied_log, figures, open_until, patch, patch_three, paused_practice, saved_book, text_of,
-  verdict,
+  card, copied_log, figures, open_until, patch, patch_three, saved_book, text_of, two_undone,
+  undo_bar, verdict,
 }
 
 with test_tabs
@@ -47,20 +47,6 @@ test "several Undos are redone in turn after a reload, until she taps or moves t
   expect not tab.is_visible("Redo")
 }
 
-// It's then 02:00, and stays so. web-01 has started, and its pass and web-02's start are undone.
-fn two_undone() -> BrowserTab {
-  tab = paused_practice()
-  for button in ["Start web-01", "Passed: web-01", "Start web-02", "Undo", "Undo"] {
-    wait(1s)
-    tab.click(button)
-  }
-
-  tab
-}
-
-// The tap that Redo would put back, and the one that Undo would take back.
-fn bar(tab: BrowserTab) -> Text { text_of(tab, ".to-redo, .undo-bar p") }
-
 test "the offer ends with a change to the batch or with the night, and not if nothing changes" {
   set_time_limit(120s)
   (steps, is_offered) = each(
@@ -75,28 +61,6 @@ test "the offer ends with a change to the batch or with the night, and not if no
   expect tab.is_visible("Redo") == is_offered
 }
 
-test "a double tap redoes one, and Redo and Undo never take each other's place" {
-  tab = two_undone()
-  tab.resize(320, 568)
-  undo = tab.bounding_box("Undo")
-  expect not tab.bounding_box("Redo").overlaps(undo)
-  for shown in [
-    "Undone: web-02 started at 02:00 | web-01 passed at 02:00",
-    "web-02 started at 02:00",
-  ] {
-    wait(1s)
-    tab.double_click("Redo")
-    expect bar(tab) == shown and tab.bounding_box("Undo") == undo
-  }
-
-  wait(1s)
-  tab.double_click("Undo")
-  expect bar(tab) == "Undone: web-02 started at 02:00 | web-01 passed at 02:00"
-  tab.press_in("Redo", "enter")
-  tab.press("enter")
-  expect bar(tab) == "web-02 started at 02:00"
-}
-
 test "a tab that has missed another's change puts back the tap that it offered, or nothing" {
   other_tap = each("Undo", "Redo", "Failed: web-01", "+5 min")
   tab = two_undone()
@@ -105,7 +69,7 @@ test "a tab that has missed another's change puts back the tap that it offered, 
   elsewhere = saved_book(tab)
   tab.store(:unsent, "book", before)
   tab.store(:unsent, "book", elsewhere, is_heard: false)
-  expect bar(tab) == "Undone: web-01 passed at 02:00 | web-01 started at 02:00"
+  expect undo_bar(tab) == "Undone: web-01 passed at 02:00 | web-01 started at 02:00"
   tab.click("Redo")
   if other_tap == "+5 min" {
     expect text_of(tab, ".clock, .undo-bar p") == "02:05 | web-01 passed at 02:00"
@@ -120,10 +84,10 @@ test "nor does it put back a tap that another tab offers in the middle of her pr
   tab.finger_down("Redo", 10.0, 10.0)
   other.click("Redo")
   tab.finger_up()
-  expect bar(tab) == "Undone: web-02 started at 02:00 | web-01 passed at 02:00"
+  expect undo_bar(tab) == "Undone: web-02 started at 02:00 | web-01 passed at 02:00"
   wait(1s)
   tab.tap("Redo")
-  expect bar(other) == "web-02 started at 02:00"
+  expect undo_bar(other) == "web-02 started at 02:00"
 }
 
 test "a save whose undone taps don't follow from the rest is owned up to" {

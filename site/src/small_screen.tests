@@ -1,12 +1,18 @@
-// What she can read and reach on a small phone, with long names and large text.
-import test_tabs { BrowserTab, css, open_tab, wait }
-import ./helpers { list_box, text_of }
+// What she can read and reach on a small phone, with long names and large text, and what a double
+// tap lands on there.
+import test_tabs { BrowserTab, css, open_tab, role, wait }
+import ./helpers {
+  list_box, open_until, saved_book, tap_in_list, text_of, two_passed_one_failed, two_undone,
+  undo_bar,
+}
 
 with test_tabs
 
 // A test can't enlarge the browser's text, so it shrinks the screen by as much. The page's own
 // text is a tenth smaller on so narrow a screen, and this allows for that too.
 const width_at_150_percent = 216
+
+const long_name = "postgresreplica02.frankfurt.production.internal.example.com"
 
 // None of it is cut off, or past either edge of the screen.
 fn expect_whole(tab: BrowserTab, selector: Str, width: Int) {
@@ -84,4 +90,138 @@ test "whatever the card holds, with any name and the longest figures, nothing is
   tab.scroll_by(css("html"), 0.0, 10000.0)
   last = tab.bounding_box(css("#second-page footer"))
   expect last.y + last.height <= tab.bounding_box(css(".undo-bar")).y
+}
+
+test "every page fits a small phone, even with a long host name" {
+  tab = open_tab("/")
+  tab.resize(320, 568)
+  tab.click("Edit web-01")
+  expect not tab.overflows_horizontally(css("dialog"))
+  tab.type("Name", long_name)
+  tab.click("Save")
+  expect not tab.overflows_horizontally(css("html"))
+  tab.click("Practice on a fast clock")
+  expect tab.bounding_box(css(".clock")).y >= 0.0
+  expect not tab.overflows_horizontally(css(".slip"))
+  tab.click("{long_name}, should fit")
+  expect not tab.overflows_horizontally(css("dialog"))
+  tab.click("Failed: {long_name}")
+  for chapter in ["Servers", "Way back", "Log", "Plan"] {
+    tab.click(chapter)
+    expect not tab.overflows_horizontally(css("html"))
+  }
+}
+
+test "on a small phone, the list's form fits a long name, and can be saved from the keyboard" {
+  tab = open_tab("/")
+  tab.resize(320, 568)
+  tab.click("Edit as a list")
+  tab.type(list_box, "{long_name},1,1\n{long_name},1,1")
+  expect text_of(tab, ".upshot") == "Line 2: {long_name} is listed twice."
+  expect not tab.overflows_horizontally(css("dialog"))
+  tab.type(list_box, "ash, 12")
+  for key in ["tab", "6", "escape", "tab", "tab", "enter"] { tab.press(key) }
+  expect not tab.is_visible(role(:dialog)) and text_of(tab, ".batch .minutes") == "12 · 6"
+}
+
+test "a double tap on Move on starts nothing, even if a long name pushes Start under her finger" {
+  tab = open_until("09:10")
+  tab.resize(320, 568)
+  for button in ["Plan", "Edit cache-01"] { tab.click(button) }
+  tab.type("Name", long_name)
+  tab.click("Save")
+  wait(61s)
+  expect not tab.overflows_horizontally(css("html"))
+  tab.double_click("Move on to {long_name}")
+  expect tab.is_enabled("Start {long_name}")
+}
+
+test "a double tap redoes one, and Redo and Undo never take each other's place" {
+  tab = two_undone()
+  tab.resize(320, 568)
+  undo = tab.bounding_box("Undo")
+  expect not tab.bounding_box("Redo").overlaps(undo)
+  for shown in [
+    "Undone: web-02 started at 02:00 | web-01 passed at 02:00",
+    "web-02 started at 02:00",
+  ] {
+    wait(1s)
+    tab.double_click("Redo")
+    expect undo_bar(tab) == shown and tab.bounding_box("Undo") == undo
+  }
+
+  wait(1s)
+  tab.double_click("Undo")
+  expect undo_bar(tab) == "Undone: web-02 started at 02:00 | web-01 passed at 02:00"
+  tab.press_in("Redo", "enter")
+  tab.press("enter")
+  expect undo_bar(tab) == "web-02 started at 02:00"
+}
+
+test "Turn back is clear of Start, and Carry on patching doesn't take its place" {
+  tab = two_passed_one_failed()
+  tab.resize(320, 568)
+  tab.click("Rolled back: web-03")
+  (start, turn_back) = (tab.bounding_box("Start api-01"), tab.bounding_box(css(".homeward")))
+  expect turn_back.y > start.y + start.height + 32.0
+  tab.click("Turn back")
+  expect tab.bounding_box("Carry on patching").x > turn_back.x + turn_back.width
+}
+
+fn taps_saved(tab: BrowserTab) -> Int { saved_book(tab).split_text(`"deed"`).list().size - 1 }
+
+type Means = mouse | keyboard
+
+test "on a small phone, no double tap on the way back makes two taps, and nothing overflows" {
+  set_time_limit(120s)
+  means = each(Means.mouse, Means.keyboard)
+  tab = two_passed_one_failed()
+  tab.resize(320, 568)
+  tab.click("Way back")
+  for i, selector in [
+    ".failure .begin-rollback",
+    ".slip .failed",
+    ".homeward",
+    ".slip .begin-rollback",
+    ".slip .failed",
+    ".way-back li:last-child .begin-rollback",
+    ".way-back li:last-child .begin-rollback",
+    ".slip:first-child .rolled_back",
+    ".way-back li:first-child .rolled_back",
+    ".slip .begin-rollback",
+    ".slip .rolled_back",
+    ".onward",
+  ] {
+    wait(1s)
+    match means {
+      :mouse => tab.double_click(css(selector))
+      :keyboard => {
+        tab.press_in(css(selector), "enter")
+        tab.press("enter")
+      }
+    }
+
+    expect taps_saved(tab) == 4 + i
+    expect not tab.overflows_horizontally(css("html"))
+  }
+}
+
+test "a double tap on Begin rollback in a server's sheet doesn't reach what's under it" {
+  tab = two_passed_one_failed()
+  tab.resize(320, 568)
+  tab.click("web-01, passed")
+  wait(1s)
+  tab.double_click("Begin rollback: web-01")
+  expect taps_saved(tab) == 4 and not tab.is_visible(role(:dialog))
+}
+
+test "a double tap on It ended earlier ends one rollback, and doesn't reach the next card" {
+  tab = two_passed_one_failed()
+  tab.resize(320, 568)
+  for name in ["web-01", "web-02"] { tap_in_list(tab, name, "Begin rollback") }
+  for i, name in ["web-01", "web-02"] {
+    wait(1s)
+    tab.double_click("It ended earlier: {name}")
+    expect taps_saved(tab) == 6 + i
+  }
 }

@@ -1,8 +1,8 @@
 // Whole nights with the sample batch, in which she turns back.
-import test_tabs { BrowserTab, css, open_tab, role, wait }
+import test_tabs { BrowserTab, css, role, wait }
 import ./helpers {
-  card, copied_log, figures, open_until, patch, patch_three, paused_practice, saved_book,
-  tap_in_list, text_of, verdict,
+  card, copied_log, figures, open_until, patch, patch_three, saved_book, tap_in_list, text_of,
+  two_passed_one_failed, verdict,
 }
 
 with test_tabs
@@ -162,14 +162,6 @@ test "a failed server that's next to roll back has one Begin rollback, and any o
   expect text_of(tab, ".failure [aria-label$='web-03']") == "Begin rollback | Rolled back"
 }
 
-// It's then 02:00, and stays so. web-01 and web-02 have passed, and web-03 has failed.
-fn two_passed_one_failed() -> BrowserTab {
-  tab = paused_practice()
-  for name in ["web-01", "web-02"] { tap_in_list(tab, name, "Passed") }
-  tap_in_list(tab, "web-03", "Failed")
-  tab
-}
-
 test "the new taps go by the practice clock" {
   tab = two_passed_one_failed()
   for button in ["Begin rollback: web-03", "+5 min", "Turn back", "Rolled back: web-03"] {
@@ -200,73 +192,5 @@ test "a tab that has missed one of the new taps doesn't make it again" {
     tab.store(:unsent, "book", elsewhere, is_heard: false)
     tab.click(button)
     expect saved_book(tab) == elsewhere
-  }
-}
-
-fn taps_saved(tab: BrowserTab) -> Int { saved_book(tab).split_text(`"deed"`).list().size - 1 }
-
-type Means = mouse | keyboard
-
-test "on a small phone, no double tap on the way back makes two taps, and nothing overflows" {
-  set_time_limit(120s)
-  means = each(Means.mouse, Means.keyboard)
-  tab = two_passed_one_failed()
-  tab.resize(320, 568)
-  tab.click("Way back")
-  for i, selector in [
-    ".failure .begin-rollback",
-    ".slip .failed",
-    ".homeward",
-    ".slip .begin-rollback",
-    ".slip .failed",
-    ".way-back li:last-child .begin-rollback",
-    ".way-back li:last-child .begin-rollback",
-    ".slip:first-child .rolled_back",
-    ".way-back li:first-child .rolled_back",
-    ".slip .begin-rollback",
-    ".slip .rolled_back",
-    ".onward",
-  ] {
-    wait(1s)
-    match means {
-      :mouse => tab.double_click(css(selector))
-      :keyboard => {
-        tab.press_in(css(selector), "enter")
-        tab.press("enter")
-      }
-    }
-
-    expect taps_saved(tab) == 4 + i
-    expect not tab.overflows_horizontally(css("html"))
-  }
-}
-
-test "Turn back is clear of Start, and Carry on patching doesn't take its place" {
-  tab = two_passed_one_failed()
-  tab.resize(320, 568)
-  tab.click("Rolled back: web-03")
-  (start, turn_back) = (tab.bounding_box("Start api-01"), tab.bounding_box(css(".homeward")))
-  expect turn_back.y > start.y + start.height + 32.0
-  tab.click("Turn back")
-  expect tab.bounding_box("Carry on patching").x > turn_back.x + turn_back.width
-}
-
-test "a double tap on Begin rollback in a server's sheet doesn't reach what's under it" {
-  tab = two_passed_one_failed()
-  tab.resize(320, 568)
-  tab.click("web-01, passed")
-  wait(1s)
-  tab.double_click("Begin rollback: web-01")
-  expect taps_saved(tab) == 4 and not tab.is_visible(role(:dialog))
-}
-
-test "a double tap on It ended earlier ends one rollback, and doesn't reach the next card" {
-  tab = two_passed_one_failed()
-  tab.resize(320, 568)
-  for name in ["web-01", "web-02"] { tap_in_list(tab, name, "Begin rollback") }
-  for i, name in ["web-01", "web-02"] {
-    wait(1s)
-    tab.double_click("It ended earlier: {name}")
-    expect taps_saved(tab) == 6 + i
   }
 }

@@ -1,5 +1,5 @@
 import test_tabs { BrowserTab, css, open_tab }
-import ../helpers { text_of, verdict }
+import ../helpers { text_of }
 
 with test_tabs
 

@@ -139,19 +139,6 @@ test "moving on twice by the keyboard starts nothing" {
   expect tab.is_enabled("Start cache-01")
 }
 
-test "nor does a double tap, when a long name pushes Start down to where she tapped" {
-  name = "postgresreplica02.frankfurt.production.internal.example.com"
-  tab = open_until("09:10")
-  tab.resize(320, 568)
-  for button in ["Plan", "Edit cache-01"] { tab.click(button) }
-  tab.type("Name", name)
-  tab.click("Save")
-  wait(61s)
-  expect not tab.overflows_horizontally(css("html"))
-  tab.double_click("Move on to {name}")
-  expect tab.is_enabled("Start {name}")
-}
-
 test "a failed server holds its share until it's rolled back" {
   tab = open_until("10:00")
   patch(tab, "web-01", 1m, result: "Failed")

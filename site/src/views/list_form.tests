@@ -1,4 +1,4 @@
-import test_tabs { BrowserTab, css, open_tab, role, wait }
+import test_tabs { BrowserTab, css, open_tab, wait }
 import ../helpers {
   changed_notice, copied_log, figures, list_box, open_until, patch_three, saved_book, tap_in_list,
   text_of,
@@ -195,16 +195,4 @@ test "a tap in another tab only stops a list that would drop its server" {
   tab.click("Save")
   expect figures(tab) == if is_saved { "1 h | 09:30 | 30 min" } else { "1 h | 09:57 | 3 min" }
   expect tab.is_visible(changed_notice) != is_saved
-}
-
-test "on a small phone, the form fits a long name, and can be saved from the keyboard" {
-  name = "postgresreplica02.frankfurt.production.internal.example.com"
-  tab = open_tab("/")
-  tab.resize(320, 568)
-  _ = open_list(tab)
-  expect put(tab, "{name},1,1\n{name},1,1") == "Line 2: {name} is listed twice."
-  expect not tab.overflows_horizontally(css("dialog"))
-  tab.type(list_box, "ash, 12")
-  for key in ["tab", "6", "escape", "tab", "tab", "enter"] { tab.press(key) }
-  expect not tab.is_visible(role(:dialog)) and text_of(tab, ".batch .minutes") == "12 · 6"
 }
