@@ -34,7 +34,7 @@ test "a night that an earlier version saved is read, and can be closed" {
   expect text_of(tab, ".batch .name") == "ash | zürich | ZÜRICH"
 }
 
-test "its taps keep their times, and are saved again and undone along with new ones" {
+test "an earlier version's taps keep their times, and are saved and undone along with new ones" {
   tab = open_tab("/")
   tab.store(:unsent, "book", earlier_save)
   tab.reload()
@@ -47,7 +47,7 @@ test "its taps keep their times, and are saved again and undone along with new o
   }
 }
 
-test "its two names that now count as one aren't merged by a list, and she can leave one out" {
+test "a list doesn't merge an early save's two names that now count as one, and may leave one out" {
   tab = open_tab("/")
   tab.store(:unsent, "book", earlier_save)
   tab.reload()

@@ -15,7 +15,7 @@ test "a night of 12 hours begins at once" {
   expect figures(tab) == "12 h | 21:00 | 0 min"
 }
 
-test "a longer night begins only after a yes" {
+test "a night of more than 12 hours begins only after a yes" {
   tab = open_until("21:01")
   expect question(tab) == "Make the window 12 h 1 min long?"
   expect text_of(tab, "dialog p") == "It would run from 09:00 until 21:01."

@@ -47,7 +47,7 @@ test "several Undos are redone in turn after a reload, until she taps or moves t
   expect not tab.is_visible("Redo")
 }
 
-test "the offer ends with a change to the batch or with the night, and not if nothing changes" {
+test "Redo's offer ends with a change to the batch or with the night, and not if nothing changes" {
   set_time_limit(120s)
   (steps, is_offered) = each(
     ("Plan, Edit mail-01, Remove", false),
@@ -61,7 +61,7 @@ test "the offer ends with a change to the batch or with the night, and not if no
   expect tab.is_visible("Redo") == is_offered
 }
 
-test "a tab that has missed another's change puts back the tap that it offered, or nothing" {
+test "Redo in a tab that has missed another's change puts back the tap that it offered, or nothing" {
   other_tap = each("Undo", "Redo", "Failed: web-01", "+5 min")
   tab = two_undone()
   before = saved_book(tab)
@@ -78,7 +78,7 @@ test "a tab that has missed another's change puts back the tap that it offered, 
   }
 }
 
-test "nor does it put back a tap that another tab offers in the middle of her press" {
+test "Redo doesn't put back a tap that another tab offers in the middle of her press" {
   other = two_undone()
   tab = open_tab("/")
   tab.finger_down("Redo", 10.0, 10.0)

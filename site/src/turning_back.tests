@@ -162,7 +162,7 @@ test "a failed server that's next to roll back has one Begin rollback, and any o
   expect text_of(tab, ".failure [aria-label$='web-03']") == "Begin rollback | Rolled back"
 }
 
-test "the new taps go by the practice clock" {
+test "rollbacks, Turn back and Carry on patching go by the practice clock" {
   tab = two_passed_one_failed()
   for button in ["Begin rollback: web-03", "+5 min", "Turn back", "Rolled back: web-03"] {
     tab.click(button)
@@ -183,7 +183,7 @@ test "the new taps go by the practice clock" {
   expect tab.is_enabled("Start web-01")
 }
 
-test "a tab that has missed one of the new taps doesn't make it again" {
+test "a tab that has missed Begin rollback, Turn back or Carry on patching doesn't tap it again" {
   tab = two_passed_one_failed()
   for button in ["Begin rollback: web-03", "Turn back", "Carry on patching"] {
     tab.click(button)

@@ -75,7 +75,7 @@ test "a server that stops fitting under her finger isn't swapped for another" {
   expect text_of(tab, ".undo-bar p") == "cache-01 started at 09:01"
 }
 
-test "nor is one that another tab takes off the card" {
+test "a server that another tab takes off the card under her finger isn't swapped for another" {
   other = open_until("10:00")
   wait(1m)
   other.click("Plan")
@@ -174,7 +174,7 @@ test "undo restores the tally, even after a reload, and the clock goes on" {
   expect tab.is_disabled("Undo")
 }
 
-test "a double tap counts once" {
+test "a double tap on Undo takes back one tap" {
   tab = open_until("10:00")
   patch(tab, "web-01", 1m)
   tab.double_click("Undo")

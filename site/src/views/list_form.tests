@@ -40,7 +40,7 @@ test "a pasted list becomes the batch" {
   expect text_of(tab, ".prospect") == "30 min from now: time for 2 of 3 servers."
 }
 
-test "Cancel keeps the batch, and forgets what was pasted" {
+test "Cancel in the list's form keeps the batch, and forgets what was pasted" {
   tab = open_tab("/")
   sample_text = open_list(tab)
   tab.type(list_box, "app-01,12,6\napp-02, 10, 5\nbastion,4,2")
