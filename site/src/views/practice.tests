@@ -68,3 +68,23 @@ test "a patch is timed by the paused practice clock, and the copied log says tha
   expect heading.starts_with("Practice window,") and heading.ends_with("02:00 to 04:00")
   expect log.ends_with("\n02:05 web-01 passed after 5 min")
 }
+
+test "README.md's example runs as shown, however long she takes to pause" {
+  tab = open_tab("/")
+  tab.click("Practice on a fast clock")
+  wait(each(0s, 7s))
+  tab.click("Pause")
+  expect text_of(tab, ".verdict h2, .slip h3") == "One more fits. | web-01"
+  expect text_of(tab, ".sum").starts_with("6 patching + 3 rollback + 0 reserve = 9 needed")
+  tab.click("Start web-01")
+  expect text_of(tab, ".verdict h2") == "One more after this."
+  expect figures(tab).ends_with(" | 03:57 | 3 min")
+  for button in ["+5 min", "Passed: web-01"] { tab.click(button) }
+  expect text_of(tab, ".slip h3, .tally dt") == "web-02 | 1 passed"
+  expect text_of(tab, ".sum").starts_with("6 patching + 3 rollback + 3 reserve = 12 needed")
+  for button in ["Start web-02", "Failed: web-02"] { tab.click(button) }
+  expect text_of(tab, ".failure p") == "web-02 failed, and still holds 3 min of the reserve."
+  expect figures(tab).ends_with(" | 03:54 | 6 min")
+  tab.click("Rolled back: web-02")
+  expect figures(tab).ends_with(" | 03:57 | 3 min")
+}
