@@ -10,7 +10,7 @@ import ./rollback_pace {
   RollbackPace, RollbackTimings, no_slower_no_longer, rollback_estimate, rollback_timings,
   same_plans_same_timings, scaled_plan,
 }
-import ./server { Minutes, Outcome, Plan, Server, Stage }
+import ./server { Outcome, Plan, Server, Stage }
 import ./tap { Mark, Tap }
 
 part tally/edits, tally/reserve, tally/undo
